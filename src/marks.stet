@@ -1,0 +1,26 @@
+// A mark is a stretch of a transcript with one of the study's labels. Positions count characters
+// from the start of the transcript, without its markup.
+
+pub fn is_label_char(char: Char) -> Bool { not (char is '{' | '}' | '|' | '\n') }
+
+pub type Label = Text where not it.is_empty() and it.chars.all(char => is_label_char(char))
+
+// `end` is the position after the last character, and `phrase` is what the transcript says there.
+pub data Mark { start: Size, end: Size, label: Label, phrase: Text } where start < end
+
+pub fn Mark.over(text: [Char], start: Size, end: Size, label: Label) -> Mark {
+  require start < end <= text.size
+
+  Mark { start, end, label, phrase: text_of(text[start..end]) }
+}
+
+// Returns whether each mark ends before the next one starts. They may touch.
+pub fn are_in_order(marks: [Mark]) -> Bool {
+  every i in 1..marks.size { marks[i - 1].end <= marks[i].start }
+}
+
+pub fn text_of(chars: [Char]) -> Text {
+  var text = ""
+  for char in chars { text.push_char(char) }
+  text
+}
