@@ -1,0 +1,128 @@
+// Lines up two researchers' marks on one transcript, and says what they disagree about.
+import ./marks { Mark, are_in_order }
+
+// Marks that overlap, directly or through others. `start` and `end` enclose them all.
+pub type Group {
+  pub readonly start: Size,
+  pub readonly end: Size,
+  pub readonly first: List<Mark>,
+  pub readonly second: List<Mark>,
+}
+  claim @start < @end and @first.size + @second.size > 0
+  claim every mark in @first { @start <= mark.start and mark.end <= @end }
+  claim every mark in @second { @start <= mark.start and mark.end <= @end }
+  // It can't be cut in two without cutting through a mark.
+  claim every at: Int {
+    if @start < at < @end { cuts(at, @first) or cuts(at, @second) }
+  }
+
+spec fn cuts(at: Int, marks: [Mark]) -> Bool {
+  any mark in marks { mark.start < at < mark.end }
+}
+
+pub type Side = first | second
+
+fn Group.new(side: Side, mark: Mark) -> Group {
+  match side {
+    :first => Group { start: mark.start, end: mark.end, first: [mark], second: [] }
+    :second => Group { start: mark.start, end: mark.end, first: [], second: [mark] }
+  }
+}
+
+fn Group.add(edit self, side: Side, mark: Mark) {
+  proved require @start <= mark.start < @end
+
+  @end = max(@end, mark.end)
+  match side {
+    :first => @first.push(mark)
+    :second => @second.push(mark)
+  }
+}
+
+// Marks that only touch go in different groups.
+pub fn align(first: [Mark], second: [Mark]) -> List<Group> {
+  require are_in_order(first), are_in_order(second)
+
+  // Every mark is in exactly one group, and no other mark is in any.
+  claim result.flat_map(group => group.first) == first
+  claim result.flat_map(group => group.second) == second
+
+  // Groups don't overlap, so marks that do are in the same one.
+  claim every i in 1..result.size { result[i - 1].end <= result[i].start }
+
+  var groups = List<Group>(), i: Size = 0, j: Size = 0
+  while i < first.size or j < second.size {
+    invariant groups.flat_map(group => group.first) == first[..i]
+    invariant groups.flat_map(group => group.second) == second[..j]
+    invariant if groups.last() is some(last) {
+      (i == first.size or last.start <= first[i].start)
+        and (j == second.size or last.start <= second[j].start)
+    }
+
+    if j == second.size or (i < first.size and first[i].start <= second[j].start) {
+      place(edit groups, :first, first[i])
+      i += 1
+    } else {
+      place(edit groups, :second, second[j])
+      j += 1
+    }
+  }
+
+  groups
+}
+
+fn place(edit groups: List<Group>, side: Side, mark: Mark) {
+  proved require if groups.last() is some(last) { last.start <= mark.start }
+  claim groups.flat_map(group => group.first)
+    == (old groups).flat_map(group => group.first) + if side is :first { [mark] } else { [] }
+  claim groups.flat_map(group => group.second)
+    == (old groups).flat_map(group => group.second) + if side is :second { [mark] } else { [] }
+
+  if not groups.is_empty() and mark.start < groups[groups.size - 1].end {
+    groups[groups.size - 1].add(side, mark)
+  } else {
+    groups.push(Group.new(side, mark))
+  }
+}
+
+pub table Dispute | title: Str   | meaning: Str {
+  edges           | "edges"      | "same kind, different edges"
+  kind            | "kind"       | "same edges, different kind"
+  edges_and_kind  | "edges+kind" | "different edges and kind"
+  one_sided       | "one only"   | "marked by only one"
+}
+
+// Returns none if the group is an agreement. Any other group is a case.
+pub fn Group.dispute(self) -> Dispute? {
+  claim (result is :one_sided) == (@first.is_empty() or @second.is_empty())
+  claim if result is not :one_sided {
+    (result is :edges | :edges_and_kind) == not same_edges(@first, @second)
+      and (result is :kind | :edges_and_kind) == not same_kind(@first, @second)
+  }
+
+  if @first.is_empty() or @second.is_empty() { return :one_sided }
+  edges_match = @first.size == @second.size and every i in 0..@first.size {
+    @first[i].start == @second[i].start and @first[i].end == @second[i].end
+  }
+
+  label = @first[0].label
+  kinds_match = @first.all(mark => mark.label == label) and @second.all(mark => mark.label == label)
+  dispute_for(edges_match, kinds_match)
+}
+
+table dispute_for(edges_match: Bool, kinds_match: Bool) -> Dispute? {
+  true  | true  => none
+  false | true  => :edges
+  true  | false => :kind
+  false | false => :edges_and_kind
+}
+
+spec fn same_edges(first: [Mark], second: [Mark]) -> Bool {
+  first.map(mark => (mark.start, mark.end)) == second.map(mark => (mark.start, mark.end))
+}
+
+spec fn same_kind(first: [Mark], second: [Mark]) -> Bool {
+  every one in first {
+    every other in second { one.label == other.label }
+  }
+}

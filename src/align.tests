@@ -1,0 +1,71 @@
+import ./markup
+import ./samples { Step, marks_from }
+
+fn groups_of(first: Str, second: Str) -> List<Group> {
+  align(markup.read(first.char_list()).marks, markup.read(second.char_list()).marks)
+}
+
+fn disputes(first: Str, second: Str) -> List<Dispute?> {
+  groups_of(first, second).map(group => group.dispute())
+}
+
+test "edges and kind are told apart" {
+  expect disputes(`{n|doo} zangu`, `{n|doo} zangu`) == [none]
+  expect disputes(`{n|doo} zangu`, `{n|doo zangu}`) == [:edges]
+  expect disputes(`ame{n|chill}`, `{n|amechill}`) == [:edges]
+  expect disputes(`{n|doo} zangu`, `{v|doo} zangu`) == [:kind]
+  expect disputes(`{n|doo} zangu`, `{v|doo zangu}`) == [:edges_and_kind]
+  expect disputes(`{n|doo} zangu`, `doo {n|zangu}`) == [:one_sided, :one_sided]
+  expect disputes(`doo`, `doo`).is_empty()
+}
+
+test "one long phrase against several short ones is one case" {
+  [group] = groups_of(`{i|amekula fare yangu}`, `{i|amekula} {i|fare} {i|yangu}`) else panic("one")
+  expect group.first.size == 1 and group.second.size == 3 and group.dispute() == :edges
+  expect disputes(`{i|amekula fare}`, `{i|amekula} {loan|fare}`) == [:edges_and_kind]
+}
+
+test "a chain of overlaps is one case, but marks that only touch are two" {
+  expect disputes(`{n|a b} {n|c d}`, `a {n|b c} {n|d}`) == [:edges]
+  expect disputes(`{n|ame}chill`, `ame{n|chill}`) == [:one_sided, :one_sided]
+  expect disputes(`{n|ame}{v|chill}`, `{n|ame}{v|chill}`) == [none, none]
+}
+
+// Returns each pair of marks, by their positions in the list, that a chain of overlaps joins.
+fn joined_pairs(all: [Mark]) -> Set<(Int, Int)> {
+  var joined = Set<(Int, Int)>()
+  for i, one in all {
+    for j, other in all {
+      if one.start < other.end and other.start < one.end { joined.add((i, j)) }
+    }
+  }
+
+  for via in 0..all.size {
+    for i in 0..all.size {
+      for j in 0..all.size {
+        if joined.has((i, via)) and joined.has((via, j)) { joined.add((i, j)) }
+      }
+    }
+  }
+
+  joined
+}
+
+test "marks share a group just when overlaps join them" (ones: List<Step>, others: List<Step>) {
+  first = marks_from(ones.first_items(12))
+  second = marks_from(others.first_items(12))
+  groups = align(first, second)
+  expect groups.flat_map(group => group.first) == first
+  expect groups.flat_map(group => group.second) == second
+
+  homes = first.map(mark => groups.find_where(group => group.first.has(mark)))
+    + second.map(mark => groups.find_where(group => group.second.has(mark)))
+  joined = joined_pairs(first + second)
+  for i, home in homes {
+    for j, other in homes { expect (home == other) == joined.has((i, j)) }
+  }
+
+  for group in groups {
+    expect (group.dispute() is none) == (group.first == group.second)
+  }
+}

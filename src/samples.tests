@@ -1,0 +1,23 @@
+// Helpers that make up transcripts for the other tests.
+import ./marks { Label, Mark }
+
+type Few = Int where 0 <= it <= 3
+
+// A gap, and then a mark. The numbers are small, so that two versions often overlap or agree.
+pub data Step { gap: Few, extra_length: Few, is_noun: Bool }
+
+// Long enough for 40 steps, with repeated phrases and the notation's own signs.
+pub fn sample_text() -> List<Char> { "poa\{ũ}|\\doo,".repeat(30).char_list() }
+
+pub fn marks_from(steps: [Step]) -> List<Mark> {
+  text = sample_text()
+  var made = List<Mark>(), at = 0
+  for step in steps.first_items(40) {
+    start = at + step.gap
+    at = start + 1 + step.extra_length
+    label: Label = if step.is_noun { "noun" } else { "verb" }
+    made.push(Mark.over(text, start, at, label))
+  }
+
+  made
+}
