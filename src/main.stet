@@ -1,26 +1,31 @@
-// adjudicate FILE
+// adjudicate FIRST SECOND
 import cli
 import io
 import screen_io { ScreenIo }
+import system
 import terminal
 import extra/term_ui as ui
-import ./marks { Mark }
-import ./markup
+import ./app { App }
+import ./inputs
+import ./study { Refusal }
 import ./view
 
-// Lists the marks in a transcript.
-data Options { file: cli.File }
+// Settles the differences between two researchers' marks on the same transcripts.
+data Options {
+  first: cli.File,   // one researcher's folder of .txt files, marked as {label|phrase}
+  second: cli.File,  // the other researcher's folder, with the same transcripts
+}
 
-Options is cli.Cli { file as "FILE" }
+Options is cli.Cli { first as "FIRST", second as "SECOND" }
 
 // How long the program has to finish after a signal such as SIGTERM.
 const time_to_stop = 5s
 
 // Takes over the terminal, runs the view until it ends, and then puts the terminal back.
-fn run_on_screen(edit marks: List<Mark>) -> ui.Ending {
+fn run_on_screen(edit app: App) -> ui.Ending {
   (ending, received) = terminal.full_screen(time_to_stop, screen => with ScreenIo = screen.io() {
-    ui.run(edit marks, (edit draft, edit provider) => with ui.View = edit provider {
-      view.show(draft)
+    ui.run(edit app, (edit draft, edit provider) => with ui.View = edit provider {
+      view.show(edit draft)
     })
   })
 
@@ -29,15 +34,20 @@ fn run_on_screen(edit marks: List<Mark>) -> ui.Ending {
   ending
 }
 
+fn adjudicate(options: Options) -> ui.Ending {
+  var app = App.new(inputs.read_study(options.first.path(), options.second.path()))
+  run_on_screen(edit app) catch e { fail Refusal { message: "can't use the terminal: {e}" } }
+}
+
 fn main() -> u8 {
   options = cli.read<Options>("adjudicate") catch e { return cli.report(e) }
-  source = io.read_text(options.file.path()) catch e { return io.report(1, "adjudicate: {e}") }
-  var version = markup.read(source.char_list()) catch e {
-    return io.report(1, "adjudicate: line {e.line}: {e.problem.message}")
-  }
+  ending = adjudicate(options) catch e {
+    message = match e {
+      Refusal(refusal) => refusal.message
+      io.Error(failure) => failure.unquoted()
+    }
 
-  ending = run_on_screen(edit version.marks) catch e {
-    return io.report(1, "adjudicate: can't use the terminal: {e}")
+    return io.report(1, "adjudicate: {system.unquoted_line(message)}")
   }
 
   match ending {

@@ -1,9 +1,24 @@
 // These tests run the real main on a simulated machine.
 import extra/tui
-import server/scenarios { HostProcess, becomes_true, run_command, start_command }
+import server/scenarios { HostProcess, becomes_true, run_command, start_command, write_file }
+
+const command = "amina brian"
 
 fn with_study(scene: fn()) {
-  scenarios.run(main, autostart: false, files: [("matatu.txt", `Niaje {address|msee}`)], scene)
+  files: [(Str, [u8]); 4] = [
+    ("amina/matatu.txt", `{greeting|Niaje} {address|msee}, ni {adjective|noma sana}`),
+    ("brian/matatu.txt", `{greeting|Niaje} {noun|msee}, ni {adjective|noma} sana`),
+    ("amina/soko.txt", `Sasa {address|msee}`),
+    ("brian/soko.txt", `Sasa {noun|msee}`),
+  ]
+  scenarios.run(main, autostart: false, files: files, scene)
+}
+
+// Returns the message with which the program refuses to start.
+fn refusal(arguments: Str) -> Text {
+  ran = run_command(arguments)
+  expect ran.exit_code == 1
+  ran.stderr.trim().trim_prefix("adjudicate: ")
 }
 
 fn screen(process: HostProcess) -> Text {
@@ -23,17 +38,28 @@ fn quit(process: HostProcess) {
   expect process.wait_for_exit(5s) == 0
 }
 
-test "the marks are shown until q is pressed" with scenarios {
+test "the cases of every transcript are shown until q is pressed" with scenarios {
   with_study(() => {
-    process = start_command("matatu.txt", has_terminal: true)
-    press(process, "", "address (msee)")
+    write_file("amina/notes.doc", "This isn't a transcript.")
+    write_file("brian/._soko.txt", "Nor is this.")
+    process = start_command(command, has_terminal: true)
+    press(process, "", "all 3")
     quit(process)
   })
 }
 
-test "it says so if there's no terminal" with scenarios {
+test "folders that don't make a study are refused" with scenarios {
   with_study(() => {
-    ran = run_command("matatu.txt")
-    expect ran.exit_code == 1 and ran.stderr.contains("can't use the terminal")
+    expect refusal("amina amina/") == "FIRST and SECOND are the same folder"
+    expect refusal("amina chebet") == "chebet: no such file or folder"
+    write_file("brian/shule.txt", "Poa")
+    expect refusal(command) == "amina has no copy of shule.txt"
+    expect refusal("brian amina") == "amina has no copy of shule.txt"
+    write_file("amina/shule.txt", [0xff])
+    expect refusal(command).starts_with("amina/shule.txt: ")
   })
+}
+
+test "it says so if there's no terminal" with scenarios {
+  with_study(() => expect refusal(command).starts_with("can't use the terminal"))
 }

@@ -1,5 +1,6 @@
 // Helpers that make up transcripts for the other tests.
 import ./marks { Label, Mark }
+import ./study { Researchers, Study, Transcript }
 
 type Few = Int where 0 <= it <= 3
 
@@ -20,4 +21,11 @@ pub fn marks_from(steps: [Step]) -> List<Mark> {
   }
 
   made
+}
+
+pub fn researchers() -> Researchers { Researchers { first: "amina", second: "brian" } }
+
+// A study of one transcript, from the two researchers' files.
+pub fn study_of(first: Str, second: Str) -> Study {
+  Study.new(researchers(), [Transcript.new("t.txt", researchers(), first, second)])
 }

@@ -26,11 +26,14 @@ fn main() {
     input_permit: exec.any_input(),
   }
 
-  io.save("matatu.txt", `Niaje {address|msee}`)
-  :started(child) = exec.start("{program} matatu.txt", options) else panic("it didn't start")
+  io.make_folders("amina")
+  io.make_folders("brian")
+  io.save("amina/matatu.txt", `Niaje {address|msee}`)
+  io.save("brian/matatu.txt", `Niaje {noun|msee}`)
+  :started(child) = exec.start("{program} amina brian", options) else panic("it didn't start")
   terminal = Exec.stream(child, :input) else panic("it has no terminal")
   var screen = tui.Pane.new(80, 24, 0)
-  wait_for(terminal, edit screen, "address (msee)")
+  wait_for(terminal, edit screen, "kind       msee")
   terminal.add("q".bytes)
 
   // Read to the end, since it can't end while the terminal's buffer is full.

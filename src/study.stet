@@ -1,0 +1,128 @@
+// The two researchers' work on every transcript, lined up. A Study can't change once it's made, and
+// holds no rulings.
+import ./align { Dispute, Group, Side, align }
+import ./marks { Label, text_of }
+import ./markup { Version }
+
+pub data Researchers { first: Text, second: Text }
+
+pub fn Researchers.name(self, side: Side) -> Str {
+  match side {
+    :first => @first
+    :second => @second
+  }
+}
+
+// What's wrong with the user's files, in a sentence.
+pub data Refusal { message: Text }
+
+pub type Transcript {
+  pub readonly name: Text,
+  pub readonly text: List<Char>,
+  pub readonly groups: List<Group>,
+  line_ends: List<Size>,
+}
+
+// `first` and `second` are the contents of the two researchers' files.
+pub fn Transcript.new(name: Str, researchers: Researchers, first: Str, second: Str) -> Transcript {
+  one = read_version("{researchers.first}/{name}", first)
+  other = read_version("{researchers.second}/{name}", second)
+  if one.text != other.text { fail difference(name, researchers, one.text, other.text) }
+
+  var line_ends = List<Size>()
+  for at, char in one.text {
+    if char == '\n' { line_ends.push(at) }
+  }
+
+  Transcript { name, text: one.text, groups: align(one.marks, other.marks), line_ends }
+}
+
+// Lines count from 1.
+pub fn Transcript.line_at(self, at: Size) -> Size {
+  @line_ends.partition_point(end => end < at) + 1
+}
+
+pub fn Transcript.phrase(self, group: Group) -> Text { text_of(@text[group.start..group.end]) }
+
+fn read_version(file: Str, contents: Str) -> Version {
+  markup.read(with_plain_lines(contents).char_list()) catch e {
+    fail Refusal { message: "{file}, line {e.line}, column {e.column}: {e.problem.message}" }
+  }
+}
+
+// Two editors may save the same text with different line endings, or a byte-order mark.
+fn with_plain_lines(contents: Str) -> Text {
+  text = contents.trim_prefix("\u{feff}").replace("\r\n", "\n")
+  if text.is_empty() or text.ends_with("\n") { text } else { text + "\n" }
+}
+
+fn difference(name: Str, researchers: Researchers, one: [Char], other: [Char]) -> Refusal {
+  var at: Size = 0
+  while at < one.size and at < other.size and one[at] == other[at] { at += 1 }
+
+  (line, _) = markup.line_and_column(one, at)
+  Refusal {
+    message: "{name}, line {line}: the two copies differ in more than their marks. "
+      + "{researchers.first} has {excerpt(one, at)}, and {researchers.second} has {excerpt(other, at)}",
+  }
+}
+
+const excerpt_reach = 15
+
+fn excerpt(text: [Char], at: Size) -> Text {
+  if at == text.size { return "nothing more" }
+  before = text_of(text[..at].last_items(excerpt_reach))
+  after = text_of(text[at..].first_items(excerpt_reach))
+  "\"{before.cut_last('\n').1 else before}{after.cut('\n').0}\""
+}
+
+// A group that needs a ruling. `transcript` and `group` are positions in their lists.
+pub data Case { transcript: Size, group: Size, dispute: Dispute }
+
+// A position in a study's `cases`. The user sees it counted from 1.
+pub type CaseId = Size
+
+pub type Study {
+  pub readonly researchers: Researchers,
+  pub readonly transcripts: List<Transcript>,
+  // In reading order.
+  pub readonly cases: List<Case>,
+  // Each label that either researcher has used, sorted.
+  pub readonly labels: List<Label>,
+}
+
+pub fn Study.new(take researchers: Researchers, take transcripts: List<Transcript>) -> Study {
+  cases = cases_in(transcripts)
+  labels = labels_in(transcripts)
+  Study { researchers, transcripts, cases, labels }
+}
+
+fn cases_in(transcripts: [Transcript]) -> List<Case> {
+  var cases = List<Case>()
+  for t, transcript in transcripts {
+    for g, group in transcript.groups {
+      if group.dispute() is some(dispute) { cases.push(Case { transcript: t, group: g, dispute }) }
+    }
+  }
+
+  cases
+}
+
+fn labels_in(transcripts: [Transcript]) -> List<Label> {
+  var labels = Set<Label>()
+  for transcript in transcripts {
+    for group in transcript.groups {
+      for mark in group.first + group.second { labels.add(mark.label) }
+    }
+  }
+
+  labels.keys().sorted()
+}
+
+pub fn Study.transcript_of(self, id: CaseId) -> read Transcript {
+  @transcripts[@cases[id].transcript]
+}
+
+pub fn Study.group_of(self, id: CaseId) -> read Group {
+  @transcript_of(id).groups[@cases[id].group]
+}

@@ -1,0 +1,36 @@
+import ./samples { study_of }
+
+fn refusal(first: Str, second: Str) -> Text {
+  _ = study_of(first, second) catch e { return e.message }
+  "accepted"
+}
+
+test "the cases are the groups that aren't agreements" {
+  study = study_of("\{n|a} \{n|b}\n\{v|c d}", "\{n|a} \{adj|b}\n\{v|c} d")
+  expect study.cases == [
+    Case { transcript: 0, group: 1, dispute: :kind },
+    Case { transcript: 0, group: 2, dispute: :edges },
+  ]
+  expect study.labels == ["adj", "n", "v"]
+  expect study.transcripts[0].phrase(study.group_of(1)) == "c d"
+  expect [0, 3, 4].map(at => study.transcripts[0].line_at(at)) == [1, 1, 2]
+}
+
+test "copies that are spelled differently are refused, and neither is corrected" {
+  expect refusal("Sasa\nNi \{n|manze} tu\nPoa", "Sasa\nNi \{n|manzee} tu\nPoa")
+    == "t.txt, line 2: the two copies differ in more than their marks. "
+      + `amina has "Ni manze tu", and brian has "Ni manzee tu"`
+  expect refusal("Sasa\n", "Sasa\nPoa\n").ends_with(`amina has nothing more, and brian has "Poa"`)
+  expect refusal("Poa", "poa") != "accepted"
+}
+
+test "line endings and a byte-order mark aren't spelling" {
+  study = study_of("\u{feff}a\r\n\{n|b}\r\n", "a\n\{n|b}")
+  expect text_of(study.transcripts[0].text) == "a\nb\n" and study.cases.is_empty()
+}
+
+test "a mistake in the markup names the researcher's file" {
+  expect refusal("a b", `a {n|b`) == "brian/t.txt, line 1, column 3: this mark is never closed"
+}
+
+test "an empty transcript has no cases" { expect study_of("", "").cases.is_empty() }

@@ -1,0 +1,59 @@
+// A Session runs the view with no terminal.
+import ./samples { study_of }
+
+const right = "\x1b[C"
+const left = "\x1b[D"
+const down = "\x1b[B"
+
+const by_amina = """
+  KEVO: \{greeting|Niaje} \{address|msee}, Oti \{idiom|alikula fare yangu}.
+  SHIKO: Ni \{adjective|noma sana}. Wacha tu\{loan|chill}.
+  KEVO: \{address|Msee}, sina doo.
+  """
+
+const by_brian = """
+  KEVO: \{greeting|Niaje} \{noun|msee}, Oti \{verb|alikula} \{loan|fare} yangu.
+  SHIKO: Ni \{adjective|noma} sana. Wacha \{loan|tuchill}.
+  KEVO: \{noun|Msee}, sina \{money|doo}.
+  """
+
+fn new_app() -> App {
+  App.new(study_of(by_amina, by_brian) catch e { panic("{e.message}") })
+}
+
+fn render(edit session: ui.Session, edit app: App) -> tui.Frame {
+  session.render((edit provider) => with ui.View = edit provider { show(edit app) })
+}
+
+// Returns the text on the screen after these keys are typed.
+fn type_keys(edit app: App, keys: Str) -> Text {
+  var session = ui.Session.new((80, 24))
+  session.send_keys(keys, uses_alt: false)
+  render(edit session, edit app).text()
+}
+
+fn screen_after(keys: Str) -> Text {
+  var app = new_app()
+  type_keys(edit app, keys)
+}
+
+fn app_after(keys: Str) -> App {
+  var app = new_app()
+  _ = type_keys(edit app, keys)
+  app
+}
+
+test "the queue lists each case with what's disputed" {
+  screen = screen_after("")
+  expect screen.contains("kind       msee") and screen.contains("edges+kind alikula fare yangu")
+  expect screen.contains("edges      tuchill") and screen.contains("one only   doo")
+  expect ["all 6", "edges 2", "kind 2", "edges+kind 1", "one only 1"].all(
+    tab => screen.contains(tab)
+  )
+}
+
+test "Left and Right choose one kind of dispute" {
+  expect app_after(right).queue.value == [2, 3]
+  expect app_after(right + right + down).selected() == 4
+  expect app_after(right + left).queue.size == 6
+}
