@@ -86,10 +86,10 @@ fn place(edit groups: List<Group>, side: Side, mark: Mark) {
 }
 
 pub table Dispute | title: Str   | meaning: Str {
-  edges           | "edges"      | "same kind, different edges"
-  kind            | "kind"       | "same edges, different kind"
-  edges_and_kind  | "edges+kind" | "different edges and kind"
-  one_sided       | "one only"   | "marked by only one"
+  edges           | "edges"      | "Same kind, different edges"
+  kind            | "kind"       | "Same edges, different kind"
+  edges_and_kind  | "edges+kind" | "Different edges and kind"
+  one_sided       | "one only"   | "Marked by only one"
 }
 
 // Returns none if the group is an agreement. Any other group is a case.

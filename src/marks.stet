@@ -24,3 +24,11 @@ pub fn text_of(chars: [Char]) -> Text {
   for char in chars { text.push_char(char) }
   text
 }
+
+// Returns the marks in one line, as in "verb (alikula) + loan (fare)".
+pub fn describe(marks: [Mark]) -> Text {
+  if marks.is_empty() { return "unmarked" }
+  marks.map(mark => "{mark.label} ({in_one_line(mark.phrase)})").join(" + ")
+}
+
+pub fn in_one_line(phrase: Str) -> Text { phrase.words().list().join(" ") }

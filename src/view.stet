@@ -1,8 +1,10 @@
 // What the screen shows, and what each key does.
 import extra/term_ui as ui
 import extra/tui { Style }
-import ./align { Dispute }
+import ./align { Dispute, Group }
 import ./app { App }
+import ./marks
+import ./passage { Track }
 import ./study { CaseId }
 
 const filters: [Dispute?; 5] = [none, :edges, :kind, :edges_and_kind, :one_sided]
@@ -10,7 +12,10 @@ const filters: [Dispute?; 5] = [none, :edges, :kind, :edges_and_kind, :one_sided
 // This runs again after every key, so it changes the state only inside a handler.
 pub fn show(edit app: App) {
   filter_tabs(edit app)
+  case_panel(app)
   queue_panel(edit app)
+  if ui.is_pressed(:char('[')) { app.read_back() }
+  if ui.is_pressed(:char(']')) { app.read_on() }
   if ui.is_pressed(:char('q'), help: "quit") { ui.quit() }
   ui.key_help()
 }
@@ -27,8 +32,58 @@ fn filter_tabs(edit app: App) {
   if chosen != current { app.set_filter(filters[chosen]) }
 }
 
+fn case_panel(app: App) {
+  id = app.selected() else return ui.panel(
+    "",
+    height: :fill,
+    padding: (1, 0),
+    () => ui.text("There are no cases here."),
+  )
+
+  transcript = app.study.transcript_of(id)
+  group = app.study.group_of(id)
+  tracks = tracks_of(app, id)
+  title = "Case {id + 1}: {transcript.name}, line {transcript.line_at(group.start)}"
+  ui.panel(title, height: :fill, padding: (1, 0), () => {
+    ui.label(heading(app, id), style: Style { bold: true })
+    ui.canvas((edit frame) => passage.draw(edit frame, transcript, tracks, app.focus))
+    ui.separator()
+    for track in tracks { track_row(track) }
+  })
+}
+
+fn tracks_of(app: App, id: CaseId) -> List<Track> {
+  group = app.study.group_of(id)
+  researchers = app.study.researchers
+  [
+    Track { title: "1 {researchers.first}", marks: group.first, style: Style { color: :cyan } },
+    Track { title: "2 {researchers.second}", marks: group.second, style: Style { color: :yellow } },
+  ]
+}
+
+fn track_row(track: Track) {
+  ui.row(gap: 1, () => {
+    ui.label(track.title, style: track.style, width: :fixed(10))
+    ui.label(marks.describe(track.marks), style: track.style, width: :fill)
+  })
+}
+
+fn heading(app: App, id: CaseId) -> Text {
+  meaning = app.study.cases[id].dispute.meaning
+  if shape(app.study.group_of(id)) is some(words) { "{meaning}: {words}" } else { meaning }
+}
+
+fn shape(group: Group) -> Text? {
+  match (group.first.size, group.second.size) {
+    (0..=1, 0..=1) => none
+    (1, many) => "one phrase against {many} parts"
+    (many, 1) => "{many} parts against one phrase"
+    (some_marks, others) => "{some_marks} marks against {others}"
+  }
+}
+
 fn queue_panel(edit app: App) {
-  ui.panel("Queue", width: :fill, height: :fill, () => {
+  ui.panel("Queue", width: :fill, height: :percent(34), () => {
     row = ui.list("queue", app.queue.size, app.row, at => queue_row(app, app.queue[at]))
     if row != app.row { app.select(row) }
   })
@@ -39,6 +94,6 @@ fn queue_row(app: App, id: CaseId) {
   phrase = app.study.transcript_of(id).phrase(app.study.group_of(id))
   ui.row(gap: 1, () => {
     ui.label(dispute.title, style: Style { dim: true }, width: :fixed(10))
-    ui.label(phrase.replace("\n", " "), width: :fill)
+    ui.label(marks.in_one_line(phrase), width: :fill)
   })
 }

@@ -57,3 +57,23 @@ test "Left and Right choose one kind of dispute" {
   expect app_after(right + right + down).selected() == 4
   expect app_after(right + left).queue.size == 6
 }
+
+test "a case shows both versions under the transcript" {
+  screen = screen_after(down)
+  expect screen.contains("Case 2: t.txt, line 1")
+  expect screen.contains("Different edges and kind: one phrase against 2 parts")
+  expect screen.contains("1 amina    idiom (alikula fare yangu)")
+  expect screen.contains("2 brian    verb (alikula) + loan (fare)")
+  expect screen_after("\x1b[F").contains("1 amina    unmarked")
+}
+
+test "] and [ read along the transcript, and another case starts at its own words" {
+  start = new_app().focus
+  expect app_after("]").focus > start and app_after("][[").focus < start
+  expect app_after("]]" + down).focus == app_after(down).focus
+}
+
+test "a study with no cases says so" {
+  var app = App.new(study_of(by_amina, by_amina))
+  expect type_keys(edit app, "[]" + down).contains("There are no cases here.")
+}
