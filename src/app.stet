@@ -1,25 +1,33 @@
 // The state of the interface, and what the user can do to it. It uses no ports.
 import ./align { Dispute }
+import ./docket { Docket, Ruling }
 import ./passage
 import ./study { CaseId, Study }
 
+// What a case's ruling was before it changed.
+type Change { id: CaseId, before: Ruling? }
+
 // The whole of an App is copied at each key, so whatever is large is Frozen.
 pub type App {
-  pub readonly study: Frozen<Study>,
+  pub readonly docket: Frozen<Docket>,
   // The one kind of dispute that the queue shows, or none for all of them.
   pub readonly filter: Dispute? = none,
   pub readonly queue: Frozen<List<CaseId>>,
   pub readonly row: Size = 0,
   // The position in the selected case's transcript that the screen is centered on.
   pub readonly focus: Size = 0,
+  // What the last key did, or why it did nothing.
+  pub notice: Text = "",
+  changes: Frozen<List<Change>> = Frozen.of([]),
 }
 
-pub fn App.new(take study: Study) -> App {
-  queue = Frozen.of(queue_for(study, none))
-  var app = App { study: Frozen.of(study), queue }
-  app.select(0)
+pub fn App.new(take docket: Docket) -> App {
+  var app = App { docket: Frozen.of(docket), queue: Frozen.of([]) }
+  app.set_filter(none)
   app
 }
+
+pub fn App.study(self) -> read Study { @docket.study.value }
 
 fn queue_for(study: Study, filter: Dispute?) -> List<CaseId> {
   var queue = List<CaseId>()
@@ -36,21 +44,78 @@ pub fn App.selected(self) -> CaseId? { @queue.get(@row) }
 pub fn App.select(edit self, row: Size) {
   @row = row
   id = @selected() else return
-  @focus = @study.group_of(id).start
+  @focus = @study().group_of(id).start
 }
 
 pub fn App.read_on(edit self) {
   id = @selected() else return
-  @focus = passage.next_row(@study.transcript_of(id).text, @focus)
+  @focus = passage.next_row(@study().transcript_of(id).text, @focus)
 }
 
 pub fn App.read_back(edit self) {
   id = @selected() else return
-  @focus = passage.previous_row(@study.transcript_of(id).text, @focus)
+  @focus = passage.previous_row(@study().transcript_of(id).text, @focus)
 }
 
 pub fn App.set_filter(edit self, filter: Dispute?) {
   @filter = filter
-  @queue = Frozen.of(queue_for(@study, filter))
-  @select(0)
+  @queue = Frozen.of(queue_for(@study(), filter))
+  @select(@open_row_from(0) else 0)
+}
+
+// Looks down the queue from this row, and then from the top.
+fn App.open_row_from(self, row: Size) -> Size? {
+  for step in 0..@queue.size {
+    at = (row + step) % @queue.size
+    if not @docket.rulings.has(@queue[at]) { return at }
+  }
+
+  none
+}
+
+pub fn App.next_open(edit self) {
+  row = @open_row_from(@row + 1)
+  if row is none { @notice = "Every case in this list has a ruling." }
+  @select(row else @row)
+}
+
+// Rules on the selected case, and moves on to the next one that's open.
+pub fn App.rule(edit self, ruling: Ruling) {
+  id = @selected() else return
+  @change(id, ruling)
+  @notice = "Case {id + 1}: {@verdict(ruling)}."
+  @next_open()
+}
+
+pub fn App.reopen(edit self) {
+  id = @selected() else return
+  if not @docket.rulings.has(id) { return }
+  @change(id, none)
+  @notice = "Case {id + 1} is open again."
+}
+
+fn App.change(edit self, id: CaseId, ruling: Ruling?) {
+  change = Change { id, before: @docket.rulings.get(id) }
+  @docket.edit_value(docket => docket.rule(id, ruling))
+  @changes.edit_value(changes => changes.push(change))
+}
+
+pub fn App.undo(edit self) {
+  change = @changes.edit_value(changes => changes.pop()) else {
+    @notice = "There's nothing to undo."
+    return
+  }
+
+  @docket.edit_value(docket => docket.rule(change.id, change.before))
+  if not @queue.has(change.id) { @set_filter(none) }
+  @select(@queue.find(change.id) else panic("every case is in the unfiltered queue"))
+  @notice = "Undid the last change to case {change.id + 1}."
+}
+
+pub fn App.verdict(self, ruling: Ruling) -> Text {
+  match ruling {
+    :first => "{@study().researchers.first}'s version"
+    :second => "{@study().researchers.second}'s version"
+    :both => "both are valid"
+  }
 }

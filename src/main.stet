@@ -6,6 +6,7 @@ import system
 import terminal
 import extra/term_ui as ui
 import ./app { App }
+import ./docket { Docket }
 import ./inputs
 import ./study { Refusal }
 import ./view
@@ -35,7 +36,8 @@ fn run_on_screen(edit app: App) -> ui.Ending {
 }
 
 fn adjudicate(options: Options) -> ui.Ending {
-  var app = App.new(inputs.read_study(options.first.path(), options.second.path()))
+  study = inputs.read_study(options.first.path(), options.second.path())
+  var app = App.new(Docket.new(study))
   run_on_screen(edit app) catch e { fail Refusal { message: "can't use the terminal: {e}" } }
 }
 

@@ -3,26 +3,52 @@ import extra/term_ui as ui
 import extra/tui { Style }
 import ./align { Dispute, Group }
 import ./app { App }
+import ./docket { Ruling }
 import ./marks
 import ./passage { Track }
 import ./study { CaseId }
 
 const filters: [Dispute?; 5] = [none, :edges, :kind, :edges_and_kind, :one_sided]
 
+const first_style = Style { color: :cyan }
+const second_style = Style { color: :yellow }
+const ruled_style = Style { color: :green }
+
 // This runs again after every key, so it changes the state only inside a handler.
 pub fn show(edit app: App) {
-  filter_tabs(edit app)
+  ui.intercept_keys(_ => {
+    app.notice.clear()
+    false
+  })
+
+  ui.row(() => {
+    filter_tabs(edit app)
+    ui.spacer()
+    ui.label("{app.docket.rulings.size} of {app.study().cases.size} ruled ", style: ruled_style)
+  })
+
   case_panel(app)
   queue_panel(edit app)
+  queue_keys(edit app)
+  ui.label(app.notice, style: Style { bold: true })
+  ui.key_help()
+}
+
+fn queue_keys(edit app: App) {
+  if ui.is_pressed(:char('1'), help: app.study().researchers.first) { app.rule(:first) }
+  if ui.is_pressed(:char('2'), help: app.study().researchers.second) { app.rule(:second) }
+  if ui.is_pressed(:char('b'), help: "both") { app.rule(:both) }
+  if ui.is_pressed(:char('u'), help: "undo") { app.undo() }
+  if ui.is_pressed(:char('x')) { app.reopen() }
+  if ui.is_pressed(:char('n')) { app.next_open() }
   if ui.is_pressed(:char('[')) { app.read_back() }
   if ui.is_pressed(:char(']')) { app.read_on() }
   if ui.is_pressed(:char('q'), help: "quit") { ui.quit() }
-  ui.key_help()
 }
 
 fn filter_tabs(edit app: App) {
   titles = filters.map(filter => {
-    count = app.study.cases.count(case => filter is none or filter == case.dispute)
+    count = app.study().cases.count(case => filter is none or filter == case.dispute)
     "{filter?.title else "all"} {count}"
   })
 
@@ -40,12 +66,20 @@ fn case_panel(app: App) {
     () => ui.text("There are no cases here."),
   )
 
-  transcript = app.study.transcript_of(id)
-  group = app.study.group_of(id)
+  transcript = app.study().transcript_of(id)
+  group = app.study().group_of(id)
   tracks = tracks_of(app, id)
   title = "Case {id + 1}: {transcript.name}, line {transcript.line_at(group.start)}"
   ui.panel(title, height: :fill, padding: (1, 0), () => {
-    ui.label(heading(app, id), style: Style { bold: true })
+    ui.row(gap: 2, () => {
+      ui.label(heading(app, id), style: Style { bold: true }, width: :fill)
+      if app.docket.rulings.get(id) is some(ruling) {
+        ui.label("Ruled: {app.verdict(ruling)}", style: ruled_style)
+      } else {
+        ui.label("Open")
+      }
+    })
+
     ui.canvas((edit frame) => passage.draw(edit frame, transcript, tracks, app.focus))
     ui.separator()
     for track in tracks { track_row(track) }
@@ -53,11 +87,11 @@ fn case_panel(app: App) {
 }
 
 fn tracks_of(app: App, id: CaseId) -> List<Track> {
-  group = app.study.group_of(id)
-  researchers = app.study.researchers
+  group = app.study().group_of(id)
+  researchers = app.study().researchers
   [
-    Track { title: "1 {researchers.first}", marks: group.first, style: Style { color: :cyan } },
-    Track { title: "2 {researchers.second}", marks: group.second, style: Style { color: :yellow } },
+    Track { title: "1 {researchers.first}", marks: group.first, style: first_style },
+    Track { title: "2 {researchers.second}", marks: group.second, style: second_style },
   ]
 }
 
@@ -69,8 +103,8 @@ fn track_row(track: Track) {
 }
 
 fn heading(app: App, id: CaseId) -> Text {
-  meaning = app.study.cases[id].dispute.meaning
-  if shape(app.study.group_of(id)) is some(words) { "{meaning}: {words}" } else { meaning }
+  meaning = app.study().cases[id].dispute.meaning
+  if shape(app.study().group_of(id)) is some(words) { "{meaning}: {words}" } else { meaning }
 }
 
 fn shape(group: Group) -> Text? {
@@ -90,10 +124,19 @@ fn queue_panel(edit app: App) {
 }
 
 fn queue_row(app: App, id: CaseId) {
-  dispute = app.study.cases[id].dispute
-  phrase = app.study.transcript_of(id).phrase(app.study.group_of(id))
+  dispute = app.study().cases[id].dispute
+  phrase = app.study().transcript_of(id).phrase(app.study().group_of(id))
   ui.row(gap: 1, () => {
+    ui.label(ruling_sign(app.docket.rulings.get(id)), style: ruled_style, width: :fixed(1))
     ui.label(dispute.title, style: Style { dim: true }, width: :fixed(10))
     ui.label(marks.in_one_line(phrase), width: :fill)
   })
+}
+
+// The key that made the ruling.
+table ruling_sign(ruling: Ruling?) -> Str {
+  none          => "·"
+  some(:first)  => "1"
+  some(:second) => "2"
+  some(:both)   => "b"
 }

@@ -1,8 +1,10 @@
 // A Session runs the view with no terminal.
+import ./docket { Docket }
 import ./samples { study_of }
 
 const right = "\x1b[C"
 const left = "\x1b[D"
+const up = "\x1b[A"
 const down = "\x1b[B"
 
 const by_amina = """
@@ -18,7 +20,7 @@ const by_brian = """
   """
 
 fn new_app() -> App {
-  App.new(study_of(by_amina, by_brian) catch e { panic("{e.message}") })
+  App.new(Docket.new(study_of(by_amina, by_brian) catch e { panic("{e.message}") }))
 }
 
 fn render(edit session: ui.Session, edit app: App) -> tui.Frame {
@@ -74,6 +76,32 @@ test "] and [ read along the transcript, and another case starts at its own word
 }
 
 test "a study with no cases says so" {
-  var app = App.new(study_of(by_amina, by_amina))
-  expect type_keys(edit app, "[]" + down).contains("There are no cases here.")
+  var app = App.new(Docket.new(study_of(by_amina, by_amina)))
+  expect type_keys(edit app, "[]12bxun" + down).contains("There are no cases here.")
+}
+
+fn rulings_after(keys: Str) -> List<(CaseId, Ruling)> {
+  app_after(keys).docket.rulings.map((id, ruling) => (id, ruling))
+}
+
+test "1, 2 and b rule on a case, and move to the next open one" {
+  expect rulings_after("12b") == [(0, :first), (1, :second), (2, :both)]
+  expect rulings_after(right + right + "12") == [(0, :first), (4, :second)]
+  expect app_after(down + "11111").selected() == 0
+  expect screen_after("2").contains("Case 1: brian's version.")
+  expect screen_after("2" + up).contains("Ruled: brian's version")
+  expect screen_after("111111").contains("Every case in this list has a ruling.")
+  expect screen_after("111111").contains("6 of 6 ruled")
+}
+
+test "x opens a case again, and n finds it" {
+  expect rulings_after("12" + up + "x") == [(0, :first)]
+  expect app_after("111" + up + up + "xn").selected() == 3
+}
+
+test "u undoes each change in turn, and shows its case" {
+  expect rulings_after("1" + up + "2" + up + "xu") == [(0, :second)]
+  expect rulings_after("1" + up + "2" + up + "xuu") == [(0, :first)]
+  expect app_after("1" + right + "u").selected() == 0
+  expect screen_after("1uu").contains("There's nothing to undo.")
 }
