@@ -7,6 +7,9 @@ import ./study { CaseId, Study }
 // What a case's ruling was before it changed.
 type Change { id: CaseId, before: Ruling? }
 
+// Whether the rulings are on the disk. `failed` says why not.
+pub type Saving = saved | due | failed(Text)
+
 // The whole of an App is copied at each key, so whatever is large is Frozen.
 pub type App {
   pub readonly docket: Frozen<Docket>,
@@ -18,12 +21,18 @@ pub type App {
   pub readonly focus: Size = 0,
   // What the last key did, or why it did nothing.
   pub notice: Text = "",
+  pub saving: Saving = :saved,
   changes: Frozen<List<Change>> = Frozen.of([]),
 }
 
 pub fn App.new(take docket: Docket) -> App {
   var app = App { docket: Frozen.of(docket), queue: Frozen.of([]) }
   app.set_filter(none)
+  if app.docket.set_aside.size > 0 {
+    app.notice = "Set aside {app.docket.set_aside.size.with_noun("ruling", "rulings")}, "
+      + "because the researchers' files have changed."
+  }
+
   app
 }
 
@@ -96,8 +105,13 @@ pub fn App.reopen(edit self) {
 
 fn App.change(edit self, id: CaseId, ruling: Ruling?) {
   change = Change { id, before: @docket.rulings.get(id) }
-  @docket.edit_value(docket => docket.rule(id, ruling))
+  @set_ruling(id, ruling)
   @changes.edit_value(changes => changes.push(change))
+}
+
+fn App.set_ruling(edit self, id: CaseId, ruling: Ruling?) {
+  @docket.edit_value(docket => docket.rule(id, ruling))
+  @saving = :due
 }
 
 pub fn App.undo(edit self) {
@@ -106,7 +120,7 @@ pub fn App.undo(edit self) {
     return
   }
 
-  @docket.edit_value(docket => docket.rule(change.id, change.before))
+  @set_ruling(change.id, change.before)
   if not @queue.has(change.id) { @set_filter(none) }
   @select(@queue.find(change.id) else panic("every case is in the unfiltered queue"))
   @notice = "Undid the last change to case {change.id + 1}."

@@ -1,4 +1,4 @@
-// adjudicate FIRST SECOND
+// adjudicate FIRST SECOND OUT
 import cli
 import io
 import screen_io { ScreenIo }
@@ -6,8 +6,9 @@ import system
 import terminal
 import extra/term_ui as ui
 import ./app { App }
-import ./docket { Docket }
 import ./inputs
+import ./outputs
+import ./saved
 import ./study { Refusal }
 import ./view
 
@@ -15,18 +16,35 @@ import ./view
 data Options {
   first: cli.File,   // one researcher's folder of .txt files, marked as {label|phrase}
   second: cli.File,  // the other researcher's folder, with the same transcripts
+  out: cli.File,     // the folder for the rulings and the results
 }
 
-Options is cli.Cli { first as "FIRST", second as "SECOND" }
+Options is cli.Cli { first as "FIRST", second as "SECOND", out as "OUT" }
 
 // How long the program has to finish after a signal such as SIGTERM.
 const time_to_stop = 5s
 
+// After a failure the work goes on, and the next change tries again.
+fn save_if_due(edit app: App, out: Path) {
+  if app.saving is not :due { return }
+  app.saving = :saved
+  outputs.save_rulings(out, app.docket) catch e { app.saving = :failed(e.unquoted()) }
+}
+
+fn save_at_exit(app: App, out: Path) {
+  if app.saving is :saved { return }
+  outputs.save_rulings(out, app.docket) catch e {
+    Console.print(saved.encode(app.docket))
+    fail Refusal { message: "can't save the rulings, so they're printed above: {e.unquoted()}" }
+  }
+}
+
 // Takes over the terminal, runs the view until it ends, and then puts the terminal back.
-fn run_on_screen(edit app: App) -> ui.Ending {
+fn run_on_screen(edit app: App, out: Path) -> ui.Ending {
   (ending, received) = terminal.full_screen(time_to_stop, screen => with ScreenIo = screen.io() {
     ui.run(edit app, (edit draft, edit provider) => with ui.View = edit provider {
       view.show(edit draft)
+      save_if_due(edit draft, out)
     })
   })
 
@@ -36,9 +54,21 @@ fn run_on_screen(edit app: App) -> ui.Ending {
 }
 
 fn adjudicate(options: Options) -> ui.Ending {
-  study = inputs.read_study(options.first.path(), options.second.path())
-  var app = App.new(Docket.new(study))
-  run_on_screen(edit app) catch e { fail Refusal { message: "can't use the terminal: {e}" } }
+  (first, second, out) = (options.first.path(), options.second.path(), options.out.path())
+  study = inputs.read_study(first, second)
+  if io.is_within(out, first) or io.is_within(out, second) {
+    fail Refusal { message: "OUT can't be inside a researcher's folder" }
+  }
+
+  _lock = outputs.lock(out)
+  var app = App.new(outputs.read_rulings(out, study))
+  ending = run_on_screen(edit app, out) catch e {
+    save_at_exit(app, out)
+    fail Refusal { message: "can't use the terminal: {e}" }
+  }
+
+  save_at_exit(app, out)
+  ending
 }
 
 fn main() -> u8 {

@@ -1,8 +1,10 @@
 // These tests run the real main on a simulated machine.
 import extra/tui
-import server/scenarios { HostProcess, becomes_true, run_command, start_command, write_file }
+import server/scenarios {
+  HostProcess, becomes_true, main_host, read_file, run_command, start_command, write_file,
+}
 
-const command = "amina brian"
+const command = "amina brian out"
 
 fn with_study(scene: fn()) {
   files: [(Str, [u8]); 4] = [
@@ -33,6 +35,12 @@ fn press(process: HostProcess, keys: Str, expected: Str) {
   expect becomes_true(5s, () => screen(process).contains(expected))
 }
 
+fn start(expected: Str) -> HostProcess {
+  process = start_command(command, has_terminal: true)
+  press(process, "", expected)
+  process
+}
+
 fn quit(process: HostProcess) {
   process.type_text("q")
   expect process.wait_for_exit(5s) == 0
@@ -42,19 +50,17 @@ test "the cases of every transcript are shown until q is pressed" with scenarios
   with_study(() => {
     write_file("amina/notes.doc", "This isn't a transcript.")
     write_file("brian/._soko.txt", "Nor is this.")
-    process = start_command(command, has_terminal: true)
-    press(process, "", "all 3")
-    quit(process)
+    quit(start("all 3"))
   })
 }
 
 test "folders that don't make a study are refused" with scenarios {
   with_study(() => {
-    expect refusal("amina amina/") == "FIRST and SECOND are the same folder"
-    expect refusal("amina chebet") == "chebet: no such file or folder"
+    expect refusal("amina amina/ out") == "FIRST and SECOND are the same folder"
+    expect refusal("amina chebet out") == "chebet: no such file or folder"
     write_file("brian/shule.txt", "Poa")
     expect refusal(command) == "amina has no copy of shule.txt"
-    expect refusal("brian amina") == "amina has no copy of shule.txt"
+    expect refusal("brian amina out") == "amina has no copy of shule.txt"
     write_file("amina/shule.txt", [0xff])
     expect refusal(command).starts_with("amina/shule.txt: ")
   })
@@ -62,4 +68,68 @@ test "folders that don't make a study are refused" with scenarios {
 
 test "it says so if there's no terminal" with scenarios {
   with_study(() => expect refusal(command).starts_with("can't use the terminal"))
+}
+
+test "a ruling that's been shown survives however the program ends" with scenarios {
+  with_study(() => {
+    process = start("0 of 3 ruled")
+    press(process, "1b", "2 of 3 ruled")
+    process.signal(each(:kill, :term, :hup))
+    _ = process.wait_for_exit(10s)
+    press(start("2 of 3 ruled"), "", "Case 3: soko.txt")
+  })
+}
+
+test "rulings that are typed just before q or Ctrl-C are saved" with scenarios {
+  with_study(() => {
+    (key, code) = each(("q", 0), ("\x03", 130))
+    process = start("0 of 3 ruled")
+    process.type_text("122u{key}")
+    expect process.wait_for_exit(5s) == code
+    quit(start("2 of 3 ruled"))
+  })
+}
+
+test "a second copy is kept out until the first has quit" with scenarios {
+  with_study(() => {
+    process = start("0 of 3 ruled")
+    expect refusal(command) == "another copy of the program is using OUT"
+    press(process, "1", "1 of 3 ruled")
+    quit(process)
+    quit(start("1 of 3 ruled"))
+  })
+}
+
+test "a full disk is reported at once, and the rulings are printed at the end" with scenarios {
+  with_study(() => {
+    process = start("0 of 3 ruled")
+    main_host().edit_disk(disk => disk.free_bytes = 0)
+    press(process, "b", "Not saved")
+    process.type_text("q")
+    expect process.wait_for_exit(5s) == 1 and process.stdout().contains(`"ruling": "both"`)
+  })
+}
+
+test "rulings that can't be used are left alone" with scenarios {
+  with_study(() => {
+    process = start("0 of 3 ruled")
+    press(process, "1", "1 of 3 ruled")
+    quit(process)
+    expect refusal("brian amina out")
+      == "rulings.json was made with amina as FIRST and brian as SECOND"
+
+    write_file("amina/matatu.txt", "Niaje msee, ni noma sana")
+    quit(start("Set aside 1 ruling, because"))
+
+    write_file("out/rulings.json", "shopping list")
+    expect refusal(command).starts_with("rulings.json is damaged")
+    expect read_file("out/rulings.json") == "shopping list"
+  })
+}
+
+test "nothing is written in a researcher's folder" with scenarios {
+  with_study(() => {
+    out = each("amina", "brian/results")
+    expect refusal("amina brian {out}") == "OUT can't be inside a researcher's folder"
+  })
 }

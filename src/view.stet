@@ -30,6 +30,10 @@ pub fn show(edit app: App) {
   case_panel(app)
   queue_panel(edit app)
   queue_keys(edit app)
+  if app.saving is :failed(reason) {
+    ui.label("Not saved: {reason}", style: Style { color: :red, bold: true })
+  }
+
   ui.label(app.notice, style: Style { bold: true })
   ui.key_help()
 }

@@ -30,7 +30,7 @@ fn main() {
   io.make_folders("brian")
   io.save("amina/matatu.txt", `Niaje {address|msee}`)
   io.save("brian/matatu.txt", `Niaje {noun|msee}`)
-  :started(child) = exec.start("{program} amina brian", options) else panic("it didn't start")
+  :started(child) = exec.start("{program} amina brian out", options) else panic("it didn't start")
   terminal = Exec.stream(child, :input) else panic("it has no terminal")
   var screen = tui.Pane.new(80, 24, 0)
   wait_for(terminal, edit screen, "kind       msee")

@@ -1,0 +1,25 @@
+// The folder OUT, which is the only place that the program writes to.
+import io
+import ./docket { Docket }
+import ./saved
+import ./study { Refusal, Study }
+
+// Two copies of the program would each save over the other's rulings, so only one may hold OUT.
+pub fn lock(out: Path) -> io.Lock {
+  io.make_folders(out)
+  io.lock("{out}/", 0s) catch io.Error { reason: :busy, .. } {
+    fail Refusal { message: "another copy of the program is using OUT" }
+  }
+}
+
+pub fn read_rulings(out: Path, take study: Study) -> Docket {
+  contents = io.read("{out}/rulings.json") catch io.Error { reason: :missing, .. } {
+    return Docket.new(study)
+  }
+
+  saved.decode(study, contents)
+}
+
+pub fn save_rulings(out: Path, docket: Docket) {
+  io.save("{out}/rulings.json", saved.encode(docket))
+}

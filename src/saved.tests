@@ -1,0 +1,38 @@
+import ./samples { study_of }
+
+const by_amina = `{address|msee} ni {adjective|noma sana}`
+const by_brian = `{noun|msee} ni {adjective|noma} sana`
+
+fn two_rulings() -> Text {
+  var docket = Docket.new(study_of(by_amina, by_brian))
+  docket.rule(1, :both)
+  docket.rule(0, :second)
+  encode(docket)
+}
+
+test "rulings are read back in the order they were made" {
+  docket = decode(study_of(by_amina, by_brian), two_rulings())
+  expect docket.rulings.keys() == [1, 0] and docket.rulings.values() == [:both, :second]
+  expect docket.set_aside.is_empty()
+}
+
+test "a ruling is set aside while its case's label, edges or words are different" {
+  (was, now) = each(("address", "noun2"), ("msee}", "mse}e"), ("msee", "buda"))
+  changed = decode(study_of(by_amina.replace(was, now), by_brian.replace(was, now)), two_rulings())
+  expect changed.rulings.keys() == [1] and changed.set_aside.size == 1
+
+  put_back = decode(study_of(by_amina, by_brian), encode(changed))
+  expect put_back.rulings.values() == [:both, :second] and put_back.set_aside.is_empty()
+}
+
+test "a ruling doesn't follow its phrase to another place" {
+  moved = decode(study_of("eh {by_amina}", "eh {by_brian}"), two_rulings())
+  expect moved.rulings.is_empty() and moved.set_aside.size == 2
+}
+
+test "a damaged file is refused or read, and never loses a ruling" (at: u16, byte: u8) {
+  var contents = two_rulings().into_bytes()
+  contents[at % contents.size] = byte
+  docket = decode(study_of(by_amina, by_brian), contents) catch Refusal(_) { return }
+  expect docket.rulings.size + docket.set_aside.size == 2
+}
