@@ -22,6 +22,13 @@ spec fn cuts(at: Int, marks: [Mark]) -> Bool {
 
 pub type Side = first | second
 
+pub fn Group.marks_of(self, side: Side) -> [Mark] {
+  match side {
+    :first => @first
+    :second => @second
+  }
+}
+
 fn Group.new(side: Side, mark: Mark) -> Group {
   match side {
     :first => Group { start: mark.start, end: mark.end, first: [mark], second: [] }

@@ -1,6 +1,7 @@
 // The state of the interface, and what the user can do to it. It uses no ports.
-import ./align { Dispute }
+import ./align { Dispute, Side }
 import ./docket { Docket, Ruling }
+import ./draft { Direction, Draft, Stride }
 import ./passage
 import ./study { CaseId, Study }
 
@@ -19,6 +20,8 @@ pub type App {
   pub readonly row: Size = 0,
   // The position in the selected case's transcript that the screen is centered on.
   pub readonly focus: Size = 0,
+  // The selected case's marks, while they're being adjusted.
+  pub draft: Draft? = none,
   // What the last key did, or why it did nothing.
   pub notice: Text = "",
   pub saving: Saving = :saved,
@@ -131,5 +134,48 @@ pub fn App.verdict(self, ruling: Ruling) -> Text {
     :first => "{@study().researchers.first}'s version"
     :second => "{@study().researchers.second}'s version"
     :both => "both are valid"
+    :adjusted(marks) => if marks.is_empty() { "no expression" } else { "adjusted" }
   }
+}
+
+// Starts from the case's ruling if that has one reading, and otherwise from a version with marks.
+pub fn App.start_draft(edit self) {
+  id = @selected() else return
+  group = @study().group_of(id)
+  marks = match @docket.rulings.get(id) {
+    some(:adjusted(adjusted)) if not adjusted.is_empty() => adjusted
+    some(:second) if not group.second.is_empty() => group.second
+    else => if group.first.is_empty() { group.second } else { group.first }
+  }
+
+  @draft = Draft.new(id, marks)
+}
+
+pub fn App.restart_draft(edit self, side: Side) {
+  id = @selected() else return
+  @draft = Draft.new(id, @study().group_of(id).marks_of(side))
+}
+
+pub fn App.move_edge(edit self, direction: Direction, stride: Stride) {
+  edit draft = @draft else return
+  if not draft.move_edge(@docket, direction, stride) { @notice = "That edge can't go any further." }
+}
+
+pub fn App.change_label(edit self, direction: Direction) {
+  if edit @draft is some(draft) { draft.change_label(@docket.study.labels, direction) }
+}
+
+// A draft that ends up as one researcher's version is a ruling for that version.
+pub fn App.accept_draft(edit self) {
+  draft = @draft.take() else return
+  group = @study().group_of(draft.id)
+  ruling: Ruling = if draft.marks == group.first {
+    :first
+  } else if draft.marks == group.second {
+    :second
+  } else {
+    :adjusted(draft.marks)
+  }
+
+  @rule(ruling)
 }

@@ -1,8 +1,9 @@
 // The senior speaker's rulings on a study's cases.
-import ./marks { Mark }
+import ./marks { Mark, are_in_order, text_of }
 import ./study { CaseId, Study }
 
-pub type Ruling = first | second | both
+// An `adjusted` ruling with no marks says that there's no expression there.
+pub type Ruling = first | second | both | adjusted(List<Mark>)
 
 // Returns the ways of marking a case that the ruling accepts.
 pub fn Ruling.readings(self, first: [Mark], second: [Mark]) -> List<List<Mark>> {
@@ -10,6 +11,7 @@ pub fn Ruling.readings(self, first: [Mark], second: [Mark]) -> List<List<Mark>> 
     :first => [copy first]
     :second => [copy second]
     :both => [copy first, copy second]
+    :adjusted(marks) => [marks]
   }
 }
 
@@ -50,7 +52,7 @@ pub fn Docket.restore(take study: Study, take decisions: List<Decision>) -> Dock
   var docket = Docket.new(study)
   for decision in take decisions {
     found = cases.get((decision.transcript, decision.first, decision.second))
-    if found is some(id) and not docket.rulings.has(id) {
+    if found is some(id) and not docket.rulings.has(id) and docket.allows(id, decision.ruling) {
       docket.rule(id, decision.ruling)
     } else {
       docket.set_aside.push(decision)
@@ -79,6 +81,7 @@ pub fn Docket.decisions(self) -> List<Decision> {
 // Gives a case this ruling, or opens it again if that's none.
 pub fn Docket.rule(edit self, id: CaseId, take ruling: Ruling?) {
   require id < @study.cases.size
+  require if ruling is some(given) { @allows(id, given) }
   claim @rulings.get(id) == old ruling
 
   // It settles no other case, even one on the same phrase.
@@ -89,4 +92,38 @@ pub fn Docket.rule(edit self, id: CaseId, take ruling: Ruling?) {
   // A ruling that replaces another becomes the newest.
   if @rulings.has(id) { @rulings.retain((other, _) => other != id) }
   if take ruling is some(given) { @rulings[id] = given }
+}
+
+fn Docket.allows(self, id: CaseId, ruling: Ruling) -> Bool {
+  if ruling is :adjusted(marks) { @has_room_for(id, marks) } else { true }
+}
+
+// Adjusted marks may reach beyond their case, as long as they still overlap it.
+pub fn Docket.has_room_for(self, id: CaseId, marks: [Mark]) -> Bool {
+  text = @study.transcript_of(id).text
+  group = @study.group_of(id)
+  (low, high) = @room(id)
+  are_in_order(marks) and marks.all(mark => {
+    low <= mark.start < group.end
+      and group.start < mark.end <= high
+      and mark.phrase == text_of(text[mark.start..mark.end])
+  })
+}
+
+// Returns the stretch between a case's neighbors. A neighbor keeps its original stretch even after
+// it has been narrowed, since its ruling may change.
+fn Docket.room(self, id: CaseId) -> (Size, Size) {
+  case = @study.cases[id]
+  transcript = @study.transcript_of(id)
+  var low: Size = transcript.groups.get(case.group - 1)?.end else 0
+  var high: Size = transcript.groups.get(case.group + 1)?.start else transcript.text.size
+  for mark in @adjusted_marks(id - 1, case.transcript) { low = max(low, mark.end) }
+  for mark in @adjusted_marks(id + 1, case.transcript) { high = min(high, mark.start) }
+  (low, high)
+}
+
+// Returns no marks unless there's such a case in this transcript, and it has been adjusted.
+fn Docket.adjusted_marks(self, id: Int, transcript: Size) -> List<Mark> {
+  if @study.cases.get(id)?.transcript != transcript { return [] }
+  if @rulings.get(id) is some(:adjusted(marks)) { marks } else { [] }
 }

@@ -13,3 +13,16 @@ test "a ruling settles only its own case, and can be replaced or withdrawn" {
   docket.rule(1, none)
   expect docket.rulings.keys() == [0]
 }
+
+test "two cases can't both take the words between them" {
+  var docket = Docket.new(study_of(`{n|a} b {n|c}`, `a b c`))
+  text = docket.study.transcripts[0].text
+  (left, right) = ([Mark.over(text, 0, 3, "n")], [Mark.over(text, 2, 5, "n")])
+  expect docket.has_room_for(0, left) and docket.has_room_for(1, right)
+  docket.rule(0, :adjusted(copy left))
+  expect not docket.has_room_for(1, right)
+  docket.rule(0, none)
+  docket.rule(1, :adjusted(copy right))
+  expect not docket.has_room_for(0, left)
+  expect not docket.has_room_for(1, [Mark.over(text, 2, 3, "n")])
+}

@@ -4,8 +4,8 @@ import extra/tui { Frame, Run, Style }
 import ./marks { Mark, text_of }
 import ./study { Transcript }
 
-// One version's marks.
-pub data Track { title: Text, marks: List<Mark>, style: Style }
+// One version's marks. The character at `pointer` has an arrow under it.
+pub data Track { title: Text, marks: List<Mark>, style: Style, pointer: Size? = none }
 
 // One row of the screen's worth of text.
 type Row { start: Size, end: Size }
@@ -77,6 +77,11 @@ fn draw_row(edit frame: Frame, y: Int, transcript: Transcript, row: Row, tracks:
       right = column_of(transcript.text, row, min(mark.end, row.end))
       line = bracket(right - left, mark.label, mark.start >= row.start, mark.end <= row.end)
       frame.put(left, y + 1 + i, line, track.style)
+    }
+
+    if track.pointer is some(at) and row.start <= at < row.end {
+      style = Style { ..track.style, reverse: true }
+      frame.put(column_of(transcript.text, row, at), y + 1 + i, "▲", style)
     }
   }
 }

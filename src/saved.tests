@@ -1,3 +1,4 @@
+import ./marks { Mark }
 import ./samples { study_of }
 
 const by_amina = `{address|msee} ni {adjective|noma sana}`
@@ -35,4 +36,14 @@ test "a damaged file is refused or read, and never loses a ruling" (at: u16, byt
   contents[at % contents.size] = byte
   docket = decode(study_of(by_amina, by_brian), contents) catch Refusal(_) { return }
   expect docket.rulings.size + docket.set_aside.size == 2
+}
+
+test "an adjusted ruling is set aside if the words that it took in have changed" {
+  var docket = Docket.new(study_of(`{n|noma} sana`, "noma sana"))
+  docket.rule(0, :adjusted([Mark.over(docket.study.transcripts[0].text, 0, 9, "n")]))
+  expect decode(study_of(`{n|noma} sana`, "noma sana"), encode(docket)).rulings == docket.rulings
+
+  ending = each("tena", "")
+  changed = decode(study_of("\{n|noma} {ending}", "noma {ending}"), encode(docket))
+  expect changed.rulings.is_empty() and changed.set_aside.size == 1
 }

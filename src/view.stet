@@ -22,14 +22,20 @@ pub fn show(edit app: App) {
   })
 
   ui.row(() => {
-    filter_tabs(edit app)
+    if app.draft is none { filter_tabs(edit app) } else { ui.label(" Adjusting the edges") }
     ui.spacer()
     ui.label("{app.docket.rulings.size} of {app.study().cases.size} ruled ", style: ruled_style)
   })
 
   case_panel(app)
-  queue_panel(edit app)
-  queue_keys(edit app)
+  if app.draft is none {
+    queue_panel(edit app)
+    queue_keys(edit app)
+  } else {
+    draft_panel()
+    draft_keys(edit app)
+  }
+
   if app.saving is :failed(reason) {
     ui.label("Not saved: {reason}", style: Style { color: :red, bold: true })
   }
@@ -42,12 +48,46 @@ fn queue_keys(edit app: App) {
   if ui.is_pressed(:char('1'), help: app.study().researchers.first) { app.rule(:first) }
   if ui.is_pressed(:char('2'), help: app.study().researchers.second) { app.rule(:second) }
   if ui.is_pressed(:char('b'), help: "both") { app.rule(:both) }
+  if ui.is_pressed(:char('e'), help: "edges") { app.start_draft() }
   if ui.is_pressed(:char('u'), help: "undo") { app.undo() }
   if ui.is_pressed(:char('x')) { app.reopen() }
   if ui.is_pressed(:char('n')) { app.next_open() }
   if ui.is_pressed(:char('[')) { app.read_back() }
   if ui.is_pressed(:char(']')) { app.read_on() }
   if ui.is_pressed(:char('q'), help: "quit") { ui.quit() }
+}
+
+const draft_help = [
+  ("← →", "move the edge by a word"),
+  (", .", "move it by a letter"),
+  ("↑ ↓", "choose another edge"),
+  ("l L", "next or previous label"),
+  ("x", "remove this mark"),
+  ("1 2", "start from that version"),
+]
+
+fn draft_panel() {
+  ui.panel("Keys", width: :fill, height: :percent(34), padding: (1, 0), () => {
+    for (keys, action) in draft_help { ui.label("{keys.pad_end(4)} {action}") }
+  })
+}
+
+fn draft_keys(edit app: App) {
+  if ui.is_pressed(:enter, help: "rule this way") { app.accept_draft() }
+  if ui.is_pressed(:escape, help: "cancel") { app.draft = none }
+  if ui.is_pressed(:left) { app.move_edge(:back, :word) }
+  if ui.is_pressed(:right) { app.move_edge(:forward, :word) }
+  if ui.is_pressed(:char(',')) { app.move_edge(:back, :letter) }
+  if ui.is_pressed(:char('.')) { app.move_edge(:forward, :letter) }
+  if ui.is_pressed(:char('l')) { app.change_label(:forward) }
+  if ui.is_pressed(:char('L')) { app.change_label(:back) }
+  if ui.is_pressed(:char('1')) { app.restart_draft(:first) }
+  if ui.is_pressed(:char('2')) { app.restart_draft(:second) }
+
+  edit draft = app.draft else return
+  if ui.is_pressed(:up) { draft.choose_edge(:back) }
+  if ui.is_pressed(:down) { draft.choose_edge(:forward) }
+  if ui.is_pressed(:char('x')) { draft.remove_mark() }
 }
 
 fn filter_tabs(edit app: App) {
@@ -73,6 +113,7 @@ fn case_panel(app: App) {
   transcript = app.study().transcript_of(id)
   group = app.study().group_of(id)
   tracks = tracks_of(app, id)
+  focus = app.draft?.pointer() else app.focus
   title = "Case {id + 1}: {transcript.name}, line {transcript.line_at(group.start)}"
   ui.panel(title, height: :fill, padding: (1, 0), () => {
     ui.row(gap: 2, () => {
@@ -84,7 +125,7 @@ fn case_panel(app: App) {
       }
     })
 
-    ui.canvas((edit frame) => passage.draw(edit frame, transcript, tracks, app.focus))
+    ui.canvas((edit frame) => passage.draw(edit frame, transcript, tracks, focus))
     ui.separator()
     for track in tracks { track_row(track) }
   })
@@ -93,10 +134,19 @@ fn case_panel(app: App) {
 fn tracks_of(app: App, id: CaseId) -> List<Track> {
   group = app.study().group_of(id)
   researchers = app.study().researchers
-  [
+  var tracks: List<Track> = [
     Track { title: "1 {researchers.first}", marks: group.first, style: first_style },
     Track { title: "2 {researchers.second}", marks: group.second, style: second_style },
   ]
+
+  if app.draft is some(draft) {
+    pointer = draft.pointer()
+    tracks.push(Track { title: "e draft", marks: draft.marks, style: ruled_style, pointer })
+  } else if app.docket.rulings.get(id) is some(:adjusted(adjusted)) {
+    tracks.push(Track { title: "e ruling", marks: adjusted, style: ruled_style })
+  }
+
+  tracks
 }
 
 fn track_row(track: Track) {
@@ -139,8 +189,9 @@ fn queue_row(app: App, id: CaseId) {
 
 // The key that made the ruling.
 table ruling_sign(ruling: Ruling?) -> Str {
-  none          => "·"
-  some(:first)  => "1"
-  some(:second) => "2"
-  some(:both)   => "b"
+  none               => "·"
+  some(:first)       => "1"
+  some(:second)      => "2"
+  some(:both)        => "b"
+  some(:adjusted(_)) => "e"
 }

@@ -77,7 +77,7 @@ test "] and [ read along the transcript, and another case starts at its own word
 
 test "a study with no cases says so" {
   var app = App.new(Docket.new(study_of(by_amina, by_amina)))
-  expect type_keys(edit app, "[]12bxun" + down).contains("There are no cases here.")
+  expect type_keys(edit app, "[]12bxune" + down).contains("There are no cases here.")
 }
 
 fn rulings_after(keys: Str) -> List<(CaseId, Ruling)> {
@@ -104,4 +104,20 @@ test "u undoes each change in turn, and shows its case" {
   expect rulings_after("1" + up + "2" + up + "xuu") == [(0, :first)]
   expect app_after("1" + right + "u").selected() == 0
   expect screen_after("1uu").contains("There's nothing to undo.")
+}
+
+test "e adjusts a version's edges and label, and Enter rules that way" {
+  keys = down + "e" + left + "l"
+  expect screen_after(keys).contains("e draft    loan (alikula fare)")
+  expect screen_after(keys).contains("└loan──────▲")
+  expect rulings_after(keys).is_empty()
+  expect screen_after(keys + "\r" + up).contains("e ruling   loan (alikula fare)")
+  expect screen_after(keys + "\r" + up + "e" + up + ".").contains("e draft    loan (likula fare)")
+  expect screen_after(down + "e2" + right).contains("That edge can't go any further.")
+}
+
+test "a draft can be canceled, emptied or turned into the other version" {
+  expect rulings_after("ex\x1b").is_empty() and app_after("ex\x1b").draft is none
+  expect rulings_after("ex\r") == [(0, :adjusted([]))]
+  expect rulings_after(down + down + "e" + left + "\r") == [(2, :second)]
 }
