@@ -3,6 +3,7 @@ import ./align { Dispute, Side }
 import ./docket { Docket, Ruling }
 import ./draft { Direction, Draft, Stride }
 import ./passage
+import ./precedents { Precedent }
 import ./study { CaseId, Study }
 
 // What a case's ruling was before it changed.
@@ -18,6 +19,8 @@ pub type App {
   pub readonly filter: Dispute? = none,
   pub readonly queue: Frozen<List<CaseId>>,
   pub readonly row: Size = 0,
+  // The earlier rulings on the selected case's phrase.
+  pub readonly precedents: List<Precedent> = [],
   // The position in the selected case's transcript that the screen is centered on.
   pub readonly focus: Size = 0,
   // The selected case's marks, while they're being adjusted.
@@ -55,8 +58,10 @@ pub fn App.selected(self) -> CaseId? { @queue.get(@row) }
 
 pub fn App.select(edit self, row: Size) {
   @row = row
+  @precedents.clear()
   id = @selected() else return
   @focus = @study().group_of(id).start
+  @precedents = precedents.find(@docket, id)
 }
 
 pub fn App.read_on(edit self) {
@@ -113,6 +118,7 @@ fn App.change(edit self, id: CaseId, ruling: Ruling?) {
 }
 
 fn App.set_ruling(edit self, id: CaseId, ruling: Ruling?) {
+  // allow(slow-guard): it looks at one case's marks, once for each key.
   @docket.edit_value(docket => docket.rule(id, ruling))
   @saving = :due
 }

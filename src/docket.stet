@@ -63,19 +63,21 @@ pub fn Docket.restore(take study: Study, take decisions: List<Decision>) -> Dock
 }
 
 // From the oldest to the newest.
-pub fn Docket.decisions(self) -> List<Decision> {
-  @rulings.map((id, ruling) => {
-    transcript = @study.transcript_of(id)
-    group = @study.group_of(id)
-    Decision {
-      transcript: transcript.name,
-      line: transcript.line_at(group.start),
-      phrase: transcript.phrase(group),
-      first: group.first,
-      second: group.second,
-      ruling,
-    }
-  })
+pub fn Docket.decisions(self) -> List<Decision> { @rulings.map((id, _) => @decision(id)) }
+
+pub fn Docket.decision(self, id: CaseId) -> Decision {
+  require @rulings.has(id)
+
+  transcript = @study.transcript_of(id)
+  group = @study.group_of(id)
+  Decision {
+    transcript: transcript.name,
+    line: transcript.line_at(group.start),
+    phrase: transcript.phrase(group),
+    first: group.first,
+    second: group.second,
+    ruling: @rulings[id],
+  }
 }
 
 // Gives a case this ruling, or opens it again if that's none.

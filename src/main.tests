@@ -133,3 +133,13 @@ test "nothing is written in a researcher's folder" with scenarios {
     expect refusal("amina brian {out}") == "OUT can't be inside a researcher's folder"
   })
 }
+
+test "a ruling on one transcript is a suggestion in another, and in a later session"
+    with scenarios {
+  with_study(() => {
+    process = start("0 of 3 ruled")
+    press(process, "11", "2 of 3 ruled")
+    quit(process)
+    press(start("2 of 3 ruled"), "", "1× address (msee)  matatu.txt:1")
+  })
+}

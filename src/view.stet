@@ -1,6 +1,6 @@
 // What the screen shows, and what each key does.
 import extra/term_ui as ui
-import extra/tui { Style }
+import extra/tui { Run, Style }
 import ./align { Dispute, Group }
 import ./app { App }
 import ./docket { Ruling }
@@ -28,13 +28,14 @@ pub fn show(edit app: App) {
   })
 
   case_panel(app)
-  if app.draft is none {
-    queue_panel(edit app)
-    queue_keys(edit app)
-  } else {
-    draft_panel()
-    draft_keys(edit app)
-  }
+  ui.row(height: :percent(34), () => {
+    if app.draft is none { queue_panel(edit app) } else { draft_panel() }
+    precedents_panel(app)
+  })
+
+  if app.draft is none { queue_keys(edit app) } else { draft_keys(edit app) }
+  if ui.is_pressed(:char('{')) { ui.scroll_by("precedents", -1) }
+  if ui.is_pressed(:char('}')) { ui.scroll_by("precedents", 1) }
 
   if app.saving is :failed(reason) {
     ui.label("Not saved: {reason}", style: Style { color: :red, bold: true })
@@ -67,7 +68,7 @@ const draft_help = [
 ]
 
 fn draft_panel() {
-  ui.panel("Keys", width: :fill, height: :percent(34), padding: (1, 0), () => {
+  ui.panel("Keys", width: :percent(45), padding: (1, 0), () => {
     for (keys, action) in draft_help { ui.label("{keys.pad_end(4)} {action}") }
   })
 }
@@ -170,8 +171,29 @@ fn shape(group: Group) -> Text? {
   }
 }
 
+fn precedents_panel(app: App) {
+  ui.panel("Earlier rulings (only suggestions)", width: :fill, padding: (1, 0), () => {
+    id = app.selected() else return
+    if app.precedents.is_empty() {
+      return ui.label("None on this phrase.", style: Style { dim: true })
+    }
+
+    // Each case's list starts at its top.
+    ui.component(
+      "{id}",
+      () => ui.scroll_list("precedents", app.precedents.size, takes_focus: false, at => {
+        precedent = app.precedents[at]
+        ui.styled_text([
+          Run { text: "{precedent.count}× {precedent.outcome}" },
+          Run { text: "  {precedent.place}", style: Style { dim: true } },
+        ])
+      }),
+    )
+  })
+}
+
 fn queue_panel(edit app: App) {
-  ui.panel("Queue", width: :fill, height: :percent(34), () => {
+  ui.panel("Queue", width: :percent(45), () => {
     row = ui.list("queue", app.queue.size, app.row, at => queue_row(app, app.queue[at]))
     if row != app.row { app.select(row) }
   })

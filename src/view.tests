@@ -77,7 +77,7 @@ test "] and [ read along the transcript, and another case starts at its own word
 
 test "a study with no cases says so" {
   var app = App.new(Docket.new(study_of(by_amina, by_amina)))
-  expect type_keys(edit app, "[]12bxune" + down).contains("There are no cases here.")
+  expect type_keys(edit app, "[]\{}12bxune" + down).contains("There are no cases here.")
 }
 
 fn rulings_after(keys: Str) -> List<(CaseId, Ruling)> {
@@ -120,4 +120,22 @@ test "a draft can be canceled, emptied or turned into the other version" {
   expect rulings_after("ex\x1b").is_empty() and app_after("ex\x1b").draft is none
   expect rulings_after("ex\r") == [(0, :adjusted([]))]
   expect rulings_after(down + down + "e" + left + "\r") == [(2, :second)]
+}
+
+test "an earlier ruling is shown beside the next case on its phrase, which stays open" {
+  keys = right + right + "1"
+  expect screen_after("").contains("None on this phrase.")
+  expect screen_after(keys).contains("1× address (msee)  t.txt:1")
+  expect screen_after(keys + "e").contains("1× address (msee)  t.txt:1")
+  expect rulings_after(keys + "\r") == [(0, :first)]
+  expect rulings_after(keys + "2") == [(0, :first), (4, :second)]
+  expect screen_after(keys + "u" + down).contains("None on this phrase.")
+}
+
+test "a long list of earlier rulings scrolls" {
+  amina = List.filled_by(9, i => "\{label{i}|poa}").join(" ")
+  var app = App.new(Docket.new(study_of(amina, "poa ".repeat(9).trim())))
+  expect not type_keys(edit app, "11111111").contains("1× label0")
+  expect type_keys(edit app, "}}").contains("1× label0")
+  expect type_keys(edit app, "}}\{\{").contains("1× label7")
 }

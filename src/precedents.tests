@@ -1,0 +1,38 @@
+import ./samples { study_of }
+
+fn lines(docket: Docket, id: CaseId) -> List<Text> {
+  find(docket, id).map(precedent => "{precedent.count} {precedent.outcome} {precedent.place}")
+}
+
+test "rulings on the same phrase are counted together, the newest first" {
+  amina = ["msee", "Msee", "msee", "mse", "msee"].map(word => "\{address|{word}}").join("\n")
+  var docket = Docket.new(study_of(amina, amina.replace("address", "noun")))
+  expect lines(docket, 0).is_empty()
+
+  docket.rule(4, :first)
+  docket.rule(2, :both)
+  docket.rule(3, :second)
+  docket.rule(1, :first)
+  docket.rule(0, :second)
+  expect lines(docket, 0) == ["2 address (Msee) t.txt:2", "1 address (msee) OR noun (msee) t.txt:3"]
+}
+
+test "a ruling on a part of the phrase comes after one on all of it" {
+  var docket = Docket.new(
+    study_of(
+      "\{idiom|kula fare}\n\{idiom|kula\n fare}\n\{loan|fare}\n\{idiom|kula vako}",
+      "\{verb|kula} \{loan|fare}\nkula\n fare\nfare\nkula vako",
+    )
+  )
+  docket.rule(1, :first)
+  docket.rule(2, :second)
+  docket.rule(3, :first)
+  expect lines(docket, 0) == ["1 idiom (kula fare) t.txt:2", "1 unmarked (fare) t.txt:4"]
+}
+
+test "a ruling that was set aside is still a suggestion" {
+  var docket = Docket.new(study_of(`{n|doo}`, "doo"))
+  docket.rule(0, :first)
+  moved = Docket.restore(study_of(`a {n|doo}`, "a doo"), docket.decisions())
+  expect lines(moved, 0) == ["1 n (doo) t.txt:1, set aside"] and moved.rulings.is_empty()
+}
