@@ -6,6 +6,7 @@ import system
 import terminal
 import extra/term_ui as ui
 import ./app { App }
+import ./docket { Docket }
 import ./inputs
 import ./outputs
 import ./saved
@@ -56,9 +57,8 @@ fn run_on_screen(edit app: App, out: Path) -> ui.Ending {
 fn adjudicate(options: Options) -> ui.Ending {
   (first, second, out) = (options.first.path(), options.second.path(), options.out.path())
   study = inputs.read_study(first, second)
-  if io.is_within(out, first) or io.is_within(out, second) {
-    fail Refusal { message: "OUT can't be inside a researcher's folder" }
-  }
+  outputs.check_apart(out, first)
+  outputs.check_apart(out, second)
 
   _lock = outputs.lock(out)
   var app = App.new(outputs.read_rulings(out, study))
@@ -67,8 +67,25 @@ fn adjudicate(options: Options) -> ui.Ending {
     fail Refusal { message: "can't use the terminal: {e}" }
   }
 
-  save_at_exit(app, out)
+  // This runs after a signal too, so that the results aren't older than the rulings.
+  as_cleanup(() => {
+    save_at_exit(app, out)
+    outputs.write_results(out, app.docket)
+  })
+
+  Console.print(summary(app.docket, options.out.text()))
   ending
+}
+
+fn summary(docket: Docket, out: Str) -> Text {
+  open = docket.study.cases.size - docket.rulings.size
+  state = if open == 0 {
+    "No case is open"
+  } else {
+    "{open.with_noun("case is", "cases are")} still open, and marked UNDECIDED"
+  }
+
+  "{state}. The results are in {out}."
 }
 
 fn main() -> u8 {

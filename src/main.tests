@@ -129,8 +129,10 @@ test "rulings that can't be used are left alone" with scenarios {
 
 test "nothing is written in a researcher's folder" with scenarios {
   with_study(() => {
-    out = each("amina", "brian/results")
-    expect refusal("amina brian {out}") == "OUT can't be inside a researcher's folder"
+    write_file("agreed/matatu.txt", "Niaje msee, ni noma sana")
+    write_file("agreed/soko.txt", "Sasa msee")
+    expect refusal(each("amina brian amina", "amina brian brian/results", "amina agreed ."))
+      == "the results in OUT would be written in a researcher's folder"
   })
 }
 
@@ -141,5 +143,18 @@ test "a ruling on one transcript is a suggestion in another, and in a later sess
     press(process, "11", "2 of 3 ruled")
     quit(process)
     press(start("2 of 3 ruled"), "", "1× address (msee)  matatu.txt:1")
+  })
+}
+
+test "the agreed transcripts are written at the end, even after a signal" with scenarios {
+  with_study(() => {
+    process = start("0 of 3 ruled")
+    press(process, "b2", "2 of 3 ruled")
+    if each(true, false) { process.type_text("q") } else { process.signal(:term) }
+    expect process.wait_for_exit(10s) is not none
+    expect process.stdout().contains("1 case is still open, and marked UNDECIDED.")
+    expect read_file("out/agreed/matatu.txt")
+      == "\{greeting|Niaje} \{address OR noun|msee}, ni \{adjective|noma} sana\n"
+    expect read_file("out/agreed/soko.txt") == "Sasa \{UNDECIDED|msee}\n"
   })
 }

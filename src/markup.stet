@@ -1,7 +1,7 @@
 // The notation for a marked transcript, as in `Niaje {address|msee}`. Only braces are special. A
 // transcript's own `{` is written `{{`, and its `}` is written `{}`.
 import unicode
-import ./marks { Label, Mark, text_of }
+import ./marks { Label, Mark, are_in_order, text_of }
 
 // One researcher's copy of a transcript, split into its text and its marks.
 pub data Version { text: List<Char>, marks: List<Mark> }
@@ -78,4 +78,33 @@ pub fn line_and_column(chars: [Char], at: Size) -> (Size, Size) {
   before = chars[..at]
   column = if before.find_last_where(char => char == '\n') is some(end) { at - end } else { at + 1 }
   (before.count(char => char == '\n') + 1, column)
+}
+
+pub fn write(text: [Char], marks: [Mark]) -> List<Char> {
+  require are_in_order(marks), marks.all(mark => mark.end <= text.size)
+
+  var out = List<Char>(), done: Size = 0
+  for mark in marks {
+    write_words(edit out, text[done..mark.start])
+    write_label(edit out, mark.label)
+    write_words(edit out, text[mark.start..mark.end])
+    out.push('}')
+    done = mark.end
+  }
+
+  write_words(edit out, text[done..])
+  out
+}
+
+fn write_words(edit out: List<Char>, words: [Char]) {
+  for char in words {
+    if char is '{' | '}' { out.push('{') }
+    out.push(char)
+  }
+}
+
+fn write_label(edit out: List<Char>, label: Label) {
+  out.push('{')
+  for char in label.chars { out.push(char) }
+  out.push('|')
 }

@@ -1,3 +1,5 @@
+import ./samples { Step, marks_from, sample_text }
+
 fn text_in(source: Str) -> Text { text_of(read(source.char_list()).text) }
 fn marks_in(source: Str) -> List<Mark> { read(source.char_list()).marks }
 
@@ -42,4 +44,9 @@ test "any source is refused or gives marks in order" (choices: List<u8>) {
   version = read(source.char_list()) catch _ { return }
   expect marks.are_in_order(version.marks)
   expect version.marks.all(mark => mark.phrase == text_of(version.text[mark.start..mark.end]))
+}
+
+test "what's written reads back the same" (steps: List<Step>) {
+  version = Version { text: sample_text(), marks: marks_from(steps) }
+  expect read(write(version.text, version.marks)) == version
 }

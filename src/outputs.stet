@@ -1,8 +1,15 @@
 // The folder OUT, which is the only place that the program writes to.
 import io
+import ./agreed
 import ./docket { Docket }
 import ./saved
 import ./study { Refusal, Study }
+
+pub fn check_apart(out: Path, input: Path) {
+  if io.is_within("{out}/agreed", input) {
+    fail Refusal { message: "the results in OUT would be written in a researcher's folder" }
+  }
+}
 
 // Two copies of the program would each save over the other's rulings, so only one may hold OUT.
 pub fn lock(out: Path) -> io.Lock {
@@ -22,4 +29,12 @@ pub fn read_rulings(out: Path, take study: Study) -> Docket {
 
 pub fn save_rulings(out: Path, docket: Docket) {
   io.save("{out}/rulings.json", saved.encode(docket))
+}
+
+// These are made afresh from the researchers' files and the rulings each time.
+pub fn write_results(out: Path, docket: Docket) {
+  io.make_folders("{out}/agreed")
+  for at, transcript in docket.study.transcripts {
+    io.save("{out}/agreed/{transcript.name}", agreed.transcript(docket, at))
+  }
 }

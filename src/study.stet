@@ -119,6 +119,13 @@ fn labels_in(transcripts: [Transcript]) -> List<Label> {
   labels.keys().sorted()
 }
 
+// Returns none if that group is an agreement.
+pub fn Study.case_at(self, transcript: Size, group: Size) -> CaseId? {
+  id = @cases.partition_point(case => (case.transcript, case.group) < (transcript, group))
+  case = try @cases.get(id)
+  if (case.transcript, case.group) == (transcript, group) { id } else { none }
+}
+
 pub fn Study.transcript_of(self, id: CaseId) -> read Transcript {
   @transcripts[@cases[id].transcript]
 }
