@@ -2,6 +2,7 @@
 import ./align { Dispute, Side }
 import ./docket { Docket, Ruling }
 import ./draft { Direction, Draft, Stride }
+import ./figures
 import ./passage
 import ./precedents { Precedent }
 import ./study { CaseId, Study }
@@ -11,6 +12,9 @@ type Change { id: CaseId, before: Ruling? }
 
 // Whether the rulings are on the disk. `failed` says why not.
 pub type Saving = saved | due | failed(Text)
+
+// Text that covers the queue until it's closed.
+pub data Page { title: Text, lines: List<Text> }
 
 // The whole of an App is copied at each key, so whatever is large is Frozen.
 pub type App {
@@ -25,6 +29,7 @@ pub type App {
   pub readonly focus: Size = 0,
   // The selected case's marks, while they're being adjusted.
   pub draft: Draft? = none,
+  pub page: Page? = none,
   // What the last key did, or why it did nothing.
   pub notice: Text = "",
   pub saving: Saving = :saved,
@@ -184,4 +189,9 @@ pub fn App.accept_draft(edit self) {
   }
 
   @rule(ruling)
+}
+
+pub fn App.show_figures(edit self) {
+  lines = figures.report(@study()).lines().map(line => "{line}")
+  @page = Page { title: "Agreement figures", lines }
 }

@@ -158,3 +158,16 @@ test "the agreed transcripts are written at the end, even after a signal" with s
     expect read_file("out/agreed/soko.txt") == "Sasa \{UNDECIDED|msee}\n"
   })
 }
+
+test "the figures that are written don't depend on the rulings" with scenarios {
+  with_study(() => {
+    quit(start("0 of 3 ruled"))
+    before = read_file("out/figures.txt") else panic("there are no figures")
+    expect before.contains("6 of 8 marks have a match with the same edges")
+
+    process = start("0 of 3 ruled")
+    press(process, "1b2", "3 of 3 ruled")
+    quit(process)
+    expect read_file("out/figures.txt") == before
+  })
+}

@@ -21,6 +21,25 @@ pub fn show(edit app: App) {
     false
   })
 
+  if app.page is none { case_screen(edit app) } else { page_screen(edit app) }
+  if app.saving is :failed(reason) {
+    ui.label("Not saved: {reason}", style: Style { color: :red, bold: true })
+  }
+
+  ui.label(app.notice, style: Style { bold: true })
+  ui.key_help()
+}
+
+fn page_screen(edit app: App) {
+  page = app.page else return
+  ui.panel(page.title, height: :fill, padding: (1, 0), () => {
+    ui.scroll_list("page", page.lines.size, at => ui.text(page.lines[at]))
+  })
+
+  if ui.is_pressed(:escape, help: "back") or ui.is_pressed(:char('q')) { app.page = none }
+}
+
+fn case_screen(edit app: App) {
   ui.row(() => {
     if app.draft is none { filter_tabs(edit app) } else { ui.label(" Adjusting the edges") }
     ui.spacer()
@@ -36,13 +55,6 @@ pub fn show(edit app: App) {
   if app.draft is none { queue_keys(edit app) } else { draft_keys(edit app) }
   if ui.is_pressed(:char('{')) { ui.scroll_by("precedents", -1) }
   if ui.is_pressed(:char('}')) { ui.scroll_by("precedents", 1) }
-
-  if app.saving is :failed(reason) {
-    ui.label("Not saved: {reason}", style: Style { color: :red, bold: true })
-  }
-
-  ui.label(app.notice, style: Style { bold: true })
-  ui.key_help()
 }
 
 fn queue_keys(edit app: App) {
@@ -51,6 +63,7 @@ fn queue_keys(edit app: App) {
   if ui.is_pressed(:char('b'), help: "both") { app.rule(:both) }
   if ui.is_pressed(:char('e'), help: "edges") { app.start_draft() }
   if ui.is_pressed(:char('u'), help: "undo") { app.undo() }
+  if ui.is_pressed(:char('f'), help: "figures") { app.show_figures() }
   if ui.is_pressed(:char('x')) { app.reopen() }
   if ui.is_pressed(:char('n')) { app.next_open() }
   if ui.is_pressed(:char('[')) { app.read_back() }

@@ -139,3 +139,9 @@ test "a long list of earlier rulings scrolls" {
   expect type_keys(edit app, "}}").contains("1× label0")
   expect type_keys(edit app, "}}\{\{").contains("1× label7")
 }
+
+test "f shows the same figures whatever has been ruled, and takes no rulings" {
+  expect screen_after("f").contains("6 of 14 marks have a match with the same edges")
+  expect screen_after("12bex\r22f") == screen_after("f")
+  expect rulings_after("f12b").is_empty() and screen_after("f\x1b") == screen_after("")
+}
