@@ -156,6 +156,9 @@ test "the agreed transcripts are written at the end, even after a signal" with s
     expect read_file("out/agreed/matatu.txt")
       == "\{greeting|Niaje} \{address OR noun|msee}, ni \{adjective|noma} sana\n"
     expect read_file("out/agreed/soko.txt") == "Sasa \{UNDECIDED|msee}\n"
+    expect (read_file("out/marks.csv") else "").contains(
+      "soko.txt,1,5,9,msee,noun,brian,undecided,3"
+    )
   })
 }
 

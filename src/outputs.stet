@@ -3,6 +3,7 @@ import io
 import ./agreed
 import ./docket { Docket }
 import ./figures
+import ./ledger
 import ./saved
 import ./study { Refusal, Study }
 
@@ -35,6 +36,7 @@ pub fn save_rulings(out: Path, docket: Docket) {
 // These are made afresh from the researchers' files and the rulings each time.
 pub fn write_results(out: Path, docket: Docket) {
   io.save("{out}/figures.txt", figures.report(docket.study))
+  io.save("{out}/marks.csv", ledger.encode(docket))
   io.make_folders("{out}/agreed")
   for at, transcript in docket.study.transcripts {
     io.save("{out}/agreed/{transcript.name}", agreed.transcript(docket, at))
