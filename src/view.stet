@@ -2,7 +2,7 @@
 import extra/term_ui as ui
 import extra/tui { Run, Style }
 import ./align { Dispute, Group }
-import ./app { App }
+import ./app { App, Page }
 import ./docket { Ruling }
 import ./marks
 import ./passage { Track }
@@ -57,6 +57,28 @@ fn case_screen(edit app: App) {
   if ui.is_pressed(:char('}')) { ui.scroll_by("precedents", 1) }
 }
 
+const help = """
+  Ruling on a case
+    1 2   choose that researcher's version
+    b     record both versions as valid
+    e     adjust the edges or the label, or remove the marks
+    x     open the case again
+    u     undo the last change
+
+  Moving around
+    ↑ ↓   choose a case (also Page Up, Page Down, Home and End)
+    ← →   list only one kind of disagreement
+    n     go to the next open case
+    [ ]   read back or on in the transcript
+    \{ }   scroll the earlier rulings
+
+  The results
+    f     show the agreement figures
+    q     write the agreed transcripts and the figures, and quit
+
+  Each ruling is saved as it's made, so you can stop at any time.
+  """
+
 fn queue_keys(edit app: App) {
   if ui.is_pressed(:char('1'), help: app.study().researchers.first) { app.rule(:first) }
   if ui.is_pressed(:char('2'), help: app.study().researchers.second) { app.rule(:second) }
@@ -68,6 +90,10 @@ fn queue_keys(edit app: App) {
   if ui.is_pressed(:char('n')) { app.next_open() }
   if ui.is_pressed(:char('[')) { app.read_back() }
   if ui.is_pressed(:char(']')) { app.read_on() }
+  if ui.is_pressed(:char('?'), help: "help") {
+    app.page = Page { title: "Keys", lines: help.lines().map(line => "{line}") }
+  }
+
   if ui.is_pressed(:char('q'), help: "quit") { ui.quit() }
 }
 

@@ -1,6 +1,10 @@
 // A Session runs the view with no terminal.
+import ./agreed
 import ./docket { Docket }
-import ./samples { study_of }
+import ./figures
+import ./markup
+import ./samples { Step, marks_from, sample_text, study_of }
+import ./saved
 
 const right = "\x1b[C"
 const left = "\x1b[D"
@@ -144,4 +148,67 @@ test "f shows the same figures whatever has been ruled, and takes no rulings" {
   expect screen_after("f").contains("6 of 14 marks have a match with the same edges")
   expect screen_after("12bex\r22f") == screen_after("f")
   expect rulings_after("f12b").is_empty() and screen_after("f\x1b") == screen_after("")
+}
+
+test "? lists the keys" {
+  expect screen_after("?").contains("record both versions as valid")
+  expect screen_after("?q") == screen_after("")
+}
+
+// Runs of keys that often reach an adjusted ruling, with the keys of every screen among them.
+const moves = [
+  "1",
+  "2",
+  "b",
+  "x",
+  "u",
+  "n",
+  "e",
+  "\r",
+  "\x1b",
+  "l",
+  "L",
+  ",",
+  ".",
+  "]",
+  "[",
+  "f",
+  up,
+  down,
+  left,
+  right,
+  "e..\r",
+  "e{right}\r",
+  "e{up},,\r",
+  "e2{up}{left}l\r",
+]
+
+fn marked(steps: [Step]) -> Text {
+  marks.text_of(markup.write(sample_text(), marks_from(steps.first_items(8))))
+}
+
+test "no keys change the spelling or the figures, or make a ruling that can't be read back" (
+  ones: List<Step>,
+  others: List<Step>,
+  choices: List<u8>,
+) {
+  study = study_of(marked(ones), marked(others))
+  var app = App.new(Docket.new(copy study)), session = ui.Session.new((60, 16))
+  for choice in choices.first_items(30) {
+    session.send_keys(moves[choice % moves.size], uses_alt: false)
+    _ = render(edit session, edit app)
+  }
+
+  written = markup.read(agreed.transcript(app.docket, 0).char_list())
+  expect written.text == sample_text() + ['\n']
+  expect figures.report(app.study()) == figures.report(study)
+  expect saved.decode(study, saved.encode(app.docket)).rulings == app.docket.rulings
+}
+
+test "every screen can be drawn at any size" (columns: u8, rows: u8) {
+  var app = new_app(), session = ui.Session.new((Int(columns), Int(rows)))
+  for keys in ["1", "e", "{right}\r", "f"] {
+    session.send_keys(keys)
+    _ = render(edit session, edit app)
+  }
 }
