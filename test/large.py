@@ -1,0 +1,120 @@
+#!/usr/bin/env python3
+"""Adjudicates large studies with the built program, $PROGRAM, on a pseudo-terminal."""
+import collections
+import csv
+import fcntl
+import json
+import os
+import pty
+import re
+import select
+import struct
+import subprocess
+import termios
+import time
+from pathlib import Path
+
+MARK = re.compile(r"\{([^|}]*)\|([^}]*)\}")
+
+
+def adjudicate(study, keys):
+    """Types the keys and then q, once the first screen is up."""
+    began = time.monotonic()
+    keyboard, terminal = pty.openpty()
+    fcntl.ioctl(terminal, termios.TIOCSWINSZ, struct.pack("4H", 40, 120, 0, 0))
+    arguments = [os.environ["PROGRAM"], f"{study}/amina", f"{study}/brian", f"{study}/out"]
+    program = subprocess.Popen(arguments, stdin=terminal, stdout=terminal, stderr=terminal)
+    os.close(terminal)
+
+    def read():
+        assert select.select([keyboard], [], [], 120)[0], "the program is stuck"
+        try:
+            return os.read(keyboard, 65536)
+        except OSError:
+            return b""  # On Linux, this says that the program has closed the terminal.
+
+    try:
+        screen = b""
+        while b"ruled" not in screen:
+            more = read()
+            assert more, screen
+            screen += more
+        shown = time.monotonic()
+        os.write(keyboard, keys.encode() + b"q")
+        while more := read():
+            screen += more
+        assert program.wait() == 0 and b"panic" not in screen, screen[-2000:]
+    finally:
+        program.kill()
+    print(f"{study}: started in {shown - began:.2f} s, "
+          f"and took {time.monotonic() - shown:.2f} s for {len(keys)} keys and the results")
+
+
+def write_study(study, names, first, second):
+    for researcher, text in [("amina", first), ("brian", second)]:
+        Path(study, researcher).mkdir(parents=True)
+        for name in names:
+            Path(study, researcher, name).write_text(text, encoding="utf-8")
+
+
+def check_results(study, names, first, second):
+    """Checks the spelling, and that marks.csv has each original mark once."""
+    plain = MARK.sub(r"\2", first)
+    for name in names:
+        agreed = Path(study, "out/agreed", name).read_text(encoding="utf-8")
+        assert MARK.sub(r"\2", agreed) == plain
+
+    with open(f"{study}/out/marks.csv", encoding="utf-8", newline="") as file:
+        rows = list(csv.DictReader(file))
+    assert all(plain[int(row["start"]):int(row["end"])] == row["phrase"] for row in rows)
+    for researcher, text in [("amina", first), ("brian", second)]:
+        listed = collections.defaultdict(list)
+        for row in rows:
+            if row["marked_by"] in (researcher, "both"):
+                listed[row["transcript"]].append((row["label"], row["phrase"]))
+        assert listed == dict.fromkeys(names, MARK.findall(text))
+    return rows
+
+
+def rule_all_but(study, rows, open_count):
+    """Writes rulings.json as it would be near the end of the work."""
+    cases = {}
+    for row in rows:
+        if row["case"] and row["marked_by"] != "adjudicator":
+            case = cases.setdefault(row["case"], {
+                "transcript": row["transcript"], "line": int(row["line"]), "phrase": row["phrase"],
+                "first": [], "second": [], "ruling": "first",
+            })
+            case["first" if row["marked_by"] == "amina" else "second"].append({
+                "start": int(row["start"]), "end": int(row["end"]),
+                "label": row["label"], "phrase": row["phrase"],
+            })
+    Path(study, "out/rulings.json").write_text(json.dumps({
+        "researchers": {"first": "amina", "second": "brian"},
+        "rulings": list(cases.values())[:-open_count],
+        "set_aside": [],
+    }))
+
+
+# 50 transcripts, with 270,000 words and 20,000 cases between them.
+names = [f"{number}.txt" for number in range(50)]
+filler = "KEVO: jana tulikuwa tao na Mũthoni tukakosa gari ya kurudi mtaa\n" * 2
+first = "".join(f"{filler}{{a|poa}} {{b|msee}} {{c|kula fare{n}}} yangu\n" for n in range(200))
+second = "".join(f"{filler}{{a|poa}} {{c|msee}} {{c|kula}} {{d|fare{n}}} yangu\n" for n in range(200))
+write_study("many", names, first, second)
+adjudicate("many", "12be..\r")
+rows = check_results("many", names, first, second)
+assert {row["ruling"] for row in rows} == {"", "amina", "brian", "both", "adjusted"}
+
+rule_all_but("many", rows, 20)
+figures = Path("many/out/figures.txt").read_text()
+adjudicate("many", "12" * 10)
+assert all(row["status"] != "undecided" for row in check_results("many", names, first, second))
+assert Path("many/out/figures.txt").read_text() == figures
+
+# One line, in which a chain of 20,000 overlapping marks is a single case.
+first = "{a|poa sana} " * 10000 + "poa\n"
+second = "poa" + " {a|sana poa}" * 10000 + "\n"
+write_study("chain", ["one.txt"], first, second)
+adjudicate("chain", "]]be,,\r")
+assert {row["case"] for row in check_results("chain", ["one.txt"], first, second)} == {"1"}
