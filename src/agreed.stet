@@ -8,6 +8,8 @@ const undecided: Label = "UNDECIDED"
 
 // `at` is a position in the study's transcripts.
 pub fn transcript(docket: Docket, at: Size) -> Text {
+  claim markup.spelling(result.char_list()) == docket.study.transcripts[at].text
+
   text_of(markup.write(docket.study.transcripts[at].text, agreed_marks(docket, at)))
 }
 

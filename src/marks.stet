@@ -3,7 +3,8 @@
 
 pub fn is_label_char(char: Char) -> Bool { not (char is '{' | '}' | '|' | '\n') }
 
-pub type Label = Text where not it.is_empty() and it.chars.all(char => is_label_char(char))
+pub type Label = Text
+  where not it.char_list().is_empty() and it.char_list().all(char => is_label_char(char))
 
 // `end` is the position after the last character, and `phrase` is what the transcript says there.
 pub data Mark { start: Size, end: Size, label: Label, phrase: Text } where start < end
@@ -20,6 +21,8 @@ pub fn are_in_order(marks: [Mark]) -> Bool {
 }
 
 pub fn text_of(chars: [Char]) -> Text {
+  claim result.char_list() == chars
+
   var text = ""
   for char in chars { text.push_char(char) }
   text

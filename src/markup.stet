@@ -20,13 +20,40 @@ pub data Mistake { line: Size, column: Size, problem: Problem }
 // Where a reader is in the notation.
 type Place = in_text | after_brace | in_label
 
+// What a marked transcript says, without its labels and braces.
+pub spec fn spelling(source: [Char]) -> [Char] {
+  last = source.last() else return []
+  before = source[..source.size - 1]
+  is_brace = last is '{' | '}'
+  is_spelled = match place_after(before) {
+    :in_text => not is_brace
+    :after_brace => is_brace
+    :in_label => false
+  }
+
+  if is_spelled { spelling(before) + [last] } else { spelling(before) }
+}
+
+spec fn place_after(source: [Char]) -> Place {
+  last = source.last() else return :in_text
+  match place_after(source[..source.size - 1]) {
+    :in_text => if last == '{' { :after_brace } else { :in_text }
+    :after_brace => if last is '{' | '}' { :in_text } else { :in_label }
+    :in_label => if last == '|' { :in_text } else { :in_label }
+  }
+}
+
 // `brace_at` is a position in the source, and `start` is one in the text.
 type OpenMark { brace_at: Size, start: Size, label: Label }
 
 pub fn read(source: [Char]) -> Version {
+  claim if succeeds { result.text == spelling(source) }
+
   var text = List<Char>(), marks = List<Mark>()
   var place: Place = :in_text, brace_at: Size = 0, open: OpenMark? = none
   for at, char in source {
+    invariant place == place_after(source[..at]) and text == spelling(source[..at])
+
     match place {
       :in_text => if char == '{' {
         (place, brace_at) = (:after_brace, at)
@@ -82,9 +109,13 @@ pub fn line_and_column(chars: [Char], at: Size) -> (Size, Size) {
 
 pub fn write(text: [Char], marks: [Mark]) -> List<Char> {
   require are_in_order(marks), marks.all(mark => mark.end <= text.size)
+  claim spelling(result) == text
 
   var out = List<Char>(), done: Size = 0
-  for mark in marks {
+  for at, mark in marks {
+    invariant done <= text.size and (at == marks.size or done <= marks[at].start)
+    invariant place_after(out) is :in_text and spelling(out) == text[..done]
+
     write_words(edit out, text[done..mark.start])
     write_label(edit out, mark.label)
     write_words(edit out, text[mark.start..mark.end])
@@ -97,14 +128,28 @@ pub fn write(text: [Char], marks: [Mark]) -> List<Char> {
 }
 
 fn write_words(edit out: List<Char>, words: [Char]) {
-  for char in words {
+  proved require place_after(out) is :in_text
+  claim place_after(out) is :in_text and spelling(out) == spelling(old out) + words
+
+  for at, char in words {
+    invariant place_after(out) is :in_text and spelling(out) == spelling(old out) + words[..at]
+
     if char is '{' | '}' { out.push('{') }
     out.push(char)
   }
 }
 
 fn write_label(edit out: List<Char>, label: Label) {
+  proved require place_after(out) is :in_text
+  claim place_after(out) is :in_text and spelling(out) == spelling(old out)
+
   out.push('{')
-  for char in label.chars { out.push(char) }
+  for at, char in label.char_list() {
+    invariant place_after(out) == if at == 0 { :after_brace } else { :in_label }
+    invariant spelling(out) == spelling(old out)
+
+    out.push(char)
+  }
+
   out.push('|')
 }

@@ -25,6 +25,11 @@ pub type Transcript {
 
 // `first` and `second` are the contents of the two researchers' files.
 pub fn Transcript.new(name: Str, researchers: Researchers, first: Str, second: Str) -> Transcript {
+  claim if succeeds {
+    result.text == markup.spelling(with_plain_lines(first).char_list())
+      and result.text == markup.spelling(with_plain_lines(second).char_list())
+  }
+
   one = read_version("{researchers.first}/{name}", first)
   other = read_version("{researchers.second}/{name}", second)
   if one.text != other.text { fail difference(name, researchers, one.text, other.text) }
@@ -98,6 +103,24 @@ pub fn Study.new(take researchers: Researchers, take transcripts: List<Transcrip
 }
 
 fn cases_in(transcripts: [Transcript]) -> List<Case> {
+  // Each group that isn't an agreement is a case, and nothing else is.
+  claim every t, transcript in transcripts {
+    every g, group in transcript.groups {
+      group.dispute() is none or any case in result { case.transcript == t and case.group == g }
+    }
+  }
+
+  claim every case in result {
+    case.transcript < transcripts.size
+      and case.group < transcripts[case.transcript].groups.size
+      and transcripts[case.transcript].groups[case.group].dispute() == case.dispute
+  }
+
+  // They're in reading order, so no group is two cases.
+  claim every i in 1..result.size {
+    (result[i - 1].transcript, result[i - 1].group) < (result[i].transcript, result[i].group)
+  }
+
   var cases = List<Case>()
   for t, transcript in transcripts {
     for g, group in transcript.groups {
