@@ -43,6 +43,9 @@ pub fn Docket.new(take study: Study) -> Docket {
 
 // Gives each decision back to the very case that it was made about, if that's still open.
 pub fn Docket.restore(take study: Study, take decisions: List<Decision>) -> Docket {
+  // None is lost.
+  claim result.rulings.size + result.set_aside.size == (old decisions).size
+
   var cases = Map<(Text, List<Mark>, List<Mark>), CaseId>()
   for id in 0..study.cases.size {
     group = study.group_of(id)
@@ -50,7 +53,9 @@ pub fn Docket.restore(take study: Study, take decisions: List<Decision>) -> Dock
   }
 
   var docket = Docket.new(study)
-  for decision in take decisions {
+  for at, decision in take decisions {
+    invariant docket.rulings.size + docket.set_aside.size == at
+
     found = cases.get((decision.transcript, decision.first, decision.second))
     if found is some(id) and not docket.rulings.has(id) and docket.allows(id, decision.ruling) {
       docket.rule(id, decision.ruling)

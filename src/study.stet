@@ -30,6 +30,14 @@ pub fn Transcript.new(name: Str, researchers: Researchers, first: Str, second: S
       and result.text == markup.spelling(with_plain_lines(second).char_list())
   }
 
+  // The groups hold each researcher's marks, on that researcher's side.
+  claim if succeeds {
+    result.groups.flat_map(group => group.first)
+        == markup.read(with_plain_lines(first).char_list()).marks
+      and result.groups.flat_map(group => group.second)
+        == markup.read(with_plain_lines(second).char_list()).marks
+  }
+
   one = read_version("{researchers.first}/{name}", first)
   other = read_version("{researchers.second}/{name}", second)
   if one.text != other.text { fail difference(name, researchers, one.text, other.text) }
