@@ -59,8 +59,9 @@ pub fn align(first: [Mark], second: [Mark]) -> List<Group> {
 
   var groups = List<Group>(), i: Size = 0, j: Size = 0
   while i < first.size or j < second.size {
+    // Each side's marks so far are in the groups, in order.
     invariant groups.flat_map(group => group.first) == first[..i]
-    invariant groups.flat_map(group => group.second) == second[..j]
+      and groups.flat_map(group => group.second) == second[..j]
     invariant if groups.last() is some(last) {
       (i == first.size or last.start <= first[i].start)
         and (j == second.size or last.start <= second[j].start)

@@ -112,8 +112,7 @@ pub fn write(text: [Char], marks: [Mark]) -> List<Char> {
   claim spelling(result) == text
 
   var out = List<Char>(), done: Size = 0
-  for at, mark in marks {
-    invariant done <= text.size and (at == marks.size or done <= marks[at].start)
+  for mark in marks {
     invariant place_after(out) is :in_text and spelling(out) == text[..done]
 
     write_words(edit out, text[done..mark.start])
@@ -131,9 +130,7 @@ fn write_words(edit out: List<Char>, words: [Char]) {
   proved require place_after(out) is :in_text
   claim place_after(out) is :in_text and spelling(out) == spelling(old out) + words
 
-  for at, char in words {
-    invariant place_after(out) is :in_text and spelling(out) == spelling(old out) + words[..at]
-
+  for char in words {
     if char is '{' | '}' { out.push('{') }
     out.push(char)
   }
@@ -146,7 +143,6 @@ fn write_label(edit out: List<Char>, label: Label) {
   out.push('{')
   for at, char in label.char_list() {
     invariant place_after(out) == if at == 0 { :after_brace } else { :in_label }
-    invariant spelling(out) == spelling(old out)
 
     out.push(char)
   }
