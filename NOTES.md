@@ -12,3 +12,34 @@
 4. Agreement figures always come from the two original versions, whatever has been ruled.
 5. An earlier ruling is only ever a suggestion. A case stays open until the senior speaker rules on that very case.
 6. A ruling is never lost without warning, and never lands on words that it wasn't made about.
+
+## Other rules
+**Reading**
+- A transcript that only one researcher has is refused, and not skipped. Hidden files, subfolders and files that don't end in .txt are ignored.
+- Line endings, a missing last line break and a byte-order mark aren't spelling. Agreed transcripts use LF.
+- Spaces just inside a mark's braces stay in the transcript, but aren't part of the mark.
+- Labels are compared exactly, so `Noun` and `noun` are two kinds. A label can't have a brace, a bar or a line break.
+- A researcher goes by their folder's name. If the two names are the same, they're "first" and "second".
+
+**Cases**
+- Marks that only touch don't overlap. A mark that overlaps nothing is a case of its own, listed as "one only".
+- A case of several marks is about kind as well as edges unless all of its marks have one label.
+- Adjusted marks must overlap their case, and can't reach into an agreement, another case, or another case's adjusted marks. They can take any label that either researcher has used.
+- An adjustment that ends up as one researcher's version is recorded as that version. One with no marks means "no expression".
+- Undo goes back as far as the start of the session.
+
+**Earlier rulings**
+- Two phrases are the same if they differ only in capitals, spacing or how an accent is stored. Variant spellings are different phrases.
+- A ruling is shown if its whole stretch, or any of its marks, has the same phrase as this case's stretch or one of its marks. Those on the whole stretch come first, and then the newest.
+
+**Saving**
+- A saved ruling applies only while its case has the same transcript, positions, words and labels. Otherwise it's set aside: it stays in rulings.json, is still shown as a suggestion, and applies again if the files are put back. So adding or removing a character in a transcript sets aside the rulings after it.
+- Rulings that were saved under other researchers' names, or in the other order, are refused. So is a damaged rulings.json, which is left as it is.
+- Only one copy of the program can use a results folder at a time, and the results can't go in a researcher's folder.
+- If a ruling can't be saved, the screen says so, and the next change tries again. If it still can't be saved at the end, the rulings are printed.
+
+**Results**
+- Where both versions are valid, the agreed transcript has one mark over the whole case, whose label gives both. marks.csv has their exact edges.
+- In marks.csv an agreement is one row, marked by "both". Positions count Unicode characters from 0 in the transcript without its markup, and `end` is exclusive. Phrases are written exactly, so import the file into a spreadsheet as text.
+- A figure that's undefined, such as kappa when only one label was used, is shown as n/a.
+- An agreed transcript isn't deleted when its originals are.
