@@ -174,3 +174,117 @@ test "the figures that are written don't depend on the rulings" with scenarios {
     expect read_file("out/figures.txt") == before
   })
 }
+
+// The rest are about transcripts that are corrected between runs.
+const two_lines = "KEVO: Sasa \{address|msee}.\nOTI: Huyo \{address|msee} amefika.\n"
+const missed_line = "OTI: Karibu tu.\n"
+
+// Brian has `noun` wherever Amina has `address`.
+fn write_copies(by_amina: Str) {
+  write_file("amina/t.txt", by_amina)
+  write_file("brian/t.txt", by_amina.replace("address", "noun"))
+}
+
+// Runs the scene after a session in which the keys have settled both of the transcript's cases.
+fn after_ruling(transcript: Str, keys: Str, scene: fn()) {
+  files: [(Str, [u8]); 2] = [("amina/t.txt", ""), ("brian/t.txt", "")]
+  scenarios.run(main, autostart: false, files: files, () => {
+    write_copies(transcript)
+    process = start("0 of 2 ruled")
+    press(process, keys, "2 of 2 ruled")
+    quit(process)
+    scene()
+  })
+}
+
+// Starts the program, checks the counts on its first screen, and quits. Returns the agreed
+// transcript.
+fn visit(ruled: Str, set_aside: Int) -> Text {
+  process = start(" ruled")
+  shown = screen(process)
+  expect shown.contains("{ruled} ruled")
+  expect shown.contains("Set aside") == (set_aside > 0)
+  if set_aside > 0 { expect shown.contains("Set aside {set_aside} ruling") }
+  quit(process)
+  read_file("out/agreed/t.txt") else panic("there's no agreed transcript")
+}
+
+// Returns `two_lines` with these labels.
+fn labeled(kevo: Str, oti: Str) -> Text {
+  "KEVO: Sasa \{{kevo}|msee}.\nOTI: Huyo \{{oti}|msee} amefika.\n"
+}
+
+test "a line that's put in sets aside the rulings after it, which become suggestions"
+    with scenarios {
+  after_ruling(two_lines, "12", () => {
+    write_copies(missed_line + two_lines)
+    expect visit("0 of 2", set_aside: 2) == missed_line + labeled("UNDECIDED", "UNDECIDED")
+
+    shown = screen(start("0 of 2 ruled"))
+    expect shown.contains("1× address (msee)  t.txt:1, set aside")
+    expect shown.contains("1× noun (msee)  t.txt:2, set aside")
+  })
+}
+
+test "each wording of a transcript gets its own rulings back" with scenarios {
+  after_ruling(two_lines, "12", () => {
+    write_copies(missed_line + two_lines)
+    process = start("0 of 2 ruled")
+    press(process, "bb", "2 of 2 ruled")
+    quit(process)
+
+    write_copies(two_lines)
+    expect visit("2 of 2", set_aside: 2) == labeled("address", "noun")
+    write_copies(missed_line + two_lines)
+    expect visit("2 of 2", set_aside: 2)
+      == missed_line + labeled("address OR noun", "address OR noun")
+  })
+}
+
+test "a line that's taken out sets aside the rulings after it" with scenarios {
+  after_ruling(missed_line + two_lines, "12", () => {
+    write_copies(two_lines)
+    expect visit("0 of 2", set_aside: 2) == labeled("UNDECIDED", "UNDECIDED")
+  })
+}
+
+test "a ruling doesn't move to the same word in its own line" with scenarios {
+  after_ruling(`KEVO: {address|msee} {address|msee}`, "12", () => {
+    write_copies(`KEVO: Sasa {address|msee} {address|msee}`)
+    expect visit("0 of 2", set_aside: 2) == "KEVO: Sasa \{UNDECIDED|msee} \{UNDECIDED|msee}\n"
+  })
+}
+
+test "a correction that moves nothing still sets aside the rulings after it" with scenarios {
+  after_ruling(two_lines, "12", () => {
+    write_copies(two_lines.replace("Huyo", "Yule"))
+    expect visit("1 of 2", set_aside: 1) == labeled("address", "UNDECIDED").replace("Huyo", "Yule")
+  })
+}
+
+test "later text, other marks, other transcripts and line endings set nothing aside"
+    with scenarios {
+  after_ruling(two_lines, "12", () => {
+    longer = two_lines.replace("amefika", "amefika sasa") + "KEVO: Poa.\n"
+    write_copies(longer)
+    by_amina = longer.replace("Sasa", `{greeting|Sasa}`).replace("\n", "\r\n")
+    write_file("amina/t.txt", each("", "\u{feff}") + by_amina)
+    write_file("amina/a.txt", "Niaje")
+    write_file("brian/a.txt", "Niaje")
+    expect visit("2 of 3", set_aside: 0)
+      == "KEVO: \{UNDECIDED|Sasa} \{address|msee}.\nOTI: Huyo \{noun|msee} amefika sasa.\n"
+        + "KEVO: Poa.\n"
+  })
+}
+
+test "an adjusted ruling depends on the text as far as its marks reach" with scenarios {
+  after_ruling(two_lines, "1e\x1b[C\r", () => {
+    write_copies(two_lines.replace("amefika", "ametoka"))
+    expect visit("1 of 2", set_aside: 1)
+      == labeled("address", "UNDECIDED").replace("amefika", "ametoka")
+
+    write_copies(two_lines.replace("amefika.", "amefika!"))
+    expect visit("2 of 2", set_aside: 0)
+      == "KEVO: Sasa \{address|msee}.\nOTI: Huyo \{address|msee amefika}!\n"
+  })
+}
