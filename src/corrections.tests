@@ -1,0 +1,164 @@
+// Saved rulings, while their transcript is corrected between sessions.
+import ./docket { Docket, Ruling }
+import ./marks { Label, Mark }
+import ./samples { study_of }
+import ./saved
+import ./study { CaseId, Study }
+
+// Brian has `noun` wherever Amina has `address`.
+fn study_from(by_amina: Str) -> Study { study_of(by_amina, by_amina.replace("address", "noun")) }
+
+fn next_session(docket: Docket, by_amina: Str) -> Docket {
+  saved.decode(study_from(by_amina), saved.encode(docket))
+}
+
+// The names are of one length, so a line that moves takes another's very position.
+type Speaker = kevo | dogo | babu
+
+fn dialog(speakers: [Speaker]) -> Text {
+  speakers.map(speaker => "{speaker.name}: \{address|msee}\n").join("")
+}
+
+test "no ruling settles another speaker's word, or is lost" (
+  before: List<Speaker>,
+  after: List<Speaker>,
+) {
+  // Each ruling's label says whose word it was made about.
+  var docket = Docket.new(study_from(dialog(before)))
+  for id, speaker in before {
+    label: Label = speaker.name
+    docket.rule(id, :adjusted([Mark { ..docket.study.group_of(id).first[0], label }]))
+  }
+
+  corrected = next_session(docket, dialog(after))
+  for id, ruling in corrected.rulings {
+    expect ruling is :adjusted([mark]) and mark.label == after[id].name
+  }
+
+  expect corrected.rulings.size + corrected.set_aside.size == before.size
+  expect next_session(corrected, dialog(before)).rulings == docket.rulings
+}
+
+// The rest is a slow model, which keeps the whole text that each ruling was made on. Every word has
+// four letters and a space, so that positions often coincide.
+table Spelling | letters: Str {
+  msee         | "msee"
+  mzee         | "mzee"
+  mutu         | "mũtu"
+}
+
+type Marking = unmarked | disputed | one_only
+data Word { spelling: Spelling, marking: Marking }
+
+// `narrowed` keeps the word's first two letters, and `widened` takes in the next word.
+type Verdict = first | second | both | no_expression | narrowed | widened
+
+// A place is taken modulo the number of words, or of earlier versions.
+type Place = Int where 0 <= it <= 5
+
+type Action =
+  | rule(Place, Verdict)
+  | reopen(Place)
+  | put_in(Place, Word)
+  | take_out(Place)
+  | respell(Place, Spelling)
+  | remark(Place, Marking)
+  | put_back(Place)
+
+data Made { words: List<Word>, at: Size, verdict: Verdict }
+
+type Model { words: List<Word>, in_force: List<Made> = [], set_aside: List<Made> = [] }
+
+fn marked_up(words: [Word], label: Str, has_one_only: Bool) -> Text {
+  words
+    .map(word => {
+      is_marked = word.marking is :disputed or (word.marking is :one_only and has_one_only)
+      if is_marked { "\{{label}|{word.spelling.letters}}" } else { "{word.spelling.letters}" }
+    })
+    .join(" ")
+}
+
+fn Model.study(self) -> Study {
+  study_of(marked_up(@words, "address", true), marked_up(@words, "noun", false))
+}
+
+fn letters_of(words: [Word]) -> List<Char> {
+  words.map(word => word.spelling.letters).join(" ").char_list()
+}
+
+fn Made.fits(self, now: [Word]) -> Bool {
+  reach = @at * 5 + if @verdict is :widened { 9 } else { 4 }
+  letters_of(now).first_items(reach) == letters_of(@words)[..reach]
+    and now[@at].marking == @words[@at].marking
+    and (@verdict is not :widened or now[@at + 1].marking is :unmarked)
+}
+
+fn Model.case_at(self, at: Size) -> CaseId {
+  @words[..at].count(word => word.marking is not :unmarked)
+}
+
+fn Made.ruling(self) -> Ruling {
+  (letters, start) = (letters_of(@words), @at * 5)
+  match @verdict {
+    :first => :first
+    :second => :second
+    :both => :both
+    :no_expression => :adjusted([])
+    :narrowed => :adjusted([Mark.over(letters, start, start + 2, "address")])
+    :widened => :adjusted([Mark.over(letters, start, start + 9, "address")])
+  }
+}
+
+// Does nothing where the screen wouldn't offer the ruling. With no verdict, it opens the case.
+fn Model.rule(edit self, edit docket: Docket, at: Size, verdict: Verdict?) {
+  if @words[at].marking is :unmarked { return }
+  if verdict is some(:widened) and @words.get(at + 1)?.marking != some(:unmarked) { return }
+
+  @in_force.retain(made => made.at != at)
+  made = verdict.map(given => Made { words: @words, at, verdict: given })
+  docket.rule(@case_at(at), made?.ruling())
+  if made is some(new) { @in_force.push(new) }
+}
+
+fn Model.start_session(edit self) {
+  all = @in_force + @set_aside
+  @in_force.clear()
+  @set_aside.clear()
+  for made in all {
+    is_open = not @in_force.any(other => other.at == made.at)
+    if is_open and made.fits(@words) { @in_force.push(made) } else { @set_aside.push(made) }
+  }
+}
+
+test "a ruling applies just while the text up to it, and its marks, are as they were" (
+  actions: List<Action>,
+) {
+  word = Word { spelling: :msee, marking: :disputed }
+  var model = Model { words: [word, word, Word { ..word, marking: :unmarked }, word] }
+  var docket = Docket.new(model.study()), versions: List<List<Word>> = [model.words]
+  model.rule(edit docket, 0, :first)
+  model.rule(edit docket, 1, :widened)
+  model.rule(edit docket, 3, :narrowed)
+
+  for action in actions {
+    size = model.words.size
+    match action {
+      :rule(place, verdict) => model.rule(edit docket, place % size, verdict)
+      :reopen(place) => model.rule(edit docket, place % size, none)
+      :put_in(place, new) => model.words.insert(place % (size + 1), new)
+      :take_out(place) => if size > 1 { _ = model.words.remove(place % size) }
+      :respell(place, spelling) => model.words[place % size].spelling = spelling
+      :remark(place, marking) => model.words[place % size].marking = marking
+      :put_back(place) => model.words = versions[place % versions.size]
+    }
+
+    if action is :rule(_, _) | :reopen(_) { continue }
+
+    versions.push(model.words)
+    model.start_session()
+    docket = saved.decode(model.study(), saved.encode(docket))
+    expect docket.rulings.keys() == model.in_force.map(made => model.case_at(made.at))
+    expect docket.rulings.values() == model.in_force.map(made => made.ruling())
+    expect docket.set_aside.map(each => each.ruling) == model.set_aside.map(made => made.ruling())
+  }
+}
