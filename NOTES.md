@@ -4,6 +4,7 @@
 - **What do the researchers' files look like?** The spec doesn't say. Each researcher has a folder with their own copy of every transcript, marked as `{label|phrase}`. Files from ELAN or brat would have to be converted.
 - **May one researcher put a mark inside another of their own,** such as a loanword inside an idiom? For now that's refused, with its line and column.
 - **Which agreement figures does the study report?** For now: the share of marks that match, with and without their labels, and Cohen's kappa for the labels of marks whose edges match.
+- **What if a line that's put in repeats the ruled line just below it, as far as the ruled word, and with the same marks?** The text up to that word then reads as it did, so the ruling goes to the upper line, and the lower one is open. Nothing can tell that from a line put in below, and later text isn't to make a difference.
 
 ## Rules that must always hold
 1. Every original mark belongs to exactly one case or one agreement.
@@ -11,7 +12,8 @@
 3. The transcript's spelling is never changed, and neither are the researchers' files.
 4. Agreement figures always come from the two original versions, whatever has been ruled.
 5. An earlier ruling is only ever a suggestion. A case stays open until the senior speaker rules on that very case.
-6. A ruling is never lost without warning, and never lands on words that it wasn't made about.
+6. A ruling is never lost without warning, and correcting a transcript never loses one.
+7. A ruling never lands on words that it wasn't made about, even on another occurrence of its phrase.
 
 ## Other rules
 **Reading**
@@ -33,7 +35,8 @@
 - A ruling is shown if its whole stretch, or any of its marks, has the same phrase as this case's stretch or one of its marks. Those on the whole stretch come first, and then the newest.
 
 **Saving**
-- A saved ruling applies only while its case has the same transcript, positions, words and labels. Otherwise it's set aside: it stays in rulings.json, is still shown as a suggestion, and applies again if the files are put back. So adding or removing a character in a transcript sets aside the rulings after it.
+- A saved ruling applies only while its case has the same marks, and its transcript, without the marks, reads exactly as it did when the ruling was made. That goes from the first character to the end of the case, or of the ruling's adjusted marks if they reach further. Nothing guesses where words have moved.
+- Otherwise it's set aside: it's counted in the opening notice, stays in rulings.json, is still shown as a suggestion, and applies again if the files are put back, however many sessions later.
 - Rulings that were saved under other researchers' names, or in the other order, are refused. So is a damaged rulings.json, which is left as it is.
 - Only one copy of the program can use a results folder at a time, and the results can't go in a researcher's folder.
 - If a ruling can't be saved, the screen says so, and the next change tries again. If it still can't be saved at the end, the rulings are printed.

@@ -31,6 +31,9 @@ Each researcher's folder has a UTF-8 `.txt` file for each transcript, under the 
 
 If the transcript has braces of its own, write `{{` for `{` and `{}` for `}`. Two copies that differ in anything but their marks are refused, with the line where they differ.
 
+## Correcting a transcript
+Make the same correction in both copies, between runs. A saved ruling applies only while its case has the same marks, and the transcript reads as it did from its first character to the end of that case, or of the adjusted marks if they reach further. So a correction sets aside the rulings after it in that transcript, and opens their cases again. They're kept and shown as suggestions, and apply again if the files are put back.
+
 ## What comes out
 | File | What it has |
 |-|-|

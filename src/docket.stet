@@ -23,6 +23,8 @@ pub data Decision {
   first: List<Mark>,
   second: List<Mark>,
   ruling: Ruling,
+  // Of the transcript as far as the ruling reaches. Rulings in older files have none.
+  fingerprint: Text? = none,
 }
 
 pub type Docket {
@@ -57,7 +59,7 @@ pub fn Docket.restore(take study: Study, take decisions: List<Decision>) -> Dock
     invariant docket.rulings.size + docket.set_aside.size == at
 
     found = cases.get((decision.transcript, decision.first, decision.second))
-    if found is some(id) and not docket.rulings.has(id) and docket.allows(id, decision.ruling) {
+    if found is some(id) and not docket.rulings.has(id) and docket.fits(id, decision) {
       docket.rule(id, decision.ruling)
     } else {
       docket.set_aside.push(decision)
@@ -65,6 +67,20 @@ pub fn Docket.restore(take study: Study, take decisions: List<Decision>) -> Dock
   }
 
   docket
+}
+
+// A case's marks don't identify it, since a correction can move another occurrence of the phrase to
+// the same position. So the text that leads up to it has to be the same too.
+fn Docket.fits(self, id: CaseId, decision: Decision) -> Bool {
+  @allows(id, decision.ruling)
+    and (decision.fingerprint is none or decision.fingerprint == @fingerprint(id, decision.ruling))
+}
+
+// It covers the transcript to the end of the case, or of the adjusted marks if they reach further.
+fn Docket.fingerprint(self, id: CaseId, ruling: Ruling) -> Text {
+  var end = @study.group_of(id).end
+  if ruling is :adjusted([.., last]) { end = max(end, last.end) }
+  @study.transcript_of(id).fingerprint(@study.cases[id].group, end)
 }
 
 // From the oldest to the newest.
@@ -82,6 +98,7 @@ pub fn Docket.decision(self, id: CaseId) -> Decision {
     first: group.first,
     second: group.second,
     ruling: @rulings[id],
+    fingerprint: @fingerprint(id, @rulings[id]),
   }
 }
 

@@ -20,7 +20,10 @@ test "rulings are read back in the order they were made" {
 test "a ruling is set aside while its case's label, edges or words are different" {
   (was, now) = each(("address", "noun2"), ("msee}", "mse}e"), ("msee", "buda"))
   changed = decode(study_of(by_amina.replace(was, now), by_brian.replace(was, now)), two_rulings())
-  expect changed.rulings.keys() == [1] and changed.set_aside.size == 1
+
+  // New words also set aside the ruling that comes after them.
+  in_force: List<Size> = if now == "buda" { [] } else { [1] }
+  expect changed.rulings.keys() == in_force and changed.set_aside.size == 2 - in_force.size
 
   put_back = decode(study_of(by_amina, by_brian), encode(changed))
   expect put_back.rulings.values() == [:both, :second] and put_back.set_aside.is_empty()

@@ -1,5 +1,7 @@
 // The two researchers' work on every transcript, lined up. A Study can't change once it's made, and
 // holds no rulings.
+import codec
+import sha256 { Sha256 }
 import ./align { Dispute, Group, Side, align }
 import ./marks { Label, text_of }
 import ./markup { Version }
@@ -21,6 +23,8 @@ pub type Transcript {
   pub readonly text: List<Char>,
   pub readonly groups: List<Group>,
   line_ends: List<Size>,
+  // For each group, the hash of the text up to its end, so that no fingerprint starts from the top.
+  hashes: List<Sha256>,
 }
 
 // `first` and `second` are the contents of the two researchers' files.
@@ -47,7 +51,26 @@ pub fn Transcript.new(name: Str, researchers: Researchers, first: Str, second: S
     if char == '\n' { line_ends.push(at) }
   }
 
-  Transcript { name, text: one.text, groups: align(one.marks, other.marks), line_ends }
+  groups = align(one.marks, other.marks)
+  hashes = hashes_at(one.text, groups)
+  Transcript { name, text: one.text, groups, line_ends, hashes }
+}
+
+fn hashes_at(text: [Char], groups: [Group]) -> List<Sha256> {
+  var hashes = List<Sha256>(), hash = Sha256.new(), done: Size = 0
+  for group in groups {
+    hash.add(text_of(text[done..group.end]))
+    hashes.push(hash)
+    done = group.end
+  }
+
+  hashes
+}
+
+// Returns the SHA-256 of the text from its first character to `end`, which is at or after the end
+// of the group at that position.
+pub fn Transcript.fingerprint(self, group: Size, end: Size) -> Text {
+  codec.hex(@hashes[group].digest_with(text_of(@text[@groups[group].end..end])))
 }
 
 // Lines count from 1.

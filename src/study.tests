@@ -1,4 +1,4 @@
-import ./samples { study_of }
+import ./samples { Step, marks_from, sample_text, study_of }
 
 fn refusal(first: Str, second: Str) -> Text {
   _ = study_of(first, second) catch e { return e.message }
@@ -31,6 +31,20 @@ test "line endings and a byte-order mark aren't spelling" {
 
 test "a mistake in the markup names the researcher's file" {
   expect refusal("a b", `a {n|b`) == "brian/t.txt, line 1, column 3: this mark is never closed"
+}
+
+test "a fingerprint is the SHA-256 of the text up to there" (
+  first: List<Step>,
+  second: List<Step>,
+) {
+  text = sample_text()
+  (one, other) = (markup.write(text, marks_from(first)), markup.write(text, marks_from(second)))
+  transcript = study_of(text_of(one), text_of(other)).transcripts[0]
+  for at, group in transcript.groups {
+    for end in [group.end, group.end + 1, text.size] {
+      expect transcript.fingerprint(at, end) == codec.hex(sha256.sha256(text_of(text[..end])))
+    }
+  }
 }
 
 test "an empty transcript has no cases" { expect study_of("", "").cases.is_empty() }
