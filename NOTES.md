@@ -13,7 +13,7 @@
 4. Agreement figures always come from the two original versions, whatever has been ruled.
 5. An earlier ruling is only ever a suggestion. A case stays open until the senior speaker rules on that very case.
 6. A ruling is never lost without warning, and correcting a transcript never loses one.
-7. A ruling never lands on words that it wasn't made about, even on another occurrence of its phrase.
+7. A ruling never lands on words that it wasn't made about, even on another occurrence of its phrase. The two exceptions are the repeated line above, and the first run in which an old ruling applies (see Saving).
 
 ## Other rules
 **Reading**
@@ -37,6 +37,7 @@
 **Saving**
 - A saved ruling applies only while its case has the same marks, and its transcript, without the marks, reads exactly as it did when the ruling was made. That goes from the first character to the end of the case, or of the ruling's adjusted marks if they reach further. Nothing guesses where words have moved.
 - Otherwise it's set aside: it's counted in the opening notice, stays in rulings.json, is still shown as a suggestion, and applies again if the files are put back, however many sessions later.
+- An old ruling, which has no fingerprint in rulings.json, is matched by its transcript's name and its marks alone, whether it was in force or set aside. The first run in which it applies saves it with a fingerprint as it starts, and from then on it's like any other.
 - Rulings that were saved under other researchers' names, or in the other order, are refused. So is a damaged rulings.json, which is left as it is.
 - Only one copy of the program can use a results folder at a time, and the results can't go in a researcher's folder.
 - If a ruling can't be saved, the screen says so, and the next change tries again. If it still can't be saved at the end, the rulings are printed.

@@ -34,6 +34,10 @@ If the transcript has braces of its own, write `{{` for `{` and `{}` for `}`. Tw
 ## Correcting a transcript
 Make the same correction in both copies, between runs. A saved ruling applies only while its case has the same marks, and the transcript reads as it did from its first character to the end of that case, or of the adjusted marks if they reach further. So a correction sets aside the rulings after it in that transcript, and opens their cases again. They're kept and shown as suggestions, and apply again if the files are put back.
 
+There are two limits:
+- Rulings that an earlier version saved, which have no `fingerprint` in rulings.json, record too little for this. Each is matched by its marks alone until the end of the first run in which it applies, so a correction that's made before that run can still move it to another occurrence of its phrase. **After you upgrade, start the program and quit before you correct anything.** An old ruling that's set aside keeps this limit until it applies again.
+- If you put in a line that reads and is marked just like the ruled line below it, as far as the ruled word, the ruling goes to the new line. Up to that word, nothing has changed.
+
 ## What comes out
 | File | What it has |
 |-|-|

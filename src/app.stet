@@ -39,6 +39,7 @@ pub type App {
 pub fn App.new(take docket: Docket) -> App {
   var app = App { docket: Frozen.of(docket), queue: Frozen.of([]) }
   app.set_filter(none)
+  if app.docket.restored_old_ruling { app.saving = :due }
   if app.docket.set_aside.size > 0 {
     app.notice = "Set aside {app.docket.set_aside.size.with_noun("ruling", "rulings")}, "
       + "because the researchers' files have changed."

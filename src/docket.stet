@@ -33,6 +33,8 @@ pub type Docket {
   pub readonly rulings: Map<CaseId, Ruling> = Map(),
   // Saved rulings that fit no case, because the researchers' files have changed.
   pub readonly set_aside: List<Decision> = [],
+  // Whether a case was given a saved ruling that had no fingerprint. Saving it again gives it one.
+  pub readonly restored_old_ruling: Bool = false,
 }
   // No ruling changes the researchers' marks.
   claim every method { identical(@study, old @study) }
@@ -61,6 +63,7 @@ pub fn Docket.restore(take study: Study, take decisions: List<Decision>) -> Dock
     found = cases.get((decision.transcript, decision.first, decision.second))
     if found is some(id) and not docket.rulings.has(id) and docket.fits(id, decision) {
       docket.rule(id, decision.ruling)
+      if decision.fingerprint is none { docket.restored_old_ruling = true }
     } else {
       docket.set_aside.push(decision)
     }
