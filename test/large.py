@@ -3,6 +3,7 @@
 import collections
 import csv
 import fcntl
+import hashlib
 import json
 import os
 import pty
@@ -77,7 +78,7 @@ def check_results(study, names, first, second):
 
 
 def rule_all_but(study, rows, open_count):
-    """Writes rulings.json as it would be near the end of the work."""
+    """Writes rulings.json as it would be near the end of the work, with no fingerprints."""
     cases = {}
     for row in rows:
         if row["case"] and row["marked_by"] != "adjudicator":
@@ -111,6 +112,27 @@ figures = Path("many/out/figures.txt").read_text()
 adjudicate("many", "12" * 10)
 assert all(row["status"] != "undecided" for row in check_results("many", names, first, second))
 assert Path("many/out/figures.txt").read_text() == figures
+
+# The same words and cases as one long transcript, which is then corrected halfway down.
+first, second = first * 50, second * 50
+write_study("long", ["one.txt"], first, second)
+adjudicate("long", "")
+rule_all_but("long", check_results("long", ["one.txt"], first, second), 20)
+adjudicate("long", "")
+adjudicate("long", "12" * 10)
+rulings = json.loads(Path("long/out/rulings.json").read_text())["rulings"]
+leading_up = MARK.sub(r"\2", first)[:rulings[-1]["first"][-1]["end"]]
+assert rulings[-1]["fingerprint"] == hashlib.sha256(leading_up.encode()).hexdigest()
+
+for speaker, open_count in [("DOGO", 10000), ("KEVO", 0)]:
+    for researcher, text in [("amina", first), ("brian", second)]:
+        half = len(text) // 2
+        corrected = text[:half] + text[half:].replace("KEVO", speaker, 1)
+        Path("long", researcher, "one.txt").write_text(corrected, encoding="utf-8")
+    adjudicate("long", "")
+    with open("long/out/marks.csv", encoding="utf-8", newline="") as file:
+        still_open = {int(row["case"]) for row in csv.DictReader(file) if row["status"] == "undecided"}
+    assert still_open == set(range(20001 - open_count, 20001))
 
 # One line, in which a chain of 20,000 overlapping marks is a single case.
 first = "{a|poa sana} " * 10000 + "poa\n"
