@@ -54,8 +54,9 @@ The last three are replaced each time the program ends, so don't edit them in pl
 - Without its markup, a transcript as it was read matches both researchers' files, apart from line endings and a byte-order mark, and the agreed transcript matches it character for character.
 - Recording a ruling settles only its own case, and leaves the researchers' marks as they were.
 - Each ruling that's read from rulings.json is either given to a case or set aside, and none is dropped.
+- A saved ruling is only given to a case with the same transcript name and marks and, if the ruling has a fingerprint, the same fingerprint.
 
 ## What's only tested or checked at run time
-- Only tested: finding the marks and labels in a file, which marks the agreed transcript and marks.csv get, the figures, finding earlier rulings, matching a saved ruling to its case, saving, and the screen and its keys. The figures are worked out from a value that holds no rulings.
+- Only tested: finding the marks and labels in a file, which marks the agreed transcript and marks.csv get, the figures, finding earlier rulings, that a fingerprint is the SHA-256 of the text as far as the ruling reaches, that a saved ruling which fits its case does come back, saving, and the screen and its keys. The figures are worked out from a value that holds no rulings.
 - Checked on every call: that an adjusted mark stays clear of its neighbors, and that the marks in an agreed transcript don't overlap.
 - The runtime lets the program write only in the third folder.

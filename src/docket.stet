@@ -23,7 +23,7 @@ pub data Decision {
   first: List<Mark>,
   second: List<Mark>,
   ruling: Ruling,
-  // Of the transcript as far as the ruling reaches. Rulings in older files have none.
+  // A hash of the transcript as far as the ruling reaches. Rulings in older files have none.
   fingerprint: Text? = none,
 }
 
@@ -50,8 +50,22 @@ pub fn Docket.restore(take study: Study, take decisions: List<Decision>) -> Dock
   // None is lost.
   claim result.rulings.size + result.set_aside.size == (old decisions).size
 
+  // No case is settled by a decision about other marks, or with another fingerprint.
+  claim every id, ruling in result.rulings {
+    any decision in old decisions {
+      decision.ruling == ruling and is_about(decision, old study, id)
+    }
+  }
+
   var cases = Map<(Text, List<Mark>, List<Mark>), CaseId>()
   for id in 0..study.cases.size {
+    invariant every key, known in cases {
+      known < study.cases.size
+        and key.0 == study.transcript_of(known).name
+        and key.1 == study.group_of(known).first
+        and key.2 == study.group_of(known).second
+    }
+
     group = study.group_of(id)
     cases[(study.transcript_of(id).name, group.first, group.second)] = id
   }
@@ -59,6 +73,10 @@ pub fn Docket.restore(take study: Study, take decisions: List<Decision>) -> Dock
   var docket = Docket.new(study)
   for at, decision in take decisions {
     invariant docket.rulings.size + docket.set_aside.size == at
+    invariant identical(docket.study.value, old study)
+    invariant every id, ruling in docket.rulings {
+      any made in old decisions { made.ruling == ruling and is_about(made, old study, id) }
+    }
 
     found = cases.get((decision.transcript, decision.first, decision.second))
     if found is some(id) and not docket.rulings.has(id) and docket.fits(id, decision) {
@@ -72,18 +90,28 @@ pub fn Docket.restore(take study: Study, take decisions: List<Decision>) -> Dock
   docket
 }
 
+spec fn is_about(decision: Decision, study: Study, id: CaseId) -> Bool {
+  id < study.cases.size
+    and decision.transcript == study.transcript_of(id).name
+    and decision.first == study.group_of(id).first
+    and decision.second == study.group_of(id).second
+    and (decision.fingerprint is none
+      or decision.fingerprint == fingerprint(study, id, decision.ruling))
+}
+
 // A case's marks don't identify it, since a correction can move another occurrence of the phrase to
 // the same position. So the text that leads up to it has to be the same too.
 fn Docket.fits(self, id: CaseId, decision: Decision) -> Bool {
   @allows(id, decision.ruling)
-    and (decision.fingerprint is none or decision.fingerprint == @fingerprint(id, decision.ruling))
+    and (decision.fingerprint is none
+      or decision.fingerprint == fingerprint(@study, id, decision.ruling))
 }
 
-// It covers the transcript to the end of the case, or of the adjusted marks if they reach further.
-fn Docket.fingerprint(self, id: CaseId, ruling: Ruling) -> Text {
-  var end = @study.group_of(id).end
+// Covers the transcript to the end of the case, or of the adjusted marks if they reach further.
+fn fingerprint(study: Study, id: CaseId, ruling: Ruling) -> Text {
+  var end = study.group_of(id).end
   if ruling is :adjusted([.., last]) { end = max(end, last.end) }
-  @study.transcript_of(id).fingerprint(@study.cases[id].group, end)
+  study.transcript_of(id).fingerprint(study.cases[id].group, end)
 }
 
 // From the oldest to the newest.
@@ -101,7 +129,7 @@ pub fn Docket.decision(self, id: CaseId) -> Decision {
     first: group.first,
     second: group.second,
     ruling: @rulings[id],
-    fingerprint: @fingerprint(id, @rulings[id]),
+    fingerprint: fingerprint(@study, id, @rulings[id]),
   }
 }
 

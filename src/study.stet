@@ -67,8 +67,8 @@ fn hashes_at(text: [Char], groups: [Group]) -> List<Sha256> {
   hashes
 }
 
-// Returns the SHA-256 of the text from its first character to `end`, which is at or after the end
-// of the group at that position.
+// Returns the SHA-256 of the text from its first character to `end`, which can't be before that
+// group's end. `group` is a position in `groups`.
 pub fn Transcript.fingerprint(self, group: Size, end: Size) -> Text {
   codec.hex(@hashes[group].digest_with(text_of(@text[@groups[group].end..end])))
 }
