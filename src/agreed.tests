@@ -24,3 +24,20 @@ test "both versions can be valid when they cross, or when one is no mark" {
   expect after_ruling(`a`, `{n|a}`, :both) == `{unmarked OR n|a}`
   expect after_ruling(`{n|a|{{} b`, `{n|a|{{ b}`, :both) == `{n (a__) OR n|a|{{ b}`
 }
+
+test "apostrophes, accents, capitals and spaces are left as they were typed" {
+  words = "Ng’ang’a ng'ang'a “sasa” – mũtu mu\u{303}tu ﬁti\u{a0}poa\t tu\u{200b} \n\n\u{feff}Eeh "
+  marked = "\{n|{words}}{words}"
+  expect after_ruling(marked, words + words, :second) == words + words
+  expect after_ruling(marked, words + words, :first) == "\{n|{words.trim()}} {words}"
+}
+
+test "no character is respelled" {
+  var words = ""
+  for point in 1..0x1_0000 {
+    if Char.of(u32(point)) is some(char) and char is not '{' | '}' { words.push_char(char) }
+  }
+
+  words.add("😂")
+  expect after_ruling("\{n|{words}}", words, :first) == "\{n|{words}}"
+}

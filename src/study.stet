@@ -88,9 +88,32 @@ fn read_version(file: Str, contents: Str) -> Version {
 
 // Two editors may save the same text with different line endings, or a byte-order mark.
 fn with_plain_lines(contents: Str) -> Text {
-  text = contents.trim_prefix("\u{feff}").replace("\r\n", "\n")
+  claim result == ending_in_break(without_byte_order_mark(contents).replace("\r\n", "\n"))
+
+  // It changes no letter, accent, punctuation mark or space.
+  claim visible_chars(result) == visible_chars(contents)
+
+  body = contents.trim_prefix("\u{feff}")
+  proof utf8_chars_join("\u{feff}", body)
+  proof utf8_chars_replaced(body, "\r\n", "\n", point => is_visible(point))
+  text = body.replace("\r\n", "\n")
+  proof utf8_chars_join(text, "\n")
   if text.is_empty() or text.ends_with("\n") { text } else { text + "\n" }
 }
+
+spec fn without_byte_order_mark(contents: [u8]) -> [u8] {
+  if contents.starts_with("\u{feff}") { contents[3..] } else { contents }
+}
+
+spec fn ending_in_break(text: [u8]) -> [u8] {
+  if text.size == 0 or text[text.size - 1] == '\n' { text } else { text + ['\n'] }
+}
+
+spec fn visible_chars(contents: [u8]) -> [Int] {
+  utf8_chars(contents).filter(point => is_visible(point))
+}
+
+spec fn is_visible(point: Int) -> Bool { point != '\r' and point != '\n' and point != 0xfeff }
 
 fn difference(name: Str, researchers: Researchers, one: [Char], other: [Char]) -> Refusal {
   var at: Size = 0
