@@ -30,8 +30,8 @@ pub type Transcript {
 // `first` and `second` are the contents of the two researchers' files.
 pub fn Transcript.new(name: Str, researchers: Researchers, first: Str, second: Str) -> Transcript {
   claim if succeeds {
-    result.text == markup.spelling(with_plain_lines(first).char_list())
-      and result.text == markup.spelling(with_plain_lines(second).char_list())
+    result.text == ending_in_break(markup.spelling(with_plain_lines(first).char_list()))
+      and result.text == ending_in_break(markup.spelling(with_plain_lines(second).char_list()))
   }
 
   // The groups hold each researcher's marks, on that researcher's side.
@@ -81,14 +81,18 @@ pub fn Transcript.line_at(self, at: Size) -> Size {
 pub fn Transcript.phrase(self, group: Group) -> Text { text_of(@text[group.start..group.end]) }
 
 fn read_version(file: Str, contents: Str) -> Version {
-  markup.read(with_plain_lines(contents).char_list()) catch e {
+  var version = markup.read(with_plain_lines(contents).char_list()) catch e {
     fail Refusal { message: "{file}, line {e.line}, column {e.column}: {e.problem.message}" }
   }
+
+  // This waits until the markup is gone, since the last line break may be inside a mark.
+  if version.text.last() is some(last) and last != '\n' { version.text.push('\n') }
+  version
 }
 
 // Two editors may save the same text with different line endings, or a byte-order mark.
 fn with_plain_lines(contents: Str) -> Text {
-  claim result == ending_in_break(without_byte_order_mark(contents).replace("\r\n", "\n"))
+  claim result == without_byte_order_mark(contents).replace("\r\n", "\n")
 
   // It changes no letter, accent, punctuation mark or space.
   claim visible_chars(result) == visible_chars(contents)
@@ -96,16 +100,14 @@ fn with_plain_lines(contents: Str) -> Text {
   body = contents.trim_prefix("\u{feff}")
   proof utf8_chars_join("\u{feff}", body)
   proof utf8_chars_replaced(body, "\r\n", "\n", point => is_visible(point))
-  text = body.replace("\r\n", "\n")
-  proof utf8_chars_join(text, "\n")
-  if text.is_empty() or text.ends_with("\n") { text } else { text + "\n" }
+  body.replace("\r\n", "\n")
 }
 
 spec fn without_byte_order_mark(contents: [u8]) -> [u8] {
   if contents.starts_with("\u{feff}") { contents[3..] } else { contents }
 }
 
-spec fn ending_in_break(text: [u8]) -> [u8] {
+spec fn ending_in_break(text: [Char]) -> [Char] {
   if text.size == 0 or text[text.size - 1] == '\n' { text } else { text + ['\n'] }
 }
 

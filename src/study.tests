@@ -29,6 +29,11 @@ test "line endings and a byte-order mark aren't spelling" {
   expect text_of(study.transcripts[0].text) == "a\nb\n" and study.cases.is_empty()
 }
 
+test "a mark can take in the last line break" {
+  study = study_of("a \{n|b\n}", each("a \{n|b}\n", "a \{n|b}", "a \{n|b\r\n}"))
+  expect text_of(study.transcripts[0].text) == "a b\n" and study.cases.is_empty()
+}
+
 test "a mistake in the markup names the researcher's file" {
   expect refusal("a b", `a {n|b`) == "brian/t.txt, line 1, column 3: this mark is never closed"
 }
