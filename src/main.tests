@@ -54,6 +54,37 @@ test "the cases of every transcript are shown until q is pressed" with scenarios
   })
 }
 
+test "a transcript's ending may be in capitals" with scenarios {
+  with_study(() => {
+    name = each("SHULE.TXT", "Shule.Txt", "shule ya 2.v1.txt")
+    write_file("amina/{name}", `{money|Doo}`)
+    expect refusal(command) == "brian has no copy of {name}"
+
+    write_file("brian/{name}", "Doo")
+    quit(start("all 4"))
+    expect read_file("out/agreed/{name}") == "\{UNDECIDED|Doo}\n"
+    expect (read_file("out/marks.csv") else "").contains("{name},1,0,3,Doo,money,amina,undecided")
+    expect (read_file("out/figures.txt") else "").contains("6 of 9 marks have a match")
+  })
+}
+
+test "a subfolder is ignored, whatever it's called" with scenarios {
+  with_study(() => {
+    write_file("amina/old.txt/soko.txt", "Sasa")
+    quit(start("all 3"))
+  })
+}
+
+test "folders with no transcripts are refused, and those with one name are told apart"
+    with scenarios {
+  files: [(Str, [u8]); 2] = [("amina/work/notes.doc", ""), ("brian/work/notes.doc", "")]
+  scenarios.run(main, autostart: false, files: files, () => {
+    expect refusal("amina/work brian/work out") == "the two folders have no .txt files"
+    write_file("amina/work/soko.txt", "Sasa")
+    expect refusal("amina/work brian/work out") == "second has no copy of soko.txt"
+  })
+}
+
 test "folders that don't make a study are refused" with scenarios {
   with_study(() => {
     expect refusal("amina amina/ out") == "FIRST and SECOND are the same folder"

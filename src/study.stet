@@ -29,6 +29,7 @@ pub type Transcript {
 
 // `first` and `second` are the contents of the two researchers' files.
 pub fn Transcript.new(name: Str, researchers: Researchers, first: Str, second: Str) -> Transcript {
+  claim if succeeds { result.name == name }
   claim if succeeds {
     result.text == ending_in_break(markup.spelling(with_plain_lines(first).char_list()))
       and result.text == ending_in_break(markup.spelling(with_plain_lines(second).char_list()))
@@ -153,6 +154,8 @@ pub type Study {
 }
 
 pub fn Study.new(take researchers: Researchers, take transcripts: List<Transcript>) -> Study {
+  claim identical(result.transcripts, old transcripts) and result.researchers == old researchers
+
   cases = cases_in(transcripts)
   labels = labels_in(transcripts)
   Study { researchers, transcripts, cases, labels }
