@@ -15,6 +15,11 @@ pub fn Mark.over(text: [Char], start: Size, end: Size, label: Label) -> Mark {
   Mark { start, end, label, phrase: text_of(text[start..end]) }
 }
 
+// Whether the text has the mark's phrase at the mark's position.
+pub spec fn is_on(mark: Mark, text: [Char]) -> Bool {
+  mark.end <= text.size and mark.phrase.char_list() == text[mark.start..mark.end]
+}
+
 // Returns whether each mark ends before the next one starts. They may touch.
 pub fn are_in_order(marks: [Mark]) -> Bool {
   every i in 1..marks.size { marks[i - 1].end <= marks[i].start }

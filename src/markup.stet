@@ -1,7 +1,6 @@
 // The notation for a marked transcript, as in `Niaje {address|msee}`. Only braces are special. A
 // transcript's own `{` is written `{{`, and its `}` is written `{}`.
-import unicode
-import ./marks { Label, Mark, are_in_order, text_of }
+import ./marks { Label, Mark, are_in_order, is_on, text_of }
 
 // One researcher's copy of a transcript, split into its text and its marks.
 pub data Version { text: List<Char>, marks: List<Mark> }
@@ -43,16 +42,94 @@ spec fn place_after(source: [Char]) -> Place {
   }
 }
 
+// The `{label|` that begins a mark. `at` is a position in the spelling.
+pub spec data Opening { label: [Char], at: Int }
+
+pub spec fn openings(source: [Char]) -> [Opening] {
+  last = source.last() else return []
+  before = source[..source.size - 1]
+  if not (place_after(before) is :in_label and last == '|') { return openings(before) }
+  openings(before) + [Opening { label: unfinished_label(before), at: spelling(before).size }]
+}
+
+spec fn unfinished_label(source: [Char]) -> [Char] {
+  last = source.last() else return []
+  if place_after(source) is not :in_label { return [] }
+  unfinished_label(source[..source.size - 1]) + [last]
+}
+
+// The position in the spelling of each brace that ends a mark.
+pub spec fn closings(source: [Char]) -> [Int] {
+  last = source.last() else return []
+  before = source[..source.size - 1]
+  if not (place_after(before) is :in_text and last == '}') { return closings(before) }
+  closings(before) + [spelling(before).size]
+}
+
+// Whether `start..end` is what's left of `from..to` without the spaces at its ends.
+spec fn is_trimmed(chars: [Char], from: Int, start: Int, end: Int, to: Int) -> Bool {
+  0 <= from <= start < end <= to <= chars.size
+    and not chars[start].is_space()
+    and not chars[end - 1].is_space()
+    and (every i in from..start { chars[i].is_space() })
+    and (every i in end..to { chars[i].is_space() })
+}
+
+spec fn is_label_for(label: Label, typed: [Char]) -> Bool {
+  any start in 0..typed.size {
+    is_trimmed(typed, 0, start, start + label.char_list().size, typed.size)
+      and label.char_list() == typed[start..start + label.char_list().size]
+  }
+}
+
+spec fn is_as_typed(mark: Mark, opening: Opening, closing: Int, text: [Char]) -> Bool {
+  is_label_for(mark.label, opening.label)
+    and is_trimmed(text, opening.at, mark.start, mark.end, closing)
+}
+
 // `brace_at` is a position in the source, and `start` is one in the text.
 type OpenMark { brace_at: Size, start: Size, label: Label }
 
 pub fn read(source: [Char]) -> Version {
   claim if succeeds { result.text == spelling(source) }
 
+  // It finds every mark in the file and no other, each with its own label, edges and words.
+  claim if succeeds {
+    result.marks.size == openings(source).size
+      and result.marks.size == closings(source).size
+      and every i, mark in result.marks {
+        is_as_typed(mark, openings(source)[i], closings(source)[i], result.text)
+      }
+  }
+
+  claim if succeeds { are_in_order(result.marks) }
+  claim if succeeds {
+    every mark in result.marks { is_on(mark, result.text) }
+  }
+
   var text = List<Char>(), marks = List<Mark>()
   var place: Place = :in_text, brace_at: Size = 0, open: OpenMark? = none
   for at, char in source {
     invariant place == place_after(source[..at]) and text == spelling(source[..at])
+    invariant if place is :after_brace { brace_at + 1 == at }
+    invariant if place is :in_label {
+      brace_at < at and unfinished_label(source[..at]) == source[brace_at + 1..at]
+    }
+
+    invariant closings(source[..at]).size == marks.size
+      and openings(source[..at]).size == marks.size + if open is none { 0 } else { 1 }
+    invariant if open is some(opened) {
+      opened.start == openings(source[..at])[marks.size].at
+        and is_label_for(opened.label, openings(source[..at])[marks.size].label)
+        and opened.start <= text.size
+        and every mark in marks { mark.end <= opened.start }
+    }
+
+    invariant every mark in marks { is_on(mark, text) }
+    invariant are_in_order(marks)
+    invariant every i, mark in marks {
+      is_as_typed(mark, openings(source[..at])[i], closings(source[..at])[i], text)
+    }
 
     match place {
       :in_text => if char == '{' {
@@ -85,15 +162,34 @@ pub fn read(source: [Char]) -> Version {
   Version { text, marks }
 }
 
-fn label_of(typed: [Char]) -> Label? { Label.of(unicode.trim(text_of(typed))) }
+fn label_of(typed: [Char]) -> Label? {
+  claim if result is some(label) { is_label_for(label, typed) }
+
+  (start, end) = try without_spaces(typed, 0)
+  Label.of(text_of(typed[start..end]))
+}
 
 // Spaces just inside the braces stay in the text but not in the mark, so that they can't cause a
 // disagreement about edges.
 fn close(opened: OpenMark, text: [Char]) -> Mark? {
-  inside = text[opened.start..]
-  first = try inside.find_where(char => not char.is_space())
-  last = try inside.find_last_where(char => not char.is_space())
-  Mark.over(text, opened.start + first, opened.start + last + 1, opened.label)
+  claim if result is some(mark) {
+    mark.label == opened.label
+      and is_on(mark, text)
+      and is_trimmed(text, opened.start, mark.start, mark.end, text.size)
+  }
+
+  (start, end) = try without_spaces(text, opened.start)
+  Mark.over(text, start, end, opened.label)
+}
+
+// Returns where `chars[from..]` starts and ends without the spaces around it, or none if it's
+// blank.
+fn without_spaces(chars: [Char], from: Size) -> (Size, Size)? {
+  claim if result is some((start, end)) { is_trimmed(chars, from, start, end, chars.size) }
+
+  first = try chars[from..].find_where(char => not char.is_space())
+  last = try chars[from..].find_last_where(char => not char.is_space())
+  (from + first, from + last + 1)
 }
 
 fn mistake(source: [Char], at: Size, problem: Problem) -> Mistake {

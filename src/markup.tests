@@ -20,6 +20,8 @@ test "a mark can be part of a word, and positions count characters" {
 test "spaces inside the braces aren't part of the label or the mark" {
   expect text_in(`a{ noun | doo }b`) == "a doo b"
   expect marks_in(`a{ noun | doo }b`) == [Mark { start: 2, end: 5, label: "noun", phrase: "doo" }]
+  expect marks_in("\{\u{a0}loan word\t|\u{a0}doo\n}")
+    == [Mark { start: 1, end: 4, label: "loan word", phrase: "doo" }]
 }
 
 test "a transcriber's own signs are left alone" {
@@ -32,6 +34,7 @@ test "a mistake is reported with its line and column" {
   expect marks_in(`{msee} {noun|doo}`) fails Mistake { line: 1, column: 1, problem: :no_label }
   expect marks_in(`{|msee}`) fails Mistake { line: 1, column: 1, problem: :no_label }
   expect marks_in(`{ |msee}`) fails Mistake { line: 1, column: 1, problem: :no_label }
+  expect marks_in("\{no\nun|msee}") fails Mistake { line: 1, column: 1, problem: :no_label }
   expect marks_in(`a {noun| }`) fails Mistake { line: 1, column: 3, problem: :no_phrase }
   expect marks_in(`{a|b {c|d}}`) fails Mistake { line: 1, column: 6, problem: :nested }
   expect marks_in(`{a|b {{`) fails Mistake { line: 1, column: 1, problem: :unclosed }
