@@ -207,9 +207,15 @@ pub fn write(text: [Char], marks: [Mark]) -> List<Char> {
   require are_in_order(marks), marks.all(mark => mark.end <= text.size)
   claim spelling(result) == text
 
+  // It writes these marks and no others.
+  claim openings(result) == marks.map(mark => opening_of(mark))
+  claim closings(result) == marks.map(mark => Int(mark.end))
+
   var out = List<Char>(), done: Size = 0
-  for mark in marks {
+  for at, mark in marks {
     invariant place_after(out) is :in_text and spelling(out) == text[..done]
+    invariant openings(out) == marks[..at].map(each => opening_of(each))
+    invariant closings(out) == marks[..at].map(each => Int(each.end))
 
     write_words(edit out, text[done..mark.start])
     write_label(edit out, mark.label)
@@ -222,9 +228,14 @@ pub fn write(text: [Char], marks: [Mark]) -> List<Char> {
   out
 }
 
+pub spec fn opening_of(mark: Mark) -> Opening {
+  Opening { label: mark.label.char_list(), at: mark.start }
+}
+
 fn write_words(edit out: List<Char>, words: [Char]) {
   proved require place_after(out) is :in_text
   claim place_after(out) is :in_text and spelling(out) == spelling(old out) + words
+  claim openings(out) == openings(old out) and closings(out) == closings(old out)
 
   for char in words {
     if char is '{' | '}' { out.push('{') }
@@ -235,13 +246,22 @@ fn write_words(edit out: List<Char>, words: [Char]) {
 fn write_label(edit out: List<Char>, label: Label) {
   proved require place_after(out) is :in_text
   claim place_after(out) is :in_text and spelling(out) == spelling(old out)
+  claim openings(out)
+    == openings(old out) + [Opening { label: label.char_list(), at: spelling(old out).size }]
+  claim closings(out) == closings(old out)
 
   out.push('{')
   for at, char in label.char_list() {
     invariant place_after(out) == if at == 0 { :after_brace } else { :in_label }
+    invariant unfinished_label(out) == label.char_list()[..at]
+    invariant openings(out) == openings(old out) and closings(out) == closings(old out)
+    invariant spelling(out) == spelling(old out)
 
     out.push(char)
   }
 
+  prove place_after(out) is :in_label and unfinished_label(out) == label.char_list()
+  prove openings(out + ['|'])
+    == openings(out) + [Opening { label: unfinished_label(out), at: spelling(out).size }]
   out.push('|')
 }
