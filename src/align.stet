@@ -11,6 +11,8 @@ pub type Group {
   claim @start < @end and @first.size + @second.size > 0
   claim every mark in @first { @start <= mark.start and mark.end <= @end }
   claim every mark in @second { @start <= mark.start and mark.end <= @end }
+  claim (any mark in @first { mark.end == @end }) or (any mark in @second { mark.end == @end })
+  claim are_in_order(@first) and are_in_order(@second)
   // It can't be cut in two without cutting through a mark.
   claim every at: Int {
     if @start < at < @end { cuts(at, @first) or cuts(at, @second) }
@@ -38,6 +40,7 @@ fn Group.new(side: Side, mark: Mark) -> Group {
 
 fn Group.add(edit self, side: Side, mark: Mark) {
   proved require @start <= mark.start < @end
+  proved require every earlier in @marks_of(side) { earlier.end <= mark.start }
 
   @end = max(@end, mark.end)
   match side {
@@ -53,6 +56,10 @@ pub fn align(first: [Mark], second: [Mark]) -> List<Group> {
   // Every mark is in exactly one group, and no other mark is in any.
   claim result.flat_map(group => group.first) == first
   claim result.flat_map(group => group.second) == second
+  claim every group in result {
+    (every mark in group.first { first.has(mark) })
+      and (every mark in group.second { second.has(mark) })
+  }
 
   // Groups don't overlap, so marks that do are in the same one.
   claim every i in 1..result.size { result[i - 1].end <= result[i].start }
@@ -65,6 +72,11 @@ pub fn align(first: [Mark], second: [Mark]) -> List<Group> {
     invariant if groups.last() is some(last) {
       (i == first.size or last.start <= first[i].start)
         and (j == second.size or last.start <= second[j].start)
+    }
+
+    invariant if groups.last() is some(last) {
+      (i == first.size or every mark in last.first { mark.end <= first[i].start })
+        and (j == second.size or every mark in last.second { mark.end <= second[j].start })
     }
 
     if j == second.size or (i < first.size and first[i].start <= second[j].start) {
@@ -81,6 +93,10 @@ pub fn align(first: [Mark], second: [Mark]) -> List<Group> {
 
 fn place(edit groups: List<Group>, side: Side, mark: Mark) {
   proved require if groups.last() is some(last) { last.start <= mark.start }
+  proved require if groups.last() is some(last) {
+    every earlier in last.marks_of(side) { earlier.end <= mark.start }
+  }
+
   claim groups.flat_map(group => group.first)
     == (old groups).flat_map(group => group.first) + if side is :first { [mark] } else { [] }
   claim groups.flat_map(group => group.second)
@@ -108,9 +124,22 @@ pub fn Group.dispute(self) -> Dispute? {
       and (result is :kind | :edges_and_kind) == not same_kind(@first, @second)
   }
 
+  // An agreement, or a case that's only about kind, has one mark from each researcher.
+  claim if result is none or result is :kind { @first.size == 1 and @second.size == 1 }
+
   if @first.is_empty() or @second.is_empty() { return :one_sided }
   edges_match = @first.size == @second.size and every i in 0..@first.size {
     @first[i].start == @second[i].start and @first[i].end == @second[i].end
+  }
+
+  // Two such marks would leave a place to cut the group, where the first of them ends.
+  prove if edges_match and @first.size > 1 {
+    @start < @first[0].end < @end
+      and not cuts(@first[0].end, @first)
+      and not cuts(@first[0].end, @second)
+  } by {
+    ends_before_the_rest(@first)
+    ends_before_the_rest(@second)
   }
 
   label = @first[0].label
@@ -132,5 +161,12 @@ spec fn same_edges(first: [Mark], second: [Mark]) -> Bool {
 spec fn same_kind(first: [Mark], second: [Mark]) -> Bool {
   every one in first {
     every other in second { one.label == other.label }
+  }
+}
+
+proof fn ends_before_the_rest(marks: [Mark]) {
+  require every i in 1..marks.size { marks[i - 1].end <= marks[i].start }
+  claim every j in 0..marks.size {
+    every i in 0..j { marks[i].end <= marks[j].start }
   }
 }

@@ -3,7 +3,7 @@
 import codec
 import sha256 { Sha256 }
 import ./align { Dispute, Group, Side, align }
-import ./marks { Label, text_of }
+import ./marks { Label, is_on, text_of }
 import ./markup { Version }
 
 pub data Researchers { first: Text, second: Text }
@@ -26,6 +26,15 @@ pub type Transcript {
   // For each group, the hash of the text up to its end, so that no fingerprint starts from the top.
   hashes: List<Sha256>,
 }
+  // No two groups overlap, so no mark is in two of them.
+  claim every j in 0..@groups.size {
+    every i in 0..j { @groups[i].end <= @groups[j].start }
+  }
+  claim every group in @groups {
+    group.end <= @text.size
+      and (every mark in group.first { is_on(mark, @text) })
+      and (every mark in group.second { is_on(mark, @text) })
+  }
 
 // `first` and `second` are the contents of the two researchers' files.
 pub fn Transcript.new(name: Str, researchers: Researchers, first: Str, second: Str) -> Transcript {
@@ -82,6 +91,10 @@ pub fn Transcript.line_at(self, at: Size) -> Size {
 pub fn Transcript.phrase(self, group: Group) -> Text { text_of(@text[group.start..group.end]) }
 
 fn read_version(file: Str, contents: Str) -> Version {
+  claim if succeeds {
+    every mark in result.marks { is_on(mark, result.text) }
+  }
+
   var version = markup.read(with_plain_lines(contents).char_list()) catch e {
     fail Refusal { message: "{file}, line {e.line}, column {e.column}: {e.problem.message}" }
   }
@@ -152,6 +165,34 @@ pub type Study {
   // Each label that either researcher has used, sorted.
   pub readonly labels: List<Label>,
 }
+  // Each group that isn't an agreement is exactly one case, and nothing else is a case.
+  claim has_every_dispute(@cases, @transcripts)
+  claim has_only_disputes(@cases, @transcripts)
+  claim is_in_reading_order(@cases)
+
+spec fn has_every_dispute(cases: [Case], transcripts: [Transcript]) -> Bool {
+  every t, transcript in transcripts {
+    every g, group in transcript.groups {
+      group.dispute() is none or any case in cases { case.transcript == t and case.group == g }
+    }
+  }
+}
+
+spec fn has_only_disputes(cases: [Case], transcripts: [Transcript]) -> Bool {
+  every case in cases {
+    case.transcript < transcripts.size
+      and case.group < transcripts[case.transcript].groups.size
+      and transcripts[case.transcript].groups[case.group].dispute() == case.dispute
+  }
+}
+
+spec fn is_in_reading_order(cases: [Case]) -> Bool {
+  every j in 0..cases.size {
+    every i in 0..j {
+      (cases[i].transcript, cases[i].group) < (cases[j].transcript, cases[j].group)
+    }
+  }
+}
 
 pub fn Study.new(take researchers: Researchers, take transcripts: List<Transcript>) -> Study {
   claim identical(result.transcripts, old transcripts) and result.researchers == old researchers
@@ -162,23 +203,9 @@ pub fn Study.new(take researchers: Researchers, take transcripts: List<Transcrip
 }
 
 fn cases_in(transcripts: [Transcript]) -> List<Case> {
-  // Each group that isn't an agreement is a case, and nothing else is.
-  claim every t, transcript in transcripts {
-    every g, group in transcript.groups {
-      group.dispute() is none or any case in result { case.transcript == t and case.group == g }
-    }
-  }
-
-  claim every case in result {
-    case.transcript < transcripts.size
-      and case.group < transcripts[case.transcript].groups.size
-      and transcripts[case.transcript].groups[case.group].dispute() == case.dispute
-  }
-
-  // They're in reading order, so no group is two cases.
-  claim every i in 1..result.size {
-    (result[i - 1].transcript, result[i - 1].group) < (result[i].transcript, result[i].group)
-  }
+  claim has_every_dispute(result, transcripts)
+  claim has_only_disputes(result, transcripts)
+  claim is_in_reading_order(result)
 
   var cases = List<Case>()
   for t, transcript in transcripts {
@@ -203,6 +230,15 @@ fn labels_in(transcripts: [Transcript]) -> List<Label> {
 
 // Returns none if that group is an agreement.
 pub fn Study.case_at(self, transcript: Size, group: Size) -> CaseId? {
+  claim every id, case in @cases {
+    (result == id) == (case.transcript == transcript and case.group == group)
+  }
+
+  claim if result is some(id) { id < @cases.size }
+  claim if @transcripts.get(transcript)?.groups.get(group) is some(found) {
+    (result is none) == (found.dispute() is none)
+  }
+
   id = @cases.partition_point(case => (case.transcript, case.group) < (transcript, group))
   case = try @cases.get(id)
   if (case.transcript, case.group) == (transcript, group) { id } else { none }
