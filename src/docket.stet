@@ -1,5 +1,5 @@
 // The senior speaker's rulings on a study's cases.
-import ./marks { Mark, are_in_order, text_of }
+import ./marks { Mark, are_in_order, is_on, overlaps, text_of }
 import ./study { CaseId, Study }
 
 // An `adjusted` ruling with no marks says that there's no expression there.
@@ -38,6 +38,42 @@ pub type Docket {
 }
   // No ruling changes the researchers' marks.
   claim every method { identical(@study, old @study) }
+  claim every id, ruling in @rulings {
+    id < @study.cases.size and suits_case(@study, id, adjustment(ruling))
+  }
+  claim every id, ruling in @rulings { avoids_others(@study, @rulings, id, adjustment(ruling)) }
+
+// The senior speaker's own marks, if the ruling has any.
+pub spec fn adjustment(ruling: Ruling) -> [Mark] {
+  if ruling is :adjusted(marks) { marks } else { [] }
+}
+
+// Whether the marks are in order, and each overlaps this case but no other case or agreement.
+pub spec fn suits_case(study: Study, id: CaseId, marks: [Mark]) -> Bool {
+  case = study.cases[id]
+  transcript = study.transcripts[case.transcript]
+  (every i in 1..marks.size { marks[i - 1].end <= marks[i].start }) and every mark in marks {
+    is_on(mark, transcript.text) and every g, group in transcript.groups {
+      overlaps(mark, group.start, group.end) == (g == case.group)
+    }
+  }
+}
+
+// Whether the marks stay out of the adjusted marks of the other cases in the same transcript.
+pub spec fn avoids_others(
+  study: Study,
+  rulings: Map<CaseId, Ruling>,
+  id: CaseId,
+  marks: [Mark],
+) -> Bool {
+  every other, ruling in rulings {
+    if other != id and study.cases.get(other)?.transcript == study.cases[id].transcript {
+      every mark in marks {
+        every theirs in adjustment(ruling) { not overlaps(mark, theirs.start, theirs.end) }
+      }
+    }
+  }
+}
 
 pub fn Docket.new(take study: Study) -> Docket {
   claim result.rulings.is_empty()
@@ -155,6 +191,9 @@ fn Docket.allows(self, id: CaseId, ruling: Ruling) -> Bool {
 
 // Adjusted marks may reach beyond their case, as long as they still overlap it.
 pub fn Docket.has_room_for(self, id: CaseId, marks: [Mark]) -> Bool {
+  require id < @study.cases.size
+  claim result == (suits_case(@study, id, marks) and avoids_others(@study, @rulings, id, marks))
+
   text = @study.transcript_of(id).text
   group = @study.group_of(id)
   (low, high) = @room(id)
@@ -168,17 +207,81 @@ pub fn Docket.has_room_for(self, id: CaseId, marks: [Mark]) -> Bool {
 // Returns the stretch between a case's neighbors. A neighbor keeps its original stretch even after
 // it has been narrowed, since its ruling may change.
 fn Docket.room(self, id: CaseId) -> (Size, Size) {
+  require id < @study.cases.size
+  spec own = @study.cases[id]
+  spec groups = @study.transcripts[own.transcript].groups
+  spec size = @study.transcripts[own.transcript].text.size
+  claim result.0 <= groups[own.group].start and groups[own.group].end <= result.1 <= size
+
+  // Everything else in the transcript is outside it.
+  claim every g, group in groups {
+    (g >= own.group or group.end <= result.0) and (g <= own.group or result.1 <= group.start)
+  }
+
+  claim every other: CaseId {
+    every mark in adjusted_in(self, other, own.transcript) {
+      (other >= id or mark.end <= result.0) and (other <= id or result.1 <= mark.start)
+    }
+  }
+
+  // It goes right up to the nearest of them.
+  claim result.0 == 0
+    or groups.get(own.group - 1)?.end == result.0
+    or any mark in adjusted_in(self, id - 1, own.transcript) { mark.end == result.0 }
+  claim result.1 == size
+    or groups.get(own.group + 1)?.start == result.1
+    or any mark in adjusted_in(self, id + 1, own.transcript) { mark.start == result.1 }
+
   case = @study.cases[id]
   transcript = @study.transcript_of(id)
   var low: Size = transcript.groups.get(case.group - 1)?.end else 0
   var high: Size = transcript.groups.get(case.group + 1)?.start else transcript.text.size
   for mark in @adjusted_marks(id - 1, case.transcript) { low = max(low, mark.end) }
   for mark in @adjusted_marks(id + 1, case.transcript) { high = min(high, mark.start) }
+  prove every mark in adjusted_in(self, id - 1, own.transcript) { mark.end <= low }
+  prove every mark in adjusted_in(self, id + 1, own.transcript) { high <= mark.start }
+  prove every other: CaseId {
+    every mark in adjusted_in(self, other, own.transcript) {
+      (other >= id - 1 or mark.end <= low) and (other <= id + 1 or high <= mark.start)
+    }
+  } by {
+    stays_behind_neighbors(self, id, other)
+  }
+
   (low, high)
 }
 
 // Returns no marks unless there's such a case in this transcript, and it has been adjusted.
 fn Docket.adjusted_marks(self, id: Int, transcript: Size) -> List<Mark> {
+  claim result == adjusted_in(self, id, transcript)
+
   if @study.cases.get(id)?.transcript != transcript { return [] }
   if @rulings.get(id) is some(:adjusted(marks)) { marks } else { [] }
+}
+
+spec fn adjusted_in(docket: Docket, id: Int, transcript: Int) -> [Mark] {
+  if not 0 <= id < docket.study.cases.size or docket.study.cases[id].transcript != transcript {
+    return []
+  }
+
+  if docket.rulings.get(id) is some(ruling) { adjustment(ruling) } else { [] }
+}
+
+// A case that's further off can't reach past the group next to this one.
+proof fn stays_behind_neighbors(docket: Docket, id: CaseId, other: CaseId) {
+  require id < docket.study.cases.size
+
+  spec own = docket.study.cases[id]
+  spec groups = docket.study.transcripts[own.transcript].groups
+  claim every mark in adjusted_in(docket, other, own.transcript) {
+    (other >= id - 1 or (own.group > 0 and mark.end <= groups[own.group - 1].end))
+      and (other <= id + 1
+        or (own.group + 1 < groups.size and groups[own.group + 1].start <= mark.start))
+  }
+
+  cases = docket.study.cases
+  if other >= cases.size or cases[other].transcript != own.transcript { return }
+  prove suits_case(docket.study, other, adjusted_in(docket, other, own.transcript))
+  if other < id - 1 { prove cases[other].group < cases[id - 1].group < own.group }
+  if other > id + 1 { prove own.group < cases[id + 1].group < cases[other].group }
 }

@@ -1,4 +1,4 @@
-import ./samples { study_of }
+import ./samples { study_of, study_of_all }
 
 fn new_docket() -> Docket {
   Docket.new(study_of(`{address|msee} {n|a b} {address|msee}`, `{n|msee} {n|a} b {n|msee}`))
@@ -25,4 +25,12 @@ test "two cases can't both take the words between them" {
   docket.rule(1, :adjusted(copy right))
   expect not docket.has_room_for(0, left)
   expect not docket.has_room_for(1, [Mark.over(text, 2, 3, "n")])
+}
+
+test "an adjustment in one transcript doesn't limit a case in another" {
+  var docket = Docket.new(study_of_all([(`a {n|b} c`, "a b c"), (`a {n|b} c`, "a b c")]))
+  whole = [Mark.over(docket.study.transcripts[0].text, 0, 5, "n")]
+  (earlier, later) = each((0, 1), (1, 0))
+  docket.rule(earlier, :adjusted(copy whole))
+  expect docket.has_room_for(later, whole)
 }

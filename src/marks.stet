@@ -17,7 +17,12 @@ pub fn Mark.over(text: [Char], start: Size, end: Size, label: Label) -> Mark {
 
 // Whether the text has the mark's phrase at the mark's position.
 pub spec fn is_on(mark: Mark, text: [Char]) -> Bool {
-  mark.end <= text.size and mark.phrase.char_list() == text[mark.start..mark.end]
+  mark.end <= text.size and mark.phrase == utf8_of(text[mark.start..mark.end])
+}
+
+// Whether the mark has a character in `start..end`.
+pub spec fn overlaps(mark: Mark, start: Int, end: Int) -> Bool {
+  mark.start < end and start < mark.end
 }
 
 // Returns whether each mark ends before the next one starts. They may touch.
@@ -26,12 +31,14 @@ pub fn are_in_order(marks: [Mark]) -> Bool {
 }
 
 pub fn text_of(chars: [Char]) -> Text {
-  claim result.char_list() == chars
+  claim result.char_list() == chars and result == utf8_of(chars)
 
   var text = ""
   for char in chars { text.push_char(char) }
   text
 }
+
+pub spec fn utf8_of(chars: [Char]) -> [u8] { chars.flat_map(char => "{char}".bytes) }
 
 // Returns the marks in one line, as in "verb (alikula) + loan (fare)".
 pub fn describe(marks: [Mark]) -> Text {

@@ -29,3 +29,13 @@ pub fn researchers() -> Researchers { Researchers { first: "amina", second: "bri
 pub fn study_of(first: Str, second: Str) -> Study {
   Study.new(researchers(), [Transcript.new("t.txt", researchers(), first, second)])
 }
+
+// A study of several transcripts, which are called 0.txt, 1.txt and so on.
+pub fn study_of_all(copies: [(Str, Str)]) -> Study {
+  var transcripts = List<Transcript>()
+  for at, (first, second) in copies {
+    transcripts.push(Transcript.new("{at}.txt", researchers(), first, second))
+  }
+
+  Study.new(researchers(), transcripts)
+}
