@@ -1,5 +1,5 @@
 // Lines up two researchers' marks on one transcript, and says what they disagree about.
-import ./marks { Mark, are_in_order }
+import ./marks { Mark, are_in_order, ends_before_the_rest }
 
 // Marks that overlap, directly or through others. `start` and `end` enclose them all.
 pub type Group {
@@ -161,12 +161,5 @@ spec fn same_edges(first: [Mark], second: [Mark]) -> Bool {
 spec fn same_kind(first: [Mark], second: [Mark]) -> Bool {
   every one in first {
     every other in second { one.label == other.label }
-  }
-}
-
-proof fn ends_before_the_rest(marks: [Mark]) {
-  require every i in 1..marks.size { marks[i - 1].end <= marks[i].start }
-  claim every j in 0..marks.size {
-    every i in 0..j { marks[i].end <= marks[j].start }
   }
 }

@@ -1,6 +1,6 @@
 // The senior speaker's rulings on a study's cases.
-import ./marks { Mark, are_in_order, is_on, overlaps, text_of }
-import ./study { CaseId, Study }
+import ./marks { Mark, are_in_order, ends_before_the_rest, is_on, overlaps, text_of }
+import ./study { CaseId, Study, fingerprint_of }
 
 // An `adjusted` ruling with no marks says that there's no expression there.
 pub type Ruling = first | second | both | adjusted(List<Mark>)
@@ -126,13 +126,31 @@ pub fn Docket.restore(take study: Study, take decisions: List<Decision>) -> Dock
   docket
 }
 
-spec fn is_about(decision: Decision, study: Study, id: CaseId) -> Bool {
-  id < study.cases.size
-    and decision.transcript == study.transcript_of(id).name
-    and decision.first == study.group_of(id).first
-    and decision.second == study.group_of(id).second
+// Whether the decision was made about this case's marks, and the text that it has now.
+pub spec fn is_about(decision: Decision, study: Study, id: CaseId) -> Bool {
+  if id >= study.cases.size { return false }
+  transcript = study.transcripts[study.cases[id].transcript]
+  group = transcript.groups[study.cases[id].group]
+  decision.transcript == transcript.name
+    and decision.first == group.first
+    and decision.second == group.second
     and (decision.fingerprint is none
-      or decision.fingerprint == fingerprint(study, id, decision.ruling))
+      or decision.fingerprint == fingerprint_for(study, id, decision.ruling))
+}
+
+spec fn fingerprint_for(study: Study, id: CaseId, ruling: Ruling) -> Text? {
+  if id >= study.cases.size { return none }
+  transcript = study.transcripts[study.cases[id].transcript]
+  end = furthest_end(transcript.groups[study.cases[id].group].end, adjustment(ruling))
+  if 0 <= end <= transcript.text.size { fingerprint_of(transcript.text[..end]) } else { none }
+}
+
+spec fn furthest_end(case_end: Int, marks: [Mark]) -> Int {
+  claim case_end <= result and every mark in marks { mark.end <= result }
+  claim result == case_end or any mark in marks { mark.end == result }
+
+  last = marks.last() else return case_end
+  max(furthest_end(case_end, marks[..marks.size - 1]), last.end)
 }
 
 // A case's marks don't identify it, since a correction can move another occurrence of the phrase to
@@ -145,6 +163,10 @@ fn Docket.fits(self, id: CaseId, decision: Decision) -> Bool {
 
 // Covers the transcript to the end of the case, or of the adjusted marks if they reach further.
 fn fingerprint(study: Study, id: CaseId, ruling: Ruling) -> Text {
+  proved require are_in_order(adjustment(ruling))
+  claim result == fingerprint_for(study, id, ruling)
+
+  proof ends_before_the_rest(adjustment(ruling))
   var end = study.group_of(id).end
   if ruling is :adjusted([.., last]) { end = max(end, last.end) }
   study.transcript_of(id).fingerprint(study.cases[id].group, end)
@@ -155,6 +177,8 @@ pub fn Docket.decisions(self) -> List<Decision> { @rulings.map((id, _) => @decis
 
 pub fn Docket.decision(self, id: CaseId) -> Decision {
   require @rulings.has(id)
+  claim result.ruling == @rulings[id] and result.fingerprint is not none
+  claim is_about(result, @study, id)
 
   transcript = @study.transcript_of(id)
   group = @study.group_of(id)

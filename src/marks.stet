@@ -30,6 +30,13 @@ pub fn are_in_order(marks: [Mark]) -> Bool {
   every i in 1..marks.size { marks[i - 1].end <= marks[i].start }
 }
 
+pub proof fn ends_before_the_rest(marks: [Mark]) {
+  require every i in 1..marks.size { marks[i - 1].end <= marks[i].start }
+  claim every j in 0..marks.size {
+    every i in 0..j { marks[i].end <= marks[j].start }
+  }
+}
+
 pub fn text_of(chars: [Char]) -> Text {
   claim result.char_list() == chars and result == utf8_of(chars)
 
@@ -38,7 +45,16 @@ pub fn text_of(chars: [Char]) -> Text {
   text
 }
 
-pub spec fn utf8_of(chars: [Char]) -> [u8] { chars.flat_map(char => "{char}".bytes) }
+pub spec fn utf8_of(chars: [Char]) -> [u8] {
+  claim result.size <= 4 * chars.size
+
+  last = chars.last() else return []
+  utf8_of(chars[..chars.size - 1]) + "{last}".bytes
+}
+
+pub proof fn utf8_of_joins(one: [Char], other: [Char]) {
+  claim utf8_of(one + other) == utf8_of(one) + utf8_of(other)
+}
 
 // Returns the marks in one line, as in "verb (alikula) + loan (fare)".
 pub fn describe(marks: [Mark]) -> Text {

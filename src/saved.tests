@@ -1,3 +1,5 @@
+import codec
+import sha256
 import ./marks { Mark }
 import ./samples { study_of }
 
@@ -49,4 +51,16 @@ test "an adjusted ruling is set aside if the words that it took in have changed"
   ending = each("tena", "")
   changed = decode(study_of("\{n|noma} {ending}", "noma {ending}"), encode(docket))
   expect changed.rulings.is_empty() and changed.set_aside.size == 1
+}
+
+test "a ruling with two adjusted marks depends on the text as far as the second reaches" {
+  var docket = Docket.new(study_of(`{n|noma sana}, eh tu leo`, "noma sana, eh tu leo"))
+  text = docket.study.transcripts[0].text
+  docket.rule(0, :adjusted([Mark.over(text, 0, 4, "n"), Mark.over(text, 5, 13, "n")]))
+  [decision] = docket.decisions() else panic("there's one ruling")
+  expect decision.fingerprint == codec.hex(sha256.sha256("noma sana, eh"))
+
+  (ending, applies) = each((", eh tu jana", true), (", ah tu leo", false), (",", false))
+  corrected = decode(study_of("\{n|noma sana}{ending}", "noma sana{ending}"), encode(docket))
+  expect corrected.rulings.has(0) == applies
 }

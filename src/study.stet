@@ -3,7 +3,7 @@
 import codec
 import sha256 { Sha256 }
 import ./align { Dispute, Group, Side, align }
-import ./marks { Label, is_on, text_of }
+import ./marks { Label, is_on, text_of, utf8_of, utf8_of_joins }
 import ./markup { Version }
 
 pub data Researchers { first: Text, second: Text }
@@ -35,6 +35,7 @@ pub type Transcript {
       and (every mark in group.first { is_on(mark, @text) })
       and (every mark in group.second { is_on(mark, @text) })
   }
+  claim are_hashes_at(@hashes, @text, @groups)
 
 // `first` and `second` are the contents of the two researchers' files.
 pub fn Transcript.new(name: Str, researchers: Researchers, first: Str, second: Str) -> Transcript {
@@ -67,9 +68,21 @@ pub fn Transcript.new(name: Str, researchers: Researchers, first: Str, second: S
 }
 
 fn hashes_at(text: [Char], groups: [Group]) -> List<Sha256> {
+  claim are_hashes_at(result, text, groups)
+
   var hashes = List<Sha256>(), hash = Sha256.new(), done: Size = 0
-  for group in groups {
-    hash.add(text_of(text[done..group.end]))
+  for at, group in groups {
+    invariant done <= text.size and hash.has_input(utf8_of(text[..done]))
+    invariant are_hashes_at(hashes, text, groups[..at])
+
+    spec was = hash
+    more = text_of(text[done..group.end])
+    hash.add(more)
+    prove utf8_of(text[..group.end]) == utf8_of(text[..done]) + more.bytes by {
+      utf8_of_joins(text[..done], text[done..group.end])
+    }
+
+    proof hash.add_appends_input(was, utf8_of(text[..done]), more)
     hashes.push(hash)
     done = group.end
   }
@@ -77,11 +90,27 @@ fn hashes_at(text: [Char], groups: [Group]) -> List<Sha256> {
   hashes
 }
 
-// Returns the SHA-256 of the text from its first character to `end`, which can't be before that
-// group's end. `group` is a position in `groups`.
-pub fn Transcript.fingerprint(self, group: Size, end: Size) -> Text {
-  codec.hex(@hashes[group].digest_with(text_of(@text[@groups[group].end..end])))
+spec fn are_hashes_at(hashes: [Sha256], text: [Char], groups: [Group]) -> Bool {
+  hashes.size == groups.size and every i, group in groups {
+    group.end <= text.size and hashes[i].has_input(utf8_of(text[..group.end]))
+  }
 }
+
+// `end` can't be before that group's end. `group` is a position in `groups`.
+pub fn Transcript.fingerprint(self, group: Size, end: Size) -> Text {
+  claim end <= @text.size and result == fingerprint_of(@text[..end])
+
+  done = @groups[group].end
+  rest = text_of(@text[done..end])
+  prove utf8_of(@text[..end]) == utf8_of(@text[..done]) + rest.bytes by {
+    utf8_of_joins(@text[..done], @text[done..end])
+  }
+
+  proof @hashes[group].digest_after_matches_spec(utf8_of(@text[..done]), rest)
+  codec.hex(@hashes[group].digest_with(rest))
+}
+
+pub spec fn fingerprint_of(text: [Char]) -> Text { codec.hex_of(sha256.sha256_of(utf8_of(text))) }
 
 // Lines count from 1.
 pub fn Transcript.line_at(self, at: Size) -> Size {
