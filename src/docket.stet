@@ -85,6 +85,13 @@ pub fn Docket.new(take study: Study) -> Docket {
 pub fn Docket.restore(take study: Study, take decisions: List<Decision>) -> Docket {
   // None is lost.
   claim result.rulings.size + result.set_aside.size == (old decisions).size
+  claim identical(result.study.value, old study)
+  claim every decision in old decisions { result.keeps(decision) }
+
+  // One is only set aside if its case has changed, or the others have left no room for it.
+  claim if has_distinct_names(old study) {
+    every decision in result.set_aside { has_no_place(decision, old study, result.rulings) }
+  }
 
   // No case is settled by a decision about other marks, or with another fingerprint.
   claim every id, ruling in result.rulings {
@@ -102,6 +109,8 @@ pub fn Docket.restore(take study: Study, take decisions: List<Decision>) -> Dock
         and key.2 == study.group_of(known).second
     }
 
+    invariant every earlier in 0..id { cases.has(key_of(study, earlier)) }
+
     group = study.group_of(id)
     cases[(study.transcript_of(id).name, group.first, group.second)] = id
   }
@@ -114,7 +123,19 @@ pub fn Docket.restore(take study: Study, take decisions: List<Decision>) -> Dock
       any made in old decisions { made.ruling == ruling and is_about(made, old study, id) }
     }
 
+    invariant every made in (old decisions)[..at] { docket.keeps(made) }
+    invariant if has_distinct_names(old study) {
+      every made in docket.set_aside { has_no_place(made, old study, docket.rulings) }
+    }
+
     found = cases.get((decision.transcript, decision.first, decision.second))
+    prove every id: CaseId {
+      if has_distinct_names(old study) and is_about(decision, old study, id) { found == id }
+    } by {
+      prove cases.has(key_of(old study, id))
+      if found is some(known) { marks_identify_a_case(old study, id, known) }
+    }
+
     if found is some(id) and not docket.rulings.has(id) and docket.fits(id, decision) {
       docket.rule(id, decision.ruling)
       if decision.fingerprint is none { docket.restored_old_ruling = true }
@@ -124,6 +145,27 @@ pub fn Docket.restore(take study: Study, take decisions: List<Decision>) -> Dock
   }
 
   docket
+}
+
+// Whether the decision is in force on its own case, or else is set aside.
+pub spec fn Docket.keeps(self, decision: Decision) -> Bool {
+  @set_aside.has(decision)
+    or any id, ruling in @rulings { ruling == decision.ruling and is_about(decision, @study, id) }
+}
+
+spec fn has_no_place(decision: Decision, study: Study, rulings: Map<CaseId, Ruling>) -> Bool {
+  every id: CaseId {
+    if is_about(decision, study, id) and not rulings.has(id) {
+      not suits_case(study, id, adjustment(decision.ruling))
+        or not avoids_others(study, rulings, id, adjustment(decision.ruling))
+    }
+  }
+}
+
+spec fn has_distinct_names(study: Study) -> Bool {
+  every i, one in study.transcripts {
+    every j, other in study.transcripts { i == j or one.name != other.name }
+  }
 }
 
 // Whether the decision was made about this case's marks, and the text that it has now.
@@ -173,7 +215,16 @@ fn fingerprint(study: Study, id: CaseId, ruling: Ruling) -> Text {
 }
 
 // From the oldest to the newest.
-pub fn Docket.decisions(self) -> List<Decision> { @rulings.map((id, _) => @decision(id)) }
+pub fn Docket.decisions(self) -> List<Decision> {
+  claim result.size == @rulings.size
+  claim every i, entry in @rulings.entry_list() {
+    result[i].ruling == entry.value
+      and result[i].fingerprint is not none
+      and is_about(result[i], @study, entry.key)
+  }
+
+  @rulings.map((id, _) => @decision(id))
+}
 
 pub fn Docket.decision(self, id: CaseId) -> Decision {
   require @rulings.has(id)
@@ -308,4 +359,29 @@ proof fn stays_behind_neighbors(docket: Docket, id: CaseId, other: CaseId) {
   prove suits_case(docket.study, other, adjusted_in(docket, other, own.transcript))
   if other < id - 1 { prove cases[other].group < cases[id - 1].group < own.group }
   if other > id + 1 { prove own.group < cases[id + 1].group < cases[other].group }
+}
+
+spec fn key_of(study: Study, id: CaseId) -> (Text, List<Mark>, List<Mark>) {
+  transcript = study.transcripts[study.cases[id].transcript]
+  group = transcript.groups[study.cases[id].group]
+  (transcript.name, group.first, group.second)
+}
+
+proof fn marks_identify_a_case(study: Study, one: CaseId, other: CaseId) {
+  require one < study.cases.size, other < study.cases.size, has_distinct_names(study)
+  require key_of(study, one) == key_of(study, other)
+  claim one == other
+
+  (a, b) = (study.cases[one], study.cases[other])
+  prove a.transcript == b.transcript
+  groups = study.transcripts[a.transcript].groups
+  mark = if groups[a.group].first.size > 0 {
+    groups[a.group].first[0]
+  } else {
+    groups[a.group].second[0]
+  }
+
+  prove overlaps(mark, groups[a.group].start, groups[a.group].end)
+  prove groups[b.group].start <= mark.start and mark.end <= groups[b.group].end
+  prove a.group == b.group
 }
