@@ -83,22 +83,8 @@ pub fn Docket.new(take study: Study) -> Docket {
 
 // Gives each decision back to the very case that it was made about, if that's still open.
 pub fn Docket.restore(take study: Study, take decisions: List<Decision>) -> Docket {
-  // None is lost.
-  claim result.rulings.size + result.set_aside.size == (old decisions).size
   claim identical(result.study.value, old study)
-  claim every decision in old decisions { result.keeps(decision) }
-
-  // One is only set aside if its case has changed, or the others have left no room for it.
-  claim if has_distinct_names(old study) {
-    every decision in result.set_aside { has_no_place(decision, old study, result.rulings) }
-  }
-
-  // No case is settled by a decision about other marks, or with another fingerprint.
-  claim every id, ruling in result.rulings {
-    any decision in old decisions {
-      decision.ruling == ruling and is_about(decision, old study, id)
-    }
-  }
+  claim is_restored(result, old decisions)
 
   var cases = Map<(Text, List<Mark>, List<Mark>), CaseId>()
   for id in 0..study.cases.size {
@@ -147,8 +133,26 @@ pub fn Docket.restore(take study: Study, take decisions: List<Decision>) -> Dock
   docket
 }
 
+pub spec fn is_restored(docket: Docket, decisions: [Decision]) -> Bool {
+  none_is_lost = docket.rulings.size + docket.set_aside.size == decisions.size
+    and every decision in decisions { docket.keeps(decision) }
+
+  // No case is settled by a decision about other marks, or other text.
+  none_has_moved = every id, ruling in docket.rulings {
+    any decision in decisions {
+      decision.ruling == ruling and is_about(decision, docket.study, id)
+    }
+  }
+
+  // One is only set aside if its case has changed, or the others have left no room for it.
+  all_that_fit_apply = not has_distinct_names(docket.study)
+    or every decision in docket.set_aside { has_no_place(decision, docket.study, docket.rulings) }
+
+  none_is_lost and none_has_moved and all_that_fit_apply
+}
+
 // Whether the decision is in force on its own case, or else is set aside.
-pub spec fn Docket.keeps(self, decision: Decision) -> Bool {
+spec fn Docket.keeps(self, decision: Decision) -> Bool {
   @set_aside.has(decision)
     or any id, ruling in @rulings { ruling == decision.ruling and is_about(decision, @study, id) }
 }
