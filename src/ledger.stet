@@ -1,6 +1,6 @@
 // The contents of marks.csv, which says what became of each mark.
 import csv
-import ./docket { Docket, Ruling }
+import ./docket { Docket, Ruling, adjustment }
 import ./marks { Mark }
 import ./study { CaseId, Transcript }
 
@@ -29,13 +29,8 @@ pub fn encode(docket: Docket) -> Text {
   var writer = csv.Writer.for_programs(',')
   writer.write_header<Row>()
   for t, transcript in docket.study.transcripts {
-    for g, group in transcript.groups {
-      rows = match docket.study.case_at(t, g) {
-        none => group.first.map(mark => row(transcript, mark, "both", :kept))
-        some(id) => case_rows(docket, id)
-      }
-
-      for each in rows {
+    for g in 0..transcript.groups.size {
+      for each in group_rows(docket, t, g) {
         writer.write_record(each) catch e { panic("a row fits its header: {e}") }
       }
     }
@@ -44,7 +39,67 @@ pub fn encode(docket: Docket) -> Text {
   writer.take_text()
 }
 
+// `t` is a position in the study's transcripts, and `g` is one in that transcript's groups.
+fn group_rows(docket: Docket, t: Size, g: Size) -> List<Row> {
+  require t < docket.study.transcripts.size and g < docket.study.transcripts[t].groups.size
+  spec source = docket.study.transcripts[t]
+  claim every each in result { each.transcript == source.name }
+  claim if source.groups[g].dispute() is none {
+    are_rows_for(result, source.groups[g].first, "both", "kept")
+      and every each in result { each.case is none }
+  }
+
+  claim every id, case in docket.study.cases {
+    if case.transcript == t and case.group == g { are_case_rows(result, docket, id) }
+  }
+
+  transcript = docket.study.transcripts[t]
+  match docket.study.case_at(t, g) {
+    none => transcript.groups[g].first.map(mark => row(transcript, mark, "both", :kept))
+    some(id) => case_rows(docket, id)
+  }
+}
+
+// Whether each mark has one row, and there are no others.
+spec fn are_rows_for(rows: [Row], marks: [Mark], marked_by: [u8], status: [u8]) -> Bool {
+  rows.size == marks.size and every i, mark in marks {
+    rows[i].start == mark.start
+      and rows[i].end == mark.end
+      and rows[i].phrase == mark.phrase
+      and rows[i].label == mark.label
+      and rows[i].marked_by == marked_by
+      and rows[i].status == status
+  }
+}
+
+// Whether the rows are the first researcher's marks, the second's, and then any adjusted ones.
+spec fn are_case_rows(rows: [Row], docket: Docket, id: CaseId) -> Bool {
+  case = docket.study.cases.get(id) else return false
+  group = docket.study.transcripts[case.transcript].groups[case.group]
+  names = docket.study.researchers
+  ruling = docket.rulings.get(id)
+  adjusted = if ruling is some(given) { adjustment(given) } else { [] }
+  (middle, end) = (group.first.size, group.first.size + group.second.size)
+  end <= rows.size
+    and are_rows_for(rows[..middle], group.first, names.first, status_of(:first, ruling))
+    and are_rows_for(rows[middle..end], group.second, names.second, status_of(:second, ruling))
+    and are_rows_for(rows[end..], adjusted, "adjudicator", "kept")
+    and every each in rows { each.case == id + 1 and each.dispute == case.dispute.title }
+}
+
+// `version` is the ruling that chooses this researcher's marks.
+spec fn status_of(version: Ruling, ruling: Ruling?) -> Str {
+  given = ruling else return "undecided"
+  if given == version or given is :both { "kept" } else { "rejected" }
+}
+
 fn case_rows(docket: Docket, id: CaseId) -> List<Row> {
+  require id < docket.study.cases.size
+  claim are_case_rows(result, docket, id)
+  claim every each in result {
+    each.transcript == docket.study.transcripts[docket.study.cases[id].transcript].name
+  }
+
   transcript = docket.study.transcript_of(id)
   group = docket.study.group_of(id)
   researchers = docket.study.researchers
