@@ -1,43 +1,123 @@
 // The agreement figures. They're worked out from a Study, which holds no rulings.
 import unicode
 import ./align { Dispute, Group }
-import ./marks { Label }
-import ./study { Study }
+import ./marks { Label, Mark }
+import ./study { Study, Transcript }
 
 // One researcher's label and the other's, for two marks with the same edges.
 type Pair = (Label, Label)
 
-data Tally {
+type Tally {
   first: Map<Label, Int> = Map(),
   second: Map<Label, Int> = Map(),
   pairs: Map<Pair, Int> = Map(),
   cases: Map<Dispute, Int> = Map(),
   // The marks that overlap one in the other version.
   overlapping: Int = 0,
+  counted: ProofOnly<List<Group>> = proof_only([]),
+}
+  claim @first.values().sum() == @counted.sum(group => group.first.size)
+  claim @second.values().sum() == @counted.sum(group => group.second.size)
+  claim every label: Label {
+    (@first.get(label) else 0) == @counted.sum(group => uses_of(label, group.first))
+  }
+  claim every label: Label {
+    (@second.get(label) else 0) == @counted.sum(group => uses_of(label, group.second))
+  }
+  claim @pairs.values().sum() == @counted.count(group => pair_in(group) is not none)
+  claim every pair: Pair {
+    (@pairs.get(pair) else 0) == @counted.count(group => pair_in(group) == pair)
+  }
+  claim @pairs.entry_list().sum(entry => if entry.key.0 == entry.key.1 { entry.value } else { 0 })
+    == @counted.count(group => group.dispute() is none)
+  claim @cases.values().sum() == @counted.count(group => group.dispute() is not none)
+  claim every dispute: Dispute {
+    (@cases.get(dispute) else 0) == @counted.count(group => group.dispute() == dispute)
+  }
+  claim @overlapping == @counted.sum(group => overlapping_in(group))
+
+spec fn uses_of(label: Label, marks: [Mark]) -> Int { marks.count(mark => mark.label == label) }
+
+// The labels of the group's marks, if it's two marks with the same edges.
+spec fn pair_in(group: Group) -> Pair? {
+  [one] = group.first else return none
+  [other] = group.second else return none
+  if one.start == other.start and one.end == other.end { (one.label, other.label) } else { none }
 }
 
-fn Tally.add(edit self, groups: [Group]) {
-  for group in groups {
-    for mark in group.first { @first.increment(mark.label) }
-    for mark in group.second { @second.increment(mark.label) }
-
-    dispute = group.dispute()
-    if dispute is some(found) { @cases.increment(found) }
-    if dispute is not :one_sided { @overlapping += group.first.size + group.second.size }
-    if dispute is none or dispute is :kind {
-      for i, mark in group.first { @pairs.increment((mark.label, group.second[i].label)) }
-    }
+spec fn overlapping_in(group: Group) -> Int {
+  if group.first.size > 0 and group.second.size > 0 {
+    group.first.size + group.second.size
+  } else {
+    0
   }
 }
 
-fn Tally.mark_count(self) -> Int { @first.values().sum() + @second.values().sum() }
+fn Tally.of(transcripts: [Transcript]) -> Tally {
+  claim identical(result.counted, transcripts.flat_map(transcript => transcript.groups))
 
-fn Tally.pairs_where(self, test: fn(Label, Label) -> Bool) -> Int {
-  @pairs.map(((one, other), count) => if test(one, other) { count } else { 0 }).sum()
+  var tally = Tally {}
+  for at, transcript in transcripts {
+    invariant identical(tally.counted, transcripts[..at].flat_map(each => each.groups))
+
+    tally.add(transcript.groups)
+  }
+
+  tally
 }
 
-fn Tally.same_edges(self) -> Int { @pairs.values().sum() }
-fn Tally.agreements(self) -> Int { @pairs_where((one, other) => one == other) }
+fn Tally.add(edit self, groups: [Group]) {
+  claim identical(@counted, old @counted + groups)
+
+  for at, group in groups {
+    invariant identical(@counted, old @counted + groups[..at])
+
+    @add_group(group)
+  }
+}
+
+fn Tally.add_group(edit self, group: Group) {
+  claim identical(@counted, old @counted + [group])
+
+  count_labels(edit @first, group.first)
+  count_labels(edit @second, group.second)
+
+  dispute = group.dispute()
+  if dispute is some(found) { @cases.get_or_insert(found, 0) += 1 }
+  if dispute is not :one_sided { @overlapping += group.first.size + group.second.size }
+  if dispute is none or dispute is :kind {
+    @pairs.get_or_insert((group.first[0].label, group.second[0].label), 0) += 1
+  }
+
+  @counted = proof_only(@counted + [group])
+}
+
+fn count_labels(edit counts: Map<Label, Int>, marks: [Mark]) {
+  claim counts.values().sum() == (old counts).values().sum() + marks.size
+  claim every label: Label {
+    (counts.get(label) else 0) == ((old counts).get(label) else 0) + uses_of(label, marks)
+  }
+
+  for mark in marks { counts.get_or_insert(mark.label, 0) += 1 }
+}
+
+fn Tally.mark_count(self) -> Int {
+  claim result == @counted.sum(group => group.first.size) + @counted.sum(group => group.second.size)
+
+  @first.values().sum() + @second.values().sum()
+}
+
+fn Tally.same_edges(self) -> Int {
+  claim result == @counted.count(group => pair_in(group) is not none)
+
+  @pairs.values().sum()
+}
+
+fn Tally.agreements(self) -> Int {
+  claim result == @counted.count(group => group.dispute() is none)
+
+  @pairs.map(((one, other), count) => if one == other { count } else { 0 }).sum()
+}
 
 // Cohen's kappa. It's undefined if there are no pairs, or if they all have one and the same label.
 fn Tally.kappa(self) -> F64? {
@@ -54,15 +134,21 @@ fn Tally.kappa(self) -> F64? {
 }
 
 fn percent(part: Int, whole: Int) -> Text {
+  // It's rounded to the nearest tenth, and up from halfway.
+  claim if 0 <= part <= whole and whole > 0 {
+    any rounded in 0..=1000 {
+      -whole < 2 * (rounded * whole - 1000 * part) <= whole
+        and result == "{rounded / 10}.{rounded % 10}%"
+    }
+  }
+
   if whole == 0 { return "n/a" }
   tenths = part.mul_div(1000, whole, :half_up) else panic("a part is no more than its whole")
   "{tenths / 10}.{tenths % 10}%"
 }
 
 pub fn report(study: Study) -> Text {
-  var tally = Tally {}
-  for transcript in study.transcripts { tally.add(transcript.groups) }
-
+  tally = Tally.of(study.transcripts)
   heading = "Agreement between {study.researchers.first} and {study.researchers.second}, "
     + "from their original versions\n"
   [

@@ -1,5 +1,6 @@
 // Helpers that make up transcripts for the other tests.
-import ./marks { Label, Mark }
+import ./marks { Label, Mark, text_of }
+import ./markup
 import ./study { Researchers, Study, Transcript }
 
 type Few = Int where 0 <= it <= 3
@@ -23,6 +24,9 @@ pub fn marks_from(steps: [Step]) -> List<Mark> {
   made
 }
 
+// A researcher's file, with these marks on the sample text.
+pub fn file_with(marks: [Mark]) -> Text { text_of(markup.write(sample_text(), marks)) }
+
 pub fn researchers() -> Researchers { Researchers { first: "amina", second: "brian" } }
 
 // A study of one transcript, from the two researchers' files.
@@ -31,7 +35,7 @@ pub fn study_of(first: Str, second: Str) -> Study {
 }
 
 // A study of several transcripts, which are called 0.txt, 1.txt and so on.
-pub fn study_of_all(copies: [(Str, Str)]) -> Study {
+pub fn study_of_all(copies: [(Text, Text)]) -> Study {
   var transcripts = List<Transcript>()
   for at, (first, second) in copies {
     transcripts.push(Transcript.new("{at}.txt", researchers(), first, second))
