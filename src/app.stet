@@ -32,11 +32,27 @@ pub type App {
   pub page: Page? = none,
   // What the last key did, or why it did nothing.
   pub notice: Text = "",
-  pub saving: Saving = :saved,
+  pub readonly saving: Saving = :saved,
   changes: Frozen<List<Change>> = Frozen.of([]),
+}
+  claim every method { identical(@docket.study, old @docket.study) }
+  // Showing a case or its earlier rulings, or working on a draft, settles nothing.
+  claim every method except [rule, reopen, undo, accept_draft, change, set_ruling] {
+    identical(@docket, old @docket)
+  }
+  // Every change to the rulings asks for a save.
+  claim every method { identical(@docket, old @docket) or @saving is :due }
+
+// Whether every case but this one has the ruling that it had.
+spec fn others_are_alike(was: Docket, now: Docket, id: CaseId?) -> Bool {
+  every other: CaseId {
+    id == other or now.rulings.get(other) == was.rulings.get(other)
+  }
 }
 
 pub fn App.new(take docket: Docket) -> App {
+  claim identical(result.docket.value, old docket)
+
   var app = App { docket: Frozen.of(docket), queue: Frozen.of([]) }
   app.set_filter(none)
   if app.docket.restored_old_ruling { app.saving = :due }
@@ -104,6 +120,9 @@ pub fn App.next_open(edit self) {
 
 // Rules on the selected case, and moves on to the next one that's open.
 pub fn App.rule(edit self, ruling: Ruling) {
+  claim if (old self).selected() is some(chosen) { @docket.rulings.get(chosen) == ruling }
+  claim others_are_alike(old @docket, @docket, (old self).selected())
+
   id = @selected() else return
   @change(id, ruling)
   @notice = "Case {id + 1}: {@verdict(ruling)}."
@@ -111,6 +130,9 @@ pub fn App.rule(edit self, ruling: Ruling) {
 }
 
 pub fn App.reopen(edit self) {
+  claim if (old self).selected() is some(chosen) { not @docket.rulings.has(chosen) }
+  claim others_are_alike(old @docket, @docket, (old self).selected())
+
   id = @selected() else return
   if not @docket.rulings.has(id) { return }
   @change(id, none)
@@ -129,7 +151,15 @@ fn App.set_ruling(edit self, id: CaseId, ruling: Ruling?) {
   @saving = :due
 }
 
+// `failure` says why the rulings couldn't be saved, and is none if they were.
+pub fn App.note_save(edit self, take failure: Text?) {
+  @saving = if take failure is some(reason) { :failed(reason) } else { :saved }
+}
+
 pub fn App.undo(edit self) {
+  claim if (old @changes).last() is some(last) { @docket.rulings.get(last.id) == last.before }
+  claim others_are_alike(old @docket, @docket, (old @changes).last()?.id)
+
   change = @changes.edit_value(changes => changes.pop()) else {
     @notice = "There's nothing to undo."
     return
@@ -179,6 +209,8 @@ pub fn App.change_label(edit self, direction: Direction) {
 
 // A draft that ends up as one researcher's version is a ruling for that version.
 pub fn App.accept_draft(edit self) {
+  claim others_are_alike(old @docket, @docket, (old self).selected())
+
   draft = @draft.take() else return
   group = @study().group_of(draft.id)
   ruling: Ruling = if draft.marks == group.first {

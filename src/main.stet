@@ -28,8 +28,8 @@ const time_to_stop = 5s
 // After a failure the work goes on, and the next change tries again.
 fn save_if_due(edit app: App, out: Path) {
   if app.saving is not :due { return }
-  app.saving = :saved
-  outputs.save_rulings(out, app.docket) catch e { app.saving = :failed(e.unquoted()) }
+  outputs.save_rulings(out, app.docket) catch e { return app.note_save(e.unquoted()) }
+  app.note_save(none)
 }
 
 fn save_at_exit(app: App, out: Path) {
