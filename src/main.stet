@@ -27,12 +27,22 @@ const time_to_stop = 5s
 
 // After a failure the work goes on, and the next change tries again.
 fn save_if_due(edit app: App, out: Path) {
+  claim identical(app.docket, old app.docket)
+  claim if app.saving is :saved and old app.saving is not :saved {
+    any outputs.save_rulings(_, docket) returned _ { identical(docket, app.docket.value) }
+  }
+
   if app.saving is not :due { return }
   outputs.save_rulings(out, app.docket) catch e { return app.note_save(e.unquoted()) }
   app.note_save(none)
 }
 
 fn save_at_exit(app: App, out: Path) {
+  // Rulings that aren't on the disk yet are saved, or else the program says that they weren't.
+  claim if succeeds and app.saving is not :saved {
+    any outputs.save_rulings(_, docket) returned _ { identical(docket, app.docket.value) }
+  }
+
   if app.saving is :saved { return }
   outputs.save_rulings(out, app.docket) catch e {
     Console.print(saved.encode(app.docket))

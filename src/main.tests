@@ -141,6 +141,43 @@ test "a full disk is reported at once, and the rulings are printed at the end" w
   })
 }
 
+test "a save that failed is tried again at the next change, or at the end" with scenarios {
+  with_study(() => {
+    process = start("0 of 3 ruled")
+    main_host().edit_disk(disk => disk.free_bytes = 0)
+    press(process, "b", "Not saved")
+    main_host().edit_disk(disk => disk.free_bytes = 1_000_000)
+    if each(true, false) {
+      press(process, "1", "2 of 3 ruled")
+      expect not screen(process).contains("Not saved")
+      process.signal(:kill)
+      _ = process.wait_for_exit(10s)
+      quit(start("2 of 3 ruled"))
+    } else {
+      quit(process)
+      quit(start("1 of 3 ruled"))
+    }
+  })
+}
+
+test "a ruling that's withdrawn stays withdrawn after a kill" with scenarios {
+  with_study(() => {
+    process = start("0 of 3 ruled")
+    press(process, "11", "2 of 3 ruled")
+    press(process, each("u", "\x1b[Ax"), "1 of 3 ruled")
+    process.signal(:kill)
+    _ = process.wait_for_exit(10s)
+    quit(start("1 of 3 ruled"))
+  })
+}
+
+test "rulings that can't be read aren't taken for none" with scenarios {
+  with_study(() => {
+    write_file("out/rulings.json/inside", "")
+    expect refusal(command).starts_with("out/rulings.json: ")
+  })
+}
+
 test "rulings that can't be used are left alone" with scenarios {
   with_study(() => {
     process = start("0 of 3 ruled")
@@ -164,6 +201,19 @@ test "nothing is written in a researcher's folder" with scenarios {
     write_file("agreed/soko.txt", "Sasa msee")
     expect refusal(each("amina brian amina", "amina brian brian/results", "amina agreed ."))
       == "the results in OUT would be written in a researcher's folder"
+  })
+}
+
+test "the researchers' files stay as they were, even beside the results" with scenarios {
+  with_study(() => {
+    paths = ["amina/matatu.txt", "amina/soko.txt", "brian/matatu.txt", "brian/soko.txt"]
+    before = paths.map(path => read_file(path))
+    process = start_command("amina brian .", has_terminal: true)
+    press(process, "", "0 of 3 ruled")
+    press(process, "2bex\r", "3 of 3 ruled")
+    quit(process)
+    expect read_file("agreed/soko.txt") == "Sasa msee\n"
+    expect paths.map(path => read_file(path)) == before
   })
 }
 

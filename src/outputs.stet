@@ -22,6 +22,11 @@ pub fn lock(out: Path) -> io.Lock {
 }
 
 pub fn read_rulings(out: Path, take study: Study) -> Docket {
+  // Only a missing file means that there are no rulings. The next save would replace any other.
+  claim if succeeds {
+    saved.decode returned _ or io.read failed io.Error { reason: :missing, .. }
+  }
+
   contents = io.read("{out}/rulings.json") catch io.Error { reason: :missing, .. } {
     return Docket.new(study)
   }
@@ -30,6 +35,10 @@ pub fn read_rulings(out: Path, take study: Study) -> Docket {
 }
 
 pub fn save_rulings(out: Path, docket: Docket) {
+  claim if succeeds {
+    any io.save(_, contents, _) returned _ { contents == saved.encode(docket) }
+  }
+
   io.save("{out}/rulings.json", saved.encode(docket))
 }
 
