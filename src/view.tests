@@ -2,8 +2,9 @@
 import ./agreed
 import ./docket { Docket }
 import ./figures
+import ./marks { Mark }
 import ./markup
-import ./samples { Step, marks_from, sample_text, study_of }
+import ./samples { Step, file_with, marks_from, sample_text, study_of, study_of_all }
 import ./saved
 
 const right = "\x1b[C"
@@ -183,9 +184,7 @@ const moves = [
   "e2{up}{left}l\r",
 ]
 
-fn marked(steps: [Step]) -> Text {
-  marks.text_of(markup.write(sample_text(), marks_from(steps.first_items(8))))
-}
+fn marked(steps: [Step]) -> Text { file_with(marks_from(steps.first_items(8))) }
 
 test "no keys change the spelling or the figures, or make a ruling that can't be read back" (
   ones: List<Step>,
@@ -203,6 +202,55 @@ test "no keys change the spelling or the figures, or make a ruling that can't be
   expect written.text == sample_text() + ['\n']
   expect figures.report(app.study()) == figures.report(study)
   expect saved.decode(study, saved.encode(app.docket)).rulings == app.docket.rulings
+}
+
+test "only a key that rules changes a ruling, and undo retraces every change" (
+  ones: List<Step>,
+  others: List<Step>,
+  choices: List<u8>,
+) {
+  // The second transcript has the same phrases, so that there are earlier rulings to suggest.
+  study = study_of_all([(marked(ones), marked(others)), (marked(others), marked(ones))])
+  var app = App.new(Docket.new(copy study)), session = ui.Session.new((60, 16))
+  var history = List<Map<CaseId, Ruling>>()
+  for choice in choices.first_items(30) {
+    keys = moves[choice % moves.size]
+    for key in keys.replace("\x1b[", "").chars {
+      var expected = copy app.docket.rulings
+      (is_in_queue, draft) = (app.page is none and app.draft is none, copy app.draft)
+      selected = app.selected()
+      session.send_keys(if key is 'A'..='D' { "\x1b[{key}" } else { "{key}" }, uses_alt: false)
+      _ = render(edit session, edit app)
+
+      if key == 'u' and is_in_queue {
+        if history.pop() is some(earlier) { expected = earlier }
+      } else if selected is some(id) {
+        if key == 'x' and is_in_queue and expected.has(id) {
+          history.push(expected)
+          _ = expected.swap_remove(id)
+        } else if ruling_by(key, is_in_queue, draft?.marks, study.group_of(id)) is some(ruling) {
+          history.push(expected)
+          expected[id] = ruling
+        }
+      }
+
+      expect app.docket.rulings == expected
+    }
+  }
+
+  expect saved.decode(study, saved.encode(app.docket)).rulings == app.docket.rulings
+}
+
+fn ruling_by(key: Char, is_in_queue: Bool, draft: List<Mark>?, group: Group) -> Ruling? {
+  match (key, draft) {
+    ('1', _) if is_in_queue => :first
+    ('2', _) if is_in_queue => :second
+    ('b', _) if is_in_queue => :both
+    ('\r', some(drafted)) if drafted == group.first => :first
+    ('\r', some(drafted)) if drafted == group.second => :second
+    ('\r', some(drafted)) => :adjusted(drafted)
+    else => none
+  }
 }
 
 test "every screen can be drawn at any size" (columns: u8, rows: u8) {
