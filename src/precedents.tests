@@ -1,3 +1,4 @@
+import ./docket { Ruling }
 import ./samples { study_of }
 
 fn lines(docket: Docket, id: CaseId) -> List<Text> {
@@ -35,4 +36,31 @@ test "a ruling that was set aside is still a suggestion" {
   docket.rule(0, :first)
   moved = Docket.restore(study_of(`a {n|doo}`, "a doo"), docket.decisions())
   expect lines(moved, 0) == ["1 n (doo) t.txt:1, set aside"] and moved.rulings.is_empty()
+}
+
+// Returns whether a ruling on the first line's case is suggested for the second line's.
+fn is_suggested(first: (Text, Text), second: (Text, Text), ruling: Ruling) -> Bool {
+  var docket = Docket.new(study_of("{first.0}\n{second.0}", "{first.1}\n{second.1}"))
+  docket.rule(0, ruling)
+  expect docket.study.cases.size == 2
+  not find(docket, 1).is_empty()
+}
+
+fn only_amina(phrase: Str) -> (Text, Text) { ("\{n|{phrase}}", phrase) }
+
+test "how an accent is stored doesn't make another phrase, but leaving it out does" {
+  expect is_suggested(only_amina("mũtu"), only_amina("Mu\u{303}tu"), :first)
+  expect not is_suggested(only_amina("mũtu"), only_amina("mutu"), :first)
+}
+
+test "a case is matched by its whole stretch, and by either researcher's marks" {
+  crossed: (Text, Text) = (`{n|kula fare} yangu`, `kula {n|fare yangu}`)
+  other = only_amina(each("kula fare yangu", "kula fare", "fare yangu"))
+  expect is_suggested(crossed, other, :both) and is_suggested(other, crossed, :both)
+  expect not is_suggested(crossed, only_amina("fare"), :both)
+}
+
+test "an adjusted ruling is suggested for the phrase that it was adjusted to" {
+  narrowed = Mark { start: 5, end: 9, label: "n", phrase: "fare" }
+  expect is_suggested(only_amina("kula fare"), only_amina("fare"), :adjusted([narrowed]))
 }
