@@ -14,6 +14,7 @@ test "edges and kind are told apart" {
   expect disputes(`{n|doo} zangu`, `{n|doo zangu}`) == [:edges]
   expect disputes(`ame{n|chill}`, `{n|amechill}`) == [:edges]
   expect disputes(`{n|doo} zangu`, `{v|doo} zangu`) == [:kind]
+  expect disputes(`{noun|doo}`, `{Noun|doo}`) == [:kind]
   expect disputes(`{n|doo} zangu`, `{v|doo zangu}`) == [:edges_and_kind]
   expect disputes(`{n|doo} zangu`, `doo {n|zangu}`) == [:one_sided, :one_sided]
   expect disputes(`doo`, `doo`).is_empty()

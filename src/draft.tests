@@ -44,3 +44,21 @@ test "marks can be chosen, relabeled and removed, and can't run into each other"
   draft.choose_edge(:back)
   expect draft.position() is none and not draft.move_edge(docket, :forward, :word)
 }
+
+test "a mark can't be shrunk to nothing, and Down goes through every edge" {
+  expect phrases(`a{x|b}c`, :end, :back, :letter).is_empty()
+  expect phrases(`a{x|b}c`, :start, :forward, :letter).is_empty()
+
+  docket = Docket.new(study_of(`{verb|alikula} {loan|fare}`, `{idiom|alikula fare}`))
+  var draft = Draft.new(0, docket.study.group_of(0).first)
+  for position in [8, 12, 0, 7] {
+    draft.choose_edge(:forward)
+    expect draft.position() == position
+  }
+}
+
+test "a label that the researchers no longer use can be changed to one that they do" {
+  var draft = Draft.new(0, [Mark { start: 0, end: 3, label: "cash", phrase: "doo" }])
+  draft.change_label(["money", "noun"], each(:forward, :back))
+  expect describe(draft.marks) == "money (doo)"
+}

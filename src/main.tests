@@ -141,6 +141,23 @@ test "a full disk is reported at once, and the rulings are printed at the end" w
   })
 }
 
+test "the rulings that are printed can be used as rulings.json" with scenarios {
+  with_study(() => {
+    process = start("0 of 3 ruled")
+    main_host().edit_disk(disk => disk.free_bytes = 0)
+    press(process, "b12", "3 of 3 ruled")
+    process.type_text("q")
+    expect process.wait_for_exit(5s) == 1
+
+    printed = process.stdout()
+    start_at = printed.find('{') else panic("nothing was printed")
+    end_at = printed.find_last('}') else panic("nothing was printed")
+    main_host().edit_disk(disk => disk.free_bytes = 1_000_000)
+    write_file("out/rulings.json", printed[start_at..end_at + 1])
+    quit(start("3 of 3 ruled"))
+  })
+}
+
 test "a save that failed is tried again at the next change, or at the end" with scenarios {
   with_study(() => {
     process = start("0 of 3 ruled")

@@ -49,3 +49,8 @@ test "reading moves by lines, and stops at either end" {
   expect [1, 3].map(at => next_row(text, at)) == [3, 3]
   expect [4, 2].map(at => previous_row(text, at)) == [2, 0]
 }
+
+test "a control character takes one column, so the brackets after it still line up" {
+  expect drawn("\x1b[2J \{n|doo}", "\x1b[2J doo", (40, 3))
+    == ["        1  ?[2J doo", "1               └n┘", "2"]
+}

@@ -127,6 +127,19 @@ test "a draft can be canceled, emptied or turned into the other version" {
   expect rulings_after(down + down + "e" + left + "\r") == [(2, :second)]
 }
 
+test "a draft starts from the case's ruling, or from the version that's asked for" {
+  expect screen_after("2" + up + "e").contains("e draft    noun (msee)")
+  expect screen_after("2" + up + "e1").contains("e draft    address (msee)")
+  expect screen_after("e2").contains("e draft    noun (msee)")
+}
+
+test "the queue shows the key that settled each case" {
+  screen = screen_after("12bex\r")
+  expect screen.contains("1 kind       msee") and screen.contains("2 edges+kind alikula")
+  expect screen.contains("b edges      noma sana") and screen.contains("e edges      tuchill")
+  expect screen.contains("· kind       Msee")
+}
+
 test "an earlier ruling is shown beside the next case on its phrase, which stays open" {
   keys = right + right + "1"
   expect screen_after("").contains("None on this phrase.")
