@@ -212,7 +212,6 @@ fn fingerprint(study: Study, id: CaseId, ruling: Ruling) -> Text {
   proved require are_in_order(adjustment(ruling))
   claim result == fingerprint_for(study, id, ruling)
 
-  proof ends_before_the_rest(adjustment(ruling))
   var end = study.group_of(id).end
   if ruling is :adjusted([.., last]) { end = max(end, last.end) }
   study.transcript_of(id).fingerprint(study.cases[id].group, end)
@@ -375,17 +374,4 @@ proof fn marks_identify_a_case(study: Study, one: CaseId, other: CaseId) {
   require one < study.cases.size, other < study.cases.size, has_distinct_names(study)
   require key_of(study, one) == key_of(study, other)
   claim one == other
-
-  (a, b) = (study.cases[one], study.cases[other])
-  prove a.transcript == b.transcript
-  groups = study.transcripts[a.transcript].groups
-  mark = if groups[a.group].first.size > 0 {
-    groups[a.group].first[0]
-  } else {
-    groups[a.group].second[0]
-  }
-
-  prove overlaps(mark, groups[a.group].start, groups[a.group].end)
-  prove groups[b.group].start <= mark.start and mark.end <= groups[b.group].end
-  prove a.group == b.group
 }

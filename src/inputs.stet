@@ -37,13 +37,6 @@ pub fn read_study(first: Path, second: Path) -> Study {
 
   prove transcripts.size == names.size
     and every i in 0..names.size { transcripts[i].name == names[i] }
-  prove every name in names {
-    any transcript in transcripts { transcript.name == name }
-  }
-
-  prove every name in other_names {
-    any transcript in transcripts { transcript.name == name }
-  }
 
   Study.new(researchers, transcripts)
 }

@@ -125,8 +125,6 @@ pub fn read(source: [Char]) -> Version {
         and every mark in marks { mark.end <= opened.start }
     }
 
-    invariant every mark in marks { is_on(mark, text) }
-    invariant are_in_order(marks)
     invariant every i, mark in marks {
       is_as_typed(mark, openings(source[..at])[i], closings(source[..at])[i], text)
     }
@@ -212,10 +210,8 @@ pub fn write(text: [Char], marks: [Mark]) -> List<Char> {
   claim closings(result) == marks.map(mark => Int(mark.end))
 
   var out = List<Char>(), done: Size = 0
-  for at, mark in marks {
+  for mark in marks {
     invariant place_after(out) is :in_text and spelling(out) == text[..done]
-    invariant openings(out) == marks[..at].map(each => opening_of(each))
-    invariant closings(out) == marks[..at].map(each => Int(each.end))
 
     write_words(edit out, text[done..mark.start])
     write_label(edit out, mark.label)
@@ -252,16 +248,11 @@ fn write_label(edit out: List<Char>, label: Label) {
 
   out.push('{')
   for at, char in label.char_list() {
-    invariant place_after(out) == if at == 0 { :after_brace } else { :in_label }
     invariant unfinished_label(out) == label.char_list()[..at]
     invariant openings(out) == openings(old out) and closings(out) == closings(old out)
-    invariant spelling(out) == spelling(old out)
 
     out.push(char)
   }
 
-  prove place_after(out) is :in_label and unfinished_label(out) == label.char_list()
-  prove openings(out + ['|'])
-    == openings(out) + [Opening { label: unfinished_label(out), at: spelling(out).size }]
   out.push('|')
 }

@@ -71,18 +71,15 @@ fn hashes_at(text: [Char], groups: [Group]) -> List<Sha256> {
   claim are_hashes_at(result, text, groups)
 
   var hashes = List<Sha256>(), hash = Sha256.new(), done: Size = 0
-  for at, group in groups {
+  for group in groups {
     invariant done <= text.size and hash.has_input(utf8_of(text[..done]))
-    invariant are_hashes_at(hashes, text, groups[..at])
 
-    spec was = hash
     more = text_of(text[done..group.end])
     hash.add(more)
     prove utf8_of(text[..group.end]) == utf8_of(text[..done]) + more.bytes by {
       utf8_of_joins(text[..done], text[done..group.end])
     }
 
-    proof hash.add_appends_input(was, utf8_of(text[..done]), more)
     hashes.push(hash)
     done = group.end
   }
