@@ -1,5 +1,7 @@
 // The senior speaker's rulings on a study's cases.
-import ./marks { Mark, are_in_order, ends_before_the_rest, is_on, overlaps, text_of }
+part docket_rules
+
+import ./marks { Mark, are_in_order, is_on, overlaps, text_of }
 import ./study { CaseId, Study, fingerprint_of }
 
 // An `adjusted` ruling with no marks says that there's no expression there.
@@ -42,38 +44,6 @@ pub type Docket {
     id < @study.cases.size and suits_case(@study, id, adjustment(ruling))
   }
   claim every id, ruling in @rulings { avoids_others(@study, @rulings, id, adjustment(ruling)) }
-
-// The senior speaker's own marks, if the ruling has any.
-pub spec fn adjustment(ruling: Ruling) -> [Mark] {
-  if ruling is :adjusted(marks) { marks } else { [] }
-}
-
-// Whether the marks are in order, and each overlaps this case but no other case or agreement.
-pub spec fn suits_case(study: Study, id: CaseId, marks: [Mark]) -> Bool {
-  case = study.cases[id]
-  transcript = study.transcripts[case.transcript]
-  (every i in 1..marks.size { marks[i - 1].end <= marks[i].start }) and every mark in marks {
-    is_on(mark, transcript.text) and every g, group in transcript.groups {
-      overlaps(mark, group.start, group.end) == (g == case.group)
-    }
-  }
-}
-
-// Whether the marks stay out of the adjusted marks of the other cases in the same transcript.
-pub spec fn avoids_others(
-  study: Study,
-  rulings: Map<CaseId, Ruling>,
-  id: CaseId,
-  marks: [Mark],
-) -> Bool {
-  every other, ruling in rulings {
-    if other != id and study.cases.get(other)?.transcript == study.cases[id].transcript {
-      every mark in marks {
-        every theirs in adjustment(ruling) { not overlaps(mark, theirs.start, theirs.end) }
-      }
-    }
-  }
-}
 
 pub fn Docket.new(take study: Study) -> Docket {
   claim result.rulings.is_empty()
@@ -131,72 +101,6 @@ pub fn Docket.restore(take study: Study, take decisions: List<Decision>) -> Dock
   }
 
   docket
-}
-
-pub spec fn is_restored(docket: Docket, decisions: [Decision]) -> Bool {
-  none_is_lost = docket.rulings.size + docket.set_aside.size == decisions.size
-    and every decision in decisions { docket.keeps(decision) }
-
-  // No case is settled by a decision about other marks, or other text.
-  none_has_moved = every id, ruling in docket.rulings {
-    any decision in decisions {
-      decision.ruling == ruling and is_about(decision, docket.study, id)
-    }
-  }
-
-  // One is only set aside if its case has changed, or the others have left no room for it.
-  all_that_fit_apply = not has_distinct_names(docket.study)
-    or every decision in docket.set_aside { has_no_place(decision, docket.study, docket.rulings) }
-
-  none_is_lost and none_has_moved and all_that_fit_apply
-}
-
-// Whether the decision is in force on its own case, or else is set aside.
-spec fn Docket.keeps(self, decision: Decision) -> Bool {
-  @set_aside.has(decision)
-    or any id, ruling in @rulings { ruling == decision.ruling and is_about(decision, @study, id) }
-}
-
-spec fn has_no_place(decision: Decision, study: Study, rulings: Map<CaseId, Ruling>) -> Bool {
-  every id: CaseId {
-    if is_about(decision, study, id) and not rulings.has(id) {
-      not suits_case(study, id, adjustment(decision.ruling))
-        or not avoids_others(study, rulings, id, adjustment(decision.ruling))
-    }
-  }
-}
-
-spec fn has_distinct_names(study: Study) -> Bool {
-  every i, one in study.transcripts {
-    every j, other in study.transcripts { i == j or one.name != other.name }
-  }
-}
-
-// Whether the decision was made about this case's marks, and the text that it has now.
-pub spec fn is_about(decision: Decision, study: Study, id: CaseId) -> Bool {
-  if id >= study.cases.size { return false }
-  transcript = study.transcripts[study.cases[id].transcript]
-  group = transcript.groups[study.cases[id].group]
-  decision.transcript == transcript.name
-    and decision.first == group.first
-    and decision.second == group.second
-    and (decision.fingerprint is none
-      or decision.fingerprint == fingerprint_for(study, id, decision.ruling))
-}
-
-spec fn fingerprint_for(study: Study, id: CaseId, ruling: Ruling) -> Text? {
-  if id >= study.cases.size { return none }
-  transcript = study.transcripts[study.cases[id].transcript]
-  end = furthest_end(transcript.groups[study.cases[id].group].end, adjustment(ruling))
-  if 0 <= end <= transcript.text.size { fingerprint_of(transcript.text[..end]) } else { none }
-}
-
-spec fn furthest_end(case_end: Int, marks: [Mark]) -> Int {
-  claim case_end <= result and every mark in marks { mark.end <= result }
-  claim result == case_end or any mark in marks { mark.end == result }
-
-  last = marks.last() else return case_end
-  max(furthest_end(case_end, marks[..marks.size - 1]), last.end)
 }
 
 // A case's marks don't identify it, since a correction can move another occurrence of the phrase to
@@ -335,43 +239,4 @@ fn Docket.adjusted_marks(self, id: Int, transcript: Size) -> List<Mark> {
 
   if @study.cases.get(id)?.transcript != transcript { return [] }
   if @rulings.get(id) is some(:adjusted(marks)) { marks } else { [] }
-}
-
-spec fn adjusted_in(docket: Docket, id: Int, transcript: Int) -> [Mark] {
-  if not 0 <= id < docket.study.cases.size or docket.study.cases[id].transcript != transcript {
-    return []
-  }
-
-  if docket.rulings.get(id) is some(ruling) { adjustment(ruling) } else { [] }
-}
-
-// A case that's further off can't reach past the group next to this one.
-proof fn stays_behind_neighbors(docket: Docket, id: CaseId, other: CaseId) {
-  require id < docket.study.cases.size
-
-  spec own = docket.study.cases[id]
-  spec groups = docket.study.transcripts[own.transcript].groups
-  claim every mark in adjusted_in(docket, other, own.transcript) {
-    (other >= id - 1 or (own.group > 0 and mark.end <= groups[own.group - 1].end))
-      and (other <= id + 1
-        or (own.group + 1 < groups.size and groups[own.group + 1].start <= mark.start))
-  }
-
-  cases = docket.study.cases
-  if other >= cases.size or cases[other].transcript != own.transcript { return }
-  prove suits_case(docket.study, other, adjusted_in(docket, other, own.transcript))
-  if other < id - 1 { prove cases[other].group < cases[id - 1].group < own.group }
-  if other > id + 1 { prove own.group < cases[id + 1].group < cases[other].group }
-}
-
-spec fn key_of(study: Study, id: CaseId) -> (Text, List<Mark>, List<Mark>) {
-  transcript = study.transcripts[study.cases[id].transcript]
-  group = transcript.groups[study.cases[id].group]
-  (transcript.name, group.first, group.second)
-}
-
-proof fn marks_identify_a_case(study: Study, one: CaseId, other: CaseId) {
-  require one < study.cases.size, other < study.cases.size, has_distinct_names(study)
-  require key_of(study, one) == key_of(study, other)
-  claim one == other
 }
