@@ -36,6 +36,7 @@ pub type App {
   changes: Frozen<List<Change>> = Frozen.of([]),
 }
   claim every method { identical(@docket.study, old @docket.study) }
+  claim every method { identical(@docket.set_aside, old @docket.set_aside) }
   // Showing a case or its earlier rulings, or working on a draft, settles nothing.
   claim every method except [rule, reopen, undo, accept_draft, change, set_ruling] {
     identical(@docket, old @docket)

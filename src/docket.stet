@@ -40,6 +40,9 @@ pub type Docket {
 }
   // No ruling changes the researchers' marks.
   claim every method { identical(@study, old @study) }
+  // Nor does it push out one that was set aside.
+  claim every method { identical(@set_aside, old @set_aside) }
+  // Adjusted marks stay with their own case, and clear of every other.
   claim every id, ruling in @rulings {
     id < @study.cases.size and suits_case(@study, id, adjustment(ruling))
   }
