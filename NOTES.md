@@ -17,8 +17,8 @@
 
 ## Other rules
 **Reading**
-- A transcript that only one researcher has is refused, and not skipped. Hidden files, subfolders and files that don't end in .txt are ignored.
-- Line endings, a missing last line break and a byte-order mark aren't spelling. Agreed transcripts use LF.
+- A transcript that only one researcher has is refused, and not skipped. Hidden files, subfolders and files that don't end in .txt are ignored. The ending may be in capitals.
+- Line endings, a missing last line break and a byte-order mark aren't spelling. A line ends in LF or CR LF, and a CR on its own is kept like any other character. Agreed transcripts use LF.
 - Spaces just inside a mark's braces stay in the transcript, but aren't part of the mark.
 - Labels are compared exactly, so `Noun` and `noun` are two kinds. A label can't have a brace, a bar or a line break.
 - A researcher goes by their folder's name. If the two names are the same, they're "first" and "second".
@@ -35,7 +35,7 @@
 - A ruling is shown if its whole stretch, or any of its marks, has the same phrase as this case's stretch or one of its marks. Those on the whole stretch come first, and then the newest.
 
 **Saving**
-- A saved ruling applies only while its case has the same marks, and its transcript, without the marks, reads exactly as it did when the ruling was made. That goes from the first character to the end of the case, or of the ruling's adjusted marks if they reach further. Nothing guesses where words have moved.
+- A saved ruling applies only while its case has the same marks, and its transcript, without the marks, reads exactly as it did when the ruling was made. That goes from the first character to the end of the case, or of the ruling's adjusted marks if they reach further. Nothing guesses where words have moved. An adjusted ruling also needs its marks still to be clear of their neighbors.
 - Otherwise it's set aside: it's counted in the opening notice, stays in rulings.json, is still shown as a suggestion, and applies again if the files are put back, however many sessions later.
 - An old ruling, which has no fingerprint in rulings.json, is matched by its transcript's name and its marks alone, whether it was in force or set aside. The first run in which it applies saves it with a fingerprint as it starts, and from then on it's like any other.
 - Rulings that were saved under other researchers' names, or in the other order, are refused. So is a damaged rulings.json, which is left as it is.

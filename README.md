@@ -49,14 +49,22 @@ There are two limits:
 The last three are replaced each time the program ends, so don't edit them in place.
 
 ## What's proved
-- Every mark that was read belongs to exactly one case or one agreement. Marks that overlap are in the same one, and none could be split without cutting through a mark.
-- A case that both researchers marked is said to be about edges exactly when their edges differ, and about kind exactly when their labels do. If neither differs, it's an agreement.
-- Without its markup, a transcript as it was read matches both researchers' files, apart from line endings and a byte-order mark, and the agreed transcript matches it character for character.
-- Recording a ruling settles only its own case, and leaves the researchers' marks as they were.
-- Each ruling that's read from rulings.json is either given to a case or set aside, and none is dropped.
-- A saved ruling is only given to a case with the same transcript name and marks and, if the ruling has a fingerprint, the same fingerprint.
+Each proof covers every input, in the calls that finish. None says that a valid file is accepted, so that's only tested.
+
+| Rule | What's proved | Where the proof stops, and tests take over |
+|-|-|-|
+| Every mark belongs to exactly one case or one agreement | No `.txt` file in either folder is skipped, however its ending is capitalized, unless it's hidden. Reading a file finds each of its marks and no other, with the label and the edges that were typed, less any spaces just inside. Each mark is in one group, and each group is an agreement or exactly one case. | Telling a subfolder from a file, and reading each name from the right researcher's folder |
+| Edges and kind are kept apart | Marks that overlap are in the same group, and none could be split without cutting through a mark. A case that both researchers marked is about edges exactly when their edges differ, and about kind exactly when their labels do. If neither differs, it's an agreement, of one mark from each. | The words and the tabs that show this |
+| The spelling is never changed | A transcript as it was read is both researchers' files without their markup, except that CR LF becomes LF, a leading byte-order mark goes and a missing last line break is added. Without its markup, the agreed transcript is that, character for character. | Saving each agreed transcript under its own name |
+| The agreed transcript follows the rulings | It has the marks of each agreement, the marks that each ruling chose, one mark over each case that's open (`UNDECIDED`) or where both are valid, and no others. They never overlap. | The label of a case where both are valid |
+| marks.csv says what became of each mark | An agreement gets one row. A case gets one for each researcher's mark and each adjusted mark, with its transcript, edges, phrase, label, author, case and dispute, and the status that the ruling gives it. | The `line` and `ruling` columns, and writing every group's rows as CSV |
+| The figures come from the original versions | They're worked out from a value that holds no rulings, and that no command changes. The counts of marks, overlaps, matching edges, agreements and cases are right, as are those for each label, pair of labels and kind of dispute. A percentage is rounded to the nearest tenth. | Kappa, and which count goes where in the report. Tests compare its numbers with a slow model |
+| An earlier ruling is only a suggestion | Ruling on a case, opening it again or accepting a draft changes only the selected case, and undo puts back only the last case that changed. No other command changes a ruling. | Which key gives which command, and finding the earlier rulings |
+| Adjusted marks are limited only by their own neighbors | They're allowed exactly when they're in order, have the transcript's words, overlap their case, and stay out of that transcript's agreements, other cases and other adjusted marks. | Moving an edge by words or by letters |
+| No ruling is lost | Each change asks for a save, and a save that fails isn't counted as made. What's saved has every ruling, in force or set aside. Each one that's read is given to a case or set aside, and no command drops one that's set aside. An unreadable rulings.json is never taken for an empty one. | That the save follows each key, and what's left after a kill, a power cut or a full disk, or with two copies running |
+| A ruling never lands on other words | Each ruling in force is saved with the SHA-256 of its transcript, from the first character to the end of its case or of its furthest adjusted mark. It's only given to a case with the same transcript name, marks and fingerprint, or for an old ruling the same name and marks. If there's such a case, it does apply, unless another ruling has that case or there's no room for its adjusted marks. | That an old ruling is saved again as the program starts, and which of two rulings wins a case. It's assumed that different texts have different hashes, and that a folder lists no name twice |
 
 ## What's only tested or checked at run time
-- Only tested: finding the marks and labels in a file, which marks the agreed transcript and marks.csv get, the figures, finding earlier rulings, that a fingerprint is the SHA-256 of the text as far as the ruling reaches, that a saved ruling which fits its case does come back, saving, and the screen and its keys. The figures are worked out from a value that holds no rulings.
-- Checked on every call: that an adjusted mark stays clear of its neighbors, and that the marks in an agreed transcript don't overlap.
+- Only tested: the last column above, the screen, the messages for files that are refused, and refusing to put the results in a researcher's folder.
+- Checked on every call: that a ruling which is being recorded has room for its adjusted marks. If one hadn't, it would panic, and not be recorded.
 - The runtime lets the program write only in the third folder.
