@@ -387,6 +387,25 @@ test "an adjusted ruling depends on the text as far as its marks reach" with sce
   })
 }
 
+test "a case that's opened again stays open, though an earlier ruling on it was set aside"
+    with scenarios {
+  after_ruling(two_lines, "1e\x1b[C\r", () => {
+    write_copies(two_lines.replace("amefika", "ametoka"))
+    overruling = start("1 of 2 ruled")
+    press(overruling, "2", "2 of 2 ruled")
+    quit(overruling)
+
+    write_copies(two_lines)
+    expect visit("2 of 2", set_aside: 1) == labeled("address", "noun")
+    reopening = start("2 of 2 ruled")
+    press(reopening, "\x1b[Bx", "Case 2 is open again.")
+    quit(reopening)
+
+    expect visit("1 of 2", set_aside: 1) == labeled("address", "UNDECIDED")
+    expect screen(start("1 of 2 ruled")).contains("1× address (msee amefika)")
+  })
+}
+
 // What the version without fingerprints saved for `two_lines`, after the keys 1 and 2.
 const old_rulings = """
   [\{"transcript": "t.txt", "line": 1, "phrase": "msee",
