@@ -1,6 +1,6 @@
 // Saved rulings, while their transcript is corrected between sessions.
 import ./docket { Docket, Ruling }
-import ./marks { Label, Mark }
+import ./marks { Label, Mark, text_of }
 import ./samples { study_of }
 import ./saved
 import ./study { CaseId, Study }
@@ -160,5 +160,49 @@ test "a ruling applies just while the text up to it, and its marks, are as they 
     expect docket.rulings.keys() == model.in_force.map(made => model.case_at(made.at))
     expect docket.rulings.values() == model.in_force.map(made => made.ruling())
     expect docket.set_aside.map(each => each.ruling) == model.set_aside.map(made => made.ruling())
+  }
+}
+
+// The rest is about one case that's ruled on again and again, as the two words after it change.
+type Reach = Int where 0 <= it <= 2
+type Turn = rule(Reach) | reopen | correct(is_first_changed: Bool, is_second_changed: Bool)
+
+fn line_with(is_first_changed: Bool, is_second_changed: Bool) -> Text {
+  first = if is_first_changed { "yule" } else { "huyu" }
+  second = if is_second_changed { "jana" } else { "sasa" }
+  "\{address|msee} {first} {second}"
+}
+
+test "the senior speaker's last word on a case stands, in every later session" (turns: List<Turn>) {
+  var line = line_with(false, false)
+  var docket = Docket.new(study_from(line))
+
+  // Each ruling is one mark from the start of the line, with a label of its own.
+  var standing = List<Mark>(), latest: Mark? = none
+  for at, turn in turns {
+    if turn is :correct(is_first_changed, is_second_changed) {
+      line = line_with(is_first_changed, is_second_changed)
+      docket = next_session(docket, line)
+    }
+
+    text = copy docket.study.transcripts[0].text
+    words = text_of(text)
+    if turn is :rule(_) | :reopen {
+      // This overrules whatever was said about the words as they are now.
+      standing.retain(mark => not words.starts_with(mark.phrase))
+      latest = if turn is :rule(reach) { Mark.over(text, 0, 4 + 5 * reach, "r{at}") } else { none }
+      if latest is some(mark) { standing.push(mark) }
+      docket.rule(0, latest.map(mark => Ruling.adjusted([mark])))
+    }
+
+    in_force = docket.rulings.get(0)
+    expect in_force is none or (in_force is some(:adjusted([mark])) and standing.has(mark))
+    if latest is some(mark) and words.starts_with(mark.phrase) {
+      expect in_force == some(:adjusted([mark]))
+    }
+
+    // Quitting and starting again changes nothing, and loses nothing.
+    restarted = next_session(docket, line)
+    expect restarted.rulings == docket.rulings and restarted.set_aside.size == docket.set_aside.size
   }
 }
