@@ -37,6 +37,7 @@
 **Saving**
 - A saved ruling applies only while its case has the same marks, and its transcript, without the marks, reads exactly as it did when the ruling was made. That goes from the first character to the end of the case, or of the ruling's adjusted marks if they reach further. Nothing guesses where words have moved. An adjusted ruling also needs its marks still to be clear of their neighbors.
 - Otherwise it's set aside: it's counted in the opening notice, stays in rulings.json, is still shown as a suggestion, and applies again if the files are put back, however many sessions later.
+- If two saved rulings fit one case, the one that was in force more recently applies. The other is overruled: it stays set aside for good, even if the case is opened again.
 - An old ruling, which has no fingerprint in rulings.json, is matched by its transcript's name and its marks alone, whether it was in force or set aside. The first run in which it applies saves it with a fingerprint as it starts, and from then on it's like any other.
 - Rulings that were saved under other researchers' names, or in the other order, are refused. So is a damaged rulings.json, which is left as it is.
 - Only one copy of the program can use a results folder at a time, and the results can't go in a researcher's folder.

@@ -65,7 +65,7 @@ type Action =
   | remark(Place, Marking)
   | put_back(Place)
 
-data Made { words: List<Word>, at: Size, verdict: Verdict }
+data Made { words: List<Word>, at: Size, verdict: Verdict, is_overruled: Bool = false }
 
 type Model { words: List<Word>, in_force: List<Made> = [], set_aside: List<Made> = [] }
 
@@ -126,7 +126,13 @@ fn Model.start_session(edit self) {
   @set_aside.clear()
   for made in all {
     is_open = not @in_force.any(other => other.at == made.at)
-    if is_open and made.fits(@words) { @in_force.push(made) } else { @set_aside.push(made) }
+    if made.is_overruled or not made.fits(@words) {
+      @set_aside.push(made)
+    } else if is_open {
+      @in_force.push(made)
+    } else {
+      @set_aside.push(Made { ..made, is_overruled: true })
+    }
   }
 }
 

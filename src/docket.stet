@@ -1,6 +1,7 @@
 // The senior speaker's rulings on a study's cases.
 part docket_rules
 
+import json { Json }
 import ./marks { Mark, are_in_order, is_on, overlaps, text_of }
 import ./study { CaseId, Study, fingerprint_of }
 
@@ -27,13 +28,17 @@ pub data Decision {
   ruling: Ruling,
   // A hash of the transcript as far as the ruling reaches. Rulings in older files have none.
   fingerprint: Text? = none,
+  // Whether it has lost its case to another ruling. From then on it's only a suggestion.
+  is_overruled: Bool = false,
 }
+
+Decision is Json { omits_defaults = true }
 
 pub type Docket {
   pub readonly study: Frozen<Study>,
   // From the oldest to the newest. A case that isn't here is open.
   pub readonly rulings: Map<CaseId, Ruling> = Map(),
-  // Saved rulings that fit no case, because the researchers' files have changed.
+  // Saved rulings that fit no case, because the researchers' files have changed, or were overruled.
   pub readonly set_aside: List<Decision> = [],
   // Whether a case was given a saved ruling that had no fingerprint. Saving it again gives it one.
   pub readonly restored_old_ruling: Bool = false,
@@ -54,7 +59,8 @@ pub fn Docket.new(take study: Study) -> Docket {
   Docket { study: Frozen.of(study) }
 }
 
-// Gives each decision back to the very case that it was made about, if that's still open.
+// Gives each decision back to the very case that it was made about. If two fit one case, the
+// first in the list has it, and the other is overruled.
 pub fn Docket.restore(take study: Study, take decisions: List<Decision>) -> Docket {
   claim identical(result.study.value, old study)
   claim is_restored(result, old decisions)
@@ -95,9 +101,13 @@ pub fn Docket.restore(take study: Study, take decisions: List<Decision>) -> Dock
       if found is some(known) { marks_identify_a_case(old study, id, known) }
     }
 
-    if found is some(id) and not docket.rulings.has(id) and docket.fits(id, decision) {
-      docket.rule(id, decision.ruling)
-      if decision.fingerprint is none { docket.restored_old_ruling = true }
+    if found is some(id) and docket.fits(id, decision) {
+      if docket.rulings.has(id) {
+        docket.set_aside.push(Decision { ..decision, is_overruled: true })
+      } else {
+        docket.rule(id, decision.ruling)
+        if decision.fingerprint is none { docket.restored_old_ruling = true }
+      }
     } else {
       docket.set_aside.push(decision)
     }
@@ -109,7 +119,8 @@ pub fn Docket.restore(take study: Study, take decisions: List<Decision>) -> Dock
 // A case's marks don't identify it, since a correction can move another occurrence of the phrase to
 // the same position. So the text that leads up to it has to be the same too.
 fn Docket.fits(self, id: CaseId, decision: Decision) -> Bool {
-  @allows(id, decision.ruling)
+  not decision.is_overruled
+    and @allows(id, decision.ruling)
     and (decision.fingerprint is none
       or decision.fingerprint == fingerprint(@study, id, decision.ruling))
 }

@@ -45,22 +45,25 @@ pub spec fn is_restored(docket: Docket, decisions: [Decision]) -> Bool {
     }
   }
 
-  // One is only set aside if its case has changed, or the others have left no room for it.
+  // One that's set aside has no room on its case, if it still has a case. So opening that case
+  // again can't let it in.
   all_that_fit_apply = not has_distinct_names(docket.study)
     or every decision in docket.set_aside { has_no_place(decision, docket.study, docket.rulings) }
 
   none_is_lost and none_has_moved and all_that_fit_apply
 }
 
-// Whether the decision is in force on its own case, or else is set aside.
+// Whether the decision is set aside, is in force on its own case, or has lost that case to another.
 spec fn Docket.keeps(self, decision: Decision) -> Bool {
-  @set_aside.has(decision)
-    or any id, ruling in @rulings { ruling == decision.ruling and is_about(decision, @study, id) }
+  @set_aside.has(decision) or any id, ruling in @rulings {
+    is_about(decision, @study, id)
+      and (ruling == decision.ruling or @set_aside.has(Decision { ..decision, is_overruled: true }))
+  }
 }
 
 spec fn has_no_place(decision: Decision, study: Study, rulings: Map<CaseId, Ruling>) -> Bool {
   every id: CaseId {
-    if is_about(decision, study, id) and not rulings.has(id) {
+    if is_about(decision, study, id) {
       not suits_case(study, id, adjustment(decision.ruling))
         or not avoids_others(study, rulings, id, adjustment(decision.ruling))
     }
@@ -73,9 +76,10 @@ spec fn has_distinct_names(study: Study) -> Bool {
   }
 }
 
-// Whether the decision was made about this case's marks, and the text that it has now.
+// Whether the decision was made about this case's marks, and the text that it has now, and hasn't
+// been overruled.
 pub spec fn is_about(decision: Decision, study: Study, id: CaseId) -> Bool {
-  if id >= study.cases.size { return false }
+  if id >= study.cases.size or decision.is_overruled { return false }
   transcript = study.transcripts[study.cases[id].transcript]
   group = transcript.groups[study.cases[id].group]
   decision.transcript == transcript.name

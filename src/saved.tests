@@ -31,6 +31,16 @@ test "a ruling is set aside while its case's label, edges or words are different
   expect put_back.rulings.values() == [:both, :second] and put_back.set_aside.is_empty()
 }
 
+test "only a ruling that's overruled says so in the file, so that earlier versions can read the rest" {
+  expect not two_rulings().contains("is_overruled")
+
+  study = study_of(by_amina, by_brian)
+  decisions = decode(copy study, two_rulings()).decisions()
+  twice = Docket.restore(study, decisions + [Decision { ..decisions[0], ruling: :first }])
+  expect twice.rulings.values() == [:both, :second]
+  expect encode(twice).count(`"is_overruled": true`) == 1
+}
+
 test "a ruling doesn't follow its phrase to another place" {
   moved = decode(study_of("eh {by_amina}", "eh {by_brian}"), two_rulings())
   expect moved.rulings.is_empty() and moved.set_aside.size == 2
