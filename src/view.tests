@@ -74,6 +74,24 @@ test "a case shows both versions under the transcript" {
   expect screen_after("\x1b[F").contains("1 amina    unmarked")
 }
 
+fn many_parts() -> App {
+  amina = `{fixed idiom|Oti alikula fare ya mse wa tao}`
+  brian = `{proper name|Oti} {Swahili verb|alikula} {English loan|fare} ya `
+    + `{term of address|mse} wa {place name|tao}`
+  App.new(Docket.new(study_of(amina, brian) catch e { panic("{e.message}") }))
+}
+
+test "every label is shown when one phrase is set against several short ones" {
+  var app = many_parts()
+  screen = type_keys(edit app, "")
+  expect screen.contains("(mse)") and screen.contains("place name (tao)")
+}
+
+test "a draft shows the label that's being changed, however many marks come before it" {
+  var app = many_parts()
+  expect type_keys(edit app, "e2" + down.repeat(8) + "l").contains("proper name (tao)")
+}
+
 test "] and [ read along the transcript, and another case starts at its own words" {
   start = new_app().focus
   expect app_after("]").focus > start and app_after("][[").focus < start
