@@ -11,6 +11,7 @@ const right = "\x1b[C"
 const left = "\x1b[D"
 const up = "\x1b[A"
 const down = "\x1b[B"
+const page_down = "\x1b[6~"
 
 const by_amina = """
   KEVO: \{greeting|Niaje} \{address|msee}, Oti \{idiom|alikula fare yangu}.
@@ -90,6 +91,45 @@ test "every label is shown when one phrase is set against several short ones" {
 test "a draft shows the label that's being changed, however many marks come before it" {
   var app = many_parts()
   expect type_keys(edit app, "e2" + down.repeat(8) + "l").contains("proper name (tao)")
+}
+
+type PartCount = Int where 1 <= it <= 30
+type Padding = Int where 0 <= it <= 12
+type Columns = Int where 60 <= it <= 120
+type Rows = Int where 24 <= it <= 40
+
+test "the senior speaker can read every label of a case, and always the one that's being changed" (
+  count: PartCount,
+  padding: Padding,
+  columns: Columns,
+  rows: Rows,
+  is_first: Bool,
+) {
+  // None of these fits in its bracket, or is a part of another.
+  labels = List.filled_by(count, i => "<{i}{"x".repeat(padding)}>")
+  parts = labels.map(label => "\{{label}|ka}").join(" ")
+  whole = "\{idiom|{"ka ".repeat(count).trim()}}"
+  study = if is_first { study_of(parts, whole) } else { study_of(whole, parts) }
+  var app = App.new(Docket.new(study)), session = ui.Session.new((columns, rows))
+
+  // They're all on the first screen, or else on the page that a key there opens.
+  var seen = render(edit session, edit app).text()
+  if not labels.all(label => seen.contains(label)) {
+    expect seen.contains("v view")
+    for keys in ["v", page_down, page_down, "\x1b"] {
+      session.send_keys(keys, uses_alt: false)
+      seen.add(render(edit session, edit app).text())
+    }
+  }
+
+  expect labels.all(label => seen.contains(label))
+
+  session.send_keys(if is_first { "e1" } else { "e2" })
+  for label in labels {
+    screen = render(edit session, edit app).text()
+    expect screen.contains(label) and screen.contains("▲")
+    session.send_keys(down + down)
+  }
 }
 
 test "] and [ read along the transcript, and another case starts at its own words" {
