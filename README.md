@@ -20,6 +20,7 @@ The arguments are each researcher's folder, and a folder for the rulings and the
 | `e` | Adjusts the edges, by words or by letters. It can also change a label or remove a mark |
 | `u`, `x` | Undoes the last change, or opens a case again |
 | `↑` `↓`, `←` `→` | Chooses a case, or lists one kind of disagreement |
+| `v` | Lists every mark of the case, for one that has too many to fit |
 | `f`, `?`, `q` | Shows the figures, lists every key, or writes the results and quits |
 
 Earlier rulings on the same phrase, in any transcript, appear beside each case.

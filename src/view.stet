@@ -4,6 +4,7 @@ import extra/tui { Run, Style }
 import ./align { Dispute, Group }
 import ./app { App, Page }
 import ./docket { Ruling }
+import ./draft { Draft }
 import ./marks
 import ./passage { Track }
 import ./study { CaseId }
@@ -41,8 +42,13 @@ fn page_screen(edit app: App) {
 
 fn case_screen(edit app: App) {
   ui.row(() => {
-    if app.draft is none { filter_tabs(edit app) } else { ui.label(" Adjusting the edges") }
-    ui.spacer()
+    if app.draft is some(draft) {
+      ui.label(" Adjusting {draft_subject(draft)}", width: :fill)
+    } else {
+      filter_tabs(edit app)
+      ui.spacer()
+    }
+
     ui.label("{app.docket.rulings.size} of {app.study().cases.size} ruled ", style: ruled_style)
   })
 
@@ -53,6 +59,7 @@ fn case_screen(edit app: App) {
   })
 
   if app.draft is none { queue_keys(edit app) } else { draft_keys(edit app) }
+  if ui.is_pressed(:char('v'), help: "view") { app.page = marks_page(app) }
   if ui.is_pressed(:char('{')) { ui.scroll_by("precedents", -1) }
   if ui.is_pressed(:char('}')) { ui.scroll_by("precedents", 1) }
 }
@@ -69,6 +76,7 @@ const help = """
     ↑ ↓   choose a case (also Page Up, Page Down, Home and End)
     ← →   list only one kind of disagreement
     n     go to the next open case
+    v     view every mark of the case in full
     [ ]   read back or on in the transcript
     \{ }   scroll the earlier rulings
 
@@ -105,6 +113,10 @@ const draft_help = [
   ("x", "remove this mark"),
   ("1 2", "start from that version"),
 ]
+
+fn draft_subject(draft: Draft) -> Text {
+  if draft.marks.get(draft.current) is some(mark) { marks.describe([mark]) } else { "the edges" }
+}
 
 fn draft_panel() {
   ui.panel("Keys", width: :percent(45), padding: (1, 0), () => {
@@ -165,9 +177,14 @@ fn case_panel(app: App) {
       }
     })
 
-    ui.canvas((edit frame) => passage.draw(edit frame, transcript, tracks, focus))
-    ui.separator()
-    for track in tracks { track_row(track) }
+    ui.with_size((_, rows) => {
+      ui.canvas((edit frame) => passage.draw(edit frame, transcript, tracks, focus))
+      ui.separator()
+
+      // This leaves room for the separator, a row of the transcript and the brackets under it.
+      rows_each = max((rows - 2 - tracks.size) / tracks.size, 1)
+      for track in tracks { track_row(track, rows_each) }
+    })
   })
 }
 
@@ -189,11 +206,24 @@ fn tracks_of(app: App, id: CaseId) -> List<Track> {
   tracks
 }
 
-fn track_row(track: Track) {
-  ui.row(gap: 1, () => {
+fn track_row(track: Track, max_rows: Size) {
+  ui.row(height: :at_most(max_rows), gap: 1, () => {
     ui.label(track.title, style: track.style, width: :fixed(10))
-    ui.label(marks.describe(track.marks), style: track.style, width: :fill)
+    ui.text(marks.describe(track.marks), style: track.style, width: :fill)
   })
+}
+
+// For a case that has more marks than its panel has room for.
+fn marks_page(app: App) -> Page? {
+  id = try app.selected()
+  var lines = List<Text>()
+  for track in tracks_of(app, id) {
+    lines.push(track.title)
+    if track.marks.is_empty() { lines.push("  unmarked") }
+    for mark in track.marks { lines.push("  {marks.describe([mark])}") }
+  }
+
+  Page { title: "Case {id + 1}: every mark", lines }
 }
 
 fn heading(app: App, id: CaseId) -> Text {

@@ -140,7 +140,7 @@ test "] and [ read along the transcript, and another case starts at its own word
 
 test "a study with no cases says so" {
   var app = App.new(Docket.new(study_of(by_amina, by_amina)))
-  expect type_keys(edit app, "[]\{}12bxune" + down).contains("There are no cases here.")
+  expect type_keys(edit app, "[]\{}12bxunev" + down).contains("There are no cases here.")
 }
 
 fn rulings_after(keys: Str) -> List<(CaseId, Ruling)> {
@@ -222,6 +222,13 @@ test "f shows the same figures whatever has been ruled, and takes no rulings" {
   expect rulings_after("f12b").is_empty() and screen_after("f\x1b") == screen_after("")
 }
 
+test "v lists each version's marks, and a draft's, which is still there afterward" {
+  screen = screen_after("\x1b[Felv")
+  lines = screen.lines().map(line => "{line.trim_prefix("│").trim_suffix("│").trim()}")
+  expect lines[1..7] == ["1 amina", "unmarked", "2 brian", "money (doo)", "e draft", "noun (doo)"]
+  expect screen_after("\x1b[Felv12b\rq") == screen_after("\x1b[Fel")
+}
+
 test "? lists the keys" {
   expect screen_after("?").contains("record both versions as valid")
   expect screen_after("?q") == screen_after("")
@@ -245,6 +252,7 @@ const moves = [
   "]",
   "[",
   "f",
+  "v",
   up,
   down,
   left,
@@ -326,7 +334,7 @@ fn ruling_by(key: Char, is_in_queue: Bool, draft: List<Mark>?, group: Group) -> 
 
 test "every screen can be drawn at any size" (columns: u8, rows: u8) {
   var app = new_app(), session = ui.Session.new((Int(columns), Int(rows)))
-  for keys in ["1", "e", "{right}\r", "f"] {
+  for keys in ["1", "e", "v", "q", "{right}\r", "f"] {
     session.send_keys(keys)
     _ = render(edit session, edit app)
   }
