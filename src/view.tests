@@ -115,7 +115,7 @@ test "the senior speaker can read every label of a case, and always the one that
   // They're all on the first screen, or else on the page that a key there opens.
   var seen = render(edit session, edit app).text()
   if not labels.all(label => seen.contains(label)) {
-    expect seen.contains("v view")
+    expect marks.in_one_line(seen).contains("v view")
     for keys in ["v", page_down, page_down, "\x1b"] {
       session.send_keys(keys, uses_alt: false)
       seen.add(render(edit session, edit app).text())
