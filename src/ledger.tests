@@ -1,6 +1,7 @@
 import ./agreed
 import ./markup
 import ./samples { Step, file_with, marks_from, sample_text, study_of, study_of_all }
+import ./study { Researchers, Study }
 
 test "each mark has a row that says what became of it" {
   var docket = Docket.new(
@@ -34,6 +35,16 @@ test "a phrase keeps its quotes and line breaks, and its row has the line where 
   docket = Docket.new(study_of("\n\n\{n|{phrase}}\n\{n|a}", "\n\n{phrase}\n\{n|a}"))
   rows = csv.decode<Row>(encode(docket), ',')
   expect rows.map(each => (each.line, each.phrase)) == [(3, phrase), (6, "a")]
+}
+
+test "a researcher who's called both isn't taken for an agreement" {
+  names = Researchers { first: "both", second: "brian" }
+  var docket = Docket.new(Study.new(names, [Transcript.new("t.txt", names, `{n|a}`, `{v|a}`)]))
+  docket.rule(0, :first)
+  expect encode(docket).lines()[1..] == [
+    "t.txt,1,0,1,a,n,first,kept,1,kind,first",
+    "t.txt,1,0,1,a,v,second,rejected,1,kind,first",
+  ]
 }
 
 type Verdict = open | first | second | both | no_expression | widened
