@@ -100,6 +100,16 @@ fn case_rows(docket: Docket, id: CaseId) -> List<Row> {
     each.transcript == docket.study.transcripts[docket.study.cases[id].transcript].name
   }
 
+  // Whatever the researchers are called, the table's own words mean just what they say.
+  spec marked =
+    docket.study.transcripts[docket.study.cases[id].transcript].groups[docket.study.cases[id].group]
+  claim every i, each in result {
+    each.marked_by != "both"
+      and (each.marked_by == "adjudicator") == (i >= marked.first.size + marked.second.size)
+      and (each.ruling == "both") == (docket.rulings.get(id) is some(:both))
+      and (each.ruling == "adjusted") == (docket.rulings.get(id) is some(:adjusted(_)))
+  }
+
   transcript = docket.study.transcript_of(id)
   group = docket.study.group_of(id)
   researchers = docket.study.researchers
