@@ -46,5 +46,6 @@
 **Results**
 - Where both versions are valid, the agreed transcript has one mark over the whole case, whose label gives both. marks.csv has their exact edges.
 - In marks.csv an agreement is one row, marked by "both". Positions count Unicode characters from 0 in the transcript without its markup, and `end` is exclusive. Phrases are written exactly, so import the file into a spreadsheet as text.
+- If a researcher is called `both`, `adjudicator` or `adjusted`, marks.csv calls the two "first" and "second", since it uses those words itself.
 - A figure that's undefined, such as kappa when only one label was used, is shown as n/a.
 - An agreed transcript isn't deleted when its originals are.

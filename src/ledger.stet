@@ -2,7 +2,7 @@
 import csv
 import ./docket { Docket, Ruling, adjustment }
 import ./marks { Mark }
-import ./study { CaseId, Transcript }
+import ./study { CaseId, Researchers, Transcript }
 
 type Status = kept | rejected | undecided
 
@@ -76,7 +76,7 @@ spec fn are_rows_for(rows: [Row], marks: [Mark], marked_by: [u8], status: [u8]) 
 spec fn are_case_rows(rows: [Row], docket: Docket, id: CaseId) -> Bool {
   case = docket.study.cases.get(id) else return false
   group = docket.study.transcripts[case.transcript].groups[case.group]
-  names = docket.study.researchers
+  names = names_in_table(docket.study.researchers)
   ruling = docket.rulings.get(id)
   adjusted = if ruling is some(given) { adjustment(given) } else { [] }
   (middle, end) = (group.first.size, group.first.size + group.second.size)
@@ -112,7 +112,7 @@ fn case_rows(docket: Docket, id: CaseId) -> List<Row> {
 
   transcript = docket.study.transcript_of(id)
   group = docket.study.group_of(id)
-  researchers = docket.study.researchers
+  researchers = names_in_table(docket.study.researchers)
   ruling = docket.rulings.get(id)
   (first_status, second_status) = statuses(ruling)
 
@@ -133,6 +133,24 @@ fn case_rows(docket: Docket, id: CaseId) -> List<Row> {
   dispute = docket.study.cases[id].dispute.title
   rows.map(each => Row { ..each, case: id + 1, dispute, ruling: ruled })
 }
+
+// The `marked_by` and `ruling` columns have words of their own, which can't be a researcher's name.
+fn names_in_table(researchers: Researchers) -> Researchers {
+  claim result == researchers or (result.first == "first" and result.second == "second")
+  claim if not is_own_word(researchers.first) and not is_own_word(researchers.second) {
+    result == researchers
+  }
+
+  claim not is_own_word(result.first) and not is_own_word(result.second)
+
+  if is_own_word(researchers.first) or is_own_word(researchers.second) {
+    return Researchers { first: "first", second: "second" }
+  }
+
+  researchers
+}
+
+fn is_own_word(name: Str) -> Bool { name is "both" | "adjudicator" | "adjusted" }
 
 table statuses(ruling: Ruling?) -> (Status, Status) {
   none               => (:undecided, :undecided)
