@@ -48,4 +48,5 @@
 - In marks.csv an agreement is one row, marked by "both". Positions count Unicode characters from 0 in the transcript without its markup, and `end` is exclusive. Phrases are written exactly, so import the file into a spreadsheet as text.
 - If a researcher is called `both`, `adjudicator` or `adjusted`, marks.csv calls the two "first" and "second", since it uses those words itself.
 - A figure that's undefined, such as kappa when only one label was used, is shown as n/a.
+- A result isn't written through a link. If figures.txt, marks.csv or an agreed transcript is one, the program says so as it ends.
 - An agreed transcript isn't deleted when its originals are.

@@ -44,10 +44,13 @@ pub fn save_rulings(out: Path, docket: Docket) {
 
 // These are made afresh from the researchers' files and the rulings each time.
 pub fn write_results(out: Path, docket: Docket) {
-  io.save("{out}/figures.txt", figures.report(docket.study))
-  io.save("{out}/marks.csv", ledger.encode(docket))
+  io.save(file_in(out, "figures.txt"), figures.report(docket.study))
+  io.save(file_in(out, "marks.csv"), ledger.encode(docket))
   io.make_folders("{out}/agreed")
   for at, transcript in docket.study.transcripts {
     io.save("{out}/agreed/{transcript.name}", agreed.transcript(docket, at))
   }
 }
+
+// Saving to this path refuses a link, which could lead to a researcher's file.
+fn file_in(out: Path, name: Str) -> Path { out.inside(name) else panic("it's a plain name") }
