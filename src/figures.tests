@@ -47,6 +47,16 @@ test "kappa matches the textbook's example, and can be negative" {
   expect report(study_of(`{n|a} {v|b}`, `{v|a} {n|b}`)).contains("-1.000")
 }
 
+test "a kappa that rounds to zero has no sign" {
+  (yes, no) = (`{y|a}`, `{n|a}`)
+  study = study_of(
+    yes.repeat(99) + no.repeat(101),
+    yes.repeat(49) + no.repeat(50) + yes.repeat(50) + no.repeat(51),
+  )
+  expect Tally.of(study.transcripts).kappa() is some(kappa) and kappa < 0.0
+  expect report(study).lines()[6].words().get(3) == "0.000"
+}
+
 test "a figure that's undefined isn't given a number" {
   expect not report(study_of("poa", "poa")).contains("%")
   expect report(study_of(`{n|a}`, `{n|a}`)).contains("Kind, by kappa     n/a")
