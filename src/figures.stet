@@ -171,7 +171,7 @@ fn measures(tally: Tally) -> Text {
       share("Kind", agreed, pairs, "pairs with the same edges have one label"),
       [
         "Kind, by kappa",
-        tally.kappa().map(kappa => kappa.to_fixed(3)) else "n/a",
+        tally.kappa().map(kappa => kappa.round_to(3).to_fixed(3)) else "n/a",
         "Cohen's kappa for those pairs",
       ],
     ],
