@@ -3,6 +3,7 @@ import ./align { Dispute, Side }
 import ./docket { Docket, Ruling }
 import ./draft { Direction, Draft, Stride }
 import ./figures
+import ./marks { Mark }
 import ./passage
 import ./precedents { Precedent }
 import ./study { CaseId, Study }
@@ -48,6 +49,18 @@ pub type App {
 spec fn others_are_alike(was: Docket, now: Docket, id: CaseId?) -> Bool {
   every other: CaseId {
     id == other or now.rulings.get(other) == was.rulings.get(other)
+  }
+}
+
+// Whether the case has a ruling that keeps just these marks.
+spec fn gives_marks(docket: Docket, id: CaseId, marks: [Mark]) -> Bool {
+  case = docket.study.cases.get(id) else return false
+  group = docket.study.transcripts[case.transcript].groups[case.group]
+  match docket.rulings.get(id) {
+    some(:first) => marks == group.first
+    some(:second) => marks == group.second
+    some(:adjusted(adjusted)) => marks == adjusted
+    none | some(:both) => false
   }
 }
 
@@ -210,6 +223,10 @@ pub fn App.change_label(edit self, direction: Direction) {
 
 // A draft that ends up as one researcher's version is a ruling for that version.
 pub fn App.accept_draft(edit self) {
+  claim if old @draft is some(accepted) and (old self).selected() == accepted.id {
+    gives_marks(@docket, accepted.id, accepted.marks)
+  }
+
   claim others_are_alike(old @docket, @docket, (old self).selected())
 
   draft = @draft.take() else return
