@@ -4,19 +4,24 @@
 - **What do the researchers' files look like?** The spec doesn't say. Each researcher has a folder with their own copy of every transcript, marked as `{label|phrase}`. Files from ELAN or brat would have to be converted.
 - **May one researcher put a mark inside another of their own,** such as a loanword inside an idiom? For now that's refused, with its line and column.
 - **Which agreement figures does the study report?** For now: the share of marks that match, with and without their labels, and Cohen's kappa for the labels of marks whose edges match.
-- **What if a line that's put in repeats the ruled line just below it, as far as the ruled word, and with the same marks?** The text up to that word then reads as it did, so the ruling goes to the upper line, and the lower one is open. Nothing can tell that from a line put in below, and later text isn't to make a difference.
+- **What if a correction puts in or takes out words that repeat the ones after them, as far as a ruled word, and with the same marks?** An example is the upper of two lines that begin alike. The text up to that word then reads as it did, so the ruling goes to whichever now comes first. Nothing can tell that from a change further down, and later text isn't to make a difference.
+- **Is a boundary that moves between two marks only about edges?** `{verb|ame}{loan|chill}` against `{verb|am}{loan|echill}` is listed under edges and kind, since the letter between them changes its kind. It could be listed under edges whenever both have the same labels in the same order.
+- **Might the study have a label `UNDECIDED`, or one with ` OR ` in it?** In an agreed transcript it would look like an open case, or one where both are valid, and only marks.csv tells them apart. Such labels could be refused.
+- **Should it matter how an accent is stored?** If one researcher's editor stores ũ as one character and the other's as two, the copies are refused, with two excerpts that look alike, and labels that differ that way are two kinds. Accepting them means choosing whose spelling the agreed transcript gets.
+- **Should two folders with the same name, such as amina/work and brian/work, go by their parents' names?** For now they're "first" and "second", so giving them in the other order isn't refused. It sets every ruling aside until they're given in the right order again.
 
 ## Rules that must always hold
 1. Every original mark belongs to exactly one case or one agreement.
 2. Marks that overlap are judged together, and a disagreement about edges is never passed off as one about kind, or the other way round.
 3. The transcript's spelling is never changed, and neither are the researchers' files.
 4. Agreement figures always come from the two original versions, whatever has been ruled.
-5. An earlier ruling is only ever a suggestion. A case stays open until the senior speaker rules on that very case.
+5. An earlier ruling is only ever a suggestion. A case stays open until the senior speaker rules on that very case, and a ruling that was overruled never comes back.
 6. A ruling is never lost without warning, and correcting a transcript never loses one.
-7. A ruling never lands on words that it wasn't made about, even on another occurrence of its phrase. The two exceptions are the repeated line above, and the first run in which an old ruling applies (see Saving).
+7. A ruling never lands on words that it wasn't made about, even on another occurrence of its phrase. The two exceptions are the repeated words above, and the first run in which an old ruling applies (see Saving).
 
 ## Other rules
 **Reading**
+- A link that leads out of a researcher's folder is refused.
 - A transcript that only one researcher has is refused, and not skipped. Hidden files, subfolders and files that don't end in .txt are ignored. The ending may be in capitals.
 - Line endings, a missing last line break and a byte-order mark aren't spelling. A line ends in LF or CR LF, and a CR on its own is kept like any other character. Agreed transcripts use LF.
 - Spaces just inside a mark's braces stay in the transcript, but aren't part of the mark.
@@ -32,14 +37,14 @@
 
 **Earlier rulings**
 - Two phrases are the same if they differ only in capitals, spacing or how an accent is stored. Variant spellings are different phrases.
-- A ruling is shown if its whole stretch, or any of its marks, has the same phrase as this case's stretch or one of its marks. Those on the whole stretch come first, and then the newest.
+- A ruling is shown if its whole stretch, or any of its marks, has the same phrase as this case's stretch or one of its marks. Those on the whole stretch come first, and then the newest. Any that were set aside count as older than those in force, and aren't in order of age among themselves.
 
 **Saving**
-- A saved ruling applies only while its case has the same marks, and its transcript, without the marks, reads exactly as it did when the ruling was made. That goes from the first character to the end of the case, or of the ruling's adjusted marks if they reach further. Nothing guesses where words have moved. An adjusted ruling also needs its marks still to be clear of their neighbors.
+- A saved ruling applies only while its case has the same marks, and its transcript, without the marks, reads exactly as it did when the ruling was made. That goes from the first character to the end of the case, or of the ruling's adjusted marks if they reach further. Nothing guesses where words have moved. An adjusted ruling also needs its marks still to be clear of their neighbors, and applies at the first start at which they are.
 - Otherwise it's set aside: it's counted in the opening notice, stays in rulings.json, is still shown as a suggestion, and applies again if the files are put back, however many sessions later.
 - If two saved rulings fit one case, the one that was in force more recently applies. The other is overruled: it stays set aside for good, even if the case is opened again.
 - An old ruling, which has no fingerprint in rulings.json, is matched by its transcript's name and its marks alone, whether it was in force or set aside. The first run in which it applies saves it with a fingerprint as it starts, and from then on it's like any other.
-- Rulings that were saved under other researchers' names, or in the other order, are refused. So is a damaged rulings.json, which is left as it is.
+- Rulings that were saved under other researchers' names, or with those names in the other order, are refused. So is a damaged rulings.json, which is left as it is.
 - Only one copy of the program can use a results folder at a time, and the results can't go in a researcher's folder.
 - If a ruling can't be saved, the screen says so, and the next change tries again. If it still can't be saved at the end, the rulings are printed.
 

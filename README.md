@@ -33,11 +33,11 @@ Each researcher's folder has a UTF-8 `.txt` file for each transcript, under the 
 If the transcript has braces of its own, write `{{` for `{` and `{}` for `}`. Two copies that differ in anything but their marks are refused, with the line where they differ.
 
 ## Correcting a transcript
-Make the same correction in both copies, between runs. A saved ruling applies only while its case has the same marks, and the transcript reads as it did from its first character to the end of that case, or of the adjusted marks if they reach further. So a correction sets aside the rulings after it in that transcript, and opens their cases again. They're kept and shown as suggestions, and apply again if the files are put back.
+Make the same correction in both copies, between runs. A saved ruling applies only while its case has the same marks, and the transcript reads as it did from its first character to the end of that case, or of the adjusted marks if they reach further. So a correction sets aside the rulings after it in that transcript, and opens their cases again. They're kept and shown as suggestions, and apply again if the files are put back. If you've ruled on the case again in the meantime, and both rulings fit, the later one stands.
 
 There are two limits:
 - Rulings that an earlier version saved, which have no `fingerprint` in rulings.json, record too little for this. Each is matched by its marks alone until the end of the first run in which it applies, so a correction that's made before that run can still move it to another occurrence of its phrase. **After you upgrade, start the program and quit before you correct anything.** An old ruling that's set aside keeps this limit until it applies again.
-- If you put in a line that reads and is marked just like the ruled line below it, as far as the ruled word, the ruling goes to the new line. Up to that word, nothing has changed.
+- If you put in a line that reads and is marked just like the ruled line below it, as far as the ruled word, the ruling goes to the new line. If you take out the upper of two such lines, its ruling goes to the one that's left. Up to that word, nothing has changed. The same goes for words that repeat within a line.
 
 ## What comes out
 | File | What it has |
@@ -58,14 +58,14 @@ Each proof covers every input, in the calls that finish. None says that a valid 
 | Edges and kind are kept apart | Marks that overlap are in the same group, and none could be split without cutting through a mark. A case that both researchers marked is about edges exactly when their edges differ, and about kind exactly when their labels do. If neither differs, it's an agreement, of one mark from each. | The words and the tabs that show this |
 | The spelling is never changed | A transcript as it was read is both researchers' files without their markup, except that CR LF becomes LF, a leading byte-order mark goes and a missing last line break is added. Without its markup, the agreed transcript is that, character for character. | Saving each agreed transcript under its own name |
 | The agreed transcript follows the rulings | It has the marks of each agreement, the marks that each ruling chose, one mark over each case that's open (`UNDECIDED`) or where both are valid, and no others. They never overlap. | The label of a case where both are valid |
-| marks.csv says what became of each mark | An agreement gets one row. A case gets one for each researcher's mark and each adjusted mark, with its transcript, edges, phrase, label, author, case and dispute, and the status that the ruling gives it. | The `line` and `ruling` columns, and writing every group's rows as CSV |
+| marks.csv says what became of each mark | An agreement gets one row. A case gets one for each researcher's mark and each adjusted mark, with its transcript, edges, phrase, label, author, case and dispute, and the status that the ruling gives it. Whatever the researchers are called, none of those rows is taken for an agreement, or a researcher's mark for an adjusted one. | The `line` column, which researcher the `ruling` column names, and writing every group's rows as CSV |
 | The figures come from the original versions | They're worked out from a value that holds no rulings, and that no command changes. The counts of marks, overlaps, matching edges, agreements and cases are right, as are those for each label, pair of labels and kind of dispute. A percentage is rounded to the nearest tenth. | Kappa, and which count goes where in the report. Tests compare its numbers with a slow model |
-| An earlier ruling is only a suggestion | Ruling on a case, opening it again or accepting a draft changes only the selected case, and undo puts back only the last case that changed. No other command changes a ruling. | Which key gives which command, and finding the earlier rulings |
+| An earlier ruling is only a suggestion | Ruling on a case, opening it again or accepting a draft changes only the selected case, and undo puts back only the last case that changed. No other command changes a ruling. Accepting a draft of the selected case gives it the draft's marks. | Which key gives which command, that a draft is always of the selected case, and finding the earlier rulings |
 | Adjusted marks are limited only by their own neighbors | They're allowed exactly when they're in order, have the transcript's words, overlap their case, and stay out of that transcript's agreements, other cases and other adjusted marks. | Moving an edge by words or by letters |
 | No ruling is lost | Each change asks for a save, and a save that fails isn't counted as made. What's saved has every ruling, in force or set aside. Each one that's read is given to a case or set aside, and no command drops one that's set aside. An unreadable rulings.json is never taken for an empty one. | That the save follows each key, and what's left after a kill, a power cut or a full disk, or with two copies running |
-| A ruling never lands on other words | Each ruling in force is saved with the SHA-256 of its transcript, from the first character to the end of its case or of its furthest adjusted mark. It's only given to a case with the same transcript name, marks and fingerprint, or for an old ruling the same name and marks. If there's such a case, it does apply, unless another ruling has that case or there's no room for its adjusted marks. | That an old ruling is saved again as the program starts, and which of two rulings wins a case. It's assumed that different texts have different hashes, and that a folder lists no name twice |
+| A ruling never lands on other words | Each ruling in force is saved with the SHA-256 of its transcript, from the first character to the end of its case or of its furthest adjusted mark. It's only given to a case with the same transcript name, marks and fingerprint, or for an old ruling the same name and marks. If there's such a case, it does apply, unless there's no room for its adjusted marks, or another ruling has that case. One that loses to another is marked as overruled, and is never given to a case again. | That an old ruling is saved again as the program starts, and which of two rulings wins a case. It's assumed that different texts have different hashes, and that a folder lists no name twice |
 
 ## What's only tested or checked at run time
-- Only tested: the last column above, the screen, the messages for files that are refused, and refusing to put the results in a researcher's folder.
+- Only tested: the last column above, the screen, the messages for files that are refused, and refusing to put the results in a researcher's folder or to write them through a link.
 - Checked on every call: that a ruling which is being recorded has room for its adjusted marks. If one hadn't, it would panic, and not be recorded.
 - The runtime lets the program write only in the third folder.

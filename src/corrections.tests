@@ -39,7 +39,15 @@ test "no ruling settles another speaker's word, or is lost" (
   expect next_session(corrected, dialog(before)).rulings == docket.rulings
 }
 
-// The rest is a slow model, which keeps the whole text that each ruling was made on. Every word has
+test "of two lines that begin alike, the upper one has the ruling, whichever is put in or taken out" {
+  (line, longer) = ("KEVO: \{address|msee}\n", "KEVO: \{address|msee} amefika\n")
+  (before, after) = each((line, longer + line), (line + longer, longer))
+  var docket = Docket.new(study_from(before))
+  docket.rule(0, :first)
+  expect next_session(docket, after).rulings == docket.rulings
+}
+
+// Next is a slow model, which keeps the whole text that each ruling was made on. Every word has
 // four letters and a space, so that positions often coincide.
 table Spelling | letters: Str {
   msee         | "msee"

@@ -85,6 +85,22 @@ test "folders with no transcripts are refused, and those with one name are told 
   })
 }
 
+test "folders with one name that are given in the other order lose no ruling" with scenarios {
+  files: [(Str, [u8]); 2] = [("amina/work/t.txt", `{n|doo}`), ("brian/work/t.txt", `{v|doo}`)]
+  scenarios.run(main, autostart: false, files: files, () => {
+    for (folders, keys, expected) in [
+      ("amina/work brian/work", "1", "1 of 1 ruled"),
+      ("brian/work amina/work", "", "Set aside 1 ruling"),
+      ("amina/work brian/work", "", "1 of 1 ruled"),
+    ] {
+      process = start_command("{folders} out", has_terminal: true)
+      press(process, "", " ruled")
+      press(process, keys, expected)
+      quit(process)
+    }
+  })
+}
+
 test "folders that don't make a study are refused" with scenarios {
   with_study(() => {
     expect refusal("amina amina/ out") == "FIRST and SECOND are the same folder"

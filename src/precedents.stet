@@ -14,7 +14,8 @@ pub data Precedent {
   is_whole_phrase: Bool = false,
 }
 
-// Rulings on the whole phrase come first, and then the newer before the older.
+// Rulings on the whole phrase come first, and then the newer before the older. Those that were set
+// aside count as the oldest.
 pub fn find(docket: Docket, id: CaseId) -> List<Precedent> {
   group = docket.study.group_of(id)
   whole = key(docket.study.transcript_of(id).phrase(group))

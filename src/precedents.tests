@@ -38,6 +38,16 @@ test "a ruling that was set aside is still a suggestion" {
   expect lines(moved, 0) == ["1 n (doo) t.txt:1, set aside"] and moved.rulings.is_empty()
 }
 
+test "rulings in force come before those that were set aside, even a newer one" {
+  amina = `{older|doo} {newer|doo} {open|doo}`
+  var docket = Docket.new(study_of(amina, "doo doo doo"))
+  docket.rule(0, :first)
+  docket.rule(1, :first)
+  corrected = study_of(amina.replace(` {newer`, `, {newer`), "doo, doo doo")
+  expect lines(Docket.restore(corrected, docket.decisions()), 2)
+    == ["1 older (doo) t.txt:1", "1 newer (doo) t.txt:1, set aside"]
+}
+
 // Returns whether a ruling on the first line's case is suggested for the second line's.
 fn is_suggested(first: (Text, Text), second: (Text, Text), ruling: Ruling) -> Bool {
   var docket = Docket.new(study_of("{first.0}\n{second.0}", "{first.1}\n{second.1}"))
