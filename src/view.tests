@@ -296,7 +296,8 @@ test "only a key that rules changes a ruling, and undo retraces every change" (
     keys = moves[choice % moves.size]
     for key in keys.replace("\x1b[", "").chars {
       var expected = copy app.docket.rulings
-      (is_in_queue, draft) = (app.page is none and app.draft is none, copy app.draft)
+      is_in_queue = app.page is none and app.draft is none
+      draft = if app.page is none { copy app.draft } else { none }
       selected = app.selected()
       session.send_keys(if key is 'A'..='D' { "\x1b[{key}" } else { "{key}" }, uses_alt: false)
       _ = render(edit session, edit app)
