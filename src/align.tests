@@ -26,6 +26,16 @@ test "one long phrase against several short ones is one case" {
   expect disputes(`{i|amekula fare}`, `{i|amekula} {loan|fare}`) == [:edges_and_kind]
 }
 
+test "a boundary that moves between two marks is about edges, if the labels are the same list" {
+  expect disputes(`{tense|ame}{loan|chill}`, `{tense|am}{loan|echill}`) == [:edges]
+  expect disputes(`{address|msee} {place|wa} {place|mtaa}`, `{address|msee wa mtaa}`)
+    == [:edges_and_kind]
+  expect disputes(
+    `{address|msee wa} {place|mtaa} {place|wetu}`,
+    `{address|msee} {place|wa mtaa wetu}`,
+  ) == [:edges_and_kind]
+}
+
 test "a chain of overlaps is one case, but marks that only touch are two" {
   expect disputes(`{n|a b} {n|c d}`, `a {n|b c} {n|d}`) == [:edges]
   expect disputes(`{n|ame}chill`, `ame{n|chill}`) == [:one_sided, :one_sided]

@@ -289,6 +289,47 @@ test "the figures that are written don't depend on the rulings" with scenarios {
   })
 }
 
+// What was saved for the key 2, while a moved boundary was listed under edges and kind.
+const ruling_on_a_boundary = """
+  \{"researchers": \{"first": "amina", "second": "brian"},
+   "rulings": [\{"transcript": "t.txt", "line": 1, "phrase": "msee wa mtaa",
+     "first": [\{"start": 5, "end": 12, "label": "address", "phrase": "msee wa"},
+               \{"start": 13, "end": 17, "label": "place", "phrase": "mtaa"}],
+     "second": [\{"start": 5, "end": 9, "label": "address", "phrase": "msee"},
+                \{"start": 10, "end": 17, "label": "place", "phrase": "wa mtaa"}],
+     "ruling": "second",
+     "fingerprint": "43bf7bdb1de9ad9f967bddc4a95d6b18dedc3a239a5b9bc4f7f09e48bbfa0eb7"}],
+   "set_aside": []}
+  """
+
+test "a moved boundary is about edges on the screen and in the results, and keeps its ruling"
+    with scenarios {
+  by_amina = "OTI: \{address|msee wa} \{place|mtaa}\n".repeat(3)
+  by_brian = """
+    OTI: \{address|msee} \{place|wa mtaa}
+    OTI: \{place|msee} \{address|wa mtaa}
+    OTI: \{address|msee wa mtaa}
+    """
+  files: [(Str, [u8]); 3] = [
+    ("amina/t.txt", by_amina),
+    ("brian/t.txt", by_brian),
+    ("out/rulings.json", ruling_on_a_boundary),
+  ]
+  scenarios.run(main, autostart: false, files: files, () => {
+    process = start("1 of 3 ruled")
+    shown = screen(process)
+    expect shown.contains("edges 1") and shown.contains("edges+kind 2")
+    expect not shown.contains("Set aside")
+    press(process, "\x1b[A", "Same kind, different edges: 2 marks against 2")
+    quit(process)
+
+    expect (read_file("out/marks.csv") else "").count(",1,edges,brian") == 4
+    figures = (read_file("out/figures.txt") else "").words().list().join(" ")
+    expect figures.contains("Same kind, different edges 1 ")
+    expect figures.contains("Different edges and kind 2 ")
+  })
+}
+
 // The rest are about transcripts that are corrected between runs.
 const two_lines = "KEVO: Sasa \{address|msee}.\nOTI: Huyo \{address|msee} amefika.\n"
 const missed_line = "OTI: Karibu tu.\n"
