@@ -159,7 +159,9 @@ spec fn same_edges(first: [Mark], second: [Mark]) -> Bool {
 }
 
 spec fn same_kind(first: [Mark], second: [Mark]) -> Bool {
-  every one in first {
+  has_one_label = every one in first {
     every other in second { one.label == other.label }
   }
+
+  has_one_label or first.map(mark => mark.label) == second.map(mark => mark.label)
 }

@@ -1,5 +1,5 @@
 import ./markup
-import ./samples { Step, marks_from }
+import ./samples { Step, marks_from, sample_text }
 
 fn groups_of(first: Str, second: Str) -> List<Group> {
   align(markup.read(first.char_list()).marks, markup.read(second.char_list()).marks)
@@ -34,6 +34,40 @@ test "a boundary that moves between two marks is about edges, if the labels are 
     `{address|msee wa} {place|mtaa} {place|wetu}`,
     `{address|msee} {place|wa mtaa wetu}`,
   ) == [:edges_and_kind]
+}
+
+type Kind = noun | verb | loan
+type Shift = Int where 0 <= it <= 2
+
+// An expression, and how far along each researcher has its start.
+data Expression { kind: Kind, first: Shift, second: Shift }
+
+// Each mark ends where the next one starts.
+fn touching_marks(expressions: [Expression], shift: fn(Expression) -> Shift) -> List<Mark> {
+  edges =
+    List.filled_by(expressions.size, i => 3 * i + shift(expressions[i])) + [3 * expressions.size]
+  List.filled_by(expressions.size, i => {
+    Mark.over(sample_text(), edges[i], edges[i + 1], expressions[i].kind.name)
+  })
+}
+
+type Expressions = List<Expression> where 1 <= it.size <= 12
+
+test "moving boundaries never makes a dispute about kind, and never hides one" (
+  expressions: Expressions,
+  place: u8,
+) {
+  first = touching_marks(expressions, each => each.first)
+  var second = touching_marks(expressions, each => each.second)
+  for group in align(first, second) {
+    expect group.first == group.second or group.dispute() is :edges
+  }
+
+  at = place % second.size
+  second[at].label = if second[at].label == "noun" { "verb" } else { "noun" }
+  for group in align(first, second) {
+    expect (group.dispute() is :kind | :edges_and_kind) == group.second.has(second[at])
+  }
 }
 
 test "a chain of overlaps is one case, but marks that only touch are two" {
