@@ -5,7 +5,6 @@
 - **May one researcher put a mark inside another of their own,** such as a loanword inside an idiom? For now that's refused, with its line and column.
 - **Which agreement figures does the study report?** For now: the share of marks that match, with and without their labels, and Cohen's kappa for the labels of marks whose edges match.
 - **What if a correction puts in or takes out words that repeat the ones after them, as far as a ruled word, and with the same marks?** An example is the upper of two lines that begin alike. The text up to that word then reads as it did, so the ruling goes to whichever now comes first. Nothing can tell that from a change further down, and later text isn't to make a difference.
-- **Is a boundary that moves between two marks only about edges?** `{verb|ame}{loan|chill}` against `{verb|am}{loan|echill}` is listed under edges and kind, since the letter between them changes its kind. It could be listed under edges whenever both have the same labels in the same order.
 - **Might the study have a label `UNDECIDED`, or one with ` OR ` in it?** In an agreed transcript it would look like an open case, or one where both are valid, and only marks.csv tells them apart. Such labels could be refused.
 - **Should it matter how an accent is stored?** If one researcher's editor stores ũ as one character and the other's as two, the copies are refused, with two excerpts that look alike, and labels that differ that way are two kinds. Accepting them means choosing whose spelling the agreed transcript gets.
 - **Should two folders with the same name, such as amina/work and brian/work, go by their parents' names?** For now they're "first" and "second", so giving them in the other order isn't refused. It sets every ruling aside until they're given in the right order again.
@@ -30,7 +29,7 @@
 
 **Cases**
 - Marks that only touch don't overlap. A mark that overlaps nothing is a case of its own, listed as "one only".
-- A case of several marks is about kind as well as edges unless all of its marks have one label.
+- A case whose edges differ is about edges alone if all of its marks have one label, or if both researchers have the same labels in the same order, as in `{tense|ame}{loan|chill}` against `{tense|am}{loan|echill}`. Otherwise it's about kind as well, even if the lists differ only by a label that repeats.
 - Adjusted marks must overlap their case, and can't reach into an agreement, another case, or another case's adjusted marks. They can take any label that either researcher has used.
 - An adjustment that ends up as one researcher's version is recorded as that version. One with no marks means "no expression".
 - Undo goes back as far as the start of the session.

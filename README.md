@@ -55,7 +55,7 @@ Each proof covers every input, in the calls that finish. None says that a valid 
 | Rule | What's proved | Where the proof stops, and tests take over |
 |-|-|-|
 | Every mark belongs to exactly one case or one agreement | No `.txt` file in either folder is skipped, however its ending is capitalized, unless it's hidden. Reading a file finds each of its marks and no other, with the label and the edges that were typed, less any spaces just inside. Each mark is in one group, and each group is an agreement or exactly one case. | Telling a subfolder from a file, and reading each name from the right researcher's folder |
-| Edges and kind are kept apart | Marks that overlap are in the same group, and none could be split without cutting through a mark. A case that both researchers marked is about edges exactly when their edges differ, and about kind exactly when their labels do. If neither differs, it's an agreement, of one mark from each. | The words and the tabs that show this |
+| Edges and kind are kept apart | Marks that overlap are in the same group, and none could be split without cutting through a mark. A case that both researchers marked is about edges exactly when their edges differ, and about kind exactly when it has more than one label and the two don't have the same labels in the same order. If it's about neither, it's an agreement, of one mark from each. | The words and the tabs that show this |
 | The spelling is never changed | A transcript as it was read is both researchers' files without their markup, except that CR LF becomes LF, a leading byte-order mark goes and a missing last line break is added. Without its markup, the agreed transcript is that, character for character. | Saving each agreed transcript under its own name |
 | The agreed transcript follows the rulings | It has the marks of each agreement, the marks that each ruling chose, one mark over each case that's open (`UNDECIDED`) or where both are valid, and no others. They never overlap. | The label of a case where both are valid |
 | marks.csv says what became of each mark | An agreement gets one row. A case gets one for each researcher's mark and each adjusted mark, with its transcript, edges, phrase, label, author, case and dispute, and the status that the ruling gives it. Whatever the researchers are called, none of those rows is taken for an agreement, or a researcher's mark for an adjusted one. | The `line` column, which researcher the `ruling` column names, and writing every group's rows as CSV |

@@ -142,9 +142,17 @@ pub fn Group.dispute(self) -> Dispute? {
     ends_before_the_rest(@second)
   }
 
-  label = @first[0].label
-  kinds_match = @first.all(mark => mark.label == label) and @second.all(mark => mark.label == label)
-  dispute_for(edges_match, kinds_match)
+  dispute_for(edges_match, labels_match(@first, @second))
+}
+
+// With the same labels in the same order, two versions differ at most in where each expression
+// ends.
+fn labels_match(first: [Mark], second: [Mark]) -> Bool {
+  label = first[0].label
+  has_one_label = first.all(mark => mark.label == label) and second.all(mark => mark.label == label)
+  has_one_label
+    or (first.size == second.size
+      and every i in 0..first.size { first[i].label == second[i].label })
 }
 
 table dispute_for(edges_match: Bool, kinds_match: Bool) -> Dispute? {
