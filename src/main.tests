@@ -35,8 +35,8 @@ fn press(process: HostProcess, keys: Str, expected: Str) {
   expect becomes_true(5s, () => screen(process).contains(expected))
 }
 
-fn start(expected: Str) -> HostProcess {
-  process = start_command(command, has_terminal: true)
+fn start(expected: Str, arguments: Str = command) -> HostProcess {
+  process = start_command(arguments, has_terminal: true)
   press(process, "", expected)
   process
 }
@@ -81,23 +81,98 @@ test "folders with no transcripts are refused, and those with one name are told 
   scenarios.run(main, autostart: false, files: files, () => {
     expect refusal("amina/work brian/work out") == "the two folders have no .txt files"
     write_file("amina/work/soko.txt", "Sasa")
-    expect refusal("amina/work brian/work out") == "second has no copy of soko.txt"
+    expect refusal("amina/work brian/work out") == "brian has no copy of soko.txt"
   })
 }
 
-test "folders with one name that are given in the other order lose no ruling" with scenarios {
-  files: [(Str, [u8]); 2] = [("amina/work/t.txt", `{n|doo}`), ("brian/work/t.txt", `{v|doo}`)]
-  scenarios.run(main, autostart: false, files: files, () => {
-    for (folders, keys, expected) in [
-      ("amina/work brian/work", "1", "1 of 1 ruled"),
-      ("brian/work amina/work", "", "Set aside 1 ruling"),
-      ("amina/work brian/work", "", "1 of 1 ruled"),
-    ] {
-      process = start_command("{folders} out", has_terminal: true)
-      press(process, "", " ruled")
-      press(process, keys, expected)
-      quit(process)
-    }
+const in_order = "amina/2026/work brian/2026/work out"
+const swapped = "brian/2026/work amina/2026/work out"
+
+fn with_folders(aminas: Str, brians: Str, scene: fn()) {
+  scenarios.run(main, autostart: false, () => {
+    write_file("{aminas}/t.txt", `KEVO: Sasa {address|msee}, sina {money|doo}.`)
+    write_file("{brians}/t.txt", `KEVO: Sasa {noun|msee}, sina {noun|doo}.`)
+    scene()
+  })
+}
+
+fn result_file(name: Str) -> Text { read_file("out/{name}") else panic("there's no {name}") }
+
+fn results() -> List<Text> {
+  ["rulings.json", "agreed/t.txt", "figures.txt", "marks.csv"].map(name => result_file(name))
+}
+
+test "folders with one name go by the names above them, and the other order is refused"
+    with scenarios {
+  with_folders("amina/2026/work", "brian/2026/work", () => {
+    process = start("1 amina  2 brian", in_order)
+    press(process, "11", "2 of 2 ruled")
+    quit(process)
+    expect result_file("figures.txt").starts_with("Agreement between amina and brian,")
+    expect result_file("marks.csv").contains("msee,noun,brian,rejected,1,kind,amina")
+
+    before = results()
+    expect refusal(swapped) == "rulings.json was made with amina as FIRST and brian as SECOND"
+    expect results() == before
+  })
+}
+
+// What was saved for the keys 1 and 1, while all folders with one name were "first" and "second".
+const unnamed_rulings = """
+  \{"researchers": \{"first": "first", "second": "second"},
+   "rulings": [
+     \{"transcript": "t.txt", "line": 1, "phrase": "msee",
+      "first": [\{"start": 11, "end": 15, "label": "address", "phrase": "msee"}],
+      "second": [\{"start": 11, "end": 15, "label": "noun", "phrase": "msee"}],
+      "ruling": "first",
+      "fingerprint": "b5874954c127ecc8cb555c9a813fcd78b757d0a4d14c5c22d471d925b3a20f93"},
+     \{"transcript": "t.txt", "line": 1, "phrase": "doo",
+      "first": [\{"start": 22, "end": 25, "label": "money", "phrase": "doo"}],
+      "second": [\{"start": 22, "end": 25, "label": "noun", "phrase": "doo"}],
+      "ruling": "first",
+      "fingerprint": "57327fa1b9ee6ba60657dbc3203f31b8377f09bb95910e024836b86452cf9377"}],
+   "set_aside": []}
+  """
+
+test "folders with one name stay first and second if rulings were saved under those"
+    with scenarios {
+  with_folders("amina/2026/work", "brian/2026/work", () => {
+    write_file("out/rulings.json", unnamed_rulings)
+    process = start("1 first  2 second", in_order)
+    press(process, "", "2 of 2 ruled")
+    press(process, "x2", "Ruled: second's version")
+    quit(process)
+
+    again = start("1 first  2 second", in_order)
+    press(again, "", "2 of 2 ruled")
+    quit(again)
+    expect result_file("agreed/t.txt") == "KEVO: Sasa \{noun|msee}, sina \{money|doo}.\n"
+
+    write_file("amina/2026/work/soko.txt", "Sasa")
+    expect refusal(in_order) == "second has no copy of soko.txt"
+  })
+}
+
+test "first and second lose no ruling if they're given in the other order" with scenarios {
+  with_folders("amina/2026/work", "brian/2026/work", () => {
+    write_file("out/rulings.json", unnamed_rulings)
+    quit(start("Set aside 2 rulings", swapped))
+    quit(start("2 of 2 ruled", in_order))
+  })
+}
+
+test "folders with two names don't take rulings that were saved under first and second"
+    with scenarios {
+  with_folders("amina", "brian", () => {
+    write_file("out/rulings.json", unnamed_rulings)
+    expect refusal(command) == "rulings.json was made with first as FIRST and second as SECOND"
+  })
+}
+
+test "folders with one name don't take damaged rulings for none" with scenarios {
+  with_folders("amina/2026/work", "brian/2026/work", () => {
+    write_file("out/rulings.json", unnamed_rulings.trim_suffix("}"))
+    expect refusal(in_order).starts_with("rulings.json is damaged")
   })
 }
 
