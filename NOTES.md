@@ -7,7 +7,7 @@
 - **What if a correction puts in or takes out words that repeat the ones after them, as far as a ruled word, and with the same marks?** An example is the upper of two lines that begin alike. The text up to that word then reads as it did, so the ruling goes to whichever now comes first. Nothing can tell that from a change further down, and later text isn't to make a difference.
 - **Might the study have a label `UNDECIDED`, or one with ` OR ` in it?** In an agreed transcript it would look like an open case, or one where both are valid, and only marks.csv tells them apart. Such labels could be refused.
 - **Should it matter how an accent is stored?** If one researcher's editor stores ũ as one character and the other's as two, the copies are refused, with two excerpts that look alike, and labels that differ that way are two kinds. Accepting them means choosing whose spelling the agreed transcript gets.
-- **Should two folders with the same name, such as amina/work and brian/work, go by their parents' names?** For now they're "first" and "second", so giving them in the other order isn't refused. It sets every ruling aside until they're given in the right order again.
+- **What if the names that tell two same-named folders apart are themselves `first` and `second`,** as in first/work and second/work? Their rulings are then saved under "first" and "second", so by the rule for those the names stay, and the other order isn't refused. Refusing it would shut out rulings that an earlier version saved for second/work first/work.
 
 ## Rules that must always hold
 1. Every original mark belongs to exactly one case or one agreement.
@@ -25,7 +25,8 @@
 - Line endings, a missing last line break and a byte-order mark aren't spelling. A line ends in LF or CR LF, and a CR on its own is kept like any other character. Agreed transcripts use LF.
 - Spaces just inside a mark's braces stay in the transcript, but aren't part of the mark.
 - Labels are compared exactly, so `Noun` and `noun` are two kinds. A label can't have a brace, a bar or a line break.
-- A researcher goes by their folder's name. If the two names are the same, they're "first" and "second".
+- A researcher goes by their folder's name. If the two names are the same, they go by the first two names that differ, going up both real paths a step at a time. If either path runs out first, they're "first" and "second".
+- Same-named folders stay "first" and "second" if rulings.json has those names, even if every ruling in it has been withdrawn.
 
 **Cases**
 - Marks that only touch don't overlap. A mark that overlaps nothing is a case of its own, listed as "one only".
@@ -43,7 +44,7 @@
 - Otherwise it's set aside: it's counted in the opening notice, stays in rulings.json, is still shown as a suggestion, and applies again if the files are put back, however many sessions later.
 - If two saved rulings fit one case, the one that was in force more recently applies. The other is overruled: it stays set aside for good, even if the case is opened again.
 - An old ruling, which has no fingerprint in rulings.json, is matched by its transcript's name and its marks alone, whether it was in force or set aside. The first run in which it applies saves it with a fingerprint as it starts, and from then on it's like any other.
-- Rulings that were saved under other researchers' names, or with those names in the other order, are refused. So is a damaged rulings.json, which is left as it is.
+- Rulings that were saved under other researchers' names, or with those names in the other order, are refused. So is a damaged rulings.json, which is left as it is. The order can't be checked for same-named folders that go by "first" and "second".
 - Only one copy of the program can use a results folder at a time, and the results can't go in a researcher's folder.
 - If a ruling can't be saved, the screen says so, and the next change tries again. If it still can't be saved at the end, the rulings are printed.
 

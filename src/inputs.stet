@@ -2,7 +2,7 @@
 import io
 import ./study { Refusal, Researchers, Study, Transcript }
 
-pub fn read_study(first: Path, second: Path) -> Study {
+pub fn read_study(first: Path, second: Path, take researchers: Researchers) -> Study {
   // No transcript in either folder is skipped.
   claim if succeeds {
     every transcript_names(_) returned names {
@@ -22,7 +22,6 @@ pub fn read_study(first: Path, second: Path) -> Study {
 
   names = transcript_names(first)
   other_names = transcript_names(second)
-  researchers = researchers_of(first, second)
   check_has_all(researchers.second, other_names, names)
   check_has_all(researchers.first, names, other_names)
   if names.is_empty() {
@@ -89,14 +88,22 @@ fn check_has_all(researcher: Str, names: [Text], needed: [Text]) {
   }
 }
 
-// A researcher goes by the name of their folder, unless that doesn't tell them apart.
-fn researchers_of(first: Path, second: Path) -> Researchers {
-  (one, other) = (folder_name(first), folder_name(second))
-  if one == other { return Researchers { first: "first", second: "second" } }
-  Researchers { first: one, second: other }
+// The researchers go by the first two names that differ, going up from their folders. `saved_as`
+// returns the names that any rulings were saved under.
+pub fn researchers_of(first: Path, second: Path, saved_as: fn() -> Researchers?) -> Researchers {
+  (ones, others) = (names_upward(first), names_upward(second))
+  unnamed = Researchers { first: "first", second: "second" }
+  if ones.first() == others.first() and saved_as() == unnamed { return unnamed }
+
+  for step, one in ones {
+    other = others.get(step) else break
+    if one != other { return Researchers { first: one, second: other } }
+  }
+
+  unnamed
 }
 
-fn folder_name(folder: Path) -> Text {
-  path = io.real_path(folder)
-  path.cut_last('/').1 else path
+// The folder's own name, then its parent's, and so on.
+fn names_upward(folder: Path) -> List<Text> {
+  io.real_path(folder).trim_prefix("/").split('/').map(name => "{name}").reversed()
 }

@@ -15,7 +15,7 @@ fn make_folder(names: [Name]) -> Path {
 }
 
 fn names_for(first: Path, second: Path) -> (Text, Text) {
-  researchers = researchers_of(first, second)
+  researchers = researchers_of(first, second, () => none)
   (researchers.first, researchers.second)
 }
 

@@ -66,7 +66,8 @@ fn run_on_screen(edit app: App, out: Path) -> ui.Ending {
 
 fn adjudicate(options: Options) -> ui.Ending {
   (first, second, out) = (options.first.path(), options.second.path(), options.out.path())
-  study = inputs.read_study(first, second)
+  researchers = inputs.researchers_of(first, second, () => outputs.saved_researchers(out))
+  study = inputs.read_study(first, second, researchers)
   outputs.check_apart(out, first)
   outputs.check_apart(out, second)
 

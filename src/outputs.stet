@@ -5,7 +5,7 @@ import ./docket { Docket }
 import ./figures
 import ./ledger
 import ./saved
-import ./study { Refusal, Study }
+import ./study { Refusal, Researchers, Study }
 
 pub fn check_apart(out: Path, input: Path) {
   if io.is_within("{out}/agreed", input) {
@@ -19,6 +19,13 @@ pub fn lock(out: Path) -> io.Lock {
   io.lock("{out}/", 0s) catch io.Error { reason: :busy, .. } {
     fail Refusal { message: "another copy of the program is using OUT" }
   }
+}
+
+// This needs no lock and reports nothing, since `read_rulings` then refuses a file that can't be
+// read, or that has other names by then.
+pub fn saved_researchers(out: Path) -> Researchers? {
+  contents = io.read("{out}/rulings.json") catch _ { return none }
+  saved.researchers_in(contents) catch _ { none }
 }
 
 pub fn read_rulings(out: Path, take study: Study) -> Docket {

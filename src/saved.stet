@@ -35,10 +35,7 @@ pub fn decode(take study: Study, contents: [u8]) -> Docket {
     }
   }
 
-  saved = json.decode_saved<Saved>(contents) catch e {
-    fail Refusal { message: "rulings.json is damaged: {e}" }
-  }
-
+  saved = parse(contents)
   if saved.researchers != study.researchers {
     Researchers { first, second } = saved.researchers
     fail Refusal { message: "rulings.json was made with {first} as FIRST and {second} as SECOND" }
@@ -46,4 +43,12 @@ pub fn decode(take study: Study, contents: [u8]) -> Docket {
 
   // What was set aside gets another chance, since the researchers' files may have been put back.
   Docket.restore(study, saved.rulings + saved.set_aside)
+}
+
+pub fn researchers_in(contents: [u8]) -> Researchers { parse(contents).researchers }
+
+fn parse(contents: [u8]) -> Saved {
+  json.decode_saved<Saved>(contents) catch e {
+    fail Refusal { message: "rulings.json is damaged: {e}" }
+  }
 }
