@@ -188,6 +188,23 @@ test "folders that don't make a study are refused" with scenarios {
   })
 }
 
+test "copies that look alike are refused with the code points where they part" with scenarios {
+  with_folders("amina", "brian", () => {
+    (by_amina, by_brian, line, column, points) = each(
+      (`{name|Oti} ni msee`, "Oti\u{a0}ni msee", 1, 4, "U+0020 against U+00A0"),
+      ("M\u{169}thoni", "Mu\u{303}thoni", 1, 2, "U+0169 against U+0075"),
+      ("Poa\nSawa", "Poa", 2, 1, "U+0053 against nothing"),
+    )
+    write_file("amina/t.txt", by_amina)
+    write_file("brian/t.txt", by_brian)
+    message = refusal(command)
+    expect message.starts_with("t.txt, line {line}: the two copies differ")
+    expect message.ends_with(
+      ". They part at character {column} of that line, not counting markup: {points}"
+    )
+  })
+}
+
 test "it says so if there's no terminal" with scenarios {
   with_study(() => expect refusal(command).starts_with("can't use the terminal"))
 }

@@ -19,8 +19,12 @@ test "the cases are the groups that aren't agreements" {
 test "copies that are spelled differently are refused, and neither is corrected" {
   expect refusal("Sasa\nNi \{n|manze} tu\nPoa", "Sasa\nNi \{n|manzee} tu\nPoa")
     == "t.txt, line 2: the two copies differ in more than their marks. "
-      + `amina has "Ni manze tu", and brian has "Ni manzee tu"`
-  expect refusal("Sasa\n", "Sasa\nPoa\n").ends_with(`amina has nothing more, and brian has "Poa"`)
+      + `amina has "Ni manze tu", and brian has "Ni manzee tu". `
+      + "They part at character 9 of that line, not counting markup: U+0020 against U+0065"
+  expect refusal("Sasa\n", "Sasa\nPoa\n").ends_with(
+    `amina has nothing more, and brian has "Poa". `
+      + "They part at character 1 of that line, not counting markup: nothing against U+0050"
+  )
   expect refusal("Poa", "poa") != "accepted"
 }
 
