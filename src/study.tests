@@ -28,6 +28,45 @@ test "copies that are spelled differently are refused, and neither is corrected"
   expect refusal("Poa", "poa") != "accepted"
 }
 
+table Sign         | typed: Str  | code: Str {
+  letter           | "a"         | "U+0061"
+  space            | " "         | "U+0020"
+  no_break_space   | "\u{a0}"    | "U+00A0"
+  tilde            | "\u{303}"   | "U+0303"
+  zero_width_space | "\u{200b}"  | "U+200B"
+  emoji            | "\u{1f60e}" | "U+1F60E"
+  brace            | `{{`        | "U+007B"
+  line_break       | "\n"        | "U+000A"
+}
+
+fn typed(signs: [Sign]) -> Text { signs.map(sign => sign.typed).join("") }
+
+test "a refusal leads to the first character that differs, whatever comes before it" (
+  before: List<Sign>,
+  one: Sign,
+  other: Sign,
+  after: List<Sign>,
+) {
+  if one == other { return }
+
+  // Both copies begin with the two letters of "Eh", which only Amina has marked.
+  var line = 1, column = 3
+  for sign in before {
+    (line, column) = if sign is :line_break { (line + 1, 1) } else { (line, column + 1) }
+  }
+
+  message = refusal(`{n|Eh}` + typed(before + [one] + after), "Eh" + typed(before + [other]))
+  expect message.starts_with("t.txt, line {line}: ")
+  expect message.ends_with(
+    "character {column} of that line, not counting markup: {one.code} against {other.code}"
+  )
+}
+
+test "a copy ends after its last line break, even if that wasn't typed" {
+  expect refusal(each("Poa", "Poa\n", "Poa\r\n"), "Poa tu").ends_with("U+000A against U+0020")
+  expect refusal("", "Poa").ends_with("nothing against U+0050")
+}
+
 test "line endings and a byte-order mark aren't spelling" {
   study = study_of("\u{feff}a\r\n\{n|b}\r\n", "a\n\{n|b}")
   expect text_of(study.transcripts[0].text) == "a\nb\n" and study.cases.is_empty()
