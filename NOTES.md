@@ -6,7 +6,6 @@
 - **Which agreement figures does the study report?** For now: the share of marks that match, with and without their labels, and Cohen's kappa for the labels of marks whose edges match.
 - **What if a correction puts in or takes out words that repeat the ones after them, as far as a ruled word, and with the same marks?** An example is the upper of two lines that begin alike. The text up to that word then reads as it did, so the ruling goes to whichever now comes first. Nothing can tell that from a change further down, and later text isn't to make a difference.
 - **Might the study have a label `UNDECIDED`, or one with ` OR ` in it?** In an agreed transcript it would look like an open case, or one where both are valid, and only marks.csv tells them apart. Such labels could be refused.
-- **Should it matter how an accent is stored?** If one researcher's editor stores ũ as one character and the other's as two, the copies are refused, with two excerpts that look alike, and labels that differ that way are two kinds. Accepting them means choosing whose spelling the agreed transcript gets.
 - **What if the names that tell two same-named folders apart are themselves `first` and `second`,** as in first/work and second/work? Their rulings are then saved under "first" and "second", so by the rule for those the names stay, and the other order isn't refused. Refusing it would shut out rulings that an earlier version saved for second/work first/work.
 
 ## Rules that must always hold
@@ -23,6 +22,7 @@
 - A link that leads out of a researcher's folder is refused.
 - A transcript that only one researcher has is refused, and not skipped. Hidden files, subfolders and files that don't end in .txt are ignored. The ending may be in capitals.
 - Line endings, a missing last line break and a byte-order mark aren't spelling. A line ends in LF or CR LF, and a CR on its own is kept like any other character. Agreed transcripts use LF.
+- Copies that only look alike, as with a no-break space or an accent that's stored another way, are refused like any others that differ. In that message a line's end is U+000A, even if it's CR LF or a missing last line break, and a copy has `nothing` only after its last line.
 - Spaces just inside a mark's braces stay in the transcript, but aren't part of the mark.
 - Labels are compared exactly, so `Noun` and `noun` are two kinds. A label can't have a brace, a bar or a line break.
 - A researcher goes by their folder's name. If the two names are the same, they go by the first two names that differ, going up both real paths a step at a time. If either path runs out first, they're "first" and "second".

@@ -30,7 +30,9 @@ Each researcher's folder has a UTF-8 `.txt` file for each transcript, under the 
 
     SHIKO: Sina {money|doo}. Wacha tu{loan|chill}.
 
-If the transcript has braces of its own, write `{{` for `{` and `{}` for `}`. Two copies that differ in anything but their marks are refused, with the line where they differ.
+If the transcript has braces of its own, write `{{` for `{` and `{}` for `}`. Two copies that differ in anything but their marks are refused. The message has the line where they first differ, an excerpt of each, and the two code points, since a difference such as a no-break space can't be seen:
+
+    They part at character 4 of that line, not counting markup: U+0020 against U+00A0
 
 Each researcher goes by their folder's name. Folders with the same name go by the nearest names above them that differ, so amina/2026/work and brian/2026/work are amina and brian. Once there are rulings, the other order is refused.
 

@@ -161,11 +161,18 @@ fn difference(name: Str, researchers: Researchers, one: [Char], other: [Char]) -
   var at: Size = 0
   while at < one.size and at < other.size and one[at] == other[at] { at += 1 }
 
-  (line, _) = markup.line_and_column(one, at)
+  (line, column) = markup.line_and_column(one, at)
   Refusal {
     message: "{name}, line {line}: the two copies differ in more than their marks. "
-      + "{researchers.first} has {excerpt(one, at)}, and {researchers.second} has {excerpt(other, at)}",
+      + "{researchers.first} has {excerpt(one, at)}, and {researchers.second} has {excerpt(other, at)}. "
+      + "They part at character {column} of that line, not counting markup: "
+      + "{code_point(one, at)} against {code_point(other, at)}",
   }
+}
+
+fn code_point(text: [Char], at: Size) -> Text {
+  char = text.get(at) else return "nothing"
+  "U+{Int(char).hex(4).upper_ascii()}"
 }
 
 const excerpt_reach = 15
