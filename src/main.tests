@@ -555,6 +555,62 @@ test "a case that's opened again stays open, though an earlier ruling on it was 
   })
 }
 
+const two_neighbors = `KEVO: {address|msee} wa {address|mtaa}.`
+
+fn session(first_screen: Str, keys: Str, last_screen: Str) {
+  process = start(first_screen)
+  press(process, keys, last_screen)
+  quit(process)
+}
+
+// Runs the scene when both cases have been widened to take in "wa", and the first one has it.
+fn with_waiting_ruling(scene: fn()) {
+  scenarios.run(main, autostart: false, () => {
+    write_copies(two_neighbors)
+    session("0 of 2 ruled", "\x1b[Be\x1b[A\x1b[D\r", "1 of 2 ruled")
+    write_copies(two_neighbors.replace("mtaa", "mtaani"))
+    session("0 of 2 ruled", "e\x1b[C\r", "1 of 2 ruled")
+    write_copies(two_neighbors)
+    expect visit("1 of 2", set_aside: 1) == "KEVO: \{address|msee wa} \{UNDECIDED|mtaa}.\n"
+    scene()
+  })
+}
+
+test "a case that's opened again stays open, though a ruling was waiting for room on it"
+    with scenarios {
+  with_waiting_ruling(() => {
+    session("1 of 2 ruled", "2{each("x", "u")}\x1b[A1", "Case 1: amina's version.")
+    expect visit("1 of 2", set_aside: 1) == "KEVO: \{address|msee} wa \{UNDECIDED|mtaa}.\n"
+    expect screen(start("Case 2: t.txt")).contains("1× address (wa mtaa)  t.txt:1, set aside")
+  })
+}
+
+test "a waiting ruling applies at the first start with room, if its case has had no other"
+    with scenarios {
+  with_waiting_ruling(() => {
+    session("1 of 2 ruled", "\x1b[A1", "Case 1: amina's version.")
+    expect visit("2 of 2", set_aside: 0) == "KEVO: \{address|msee} \{address|wa mtaa}.\n"
+  })
+}
+
+test "a ruling that's overruled as the program starts stays so, though no key changes anything"
+    with scenarios {
+  after_ruling(two_lines, "1e\x1b[C\r", () => {
+    corrected = two_lines.replace("amefika", "ametoka")
+    write_copies(corrected)
+    session("1 of 2 ruled", "2", "2 of 2 ruled")
+
+    // Its words are back, with room for it or without.
+    write_copies(two_lines.replace("amefika", each("amefika", `{verb|amefika}`)))
+    _ = visit("2 of 2", set_aside: 1)
+
+    write_copies(corrected)
+    session("2 of 2 ruled", "\x1b[Bx", "Case 2 is open again.")
+    write_copies(two_lines)
+    expect visit("1 of 2", set_aside: 1) == labeled("address", "UNDECIDED")
+  })
+}
+
 // What the version without fingerprints saved for `two_lines`, after the keys 1 and 2.
 const old_rulings = """
   [\{"transcript": "t.txt", "line": 1, "phrase": "msee",
