@@ -47,6 +47,12 @@ pub type Docket {
   claim every method { identical(@study, old @study) }
   // Nor does it push out one that was set aside.
   claim every method { identical(@set_aside, old @set_aside) }
+  // Nothing is left waiting for a case that has a ruling, so opening it again lets nothing in.
+  claim if has_distinct_names(@study) {
+    every decision in @set_aside {
+      every id, _ in @rulings { not is_about(decision, @study, id) }
+    }
+  }
   // Adjusted marks stay with their own case, and clear of every other.
   claim every id, ruling in @rulings {
     id < @study.cases.size and suits_case(@study, id, adjustment(ruling))

@@ -85,8 +85,15 @@ pub spec fn is_about(decision: Decision, study: Study, id: CaseId) -> Bool {
   decision.transcript == transcript.name
     and decision.first == group.first
     and decision.second == group.second
+    and are_on(adjustment(decision.ruling), transcript.text)
     and (decision.fingerprint is none
       or decision.fingerprint == fingerprint_for(study, id, decision.ruling))
+}
+
+// Whether the marks are in order, and have the text's words.
+spec fn are_on(marks: [Mark], text: [Char]) -> Bool {
+  (every i in 1..marks.size { marks[i - 1].end <= marks[i].start })
+    and every mark in marks { is_on(mark, text) }
 }
 
 spec fn fingerprint_for(study: Study, id: CaseId, ruling: Ruling) -> Text? {
