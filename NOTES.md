@@ -40,9 +40,12 @@
 - A ruling is shown if its whole stretch, or any of its marks, has the same phrase as this case's stretch or one of its marks. Those on the whole stretch come first, and then the newest. Any that were set aside count as older than those in force, and aren't in order of age among themselves.
 
 **Saving**
-- A saved ruling applies only while its case has the same marks, and its transcript, without the marks, reads exactly as it did when the ruling was made. That goes from the first character to the end of the case, or of the ruling's adjusted marks if they reach further. Nothing guesses where words have moved. An adjusted ruling also needs its marks still to be clear of their neighbors, and applies at the first start at which they are.
+- A saved ruling applies only while its case has the same marks, and its transcript, without the marks, reads exactly as it did when the ruling was made. That goes from the first character to the end of the case, or of the ruling's adjusted marks if they reach further. Nothing guesses where words have moved.
 - Otherwise it's set aside: it's counted in the opening notice, stays in rulings.json, is still shown as a suggestion, and applies again if the files are put back, however many sessions later.
-- If two saved rulings fit one case, the one that was in force more recently applies. The other is overruled: it stays set aside for good, even if the case is opened again.
+- An adjusted ruling whose words and marks are as they were is also set aside if it's no longer clear of its neighbors. It waits for room, and applies at the first start with room, unless it has been overruled.
+- If two saved rulings fit one case and have room, the one that was in force more recently applies, and the other is overruled.
+- As soon as a case has a ruling in force, whether just made or restored, any ruling that's waiting for room on that case is overruled. One that's set aside because the words or the case's marks changed isn't.
+- An overruled ruling is kept, counted and suggested, and never applies again, even after `x` or `u`. If it's overruled as the program starts, that's saved at once.
 - An old ruling, which has no fingerprint in rulings.json, is matched by its transcript's name and its marks alone, whether it was in force or set aside. The first run in which it applies saves it with a fingerprint as it starts, and from then on it's like any other.
 - Rulings that were saved under other researchers' names, or with those names in the other order, are refused. So is a damaged rulings.json, which is left as it is. The order can't be checked for same-named folders that go by "first" and "second".
 - Only one copy of the program can use a results folder at a time, and the results can't go in a researcher's folder.

@@ -41,6 +41,8 @@ Same-named folders are "first" and "second" if one path ends before the names di
 ## Correcting a transcript
 Make the same correction in both copies, between runs. A saved ruling applies only while its case has the same marks, and the transcript reads as it did from its first character to the end of that case, or of the adjusted marks if they reach further. So a correction sets aside the rulings after it in that transcript, and opens their cases again. They're kept and shown as suggestions, and apply again if the files are put back. If you've ruled on the case again in the meantime, and both rulings fit, the later one stands.
 
+An adjusted ruling whose words are back may find that a neighbor has taken some of them. It then waits, and applies at the first start with room. But once its case has another ruling, it's only a suggestion for good, even if you undo that ruling or open the case again.
+
 There are two limits:
 - Rulings that an earlier version saved, which have no `fingerprint` in rulings.json, record too little for this. Each is matched by its marks alone until the end of the first run in which it applies, so a correction that's made before that run can still move it to another occurrence of its phrase. **After you upgrade, start the program and quit before you correct anything.** An old ruling that's set aside keeps this limit until it applies again.
 - If you put in a line that reads and is marked just like the ruled line below it, as far as the ruled word, the ruling goes to the new line. If you take out the upper of two such lines, its ruling goes to the one that's left. Up to that word, nothing has changed. The same goes for words that repeat within a line.
@@ -69,7 +71,7 @@ Each proof covers every input, in the calls that finish. None says that a valid 
 | An earlier ruling is only a suggestion | Ruling on a case, opening it again or accepting a draft changes only the selected case, and undo puts back only the last case that changed. No other command changes a ruling. Accepting a draft of the selected case gives it the draft's marks. | Which key gives which command, that a draft is always of the selected case, and finding the earlier rulings |
 | Adjusted marks are limited only by their own neighbors | They're allowed exactly when they're in order, have the transcript's words, overlap their case, and stay out of that transcript's agreements, other cases and other adjusted marks. | Moving an edge by words or by letters |
 | No ruling is lost | Each change asks for a save, and a save that fails isn't counted as made. What's saved has every ruling, in force or set aside. Each one that's read is given to a case or set aside, and no command drops one that's set aside. An unreadable rulings.json is never taken for an empty one. | That the save follows each key, and what's left after a kill, a power cut or a full disk, or with two copies running |
-| A ruling never lands on other words | Each ruling in force is saved with the SHA-256 of its transcript, from the first character to the end of its case or of its furthest adjusted mark. It's only given to a case with the same transcript name, marks and fingerprint, or for an old ruling the same name and marks. If there's such a case, it does apply, unless there's no room for its adjusted marks, or another ruling has that case. One that loses to another is marked as overruled, and is never given to a case again. | That an old ruling is saved again as the program starts, and which of two rulings wins a case. It's assumed that different texts have different hashes, and that a folder lists no name twice |
+| A ruling never lands on other words | Each ruling in force is saved with the SHA-256 of its transcript, from the first character to the end of its case or of its furthest adjusted mark. It's only given to a case with the same transcript name, marks and fingerprint, or for an old ruling the same name and marks. If there's such a case, it does apply, unless there's no room for its adjusted marks, or another ruling has that case. Whenever that case has another ruling, made or restored, it's marked as overruled, with room or without. Nothing takes that mark off, and a ruling that has it is never given to a case. Ruling on a case overrules no other, and a start that overrules one asks for a save. | That an old or overruled ruling is saved again as the program starts, and which of two rulings wins a case. It's assumed that different texts have different hashes, and that a folder lists no name twice |
 
 ## What's only tested or checked at run time
 - Only tested: the last column above, the screen, the messages for files that are refused, and refusing to put the results in a researcher's folder or to write them through a link.

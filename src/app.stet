@@ -1,6 +1,6 @@
 // The state of the interface, and what the user can do to it. It uses no ports.
 import ./align { Dispute, Side }
-import ./docket { Docket, Ruling }
+import ./docket { Docket, Ruling, are_kept }
 import ./draft { Direction, Draft, Stride }
 import ./figures
 import ./marks { Mark }
@@ -37,7 +37,7 @@ pub type App {
   changes: Frozen<List<Change>> = Frozen.of([]),
 }
   claim every method { identical(@docket.study, old @docket.study) }
-  claim every method { identical(@docket.set_aside, old @docket.set_aside) }
+  claim every method { are_kept(old @docket.set_aside, @docket.set_aside) }
   // Showing a case or its earlier rulings, or working on a draft, settles nothing.
   claim every method except [rule, reopen, undo, accept_draft, change, set_ruling] {
     identical(@docket, old @docket)
@@ -66,10 +66,11 @@ spec fn gives_marks(docket: Docket, id: CaseId, marks: [Mark]) -> Bool {
 
 pub fn App.new(take docket: Docket) -> App {
   claim identical(result.docket.value, old docket)
+  claim if result.docket.changed_by_restore { result.saving is :due }
 
   var app = App { docket: Frozen.of(docket), queue: Frozen.of([]) }
   app.set_filter(none)
-  if app.docket.restored_old_ruling { app.saving = :due }
+  if app.docket.changed_by_restore { app.saving = :due }
   if app.docket.set_aside.size > 0 {
     app.notice = "Set aside {app.docket.set_aside.size.with_noun("ruling", "rulings")}, "
       + "because the researchers' files have changed."

@@ -98,7 +98,10 @@ fn Made.fits(self, now: [Word]) -> Bool {
   reach = @at * 5 + if @verdict is :widened { 9 } else { 4 }
   letters_of(now).first_items(reach) == letters_of(@words)[..reach]
     and now[@at].marking == @words[@at].marking
-    and (@verdict is not :widened or now[@at + 1].marking is :unmarked)
+}
+
+fn Made.has_room(self, now: [Word]) -> Bool {
+  @verdict is not :widened or now[@at + 1].marking is :unmarked
 }
 
 fn Model.case_at(self, at: Size) -> CaseId {
@@ -126,6 +129,15 @@ fn Model.rule(edit self, edit docket: Docket, at: Size, verdict: Verdict?) {
   made = verdict.map(given => Made { words: @words, at, verdict: given })
   docket.rule(@case_at(at), made?.ruling())
   if made is some(new) { @in_force.push(new) }
+  @overrule_waiting()
+}
+
+fn Model.overrule_waiting(edit self) {
+  for edit made in @set_aside {
+    if made.fits(@words) and @in_force.any(other => other.at == made.at) {
+      made.is_overruled = true
+    }
+  }
 }
 
 fn Model.start_session(edit self) {
@@ -134,14 +146,14 @@ fn Model.start_session(edit self) {
   @set_aside.clear()
   for made in all {
     is_open = not @in_force.any(other => other.at == made.at)
-    if made.is_overruled or not made.fits(@words) {
-      @set_aside.push(made)
-    } else if is_open {
+    if is_open and not made.is_overruled and made.fits(@words) and made.has_room(@words) {
       @in_force.push(made)
     } else {
-      @set_aside.push(Made { ..made, is_overruled: true })
+      @set_aside.push(made)
     }
   }
+
+  @overrule_waiting()
 }
 
 test "a ruling applies just while the text up to it, and its marks, are as they were" (

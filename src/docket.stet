@@ -38,15 +38,15 @@ pub type Docket {
   pub readonly study: Frozen<Study>,
   // From the oldest to the newest. A case that isn't here is open.
   pub readonly rulings: Map<CaseId, Ruling> = Map(),
-  // Saved rulings that fit no case, because the researchers' files have changed, or were overruled.
+  // Saved rulings whose words or marks have changed, that are waiting for room, or were overruled.
   pub readonly set_aside: List<Decision> = [],
-  // Whether a case was given a saved ruling that had no fingerprint. Saving it again gives it one.
-  pub readonly restored_old_ruling: Bool = false,
+  // Whether restoring changed a saved ruling, by overruling it or giving it its first fingerprint.
+  pub readonly changed_by_restore: Bool = false,
 }
   // No ruling changes the researchers' marks.
   claim every method { identical(@study, old @study) }
   // Nor does it push out one that was set aside.
-  claim every method { identical(@set_aside, old @set_aside) }
+  claim every method { are_kept(old @set_aside, @set_aside) }
   // Nothing is left waiting for a case that has a ruling, so opening it again lets nothing in.
   claim if has_distinct_names(@study) {
     every decision in @set_aside {
@@ -65,70 +65,114 @@ pub fn Docket.new(take study: Study) -> Docket {
   Docket { study: Frozen.of(study) }
 }
 
-// Gives each decision back to the very case that it was made about. If two fit one case, the
-// first in the list has it, and the other is overruled.
+// Gives each decision back to the very case that it was made about. The first in the list that has
+// room there gets the case, and any others about it are overruled.
 pub fn Docket.restore(take study: Study, take decisions: List<Decision>) -> Docket {
   claim identical(result.study.value, old study)
   claim is_restored(result, old decisions)
+  claim result.changed_by_restore or every made in result.set_aside { (old decisions).has(made) }
 
-  var cases = Map<(Text, List<Mark>, List<Mark>), CaseId>()
-  for id in 0..study.cases.size {
-    invariant every key, known in cases {
-      known < study.cases.size
-        and key.0 == study.transcript_of(known).name
-        and key.1 == study.group_of(known).first
-        and key.2 == study.group_of(known).second
+  cases = cases_by_marks(study)
+  var docket = Docket.new(study), left_over = List<Decision>(), has_changed = false
+  for at, decision in take decisions {
+    invariant docket.set_aside.is_empty() and docket.rulings.size + left_over.size == at
+    invariant identical(docket.study.value, old study)
+    invariant every id, ruling in docket.rulings {
+      any made in old decisions { made.ruling == ruling and is_about(made, old study, id) }
     }
 
+    invariant every made in (old decisions)[..at] {
+      left_over.has(made) or any id, ruling in docket.rulings {
+        is_about(made, old study, id) and ruling == made.ruling
+      }
+    }
+
+    invariant every made in left_over { (old decisions).has(made) }
+    invariant if has_distinct_names(old study) {
+      every made in left_over { has_no_place(made, old study, docket.rulings) }
+    }
+
+    if case_of(decision, docket.study, cases) is some(id)
+        and not docket.rulings.has(id)
+        and docket.allows(id, decision.ruling) {
+      docket.rule(id, decision.ruling)
+      if decision.fingerprint is none { has_changed = true }
+    } else {
+      left_over.push(decision)
+    }
+  }
+
+  // This comes last, since a case can go to a decision that's after one with no room there.
+  for edit decision in left_over {
+    if case_of(decision, docket.study, cases) is some(id) and docket.rulings.has(id) {
+      decision.is_overruled = true
+      has_changed = true
+    }
+  }
+
+  Docket { ..docket, set_aside: left_over, changed_by_restore: has_changed }
+}
+
+// Each case, by its transcript's name and the two researchers' marks.
+type CasesByMarks = Map<(Text, List<Mark>, List<Mark>), CaseId>
+
+fn cases_by_marks(study: Study) -> CasesByMarks {
+  claim has_every_case(result, study)
+
+  var cases: CasesByMarks = Map()
+  for id in 0..study.cases.size {
+    invariant every key, known in cases { known < study.cases.size and key == key_of(study, known) }
     invariant every earlier in 0..id { cases.has(key_of(study, earlier)) }
 
     group = study.group_of(id)
     cases[(study.transcript_of(id).name, group.first, group.second)] = id
   }
 
-  var docket = Docket.new(study)
-  for at, decision in take decisions {
-    invariant docket.rulings.size + docket.set_aside.size == at
-    invariant identical(docket.study.value, old study)
-    invariant every id, ruling in docket.rulings {
-      any made in old decisions { made.ruling == ruling and is_about(made, old study, id) }
-    }
-
-    invariant every made in (old decisions)[..at] { docket.keeps(made) }
-    invariant if has_distinct_names(old study) {
-      every made in docket.set_aside { has_no_place(made, old study, docket.rulings) }
-    }
-
-    found = cases.get((decision.transcript, decision.first, decision.second))
-    prove every id: CaseId {
-      if has_distinct_names(old study) and is_about(decision, old study, id) { found == id }
-    } by {
-      prove cases.has(key_of(old study, id))
-      if found is some(known) { marks_identify_a_case(old study, id, known) }
-    }
-
-    if found is some(id) and docket.fits(id, decision) {
-      if docket.rulings.has(id) {
-        docket.set_aside.push(Decision { ..decision, is_overruled: true })
-      } else {
-        docket.rule(id, decision.ruling)
-        if decision.fingerprint is none { docket.restored_old_ruling = true }
-      }
-    } else {
-      docket.set_aside.push(decision)
-    }
-  }
-
-  docket
+  cases
 }
 
-// A case's marks don't identify it, since a correction can move another occurrence of the phrase to
-// the same position. So the text that leads up to it has to be the same too.
-fn Docket.fits(self, id: CaseId, decision: Decision) -> Bool {
-  not decision.is_overruled
-    and @allows(id, decision.ruling)
-    and (decision.fingerprint is none
-      or decision.fingerprint == fingerprint(@study, id, decision.ruling))
+fn case_of(decision: Decision, study: Study, cases: CasesByMarks) -> CaseId? {
+  proved require has_every_case(cases, study)
+  claim if result is some(id) { is_about(decision, study, id) }
+  claim every id: CaseId {
+    if has_distinct_names(study) and is_about(decision, study, id) { result == id }
+  }
+
+  found = cases.get((decision.transcript, decision.first, decision.second))
+  prove every id: CaseId {
+    if has_distinct_names(study) and is_about(decision, study, id) { found == id }
+  } by {
+    prove cases.has(key_of(study, id))
+    if found is some(known) { marks_identify_a_case(study, id, known) }
+  }
+
+  if found is some(id) and decision.is_for(study, id) { id } else { none }
+}
+
+// Whether it could settle this case, given room. A case's marks don't identify it, since a
+// correction can move another occurrence of the phrase to the same position. So the text that leads
+// up to it has to be the same too.
+fn Decision.is_for(self, study: Study, id: CaseId) -> Bool {
+  require id < study.cases.size
+  claim result == is_about(self, study, id)
+
+  transcript = study.transcript_of(id)
+  group = study.group_of(id)
+  not @is_overruled
+    and @transcript == transcript.name
+    and @first == group.first
+    and @second == group.second
+    and @ruling.has_words_of(transcript.text)
+    and (@fingerprint is none or @fingerprint == fingerprint(study, id, @ruling))
+}
+
+fn Ruling.has_words_of(self, text: [Char]) -> Bool {
+  claim result == are_on(adjustment(self), text)
+
+  :adjusted(marks) = self else return true
+  are_in_order(marks) and marks.all(mark => {
+    mark.end <= text.size and mark.phrase == text_of(text[mark.start..mark.end])
+  })
 }
 
 // Covers the transcript to the end of the case, or of the adjusted marks if they reach further.
@@ -182,9 +226,29 @@ pub fn Docket.rule(edit self, id: CaseId, take ruling: Ruling?) {
     other == id or @rulings.get(other) == (old @rulings).get(other)
   }
 
+  // It overrules just the rulings that were waiting for room on this case.
+  claim every i, was in old @set_aside {
+    @set_aside[i].is_overruled
+      == (was.is_overruled or (old ruling is not none and is_about(was, @study, id)))
+  }
+
+  if ruling is not none { overrule_waiting(edit @set_aside, @study, id) }
+
   // A ruling that replaces another becomes the newest.
   if @rulings.has(id) { @rulings.retain((other, _) => other != id) }
   if take ruling is some(given) { @rulings[id] = given }
+}
+
+fn overrule_waiting(edit set_aside: List<Decision>, study: Study, id: CaseId) {
+  require id < study.cases.size
+  claim are_kept(old set_aside, set_aside)
+  claim every i, was in old set_aside {
+    set_aside[i].is_overruled == (was.is_overruled or is_about(was, study, id))
+  }
+
+  for edit decision in set_aside {
+    if decision.is_for(study, id) { decision.is_overruled = true }
+  }
 }
 
 fn Docket.allows(self, id: CaseId, ruling: Ruling) -> Bool {

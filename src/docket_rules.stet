@@ -34,6 +34,13 @@ pub spec fn avoids_others(
   }
 }
 
+// Whether each decision is as it was, except that it may have been overruled since.
+pub spec fn are_kept(was: [Decision], now: [Decision]) -> Bool {
+  now.size == was.size and every i, decision in was {
+    now[i] == decision or now[i] == Decision { ..decision, is_overruled: true }
+  }
+}
+
 pub spec fn is_restored(docket: Docket, decisions: [Decision]) -> Bool {
   none_is_lost = docket.rulings.size + docket.set_aside.size == decisions.size
     and every decision in decisions { docket.keeps(decision) }
@@ -45,8 +52,7 @@ pub spec fn is_restored(docket: Docket, decisions: [Decision]) -> Bool {
     }
   }
 
-  // One that's set aside has no room on its case, if it still has a case. So opening that case
-  // again can't let it in.
+  // One that's set aside has no place on its case, if it still has a case.
   all_that_fit_apply = not has_distinct_names(docket.study)
     or every decision in docket.set_aside { has_no_place(decision, docket.study, docket.rulings) }
 
@@ -64,7 +70,8 @@ spec fn Docket.keeps(self, decision: Decision) -> Bool {
 spec fn has_no_place(decision: Decision, study: Study, rulings: Map<CaseId, Ruling>) -> Bool {
   every id: CaseId {
     if is_about(decision, study, id) {
-      not suits_case(study, id, adjustment(decision.ruling))
+      rulings.has(id)
+        or not suits_case(study, id, adjustment(decision.ruling))
         or not avoids_others(study, rulings, id, adjustment(decision.ruling))
     }
   }
@@ -142,6 +149,12 @@ spec fn key_of(study: Study, id: CaseId) -> (Text, List<Mark>, List<Mark>) {
   transcript = study.transcripts[study.cases[id].transcript]
   group = transcript.groups[study.cases[id].group]
   (transcript.name, group.first, group.second)
+}
+
+// Whether it has each case's key, and each of its keys leads to a case that has that key.
+spec fn has_every_case(cases: CasesByMarks, study: Study) -> Bool {
+  (every id in 0..study.cases.size { cases.has(key_of(study, id)) })
+    and every key, id in cases { id < study.cases.size and key == key_of(study, id) }
 }
 
 proof fn marks_identify_a_case(study: Study, one: CaseId, other: CaseId) {

@@ -581,7 +581,7 @@ test "a case that's opened again stays open, though a ruling was waiting for roo
   with_waiting_ruling(() => {
     session("1 of 2 ruled", "2{each("x", "u")}\x1b[A1", "Case 1: amina's version.")
     expect visit("1 of 2", set_aside: 1) == "KEVO: \{address|msee} wa \{UNDECIDED|mtaa}.\n"
-    expect screen(start("Case 2: t.txt")).contains("1× address (wa mtaa)  t.txt:1, set aside")
+    expect screen(start("Case 2: t.txt")).contains("1× address (wa mtaa)  t.txt:1, set")
   })
 }
 

@@ -63,6 +63,36 @@ test "an adjusted ruling is set aside if the words that it took in have changed"
   expect changed.rulings.is_empty() and changed.set_aside.size == 1
 }
 
+fn widened_to_sana() -> Decision {
+  var docket = Docket.new(study_of(`{n|noma} sana`, "noma sana"))
+  docket.rule(0, :adjusted([Mark.over(docket.study.transcripts[0].text, 0, 9, "n")]))
+  docket.decision(0)
+}
+
+test "a restored ruling overrules one that has no room, whichever was saved first" {
+  widened = widened_to_sana()
+  crowded = study_of(`{n|noma} {adv|sana}`, `noma {adv|sana}`)
+  var docket = Docket.new(copy crowded)
+  docket.rule(0, :second)
+
+  var decisions: List<Decision> = [widened, docket.decision(0)]
+  if each(true, false) { decisions.reverse() }
+  restored = Docket.restore(crowded, decisions)
+  expect restored.rulings == docket.rulings and restored.changed_by_restore
+  expect restored.set_aside == [Decision { ..widened, is_overruled: true }]
+}
+
+test "a ruling whose words have changed isn't overruled, even if it has no fingerprint" {
+  var widened = widened_to_sana()
+  if each(true, false) { widened.fingerprint = none }
+  ending = each("tena", "")
+  var docket = Docket.restore(study_of("\{n|noma} {ending}", "noma {ending}"), [widened])
+  docket.rule(0, :second)
+  docket.rule(0, none)
+  expect decode(study_of(`{n|noma} sana`, "noma sana"), encode(docket)).rulings.get(0)
+    == widened.ruling
+}
+
 test "a ruling with two adjusted marks depends on the text as far as the second reaches" {
   var docket = Docket.new(study_of(`{n|noma sana}, eh tu leo`, "noma sana, eh tu leo"))
   text = docket.study.transcripts[0].text
