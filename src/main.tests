@@ -324,8 +324,26 @@ test "nothing is written in a researcher's folder" with scenarios {
   with_study(() => {
     write_file("agreed/matatu.txt", "Niaje msee, ni noma sana")
     write_file("agreed/soko.txt", "Sasa msee")
-    expect refusal(each("amina brian amina", "amina brian brian/results", "amina agreed ."))
-      == "the results in OUT would be written in a researcher's folder"
+    expect refusal(
+      each(
+        "amina brian amina",
+        "amina brian amina/.",
+        "amina brian brian/results",
+        "amina agreed .",
+      )
+    ) == "the results in OUT would be written in a researcher's folder"
+  })
+}
+
+test "OUT can be written as out/., even before it exists" with scenarios {
+  with_folders("amina", "brian", () => {
+    process = start("0 of 2 ruled", "amina brian out/.")
+    press(process, "1", "1 of 2 ruled")
+    quit(process)
+    expect result_file("agreed/t.txt") == "KEVO: Sasa \{address|msee}, sina \{UNDECIDED|doo}.\n"
+
+    quit(start("1 of 2 ruled", "amina brian out"))
+    quit(start("1 of 2 ruled", "amina brian out/."))
   })
 }
 
