@@ -347,6 +347,23 @@ test "OUT can be written as out/., even before it exists" with scenarios {
   })
 }
 
+test "however the folders are written, they have the same rulings, results and lock"
+    with scenarios {
+  with_folders("amina", "brian", () => {
+    (prefix, suffix) = (each("", "./", "/here/"), each("/", "/.", "/./", "//.", "/./."))
+    written = ["amina", "brian", "out"].map(folder => "{prefix}{folder}{suffix}").join(" ")
+    process = start("0 of 2 ruled", written)
+    expect refusal(command) == "another copy of the program is using OUT"
+    expect refusal(written) == "another copy of the program is using OUT"
+    press(process, "1", "1 of 2 ruled")
+    quit(process)
+
+    before = results()
+    quit(start("1 of 2 ruled"))
+    expect results() == before
+  })
+}
+
 test "the researchers' files stay as they were, even beside the results" with scenarios {
   with_study(() => {
     paths = ["amina/matatu.txt", "amina/soko.txt", "brian/matatu.txt", "brian/soko.txt"]
