@@ -64,8 +64,16 @@ fn run_on_screen(edit app: App, out: Path) -> ui.Ending {
   ending
 }
 
+// A Path that ends in /. takes that for a marker of its own once more is added to it. With a slash
+// after it, the dot is dropped as the Path is made.
+fn folder_path(folder: cli.File) -> Path {
+  if not folder.text().ends_with("/.") { return folder.path() }
+  with_slash: system.Setting = "{folder.setting()}/"
+  "{with_slash}"
+}
+
 fn adjudicate(options: Options) -> ui.Ending {
-  (first, second, out) = (options.first.path(), options.second.path(), options.out.path())
+  (first, second, out) = (options.first.path(), options.second.path(), folder_path(options.out))
   researchers = inputs.researchers_of(first, second, () => outputs.saved_researchers(out))
   study = inputs.read_study(first, second, researchers)
   outputs.check_apart(out, first)
@@ -84,7 +92,7 @@ fn adjudicate(options: Options) -> ui.Ending {
     outputs.write_results(out, app.docket)
   })
 
-  Console.print(summary(app.docket, options.out.text()))
+  Console.print(summary(app.docket, out.display()))
   ending
 }
 
