@@ -1,11 +1,6 @@
 # Notes
 
 ## Open questions
-- **What do the researchers' files look like?** The spec doesn't say. Each researcher has a folder with their own copy of every transcript, marked as `{label|phrase}`. Files from ELAN or brat would have to be converted.
-- **May one researcher put a mark inside another of their own,** such as a loanword inside an idiom? For now that's refused, with its line and column.
-- **Which agreement figures does the study report?** For now: the share of marks that match, with and without their labels, and Cohen's kappa for the labels of marks whose edges match.
-- **What if a correction puts in or takes out words that repeat the ones after them, as far as a ruled word, and with the same marks?** An example is the upper of two lines that begin alike. The text up to that word then reads as it did, so the ruling goes to whichever now comes first. Nothing can tell that from a change further down, and later text isn't to make a difference.
-- **Might the study have a label `UNDECIDED`, or one with ` OR ` in it?** In an agreed transcript it would look like an open case, or one where both are valid, and only marks.csv tells them apart. Such labels could be refused.
 - **What if the names that tell two same-named folders apart are themselves `first` and `second`,** as in first/work and second/work? Their rulings are then saved under "first" and "second", so by the rule for those the names stay, and the other order isn't refused. Refusing it would shut out rulings that an earlier version saved for second/work first/work.
 
 ## Rules that must always hold
@@ -15,16 +10,18 @@
 4. Agreement figures always come from the two original versions, whatever has been ruled.
 5. An earlier ruling is only ever a suggestion. A case stays open until the senior speaker rules on that very case, and a ruling that was overruled never comes back.
 6. A ruling is never lost without warning, and correcting a transcript never loses one.
-7. A ruling never lands on words that it wasn't made about, even on another occurrence of its phrase. The two exceptions are the repeated words above, and the first run in which an old ruling applies (see Saving).
+7. A ruling never lands on words that it wasn't made about, even on another occurrence of its phrase. The two exceptions are repeated words, and the first run in which an old ruling applies (see Saving).
 
 ## Other rules
 **Reading**
+- Each researcher has a folder with their own copy of every transcript, marked as `{label|phrase}`. No other format is read.
+- A researcher can't put a mark inside another of their own. That's refused, with its line and column.
 - A link that leads out of a researcher's folder is refused.
 - A transcript that only one researcher has is refused, and not skipped. Hidden files, subfolders and files that don't end in .txt are ignored. The ending may be in capitals.
 - Line endings, a missing last line break and a byte-order mark aren't spelling. A line ends in LF or CR LF, and a CR on its own is kept like any other character. Agreed transcripts use LF.
 - Copies that only look alike, as with a no-break space or an accent that's stored another way, are refused like any others that differ. In that message a line's end is U+000A, even if it's CR LF or a missing last line break, and a copy has `nothing` only after its last line.
 - Spaces just inside a mark's braces stay in the transcript, but aren't part of the mark.
-- Labels are compared exactly, so `Noun` and `noun` are two kinds. A label can't have a brace, a bar or a line break.
+- Labels are compared exactly, so `Noun` and `noun` are two kinds, as are labels that store an accent differently. A label can't have a brace, a bar or a line break. It may be `UNDECIDED`, or have ` OR ` in it.
 - A researcher goes by their folder's name. If the two names are the same, they go by the first two names that differ, going up both real paths a step at a time. If either path runs out first, they're "first" and "second".
 - Same-named folders stay "first" and "second" if rulings.json has those names, even if every ruling in it has been withdrawn.
 
@@ -42,6 +39,7 @@
 **Saving**
 - A saved ruling applies only while its case has the same marks, and its transcript, without the marks, reads exactly as it did when the ruling was made. That goes from the first character to the end of the case, or of the ruling's adjusted marks if they reach further. Nothing guesses where words have moved.
 - Otherwise it's set aside: it's counted in the opening notice, stays in rulings.json, is still shown as a suggestion, and applies again if the files are put back, however many sessions later.
+- Later text makes no difference to a ruling. So if a correction puts in or takes out words that repeat the ones after them, as far as a ruled word and with the same marks, the ruling goes to whichever now comes first.
 - An adjusted ruling whose words and marks are as they were is also set aside if it's no longer clear of its neighbors. It waits for room, and applies at the first start with room, unless it has been overruled.
 - If two saved rulings fit one case and have room, the one that was in force more recently applies, and the other is overruled.
 - As soon as a case has a ruling in force, whether just made or restored, any ruling that's waiting for room on that case is overruled. One that's set aside because the words or the case's marks changed isn't.
@@ -55,6 +53,7 @@
 - Where both versions are valid, the agreed transcript has one mark over the whole case, whose label gives both. marks.csv has their exact edges.
 - In marks.csv an agreement is one row, marked by "both". Positions count Unicode characters from 0 in the transcript without its markup, and `end` is exclusive. Phrases are written exactly, so import the file into a spreadsheet as text.
 - If a researcher is called `both`, `adjudicator` or `adjusted`, marks.csv calls the two "first" and "second", since it uses those words itself.
+- The agreement figures are the share of marks that match, with and without their labels, and Cohen's kappa for the labels of marks whose edges match.
 - A figure that's undefined, such as kappa when only one label was used, is shown as n/a.
 - A result isn't written through a link. If figures.txt, marks.csv or an agreed transcript is one, the program says so as it ends.
 - An agreed transcript isn't deleted when its originals are.

@@ -57,6 +57,8 @@ There are two limits:
 
 The last three are replaced each time the program ends, so don't edit them in place.
 
+The study may have a label `UNDECIDED`, or one with ` OR ` in it. In an agreed transcript those look like an open case or one where both are valid, and only marks.csv tells them from the program's own.
+
 ## What's proved
 Each proof covers every input, in the calls that finish. None says that a valid file is accepted, so that's only tested.
 
@@ -74,6 +76,6 @@ Each proof covers every input, in the calls that finish. None says that a valid 
 | A ruling never lands on other words | Each ruling in force is saved with the SHA-256 of its transcript, from the first character to the end of its case or of its furthest adjusted mark. It's only given to a case with the same transcript name, marks and fingerprint, or for an old ruling the same name and marks. If there's such a case, it does apply, unless there's no room for its adjusted marks, or another ruling has that case. Whenever that case has another ruling, made or restored, it's marked as overruled, with room or without. Nothing takes that mark off, and a ruling that has it is never given to a case. Ruling on a case overrules no other, and a start that overrules one asks for a save. | That an old or overruled ruling is saved again as the program starts, and which of two rulings wins a case. It's assumed that different texts have different hashes, and that a folder lists no name twice |
 
 ## What's only tested or checked at run time
-- Only tested: the last column above, the screen, the messages for files that are refused, and refusing to put the results in a researcher's folder or to write them through a link.
+- Only tested: the last column above, the screen, what the researchers are called, the messages for files that are refused, and refusing to put the results in a researcher's folder or to write them through a link.
 - Checked on every call: that a ruling which is being recorded has room for its adjusted marks. If one hadn't, it would panic, and not be recorded.
 - The runtime lets the program write only in the third folder.
