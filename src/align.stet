@@ -139,7 +139,6 @@ pub fn Group.dispute(self) -> Dispute? {
       and not cuts(@first[0].end, @second)
   } by {
     ends_before_the_rest(@first)
-    ends_before_the_rest(@second)
   }
 
   dispute_for(edges_match, labels_match(@first, @second))

@@ -121,7 +121,6 @@ fn cases_by_marks(study: Study) -> CasesByMarks {
 
   var cases: CasesByMarks = Map()
   for id in 0..study.cases.size {
-    invariant every key, known in cases { known < study.cases.size and key == key_of(study, known) }
     invariant every earlier in 0..id { cases.has(key_of(study, earlier)) }
 
     group = study.group_of(id)
@@ -138,15 +137,8 @@ fn case_of(decision: Decision, study: Study, cases: CasesByMarks) -> CaseId? {
     if has_distinct_names(study) and is_about(decision, study, id) { result == id }
   }
 
-  found = cases.get((decision.transcript, decision.first, decision.second))
-  prove every id: CaseId {
-    if has_distinct_names(study) and is_about(decision, study, id) { found == id }
-  } by {
-    prove cases.has(key_of(study, id))
-    if found is some(known) { marks_identify_a_case(study, id, known) }
-  }
-
-  if found is some(id) and decision.is_for(study, id) { id } else { none }
+  id = try cases.get((decision.transcript, decision.first, decision.second))
+  if decision.is_for(study, id) { id } else { none }
 }
 
 // Whether it could settle this case, given room. A case's marks don't identify it, since a

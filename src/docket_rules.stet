@@ -156,9 +156,3 @@ spec fn has_every_case(cases: CasesByMarks, study: Study) -> Bool {
   (every id in 0..study.cases.size { cases.has(key_of(study, id)) })
     and every key, id in cases { id < study.cases.size and key == key_of(study, id) }
 }
-
-proof fn marks_identify_a_case(study: Study, one: CaseId, other: CaseId) {
-  require one < study.cases.size, other < study.cases.size, has_distinct_names(study)
-  require key_of(study, one) == key_of(study, other)
-  claim one == other
-}
