@@ -1,7 +1,7 @@
 # Notes
 
 ## Open questions
-- **What if the names that tell two same-named folders apart are themselves `first` and `second`,** as in first/work and second/work? Their rulings are then saved under "first" and "second", so by the rule for those the names stay, and the other order isn't refused. Refusing it would shut out rulings that an earlier version saved for second/work first/work.
+None.
 
 ## Rules that must always hold
 1. Every original mark belongs to exactly one case or one agreement.
@@ -11,6 +11,9 @@
 5. An earlier ruling is only ever a suggestion. A case stays open until the senior speaker rules on that very case, and a ruling that was overruled never comes back.
 6. A ruling is never lost without warning, and correcting a transcript never loses one.
 7. A ruling never lands on words that it wasn't made about, even on another occurrence of its phrase. The two exceptions are repeated words, and the first run in which an old ruling applies (see Saving).
+8. A step in the list of like cases changes only cases that were shown and ticked. No other case, then or later, takes its ruling.
+9. Marks that are carried to another case cover the same words, and never change its spelling or overlap a neighbor.
+10. One undo takes back a whole step.
 
 ## Other rules
 **Reading**
@@ -32,6 +35,18 @@
 - An adjustment that ends up as one researcher's version is recorded as that version. One with no marks means "no expression".
 - Undo goes back as far as the start of the session.
 
+**Like cases**
+- Two cases, in any transcripts, are alike if each researcher marked the same words at the same place within them, with the same labels. Words are compared as for earlier rulings, and labels exactly. The words around a case don't count.
+- A row of the list shows the phrase amid the words of its own line. A name that's too long for its column loses its beginning.
+- `a` and Space only tick rows that are on the screen, so they do nothing if the terminal has room for none.
+- Page Up and Page Down move the rows and the highlight by a screenful. If the list opens, or a step ends, with the highlight off the screen, the list scrolls to put it at the top.
+- Adjusted marks go to each ticked case in queue order. A case is left as it was, and stays ticked, if its words differ as far as the marks reach, if an edge beyond the case that was at a word's start or end would fall inside a word, or if the marks have no room. Punctuation counts among the words, a line break is spacing, and an edge beyond the case can't part a letter from its accent.
+- Room is judged as each case's turn comes. So it counts the rulings that the step has made, and those that later ticked cases still have.
+- `x` counts and changes only the ticked cases that had a ruling. If none had, there's nothing to undo.
+- After a step the list stays while any of its cases is open or was left, and highlights the first such. Otherwise the queue goes on to the next open case after the one that the list was opened on.
+- A step's rulings are saved together, and each is then an ordinary ruling, as if made singly in queue order.
+- `u` in the list undoes the last change, even one that was made in the queue. It closes the list and drops the ticks, unless there's nothing to undo.
+
 **Earlier rulings**
 - Two phrases are the same if they differ only in capitals, spacing or how an accent is stored. Variant spellings are different phrases.
 - A ruling is shown if its whole stretch, or any of its marks, has the same phrase as this case's stretch or one of its marks. Those on the whole stretch come first, and then the newest. Any that were set aside count as older than those in force, and aren't in order of age among themselves.
@@ -45,7 +60,7 @@
 - As soon as a case has a ruling in force, whether just made or restored, any ruling that's waiting for room on that case is overruled. One that's set aside because the words or the case's marks changed isn't.
 - An overruled ruling is kept, counted and suggested, and never applies again, even after `x` or `u`. If it's overruled as the program starts, that's saved at once.
 - An old ruling, which has no fingerprint in rulings.json, is matched by its transcript's name and its marks alone, whether it was in force or set aside. The first run in which it applies saves it with a fingerprint as it starts, and from then on it's like any other.
-- Rulings that were saved under other researchers' names, or with those names in the other order, are refused. So is a damaged rulings.json, which is left as it is. The order can't be checked for same-named folders that go by "first" and "second".
+- Rulings that were saved under other researchers' names, or with those names in the other order, are refused. So is a damaged rulings.json, which is left as it is. The order can't be checked for same-named folders that go by "first" and "second", which include first/work and second/work.
 - Only one copy of the program can use a results folder at a time, and the results can't go in a researcher's folder.
 - If a ruling can't be saved, the screen says so, and the next change tries again. If it still can't be saved at the end, the rulings are printed.
 

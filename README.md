@@ -36,7 +36,7 @@ If the transcript has braces of its own, write `{{` for `{` and `{}` for `}`. Tw
 
 Each researcher goes by their folder's name. Folders with the same name go by the nearest names above them that differ, so amina/2026/work and brian/2026/work are amina and brian. Once there are rulings, the other order is refused.
 
-Same-named folders are "first" and "second" if one path ends before the names differ, or if their rulings were already saved under those names. **The order can't be checked there.** The other order sets every ruling aside, and writes the results with every case open, until you run it in the right order again.
+Same-named folders are "first" and "second" if those are the names that differ, as with first/work and second/work, if one path ends before the names differ, or if their rulings were already saved under those names. **The order can't be checked there.** The other order sets every ruling aside, and writes the results with every case open, until you run it in the right order again.
 
 ## Correcting a transcript
 Make the same correction in both copies, between runs. A saved ruling applies only while its case has the same marks, and the transcript reads as it did from its first character to the end of that case, or of the adjusted marks if they reach further. So a correction sets aside the rulings after it in that transcript, and opens their cases again. They're kept and shown as suggestions, and apply again if the files are put back. If you've ruled on the case again in the meantime, and both rulings fit, the later one stands.
