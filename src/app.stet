@@ -3,6 +3,7 @@ import ./align { Dispute, Side }
 import ./docket { Docket, Ruling, are_kept }
 import ./draft { Direction, Draft, Stride }
 import ./figures
+import ./likeness { Likeness }
 import ./marks { Mark }
 import ./passage
 import ./precedents { Precedent }
@@ -20,6 +21,7 @@ pub data Page { title: Text, lines: List<Text> }
 // The whole of an App is copied at each key, so whatever is large is Frozen.
 pub type App {
   pub readonly docket: Frozen<Docket>,
+  pub readonly likeness: Frozen<Likeness>,
   // The one kind of dispute that the queue shows, or none for all of them.
   pub readonly filter: Dispute? = none,
   pub readonly queue: Frozen<List<CaseId>>,
@@ -68,7 +70,8 @@ pub fn App.new(take docket: Docket) -> App {
   claim identical(result.docket.value, old docket)
   claim if result.docket.changed_by_restore { result.saving is :due }
 
-  var app = App { docket: Frozen.of(docket), queue: Frozen.of([]) }
+  likeness = Frozen.of(Likeness.new(docket.study))
+  var app = App { docket: Frozen.of(docket), likeness, queue: Frozen.of([]) }
   app.set_filter(none)
   if app.docket.changed_by_restore { app.saving = :due }
   if app.docket.set_aside.size > 0 {

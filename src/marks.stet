@@ -1,5 +1,6 @@
 // A mark is a stretch of a transcript with one of the study's labels. Positions count characters
 // from the start of the transcript, without its markup.
+import unicode
 
 pub fn is_label_char(char: Char) -> Bool { not (char is '{' | '}' | '|' | '\n') }
 
@@ -63,3 +64,6 @@ pub fn describe(marks: [Mark]) -> Text {
 }
 
 pub fn in_one_line(phrase: Str) -> Text { phrase.words().list().join(" ") }
+
+// Capitals and spacing don't make another phrase, but any other difference in spelling does.
+pub fn phrase_key(phrase: Str) -> Text { unicode.name_key(in_one_line(phrase)) }

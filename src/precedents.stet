@@ -1,7 +1,6 @@
 // Finds the earlier rulings on a case's phrase. It only reads the docket.
-import unicode
 import ./docket { Decision, Docket }
-import ./marks { Mark, describe, in_one_line }
+import ./marks { Mark, describe, in_one_line, phrase_key }
 import ./study { CaseId }
 
 // The earlier rulings that came out the same way.
@@ -18,7 +17,7 @@ pub data Precedent {
 // aside count as the oldest.
 pub fn find(docket: Docket, id: CaseId) -> List<Precedent> {
   group = docket.study.group_of(id)
-  whole = key(docket.study.transcript_of(id).phrase(group))
+  whole = phrase_key(docket.study.transcript_of(id).phrase(group))
   wanted = Set.of(keys_of(group.first + group.second) + [whole])
 
   others = docket.rulings.keys().filter(other => other != id)
@@ -29,20 +28,20 @@ pub fn find(docket: Docket, id: CaseId) -> List<Precedent> {
 
     note = if at < docket.set_aside.size { ", set aside" } else { "" }
     place = "{decision.transcript}:{decision.line}{note}"
-    edit precedent = found.get_or_insert(outcome(decision, key), Precedent {
+    edit precedent = found.get_or_insert(outcome(decision, phrase_key), Precedent {
       outcome: outcome(decision, in_one_line),
       place,
     })
 
     precedent.count += 1
-    if key(decision.phrase) == whole { precedent.is_whole_phrase = true }
+    if phrase_key(decision.phrase) == whole { precedent.is_whole_phrase = true }
   }
 
   found.values().sorted_by(precedent => not precedent.is_whole_phrase)
 }
 
 fn phrases_in(decision: Decision) -> List<Text> {
-  var phrases = keys_of(decision.first + decision.second) + [key(decision.phrase)]
+  var phrases = keys_of(decision.first + decision.second) + [phrase_key(decision.phrase)]
   if decision.ruling is :adjusted(adjusted) { phrases.append(keys_of(adjusted)) }
   phrases
 }
@@ -57,7 +56,4 @@ fn outcome(decision: Decision, spell: fn(Str) -> Text) -> Text {
   readings.sorted().join(" OR ")
 }
 
-fn keys_of(marks: [Mark]) -> List<Text> { marks.map(mark => key(mark.phrase)) }
-
-// Capitals and spacing don't make another phrase, but any other difference in spelling does.
-fn key(phrase: Str) -> Text { unicode.name_key(in_one_line(phrase)) }
+fn keys_of(marks: [Mark]) -> List<Text> { marks.map(mark => phrase_key(mark.phrase)) }

@@ -1,4 +1,5 @@
 // What the screen shows, and what each key does.
+import unicode
 import extra/term_ui as ui
 import extra/tui { Run, Style }
 import ./align { Dispute, Group }
@@ -177,15 +178,25 @@ fn case_panel(app: App) {
       }
     })
 
-    ui.with_size((_, rows) => {
+    ui.with_size((columns, rows) => {
       ui.canvas((edit frame) => passage.draw(edit frame, transcript, tracks, focus))
-      ui.separator()
+      likeness_separator(app, id, columns)
 
       // This leaves room for the separator, a row of the transcript and the brackets under it.
       rows_each = max((rows - 2 - tracks.size) / tracks.size, 1)
       for track in tracks { track_row(track, rows_each) }
     })
   })
+}
+
+// The count goes in the separator, since the title and the heading can fill their rows.
+fn likeness_separator(app: App, id: CaseId, columns: Size) {
+  others = app.likeness.cases_like(id).size - 1
+  if others == 0 { return ui.separator() }
+
+  count = " {others} more like it"
+  line = "─".repeat(max(columns - unicode.display_width(count), 0))
+  ui.styled_text([Run { text: line, style: ui.theme().muted }, Run { text: count }], wraps: false)
 }
 
 fn tracks_of(app: App, id: CaseId) -> List<Track> {

@@ -75,6 +75,12 @@ test "a case shows both versions under the transcript" {
   expect screen_after("\x1b[F").contains("1 amina    unmarked")
 }
 
+test "a case says how many others are like it, whether they're ruled or open" {
+  expect screen_after("").contains("1 more like it")
+  expect screen_after("1111").contains("1 more like it")
+  expect not screen_after(down).contains("like it")
+}
+
 fn many_parts() -> App {
   amina = `{fixed idiom|Oti alikula fare ya mse wa tao}`
   brian = `{proper name|Oti} {Swahili verb|alikula} {English loan|fare} ya `
