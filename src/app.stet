@@ -1,5 +1,6 @@
 // The state of the interface, and what the user can do to it. It uses no ports.
 import ./align { Dispute, Side }
+import ./checklist { Checklist }
 import ./docket { Docket, Ruling, are_kept }
 import ./draft { Direction, Draft, Stride }
 import ./figures
@@ -32,6 +33,8 @@ pub type App {
   pub readonly focus: Size = 0,
   // The selected case's marks, while they're being adjusted.
   pub draft: Draft? = none,
+  // The list of like cases, while it covers the queue.
+  pub checklist: Checklist? = none,
   pub page: Page? = none,
   // What the last key did, or why it did nothing.
   pub notice: Text = "",
@@ -102,6 +105,22 @@ pub fn App.select(edit self, row: Size) {
   id = @selected() else return
   @focus = @study().group_of(id).start
   @precedents = precedents.find(@docket, id)
+}
+
+fn App.go_to(edit self, id: CaseId) {
+  if not @queue.has(id) { @set_filter(none) }
+  @select(@queue.find(id) else panic("every case is in the unfiltered queue"))
+}
+
+pub fn App.open_list(edit self) {
+  id = @selected() else return
+  @checklist = Checklist.new(@likeness.cases_like(id), id)
+}
+
+// Drops the ticks, and shows this case in the queue.
+pub fn App.close_list(edit self, id: CaseId) {
+  @checklist = none
+  @go_to(id)
 }
 
 pub fn App.read_on(edit self) {
@@ -184,8 +203,7 @@ pub fn App.undo(edit self) {
   }
 
   @set_ruling(change.id, change.before)
-  if not @queue.has(change.id) { @set_filter(none) }
-  @select(@queue.find(change.id) else panic("every case is in the unfiltered queue"))
+  @go_to(change.id)
   @notice = "Undid the last change to case {change.id + 1}."
 }
 

@@ -47,7 +47,7 @@ fn rows_around(text: [Char], focus: Size, columns: Size, row_count: Size) -> Lis
 }
 
 // Replaces each character whose width on the screen isn't certain with one whose width is.
-fn shown(chars: [Char]) -> Text {
+pub fn shown(chars: [Char]) -> Text {
   text_of(chars.map(char => match char {
     '\n' => char
     _ if char.is_space() => ' '

@@ -4,6 +4,8 @@ import extra/term_ui as ui
 import extra/tui { Run, Style }
 import ./align { Dispute, Group }
 import ./app { App, Page }
+import ./checklist { Checklist, Move }
+import ./concordance
 import ./docket { Ruling }
 import ./draft { Draft }
 import ./marks
@@ -23,7 +25,14 @@ pub fn show(edit app: App) {
     false
   })
 
-  if app.page is none { case_screen(edit app) } else { page_screen(edit app) }
+  if app.page is not none {
+    page_screen(edit app)
+  } else if app.checklist is not none {
+    list_screen(edit app)
+  } else {
+    case_screen(edit app)
+  }
+
   if app.saving is :failed(reason) {
     ui.label("Not saved: {reason}", style: Style { color: :red, bold: true })
   }
@@ -50,7 +59,7 @@ fn case_screen(edit app: App) {
       ui.spacer()
     }
 
-    ui.label("{app.docket.rulings.size} of {app.study().cases.size} ruled ", style: ruled_style)
+    progress_label(app)
   })
 
   case_panel(app)
@@ -60,9 +69,16 @@ fn case_screen(edit app: App) {
   })
 
   if app.draft is none { queue_keys(edit app) } else { draft_keys(edit app) }
-  if ui.is_pressed(:char('v'), help: "view") { app.page = marks_page(app) }
+  if ui.is_pressed(:char('v'), help: "view") and app.selected() is some(id) {
+    app.page = marks_page(app, id)
+  }
+
   if ui.is_pressed(:char('{')) { ui.scroll_by("precedents", -1) }
   if ui.is_pressed(:char('}')) { ui.scroll_by("precedents", 1) }
+}
+
+fn progress_label(app: App) {
+  ui.label("{app.docket.rulings.size} of {app.study().cases.size} ruled ", style: ruled_style)
 }
 
 const help = """
@@ -95,6 +111,7 @@ fn queue_keys(edit app: App) {
   if ui.is_pressed(:char('e'), help: "edges") { app.start_draft() }
   if ui.is_pressed(:char('u'), help: "undo") { app.undo() }
   if ui.is_pressed(:char('f'), help: "figures") { app.show_figures() }
+  if ui.is_pressed(:char('s')) { app.open_list() }
   if ui.is_pressed(:char('x')) { app.reopen() }
   if ui.is_pressed(:char('n')) { app.next_open() }
   if ui.is_pressed(:char('[')) { app.read_back() }
@@ -164,11 +181,9 @@ fn case_panel(app: App) {
   )
 
   transcript = app.study().transcript_of(id)
-  group = app.study().group_of(id)
   tracks = tracks_of(app, id)
   focus = app.draft?.pointer() else app.focus
-  title = "Case {id + 1}: {transcript.name}, line {transcript.line_at(group.start)}"
-  ui.panel(title, height: :fill, padding: (1, 0), () => {
+  ui.panel(case_title(app, id), height: :fill, padding: (1, 0), () => {
     ui.row(gap: 2, () => {
       ui.label(heading(app, id), style: Style { bold: true }, width: :fill)
       if app.docket.rulings.get(id) is some(ruling) {
@@ -189,12 +204,17 @@ fn case_panel(app: App) {
   })
 }
 
+fn case_title(app: App, id: CaseId) -> Text {
+  transcript = app.study().transcript_of(id)
+  "Case {id + 1}: {transcript.name}, line {transcript.line_at(app.study().group_of(id).start)}"
+}
+
 // The count goes in the separator, since the title and the heading can fill their rows.
 fn likeness_separator(app: App, id: CaseId, columns: Size) {
   others = app.likeness.cases_like(id).size - 1
   if others == 0 { return ui.separator() }
 
-  count = " {others} more like it"
+  count = " {others} more like it{if app.draft is none { " · s lists them" } else { "" }}"
   line = "─".repeat(max(columns - unicode.display_width(count), 0))
   ui.styled_text([Run { text: line, style: ui.theme().muted }, Run { text: count }], wraps: false)
 }
@@ -225,8 +245,7 @@ fn track_row(track: Track, max_rows: Size) {
 }
 
 // For a case that has more marks than its panel has room for.
-fn marks_page(app: App) -> Page? {
-  id = try app.selected()
+fn marks_page(app: App, id: CaseId) -> Page {
   var lines = List<Text>()
   for track in tracks_of(app, id) {
     lines.push(track.title)
@@ -286,6 +305,65 @@ fn queue_row(app: App, id: CaseId) {
     ui.label(ruling_sign(app.docket.rulings.get(id)), style: ruled_style, width: :fixed(1))
     ui.label(dispute.title, style: Style { dim: true }, width: :fixed(10))
     ui.label(marks.in_one_line(phrase), width: :fill)
+  })
+}
+
+fn list_screen(edit app: App) {
+  list = app.checklist else return
+  ui.row(() => {
+    ui.label(" {list.ticked.size} of {list.cases.size} ticked", width: :fill)
+    progress_label(app)
+  })
+
+  title = "Like cases ({list.row + 1} of {list.cases.size})"
+  ui.panel(title, height: :fill, padding: (1, 0), () => ui.with_size((_, height) => {
+    ui.canvas(
+      (edit frame) => concordance.draw(edit frame, app.study(), list_rows(app, list, height))
+    )
+    row_keys(edit app, height)
+  }))
+
+  versions_panel(app, list.highlighted())
+  if ui.is_pressed(:char('v')) { app.page = marks_page(app, list.highlighted()) }
+  if ui.is_pressed(:enter) { app.close_list(list.highlighted()) }
+  if ui.is_pressed(:escape, help: "back") or ui.is_pressed(:char('q')) {
+    app.close_list(list.origin)
+  }
+}
+
+fn list_rows(app: App, list: Checklist, height: Size) -> List<concordance.Row> {
+  (first, end) = list.rows_shown(height)
+  list.cases[first..end].map(id => {
+    box = if list.ticked.has(id) { "[x]" } else { "[ ]" }
+    signs = "{box} {ruling_sign(app.docket.rulings.get(id))}"
+    concordance.Row { id, signs, is_highlighted: id == list.highlighted() }
+  })
+}
+
+const move_keys: [(tui.Key, Move); 6] = [
+  (:up, :up),
+  (:down, :down),
+  (:page_up, :page_up),
+  (:page_down, :page_down),
+  (:home, :home),
+  (:end, :end),
+]
+
+// The keys that depend on which rows are on the screen.
+fn row_keys(edit app: App, height: Size) {
+  edit list = app.checklist else return
+  if ui.is_pressed(:char(' '), help: "tick") { list.toggle(height) }
+  if ui.is_pressed(:char('a'), help: "tick open") { list.tick_open(app.docket, height) }
+  for (key, move) in move_keys {
+    if ui.is_pressed(key) { list.move(move, height) }
+  }
+}
+
+// Its height doesn't depend on the case, so that moving the highlight never changes a screenful.
+fn versions_panel(app: App, id: CaseId) {
+  tracks = tracks_of(app, id)
+  ui.panel(case_title(app, id), height: :percent(25), padding: (1, 0), () => {
+    ui.with_size((_, rows) => for track in tracks { track_row(track, max(rows / tracks.size, 1)) })
   })
 }
 

@@ -1,0 +1,60 @@
+// A list of like cases, some of which the senior speaker has ticked. A `height` is the number of
+// rows that the screen has room for.
+import ./docket { Docket }
+import ./study { CaseId }
+
+pub type Move = up | down | page_up | page_down | home | end
+
+pub type Checklist {
+  // In queue order.
+  pub readonly cases: Frozen<List<CaseId>>,
+  // The case that it was opened on.
+  pub readonly origin: CaseId,
+  // The position in `cases` of the one that's highlighted.
+  pub readonly row: Size,
+  pub readonly ticked: Frozen<Set<CaseId>>,
+  // The first row on the screen, unless that would hide the highlight or leave rows empty.
+  top: Size = 0,
+}
+
+pub fn Checklist.new(take cases: List<CaseId>, origin: CaseId) -> Checklist {
+  row = cases.find(origin) else panic("a case is like itself")
+  Checklist { cases: Frozen.of(cases), origin, row, ticked: Frozen.of(Set()) }
+}
+
+pub fn Checklist.highlighted(self) -> CaseId { @cases[@row] }
+
+// Returns the first row that's on the screen, and the one after the last.
+pub fn Checklist.rows_shown(self, height: Size) -> (Size, Size) {
+  wanted = if @top <= @row < @top + height { @top } else { @row }
+  first = min(wanted, max(@cases.size - height, 0))
+  (first, min(first + height, @cases.size))
+}
+
+pub fn Checklist.move(edit self, move: Move, height: Size) {
+  top = @rows_shown(height).0
+  last = @cases.size - 1
+  (@row, @top) = match move {
+    :up => (max(@row - 1, 0), max(min(top, @row - 1), 0))
+    :down => (min(@row + 1, last), max(top, @row + 2 - height))
+    :page_up => (max(@row - height, 0), max(top - height, 0))
+    :page_down => (min(@row + height, last), top + height)
+    :home => (0, 0)
+    :end => (last, last)
+  }
+}
+
+pub fn Checklist.toggle(edit self, height: Size) {
+  if height == 0 { return }
+  @top = @rows_shown(height).0
+  id = @highlighted()
+  @ticked.edit_value(ticked => if not ticked.add(id) { _ = ticked.swap_remove(id) })
+}
+
+// Ticks each open case that's on the screen.
+pub fn Checklist.tick_open(edit self, docket: Docket, height: Size) {
+  (first, end) = @rows_shown(height)
+  @top = first
+  open = @cases[first..end].filter(id => not docket.rulings.has(id))
+  @ticked.edit_value(ticked => ticked.extend(open))
+}

@@ -1,0 +1,140 @@
+// The list of like cases, as the senior speaker sees it.
+import unicode
+import extra/term_ui as ui
+import extra/tui
+import ./app { App }
+import ./docket { Docket }
+import ./samples { researchers, study_of }
+import ./study { Study, Transcript }
+import ./view
+
+const up = "\x1b[A"
+const down = "\x1b[B"
+const home = "\x1b[H"
+const end = "\x1b[F"
+const page_up = "\x1b[5~"
+const page_down = "\x1b[6~"
+const escape = "\x1b"
+
+type Desk { app: App, session: ui.Session }
+
+fn Desk.new(take study: Study, size: (Int, Int) = (80, 24)) -> Desk {
+  Desk { app: App.new(Docket.new(study)), session: ui.Session.new(size) }
+}
+
+fn Desk.frame_after(edit self, keys: Str) -> tui.Frame {
+  @session.send_keys(keys, uses_alt: false)
+  @session.render((edit provider) => with ui.View = edit provider { view.show(edit @app) })
+}
+
+// Returns the text on the screen after these keys are typed.
+fn Desk.press(edit self, keys: Str) -> Text { @frame_after(keys).text() }
+
+fn Desk.highlight_after(edit self, keys: Str) -> Text {
+  squeezed(ui.highlighted_text(@frame_after(keys)))
+}
+
+fn squeezed(line: Str) -> Text { line.replace("│", "").words().list().join(" ") }
+
+fn rows_in(screen: Str) -> List<Text> {
+  screen.lines().filter(line => line.starts_with("│ [")).map(line => squeezed(line))
+}
+
+// Brian has `noun` wherever Amina has `address` or `adj`.
+fn nouns_against(by_amina: Str) -> Study {
+  study_of(by_amina, by_amina.replace("\{address|", "\{noun|").replace("\{adj|", "\{noun|"))
+}
+
+fn two_transcripts() -> Desk {
+  a = Transcript.new(
+    "a.txt",
+    researchers(),
+    "KEVO: Sasa \{address|msee}, sina \{money|doo}.\nOTI: \{address|Msee} amefika.",
+    "KEVO: Sasa \{noun|msee}, sina \{noun|doo}.\nOTI: \{noun|Msee} amefika.",
+  )
+  b = Transcript.new(
+    "b.txt",
+    researchers(),
+    "SHIKO: Huyo \{address|msee} ni \{address|mzee}.\nNJERI: Poa \{address|msee}.",
+    "SHIKO: Huyo \{noun|msee} ni \{noun|mzee}.\nNJERI: Poa \{Noun|msee}.",
+  )
+  Desk.new(Study.new(researchers(), [a, b]))
+}
+
+fn many_lines(count: Size, size: (Int, Int) = (80, 24)) -> Desk {
+  Desk.new(nouns_against("OTI: Sasa \{address|msee}.\n".repeat(count)), size)
+}
+
+test "s lists the selected case with those like it, and nothing is ticked" {
+  var desk = two_transcripts()
+  expect desk.press("").contains("2 more like it")
+  screen = desk.press("{down}{down}2s")
+  expect rows_in(screen) == [
+    "[ ] · a.txt:1 KEVO: Sasa msee, sina doo.",
+    "[ ] 2 a.txt:2 OTI: Msee amefika.",
+    "[ ] · b.txt:1 SHIKO: Huyo msee ni mzee.",
+  ]
+  expect screen.contains("0 of 3 ticked") and screen.contains("1 of 6 ruled")
+  expect desk.highlight_after("") == "[ ] · b.txt:1 SHIKO: Huyo msee ni mzee."
+}
+
+test "the list shows the highlighted case's versions, and v shows them in full" {
+  var desk = two_transcripts()
+  screen = desk.press("s{down}")
+  expect screen.contains("Case 3: a.txt, line 2")
+  expect screen.contains("1 amina    address (Msee)") and screen.contains("2 brian    noun (Msee)")
+  expect desk.press("v").contains("Case 3: every mark") and desk.press("q") == screen
+}
+
+test "the phrases line up, whatever is around them and however long the names are" {
+  befores = ["", "Mu\u{303}thoni:\t", "你好 ", "sana ".repeat(200)]
+  by_amina = befores.map(before => "{before}\{n|kula\nfare} {"yangu ".repeat(200)}").join("\n")
+  transcripts = ["a.txt", "{"mahojiano ".repeat(9)}7.txt"].map(name => {
+    Transcript.new(name, researchers(), by_amina, by_amina.replace("\{n|", "\{v|"))
+  })
+
+  var desk = Desk.new(Study.new(researchers(), transcripts))
+  screen = desk.press("s")
+  rows = screen.lines().filter(line => line.starts_with("│ ["))
+  columns = rows.map(row => unicode.display_width(row.cut_text("kula fare yangu").0))
+  expect columns == List.filled(8, columns[0]) and columns[0] < 60
+  expect rows[7].contains(" 7.txt:7 ") and rows[7].contains("sana sana kula")
+}
+
+test "Space ticks or unticks any case, and a ticks only the open ones" {
+  var desk = two_transcripts()
+  screen = desk.press("{down}{down}2sa")
+  expect rows_in(screen).map(row => "{row[..3]}") == ["[x]", "[ ]", "[x]"]
+  expect screen.contains("2 of 3 ticked") and desk.press("a") == screen
+  expect desk.press("{up} ").contains("3 of 3 ticked") and desk.press(" ") != screen
+  expect rows_in(desk.press("")) == rows_in(screen)
+}
+
+test "Escape and q return to the case that you came from, and Enter goes to the highlighted one" {
+  var desk = two_transcripts()
+  (key, case) = each((escape, 0), ("q", 0), ("\r", 3))
+  expect desk.press("\x1b[C\x1b[Csa{end}{key}").contains("Queue") and not desk.session.has_quit()
+  expect desk.app.selected() == case and desk.app.filter is :kind
+  expect desk.app.docket.rulings.is_empty() and desk.press("s").contains("0 of 3 ticked")
+}
+
+test "a ticks just the rows on the screen, and the page keys skip none" {
+  var desk = many_lines(100)
+  rows = rows_in(desk.press("s")).size
+  expect rows >= 12 and desk.press("a").contains(" {rows} of 100 ticked")
+  expect desk.highlight_after(page_down).starts_with("[ ] · t.txt:{rows + 1} ")
+  expect desk.press("a").contains(" {2 * rows} of 100 ticked")
+  expect desk.highlight_after("{end}{page_up}").starts_with("[ ] · t.txt:{100 - rows} ")
+  expect desk.highlight_after(home).starts_with("[x] · t.txt:1 ")
+}
+
+type Rows = Int where 0 <= it <= 30
+type Columns = Int where 0 <= it <= 90
+
+test "a row that there's no room to show can't be ticked" (columns: Columns, rows: Rows) {
+  var desk = many_lines(40, (columns, rows))
+  for keys in ["s ", "{escape}sa"] {
+    screen = desk.press(keys)
+    expect desk.app.checklist?.ticked.size == screen.count("[x]")
+  }
+}
