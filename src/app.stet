@@ -13,6 +13,9 @@ import ./study { CaseId, Study }
 // What a case's ruling was before it changed.
 type Change { id: CaseId, before: Ruling? }
 
+// The changes that one key made, in order.
+type Step = Frozen<List<Change>>
+
 // Whether the rulings are on the disk. `failed` says why not.
 pub type Saving = saved | due | failed(Text)
 
@@ -39,14 +42,21 @@ pub type App {
   // What the last key did, or why it did nothing.
   pub notice: Text = "",
   pub readonly saving: Saving = :saved,
-  changes: Frozen<List<Change>> = Frozen.of([]),
+  steps: Frozen<List<Step>> = Frozen.of([]),
 }
   claim every method { identical(@docket.study, old @docket.study) }
   claim every method { are_kept(old @docket.set_aside, @docket.set_aside) }
   // Showing a case or its earlier rulings, or working on a draft, settles nothing.
-  claim every method except [rule, reopen, undo, accept_draft, change, set_ruling] {
-    identical(@docket, old @docket)
-  }
+  claim every method except [
+    rule,
+    reopen,
+    undo,
+    accept_draft,
+    rule_ticked,
+    reopen_ticked,
+    change,
+    set_ruling,
+  ] { identical(@docket, old @docket) }
   // Every change to the rulings asks for a save.
   claim every method { identical(@docket, old @docket) or @saving is :due }
 
@@ -55,6 +65,12 @@ spec fn others_are_alike(was: Docket, now: Docket, id: CaseId?) -> Bool {
   every other: CaseId {
     id == other or now.rulings.get(other) == was.rulings.get(other)
   }
+}
+
+// The ruling that a case had before these changes, given the one that it has after them.
+spec fn ruling_before(changes: [Change], id: CaseId, after: Ruling?) -> Ruling? {
+  last = changes.last() else return after
+  ruling_before(changes[..changes.size - 1], id, if last.id == id { last.before } else { after })
 }
 
 // Whether the case has a ruling that keeps just these marks.
@@ -161,7 +177,7 @@ pub fn App.rule(edit self, ruling: Ruling) {
   claim others_are_alike(old @docket, @docket, (old self).selected())
 
   id = @selected() else return
-  @change(id, ruling)
+  @remember([@change(id, ruling)])
   @notice = "Case {id + 1}: {@verdict(ruling)}."
   @next_open()
 }
@@ -172,18 +188,60 @@ pub fn App.reopen(edit self) {
 
   id = @selected() else return
   if not @docket.rulings.has(id) { return }
-  @change(id, none)
+  @remember([@change(id, none)])
   @notice = "Case {id + 1} is open again."
 }
 
-fn App.change(edit self, id: CaseId, ruling: Ruling?) {
+// Returns none if no case is ticked, and says so.
+fn App.ticked_cases(edit self) -> List<CaseId>? {
+  ticked = try @checklist?.ticked_cases()
+  if not ticked.is_empty() { return ticked }
+  @notice = "Nothing is ticked. Space ticks a case, and a ticks the open ones on the screen."
+  none
+}
+
+pub fn App.rule_ticked(edit self, ruling: Ruling) {
+  ticked = @ticked_cases() else return
+  var changes = List<Change>()
+  for id in ticked { changes.push(@change(id, ruling)) }
+
+  notice = "Ruled {changes.size.with_noun("case")}: {@verdict(ruling)}."
+  @end_step(changes, Set(), notice)
+}
+
+pub fn App.reopen_ticked(edit self) {
+  ticked = @ticked_cases() else return
+  var changes = List<Change>()
+  for id in ticked {
+    if @docket.rulings.has(id) { changes.push(@change(id, none)) }
+  }
+
+  notice = "Opened {changes.size.with_noun("case")} again."
+  @end_step(changes, Set(), notice)
+}
+
+fn App.end_step(edit self, take changes: List<Change>, left: Set<CaseId>, take notice: Text) {
+  @remember(changes)
+  if edit @checklist is some(list) and not list.carry_on(@docket, left) {
+    @close_list(list.origin)
+    @next_open()
+  }
+
+  @notice = notice
+}
+
+fn App.remember(edit self, take changes: List<Change>) {
+  if not changes.is_empty() { @steps.edit_value(steps => steps.push(Frozen.of(changes))) }
+}
+
+fn App.change(edit self, id: CaseId, ruling: Ruling?) -> Change {
   change = Change { id, before: @docket.rulings.get(id) }
   @set_ruling(id, ruling)
-  @changes.edit_value(changes => changes.push(change))
+  change
 }
 
 fn App.set_ruling(edit self, id: CaseId, ruling: Ruling?) {
-  // allow(slow-guard): it looks at one case's marks, once for each key.
+  // allow(slow-guard): it looks at one case's marks, once for each change.
   @docket.edit_value(docket => docket.rule(id, ruling))
   @saving = :due
 }
@@ -194,17 +252,22 @@ pub fn App.note_save(edit self, take failure: Text?) {
 }
 
 pub fn App.undo(edit self) {
-  claim if (old @changes).last() is some(last) { @docket.rulings.get(last.id) == last.before }
-  claim others_are_alike(old @docket, @docket, (old @changes).last()?.id)
+  claim every id: CaseId {
+    had = (old @docket).rulings.get(id)
+    @docket.rulings.get(id)
+      == if (old @steps).last() is some(last) { ruling_before(last, id, had) } else { had }
+  }
 
-  change = @changes.edit_value(changes => changes.pop()) else {
+  step = @steps.edit_value(steps => steps.pop()) else {
     @notice = "There's nothing to undo."
     return
   }
 
-  @set_ruling(change.id, change.before)
-  @go_to(change.id)
-  @notice = "Undid the last change to case {change.id + 1}."
+  // Going backward, each case gets its adjusted marks back with the room that they had.
+  for change in reverse step.value { @set_ruling(change.id, change.before) }
+  @close_list(step[0].id)
+  cases = if step.size == 1 { "case {step[0].id + 1}" } else { step.size.with_noun("case") }
+  @notice = "Undid the last change to {cases}."
 }
 
 pub fn App.verdict(self, ruling: Ruling) -> Text {

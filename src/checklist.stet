@@ -58,3 +58,14 @@ pub fn Checklist.tick_open(edit self, docket: Docket, height: Size) {
   open = @cases[first..end].filter(id => not docket.rulings.has(id))
   @ticked.edit_value(ticked => ticked.extend(open))
 }
+
+// In queue order.
+pub fn Checklist.ticked_cases(self) -> List<CaseId> { @cases.filter(id => @ticked.has(id)) }
+
+// Keeps just the ticks of the cases that a step left, and highlights the first case that's open or
+// was left. Returns false if there's none.
+pub fn Checklist.carry_on(edit self, docket: Docket, left: Set<CaseId>) -> Bool {
+  @ticked.edit_value(ticked => ticked.retain(id => left.has(id)))
+  @row = @cases.find_where(id => left.has(id) or not docket.rulings.has(id)) else return false
+  true
+}

@@ -3,9 +3,9 @@ import unicode
 import extra/term_ui as ui
 import extra/tui
 import ./app { App }
-import ./docket { Docket }
+import ./docket { Docket, Ruling }
 import ./samples { researchers, study_of }
-import ./study { Study, Transcript }
+import ./study { CaseId, Study, Transcript }
 import ./view
 
 const up = "\x1b[A"
@@ -32,6 +32,11 @@ fn Desk.press(edit self, keys: Str) -> Text { @frame_after(keys).text() }
 
 fn Desk.highlight_after(edit self, keys: Str) -> Text {
   squeezed(ui.highlighted_text(@frame_after(keys)))
+}
+
+// From the oldest to the newest.
+fn Desk.rulings(self) -> List<(CaseId, Ruling)> {
+  @app.docket.rulings.map((id, ruling) => (id, ruling))
 }
 
 fn squeezed(line: Str) -> Text { line.replace("│", "").words().list().join(" ") }
@@ -137,4 +142,73 @@ test "a row that there's no room to show can't be ticked" (columns: Columns, row
     screen = desk.press(keys)
     expect desk.app.checklist?.ticked.size == screen.count("[x]")
   }
+}
+
+test "with nothing ticked, a key that rules says so and changes nothing" {
+  var desk = two_transcripts()
+  screen = desk.press("2{up}s{each("1", "2", "b", "x")}")
+  expect screen.contains("Nothing is ticked.") and screen.contains("0 of 3 ticked")
+  expect desk.rulings() == [(0, :second)]
+  expect desk.press("u").contains("0 of 6 ruled")
+}
+
+test "one key rules on every ticked case, and the queue goes on to the next open one" {
+  var desk = two_transcripts()
+  screen = desk.press("sa1")
+  expect screen.contains("Ruled 3 cases: amina's version.") and screen.contains("3 of 6 ruled")
+  expect screen.contains("Queue") and screen.contains("Case 2: a.txt")
+  expect desk.rulings() == [(0, :first), (2, :first), (3, :first)]
+
+  last = desk.press(end)
+  expect last.contains("Open") and last.contains("3× address (msee)")
+}
+
+test "a step changes only the ticked cases, and one undo gives each back what it had" {
+  var desk = two_transcripts()
+  expect desk.press("{down}{down}2sa").contains("2 of 3 ticked")
+  expect desk.press("b").contains("Ruled 2 cases: both are valid.") and desk.app.selected() == 4
+  expect desk.rulings() == [(2, :second), (0, :both), (3, :both)]
+
+  _ = desk.press("{home}s {down} 1")
+  expect desk.rulings() == [(3, :both), (0, :first), (2, :first)]
+  expect desk.press("u").contains("Undid the last change to 2 cases.") and desk.app.selected() == 0
+  expect desk.rulings().sorted_by(entry => entry.0) == [(0, :both), (2, :second), (3, :both)]
+  expect desk.press("u").contains("1 of 6 ruled") and desk.rulings() == [(2, :second)]
+}
+
+test "cases are ruled in queue order, whichever was ticked first" {
+  var desk = two_transcripts()
+  _ = desk.press("s{end} {home} 2")
+  expect desk.rulings() == [(0, :second), (3, :second)]
+}
+
+test "the list stays while a case is open, with the first such highlighted and no ticks" {
+  var desk = many_lines(5000)
+  rows = rows_in(desk.press("s")).size
+  screen = desk.press("a{page_down}a2")
+  expect screen.contains("Ruled {2 * rows} cases: brian's version.")
+  expect desk.rulings() == List.filled_by(2 * rows, id => (CaseId(id), Ruling.second))
+  expect desk.highlight_after("").starts_with("[ ] · t.txt:{2 * rows + 1} ")
+  expect screen.contains(" 0 of 5000 ticked") and desk.press("a").contains(" {rows} of 5000 ticked")
+}
+
+test "x opens the ticked cases again, and is a step only if one had a ruling" {
+  var desk = two_transcripts()
+  expect desk.press("sa1{home}s{down} {down} x").contains("Opened 2 cases again.")
+  expect desk.rulings() == [(0, :first)] and desk.highlight_after("").starts_with("[ ] · a.txt:2")
+  expect desk.press("ax").contains("Opened 0 cases again.")
+
+  screen = desk.press("u")
+  expect screen.contains("3 of 6 ruled") and screen.contains("Queue") and desk.app.selected() == 2
+}
+
+test "the list stays, with its ticks, if there's nothing to undo" {
+  var desk = two_transcripts()
+  screen = desk.press("sau")
+  expect screen.contains("There's nothing to undo.") and screen.contains("3 of 3 ticked")
+}
+
+test "the queue suggests a step's rulings as soon as the list is closed" {
+  var desk = two_transcripts()
+  expect desk.press("s{down} 2{escape}").contains("1× noun (Msee)  a.txt:2")
 }

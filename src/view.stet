@@ -324,6 +324,11 @@ fn list_screen(edit app: App) {
   }))
 
   versions_panel(app, list.highlighted())
+  if ui.is_pressed(:char('1'), help: app.study().researchers.first) { app.rule_ticked(:first) }
+  if ui.is_pressed(:char('2'), help: app.study().researchers.second) { app.rule_ticked(:second) }
+  if ui.is_pressed(:char('b'), help: "both") { app.rule_ticked(:both) }
+  if ui.is_pressed(:char('x')) { app.reopen_ticked() }
+  if ui.is_pressed(:char('u')) { app.undo() }
   if ui.is_pressed(:char('v')) { app.page = marks_page(app, list.highlighted()) }
   if ui.is_pressed(:enter) { app.close_list(list.highlighted()) }
   if ui.is_pressed(:escape, help: "back") or ui.is_pressed(:char('q')) {
