@@ -84,7 +84,7 @@ fn is_stop(text: [Char], at: Size, edge: Edge, stride: Stride) -> Bool {
 }
 
 // An apostrophe between letters is a part of the word, as in ng'ang'a.
-fn is_in_word(text: [Char], at: Int) -> Bool {
+pub fn is_in_word(text: [Char], at: Int) -> Bool {
   is_word_char(text.get(at))
     or (text.get(at) is some('\'' | '’')
       and is_word_char(text.get(at - 1))
@@ -99,7 +99,7 @@ fn is_word_char(found: Char?) -> Bool {
 const letter_reach = 32
 
 // An accent that's stored as a character of its own stays with its letter.
-fn is_between_letters(text: [Char], at: Size) -> Bool {
+pub fn is_between_letters(text: [Char], at: Size) -> Bool {
   if at == text.size { return true }
   before = text_of(text[..at].last_items(letter_reach))
   unicode.grapheme_count("{before}{text[at]}") > unicode.grapheme_count(before)

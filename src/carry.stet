@@ -1,0 +1,79 @@
+// Carries adjusted marks from one case to another that's like it.
+import unicode
+import ./draft { is_between_letters, is_in_word }
+import ./marks { Mark, is_on, phrase_key, text_of }
+import ./study { CaseId, Study }
+
+// Returns the marks at the same place among the same words of the case `to`, or none if its words
+// aren't the same. Whether they have room there is up to the Docket.
+pub fn carry(study: Study, from: CaseId, marks: [Mark], to: CaseId) -> List<Mark>? {
+  claim if result is some(carried) { cover_same_words(marks, carried) }
+
+  (source, target) = (study.transcript_of(from).text[..], study.transcript_of(to).text[..])
+  case = study.group_of(from)
+  first = marks.first() else return []
+
+  // The two cases may be spelled with more characters or fewer, so distances are in letters.
+  source_start = min(first.start, case.start)
+  lead = letters_in(source[source_start..case.start])
+  target_start = try back_by(target, study.group_of(to).start, lead)
+  var carried = List<Mark>(), source_end = source_start, target_end = target_start
+  for mark in marks {
+    gap_end = try forward_by(target, target_end, letters_in(source[source_end..mark.start]))
+    start = gap_end + try target[gap_end..].find_where(char => not char.is_space())
+    end = try forward_by(target, start, letters_in(source[mark.start..mark.end]))
+    if key_of(target[start..end]) != phrase_key(mark.phrase) { return none }
+    if mark.start < case.start and not suits_edge(source, mark.start, target, start) { return none }
+    if mark.end > case.end and not suits_edge(source, mark.end, target, end) { return none }
+
+    carried.push(Mark.over(target, start, end, mark.label))
+    (source_end, target_end) = (mark.end, end)
+  }
+
+  is_same = key_of(source[source_start..source_end]) == key_of(target[target_start..target_end])
+  if is_same { carried } else { none }
+}
+
+// Whether each mark has the label of the other's, and its words but for capitals, spacing and how
+// an accent is stored.
+pub spec fn cover_same_words(marks: [Mark], carried: [Mark]) -> Bool {
+  carried.size == marks.size and every i, mark in marks {
+    carried[i].label == mark.label and phrase_key(carried[i].phrase) == phrase_key(mark.phrase)
+  }
+}
+
+fn key_of(chars: [Char]) -> Text { phrase_key(text_of(chars)) }
+
+// This is the same for any two phrases that have one key. A space is no letter, an accent is one
+// however it's stored, and ß is two, as SS is.
+fn letters_in(chars: [Char]) -> Size {
+  chars.sum(char => unicode.nfd(phrase_key("{char}")).char_count())
+}
+
+// Returns none if the text ends first, or that many letters end inside a character.
+fn forward_by(text: [Char], from: Size, letters: Size) -> Size? {
+  var at = from, passed = 0
+  while passed < letters and at < text.size {
+    passed += letters_in(text[at..at + 1])
+    at += 1
+  }
+
+  if passed == letters { at } else { none }
+}
+
+fn back_by(text: [Char], from: Size, letters: Size) -> Size? {
+  var at = from, passed = 0
+  while passed < letters and at > 0 {
+    passed += letters_in(text[at - 1..at])
+    at -= 1
+  }
+
+  if passed == letters { at } else { none }
+}
+
+// The marks don't reach what's just outside an edge, so that may go on with the word or the letter.
+fn suits_edge(source: [Char], was: Size, target: [Char], at: Size) -> Bool {
+  was_word_edge = is_in_word(source, was - 1) != is_in_word(source, was)
+  is_inside_word = is_in_word(target, at - 1) and is_in_word(target, at)
+  is_between_letters(target, at) and not (was_word_edge and is_inside_word)
+}
