@@ -1,5 +1,6 @@
 // The state of the interface, and what the user can do to it. It uses no ports.
 import ./align { Dispute, Side }
+import ./carry { carry }
 import ./checklist { Checklist }
 import ./docket { Docket, Ruling, are_kept }
 import ./draft { Direction, Draft, Stride }
@@ -54,6 +55,7 @@ pub type App {
     accept_draft,
     rule_ticked,
     reopen_ticked,
+    accept_draft_on_ticked,
     change,
     set_ruling,
   ] { identical(@docket, old @docket) }
@@ -200,13 +202,31 @@ fn App.ticked_cases(edit self) -> List<CaseId>? {
   none
 }
 
+// If the ruling has adjusted marks, they're on the first ticked case.
 pub fn App.rule_ticked(edit self, ruling: Ruling) {
   ticked = @ticked_cases() else return
-  var changes = List<Change>()
-  for id in ticked { changes.push(@change(id, ruling)) }
+  var changes = List<Change>(), left = Set<CaseId>()
+  for id in ticked {
+    if carried_ruling(@docket, ticked[0], ruling, id) is some(carried) {
+      changes.push(@change(id, carried))
+    } else {
+      left.add(id)
+    }
+  }
 
-  notice = "Ruled {changes.size.with_noun("case")}: {@verdict(ruling)}."
-  @end_step(changes, Set(), notice)
+  var notice = "Ruled {changes.size.with_noun("case")}: {@verdict(ruling)}."
+  if not left.is_empty() {
+    notice.add(" Left {left.size.with_commas()} that the marks don't fit.")
+  }
+
+  @end_step(changes, left, notice)
+}
+
+// Returns none if the ruling's marks don't fit the case `to`.
+fn carried_ruling(docket: Docket, from: CaseId, ruling: Ruling, to: CaseId) -> Ruling? {
+  :adjusted(marks) = ruling else return ruling
+  carried = try carry(docket.study, from, marks, to)
+  if docket.has_room_for(to, carried) { :adjusted(carried) } else { none }
 }
 
 pub fn App.reopen_ticked(edit self) {
@@ -306,7 +326,6 @@ pub fn App.change_label(edit self, direction: Direction) {
   if edit @draft is some(draft) { draft.change_label(@docket.study.labels, direction) }
 }
 
-// A draft that ends up as one researcher's version is a ruling for that version.
 pub fn App.accept_draft(edit self) {
   claim if old @draft is some(accepted) and (old self).selected() == accepted.id {
     gives_marks(@docket, accepted.id, accepted.marks)
@@ -315,16 +334,18 @@ pub fn App.accept_draft(edit self) {
   claim others_are_alike(old @docket, @docket, (old self).selected())
 
   draft = @draft.take() else return
-  group = @study().group_of(draft.id)
-  ruling: Ruling = if draft.marks == group.first {
-    :first
-  } else if draft.marks == group.second {
-    :second
-  } else {
-    :adjusted(draft.marks)
-  }
+  @rule(draft.ruling(@study()))
+}
 
-  @rule(ruling)
+pub fn App.start_draft_on_ticked(edit self) {
+  ticked = @ticked_cases() else return
+  @go_to(ticked[0])
+  @start_draft()
+}
+
+pub fn App.accept_draft_on_ticked(edit self) {
+  draft = @draft.take() else return
+  @rule_ticked(draft.ruling(@study()))
 }
 
 pub fn App.show_figures(edit self) {

@@ -1,8 +1,8 @@
 // Marks whose edges the senior speaker is adjusting, before they become a ruling.
 import unicode
-import ./docket { Docket }
+import ./docket { Docket, Ruling }
 import ./marks { Label, Mark, text_of }
-import ./study { CaseId }
+import ./study { CaseId, Study }
 
 pub type Edge = start | end
 pub type Direction = back | forward
@@ -19,6 +19,18 @@ pub type Draft {
 }
 
 pub fn Draft.new(id: CaseId, take marks: List<Mark>) -> Draft { Draft { id, marks } }
+
+// A draft that ends up as one researcher's version is a ruling for that version.
+pub fn Draft.ruling(self, study: Study) -> Ruling {
+  group = study.group_of(@id)
+  if @marks == group.first {
+    :first
+  } else if @marks == group.second {
+    :second
+  } else {
+    :adjusted(@marks)
+  }
+}
 
 // Returns where the chosen edge is, or none if every mark has been removed.
 pub fn Draft.position(self) -> Size? {

@@ -2,6 +2,7 @@
 import unicode
 import extra/term_ui as ui
 import extra/tui
+import ./agreed
 import ./app { App }
 import ./docket { Docket, Ruling }
 import ./samples { researchers, study_of }
@@ -10,6 +11,8 @@ import ./view
 
 const up = "\x1b[A"
 const down = "\x1b[B"
+const right = "\x1b[C"
+const left = "\x1b[D"
 const home = "\x1b[H"
 const end = "\x1b[F"
 const page_up = "\x1b[5~"
@@ -38,6 +41,8 @@ fn Desk.highlight_after(edit self, keys: Str) -> Text {
 fn Desk.rulings(self) -> List<(CaseId, Ruling)> {
   @app.docket.rulings.map((id, ruling) => (id, ruling))
 }
+
+fn Desk.agreed(self) -> Text { agreed.transcript(@app.docket, 0) }
 
 fn squeezed(line: Str) -> Text { line.replace("│", "").words().list().join(" ") }
 
@@ -146,7 +151,7 @@ test "a row that there's no room to show can't be ticked" (columns: Columns, row
 
 test "with nothing ticked, a key that rules says so and changes nothing" {
   var desk = two_transcripts()
-  screen = desk.press("2{up}s{each("1", "2", "b", "x")}")
+  screen = desk.press("2{up}s{each("1", "2", "b", "x", "e")}")
   expect screen.contains("Nothing is ticked.") and screen.contains("0 of 3 ticked")
   expect desk.rulings() == [(0, :second)]
   expect desk.press("u").contains("0 of 6 ruled")
@@ -211,4 +216,91 @@ test "the list stays, with its ticks, if there's nothing to undo" {
 test "the queue suggests a step's rulings as soon as the list is closed" {
   var desk = two_transcripts()
   expect desk.press("s{down} 2{escape}").contains("1× noun (Msee)  a.txt:2")
+}
+
+test "e opens the editor on the first ticked case, and Escape returns to the list as it was" {
+  var desk = two_transcripts()
+  list = desk.press("s{down} {down} ")
+  editor = desk.press("e{right}")
+  expect editor.contains("Case 3: a.txt, line 2") and editor.contains("for 2 cases")
+  expect editor.contains("e draft    address (Msee amefika)")
+  expect desk.press(escape) == list and desk.rulings().is_empty()
+  expect desk.press(escape).contains("Case 1: a.txt")
+}
+
+test "the queue goes on from the case that you came from, and not the one that was adjusted" {
+  var desk = two_transcripts()
+  expect desk.press("{down}{down}{down}sael\r").contains("Ruled 3 cases: adjusted.")
+  expect desk.app.selected() == 4
+}
+
+test "an adjustment that ends up as one researcher's version is that version for all" {
+  var desk = Desk.new(
+    study_of(
+      "\{adj|noma noma}\n\{adj|noma noma}\n\{adj|NOMA  noma}\n\{adj|noma} noma",
+      "\{adj|noma} noma\nnoma \{adj|noma}\n\{adj|NOMA}  noma\n\{adj|noma noma}",
+    )
+  )
+  expect rows_in(desk.press("s")) == ["[ ] · t.txt:1 noma noma", "[ ] · t.txt:3 NOMA noma"]
+  expect rows_in(desk.press("q{down}s")).size == 1 and rows_in(desk.press("q{end}s")).size == 1
+  expect desk.press("q{home}sae{left}\r").contains("Ruled 2 cases: brian's version.")
+  expect desk.rulings() == [(0, :second), (2, :second)]
+  expect desk.agreed().lines()[2] == `{adj|NOMA}  noma`
+}
+
+const five_lines = """
+  Ni \{adj|noma} sana.
+  Ni \{adj|Noma}  SANA leo.
+  Ni \{adj|noma} sanaa.
+  Ni \{adj|noma} tu.
+  Ni \{adj|noma} \{adv|sana}.
+  """
+
+test "the cases that adjusted marks don't fit are left, and stay ticked" {
+  var desk = Desk.new(nouns_against(five_lines))
+  screen = desk.press("sae{right}\r")
+  expect screen.contains("Ruled 2 cases: adjusted. Left 3 that the marks don't fit.")
+  expect screen.contains("3 of 5 ticked") and desk.highlight_after("").starts_with("[x] · t.txt:3")
+
+  last = desk.press("ex\r")
+  expect last.contains("Ruled 3 cases: no expression.") and last.contains("5 of 5 ruled")
+  expect desk.agreed()
+    == "Ni \{adj|noma sana}.\nNi \{adj|Noma  SANA} leo.\nNi noma sanaa.\nNi noma tu.\n"
+      + "Ni noma \{adv|sana}.\n"
+}
+
+test "a case that's left keeps its ruling, and keeps the list open" {
+  var desk = Desk.new(nouns_against(five_lines))
+  expect desk.press("sab{home}s {end} e{right}\r").contains("Ruled 1 case: adjusted. Left 1 ")
+  expect desk.highlight_after("").starts_with("[x] b t.txt:5")
+  expect desk.press("u").contains("Undid the last change to case 1.")
+  expect desk.rulings().all(entry => entry.1 is :both)
+}
+
+test "marks have no room where the step has already put some" {
+  var desk = Desk.new(nouns_against(`sana {adj|noma} sana {adj|noma} sana`))
+  screen = desk.press("sae{right}{up}{left}\r")
+  expect screen.contains("Ruled 1 case: adjusted. Left 1 that the marks don't fit.")
+  expect desk.agreed() == "\{adj|sana noma sana} \{UNDECIDED|noma} sana\n"
+}
+
+test "marks have the room that the step has already freed, and undo gives it back" {
+  var desk = Desk.new(nouns_against(`sana {adj|noma} sana {adj|noma} sana`))
+  _ = desk.press("sae{right}\r")
+  expect desk.agreed() == "sana \{adj|noma sana} \{adj|noma sana}\n"
+  _ = desk.press("s {down} e1{up}{left}\r")
+  expect desk.agreed() == "\{adj|sana noma} \{adj|sana noma} sana\n"
+  _ = desk.press("u")
+  expect desk.agreed() == "sana \{adj|noma sana} \{adj|noma sana}\n"
+}
+
+test "each case keeps its own way of storing an accent" {
+  var desk = Desk.new(
+    study_of(
+      "\{name|M\u{169}thoni}\n\{name|Mu\u{303}thoni}",
+      "\{noun|M\u{169}thoni}\n\{noun|Mu\u{303}thoni}",
+    )
+  )
+  _ = desk.press("sae,,,,,\r")
+  expect desk.agreed() == "\{name|M\u{169}}thoni\n\{name|Mu\u{303}}thoni\n"
 }

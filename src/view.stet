@@ -27,7 +27,7 @@ pub fn show(edit app: App) {
 
   if app.page is not none {
     page_screen(edit app)
-  } else if app.checklist is not none {
+  } else if app.checklist is not none and app.draft is none {
     list_screen(edit app)
   } else {
     case_screen(edit app)
@@ -54,6 +54,7 @@ fn case_screen(edit app: App) {
   ui.row(() => {
     if app.draft is some(draft) {
       ui.label(" Adjusting {draft_subject(draft)}", width: :fill)
+      if app.checklist is some(list) { ui.label(" for {list.ticked.size.with_noun("case")}   ") }
     } else {
       filter_tabs(edit app)
       ui.spacer()
@@ -143,7 +144,10 @@ fn draft_panel() {
 }
 
 fn draft_keys(edit app: App) {
-  if ui.is_pressed(:enter, help: "rule this way") { app.accept_draft() }
+  if ui.is_pressed(:enter, help: "rule this way") {
+    if app.checklist is none { app.accept_draft() } else { app.accept_draft_on_ticked() }
+  }
+
   if ui.is_pressed(:escape, help: "cancel") { app.draft = none }
   if ui.is_pressed(:left) { app.move_edge(:back, :word) }
   if ui.is_pressed(:right) { app.move_edge(:forward, :word) }
@@ -327,6 +331,7 @@ fn list_screen(edit app: App) {
   if ui.is_pressed(:char('1'), help: app.study().researchers.first) { app.rule_ticked(:first) }
   if ui.is_pressed(:char('2'), help: app.study().researchers.second) { app.rule_ticked(:second) }
   if ui.is_pressed(:char('b'), help: "both") { app.rule_ticked(:both) }
+  if ui.is_pressed(:char('e'), help: "edges") { app.start_draft_on_ticked() }
   if ui.is_pressed(:char('x')) { app.reopen_ticked() }
   if ui.is_pressed(:char('u')) { app.undo() }
   if ui.is_pressed(:char('v')) { app.page = marks_page(app, list.highlighted()) }
