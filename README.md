@@ -18,12 +18,36 @@ The arguments are each researcher's folder, and a folder for the rulings and the
 | `1`, `2` | Chooses that researcher's version |
 | `b` | Records both as valid |
 | `e` | Adjusts the edges, by words or by letters. It can also change a label or remove a mark |
+| `s` | Lists the cases that are like this one, to rule on them together |
 | `u`, `x` | Undoes the last change, or opens a case again |
 | `↑` `↓`, `←` `→` | Chooses a case, or lists one kind of disagreement |
 | `v` | Lists every mark of the case, for one that has too many to fit |
 | `f`, `?`, `q` | Shows the figures, lists every key, or writes the results and quits |
 
 Earlier rulings on the same phrase, in any transcript, appear beside each case.
+
+## Ruling on like cases together
+Two cases, in any transcripts, are alike if each researcher marked the same words within them, with the same labels. Capitals, spacing and how an accent is stored don't count. A case that has others like it shows `2 more like it`, and `s` lists them in queue order, with nothing ticked:
+
+    │ [x] · a.txt:1                   KEVO: Sasa msee, sina doo.                   │
+    │ [ ] 2 a.txt:2                         OTI: Msee amefika.                     │
+    │ [x] · b.txt:1                  SHIKO: Huyo msee ni mzee.                     │
+
+| Key | What it does in the list |
+|-|-|
+| `↑` `↓`, Home, End | Moves the highlight. Page Up and Page Down move by a screenful |
+| Space | Ticks or unticks the highlighted case, even a ruled one |
+| `a` | Ticks every open case whose row is on the screen |
+| `1`, `2`, `b`, `x` | Rules on every ticked case, or opens them again |
+| `e` | Opens the editor on the first ticked case. Enter there rules on them all, and Escape returns to the list |
+| `u` | Undoes the whole of the last step, and shows its first case in the queue |
+| `v`, `?` | Lists every mark of the highlighted case, or these keys |
+| Enter | Goes to the highlighted case, and drops the ticks |
+| Escape, `q` | Returns to the case that you came from, and drops the ticks |
+
+Adjusted marks go to the same place among the same words of each ticked case, in its own spelling. A case is left as it was, and stays ticked, if its words differ as far as the marks reach, if an edge beyond the case would go from a word's start or end to the inside of one, or if the marks have no room.
+
+A step's rulings are saved together, and each is then like any other. A case that you didn't tick, or that's added later, doesn't take them.
 
 ## Marking a transcript
 Each researcher's folder has a UTF-8 `.txt` file for each transcript, under the same name. A mark is `{label|phrase}`, with any labels that the study likes, and may be a part of a word:

@@ -6,7 +6,7 @@ import ./agreed
 import ./app { App }
 import ./docket { Docket, Ruling }
 import ./samples { researchers, study_of }
-import ./study { CaseId, Study, Transcript }
+import ./study { CaseId, Researchers, Study, Transcript }
 import ./view
 
 const up = "\x1b[A"
@@ -136,6 +136,15 @@ test "a ticks just the rows on the screen, and the page keys skip none" {
   expect desk.press("a").contains(" {2 * rows} of 100 ticked")
   expect desk.highlight_after("{end}{page_up}").starts_with("[ ] · t.txt:{100 - rows} ")
   expect desk.highlight_after(home).starts_with("[x] · t.txt:1 ")
+}
+
+test "12 rows fit at 80x24, even with long names and a save that failed" {
+  names = Researchers { first: "amina ".repeat(9), second: "brian ".repeat(9) }
+  lines = "\{address|{"msee ".repeat(50)}}\n".repeat(20)
+  transcript = Transcript.new("t.txt", names, lines, lines.replace("address", "noun"))
+  var desk = Desk.new(Study.new(names, [transcript]))
+  desk.app.note_save("the disk is full")
+  expect rows_in(desk.press("s")).size >= 12
 }
 
 type Rows = Int where 0 <= it <= 30
@@ -303,4 +312,12 @@ test "each case keeps its own way of storing an accent" {
   )
   _ = desk.press("sae,,,,,\r")
   expect desk.agreed() == "\{name|M\u{169}}thoni\n\{name|Mu\u{303}}thoni\n"
+}
+
+test "the help gives the list's keys, in the queue and in the list" {
+  var desk = two_transcripts()
+  expect desk.press("?").contains("s     list the cases that are like it")
+  expect desk.press(page_down).contains("a      tick every open case on the screen")
+  list = desk.press("qsa")
+  expect desk.press("?").contains("Space  tick or untick") and desk.press("1q") == list
 }

@@ -87,6 +87,7 @@ const help = """
     1 2   choose that researcher's version
     b     record both versions as valid
     e     adjust the edges or the label, or remove the marks
+    s     list the cases that are like it, to rule on them together
     x     open the case again
     u     undo the last change
 
@@ -105,6 +106,24 @@ const help = """
   Each ruling is saved as it's made, so you can stop at any time.
   """
 
+const list_help = """
+  In the list of like cases
+    ↑ ↓    move the highlight (also Page Up, Page Down, Home and End)
+    Space  tick or untick the highlighted case
+    a      tick every open case on the screen
+    1 2 b  rule that way on every ticked case
+    e      adjust the marks of the first ticked case, and so of them all
+    x      open every ticked case again
+    u      undo the whole of the last step, and show it in the queue
+    v      view every mark of the highlighted case in full
+    Enter  go to the highlighted case, and drop the ticks
+    Esc q  return to the case that you came from, and drop the ticks
+  """
+
+fn help_page(text: Str) -> Page {
+  Page { title: "Keys", lines: text.lines().map(line => "{line}") }
+}
+
 fn queue_keys(edit app: App) {
   if ui.is_pressed(:char('1'), help: app.study().researchers.first) { app.rule(:first) }
   if ui.is_pressed(:char('2'), help: app.study().researchers.second) { app.rule(:second) }
@@ -117,10 +136,7 @@ fn queue_keys(edit app: App) {
   if ui.is_pressed(:char('n')) { app.next_open() }
   if ui.is_pressed(:char('[')) { app.read_back() }
   if ui.is_pressed(:char(']')) { app.read_on() }
-  if ui.is_pressed(:char('?'), help: "help") {
-    app.page = Page { title: "Keys", lines: help.lines().map(line => "{line}") }
-  }
-
+  if ui.is_pressed(:char('?'), help: "help") { app.page = help_page("{help}\n\n{list_help}") }
   if ui.is_pressed(:char('q'), help: "quit") { ui.quit() }
 }
 
@@ -328,13 +344,16 @@ fn list_screen(edit app: App) {
   }))
 
   versions_panel(app, list.highlighted())
-  if ui.is_pressed(:char('1'), help: app.study().researchers.first) { app.rule_ticked(:first) }
-  if ui.is_pressed(:char('2'), help: app.study().researchers.second) { app.rule_ticked(:second) }
+
+  // The researchers' names could wrap this help, and so take rows from the list.
+  if ui.is_pressed(:char('1'), help: "first") { app.rule_ticked(:first) }
+  if ui.is_pressed(:char('2'), help: "second") { app.rule_ticked(:second) }
   if ui.is_pressed(:char('b'), help: "both") { app.rule_ticked(:both) }
   if ui.is_pressed(:char('e'), help: "edges") { app.start_draft_on_ticked() }
   if ui.is_pressed(:char('x')) { app.reopen_ticked() }
   if ui.is_pressed(:char('u')) { app.undo() }
   if ui.is_pressed(:char('v')) { app.page = marks_page(app, list.highlighted()) }
+  if ui.is_pressed(:char('?'), help: "help") { app.page = help_page(list_help) }
   if ui.is_pressed(:enter) { app.close_list(list.highlighted()) }
   if ui.is_pressed(:escape, help: "back") or ui.is_pressed(:char('q')) {
     app.close_list(list.origin)
