@@ -5,7 +5,9 @@ import extra/tui
 import ./agreed
 import ./app { App }
 import ./docket { Docket, Ruling }
+import ./markup
 import ./samples { researchers, study_of }
+import ./saved
 import ./study { CaseId, Researchers, Study, Transcript }
 import ./view
 
@@ -320,4 +322,100 @@ test "the help gives the list's keys, in the queue and in the list" {
   expect desk.press(page_down).contains("a      tick every open case on the screen")
   list = desk.press("qsa")
   expect desk.press("?").contains("Space  tick or untick") and desk.press("1q") == list
+}
+
+// Each line has one case, so a row's line number is its case's number.
+const sayings = [
+  `ni {adj|noma} sana`,
+  `NI  {adj|Noma}  SANA`,
+  `kwani {adj|noma} sanaa`,
+  `{adj|noma}`,
+  `ni {adj|noma} {adv|sana}`,
+  `ni {adj|poa} sana`,
+]
+
+// Runs of keys that often rule on several cases.
+const moves: List<List<Text>> = [
+  ["s", "a"],
+  ["s", " ", down, " "],
+  ["a"],
+  [" "],
+  [up],
+  [down],
+  [page_down],
+  [home],
+  ["1"],
+  ["2"],
+  ["b"],
+  ["x"],
+  ["u"],
+  [escape],
+  ["\r"],
+  ["e"],
+  ["e", right, "\r"],
+  ["e", up, left, "\r"],
+  ["e", right, right, ",", "l", "\r"],
+]
+
+// What the senior speaker knows from the screen and her own keys.
+type Watcher { ticked: Set<CaseId> = Set(), history: List<Map<CaseId, Ruling>> = [] }
+
+fn Watcher.look_at(edit self, screen: Str) {
+  if screen.contains("Queue") { @ticked.clear() }
+  for row in rows_in(screen) {
+    line = row.cut(':').1?.cut(' ').0.to_int() else panic("a row has its line")
+    if row.starts_with("[x]") { @ticked.add(line - 1) } else { @ticked.swap_remove(line - 1) }
+  }
+}
+
+// The words and the label of each adjusted mark.
+fn gist(ruling: Ruling?) -> List<Text>? {
+  some(:adjusted(marks)) = ruling else return none
+  marks.map(mark => "{mark.label} {squeezed(mark.phrase).lower_ascii()}")
+}
+
+test "a step changes only cases that were seen ticked, all one way, and undo retraces each step" (
+  lines: [u8; 10],
+  choices: List<u8>,
+) {
+  study = nouns_against(lines.map(line => sayings[line % sayings.size]).join("\n"))
+  var desk = Desk.new(copy study, (80, 14)), watcher = Watcher {}
+  for key in ["s"] + choices.first_items(25).flat_map(choice => moves[choice % moves.size]) {
+    (was, checklist, draft) = (desk.app.docket, desk.app.checklist, desk.app.draft)
+    selected = desk.app.selected() else panic("there are cases")
+    screen = desk.press(key)
+    now = copy desk.app.docket.rulings
+    chosen = if checklist is none { [selected] } else { watcher.ticked.keys().sorted() }
+    changed = List.filled_by(10, id => id).filter(id => now.get(id) != was.rulings.get(id))
+
+    if draft is none and key == "u" {
+      expect now == (watcher.history.pop() else was.rulings)
+    } else if draft is none and key == "x" {
+      expect changed == chosen.filter(id => was.rulings.has(id))
+      expect changed.all(id => not now.has(id))
+      if not changed.is_empty() { watcher.history.push(was.rulings) }
+      watcher.ticked.clear()
+    } else if not chosen.is_empty()
+        and if draft is none { key is "1" | "2" | "b" } else { key == "\r" } {
+      left_out = desk.app.checklist?.ticked.keys() else []
+      ruled = chosen.filter(id => not left_out.has(id))
+      expect changed.all(id => ruled.has(id)) and ruled[0] == chosen[0]
+      ruling = now[ruled[0]]
+      expect if ruling is :adjusted(_) {
+        ruled.all(id => gist(now.get(id)) == gist(ruling))
+      } else {
+        chosen.all(id => now.get(id) == ruling)
+      }
+
+      watcher.history.push(was.rulings)
+      watcher.ticked.retain(id => left_out.has(id))
+    } else {
+      expect changed.is_empty()
+    }
+
+    watcher.look_at(screen)
+  }
+
+  expect markup.read(desk.agreed().char_list()).text == study.transcripts[0].text
+  expect saved.decode(study, saved.encode(desk.app.docket)).rulings == desk.app.docket.rulings
 }

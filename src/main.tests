@@ -703,3 +703,82 @@ test "starting saves nothing unless an old ruling applies" with scenarios {
     expect becomes_true(1s, () => screen(process).contains("Not saved")) == is_old
   })
 }
+
+// The rest are about ruling on like cases together.
+fn write_like_cases(greeting: Str) {
+  a = "KEVO: {greeting} \{address|msee}, sina \{money|doo}.\nOTI: \{address|Msee} amefika.\n"
+  b = "SHIKO: Huyo \{address|msee} ni \{address|mzee}.\nNJERI: Poa \{address|msee}.\n"
+  write_file("amina/a.txt", a)
+  write_file("amina/b.txt", b)
+  write_file("brian/a.txt", a.replace("address", "noun").replace("money", "noun"))
+  write_file("brian/b.txt", b.replace("Poa \{address", "Poa \{Noun").replace("address", "noun"))
+}
+
+test "a step's results are those of its rulings made one at a time" with scenarios {
+  scenarios.run(main, autostart: false, () => {
+    write_like_cases("Sasa")
+    session("2 more like it", "s1a1", "Ruled 3 cases: amina's version.")
+
+    singly = start("0 of 6 ruled", "amina brian singly")
+    press(singly, "1\x1b[B11", "3 of 6 ruled")
+    quit(singly)
+    for name in ["rulings.json", "agreed/a.txt", "agreed/b.txt", "figures.txt", "marks.csv"] {
+      expect read_file("singly/{name}") == result_file(name)
+    }
+  })
+}
+
+test "a step's rulings are set aside one by one, and a new case doesn't take them" with scenarios {
+  scenarios.run(main, autostart: false, () => {
+    write_like_cases("Sasa")
+    session("0 of 6 ruled", "sa1", "3 of 6 ruled")
+    write_like_cases("Niaje")
+    write_file("amina/c.txt", `OTI: {address|msee}`)
+    write_file("brian/c.txt", `OTI: {noun|msee}`)
+
+    process = start("1 of 7 ruled")
+    expect screen(process).contains("Set aside 2 rulings")
+    press(process, "s", "0 of 4 ticked")
+    expect screen(process).contains("[ ] 1 b.txt:1") and screen(process).count("[ ] ·") == 3
+    press(process, "a", "3 of 4 ticked")
+    press(process, "\x1b", "Queue")
+    expect screen(process).contains("1 of 7 ruled")
+    press(process, "s", "0 of 4 ticked")
+  })
+}
+
+test "a step, or its undo, that's been shown survives a kill" with scenarios {
+  scenarios.run(main, autostart: false, () => {
+    write_like_cases("Sasa")
+    process = start("0 of 6 ruled")
+    press(process, "sa2", "3 of 6 ruled")
+    (keys, ruled) = each(("", "3 of 6 ruled"), ("u", "0 of 6 ruled"))
+    press(process, keys, ruled)
+    process.signal(:kill)
+    _ = process.wait_for_exit(10s)
+    quit(start(ruled))
+  })
+}
+
+test "a step is saved whole or not at all, however little room the disk has" with scenarios {
+  scenarios.run(main, autostart: false, () => {
+    write_like_cases("Sasa")
+    process = start("0 of 6 ruled")
+
+    // The second is enough for one ruling, and not for three.
+    (room, is_saved) = each((0, false), (900, false), (9000, true))
+    main_host().edit_disk(disk => disk.free_bytes = room)
+    press(process, "sa1", "3 of 6 ruled")
+    expect screen(process).contains("Not saved") != is_saved
+    process.signal(:kill)
+    _ = process.wait_for_exit(10s)
+    _ = start(if is_saved { "3 of 6 ruled" } else { "0 of 6 ruled" })
+  })
+}
+
+test "a step overrules a ruling that's waiting for room, even if it's undone" with scenarios {
+  with_waiting_ruling(() => {
+    session("1 of 2 ruled", "s 2u\x1b[A1", "Case 1: amina's version.")
+    expect visit("1 of 2", set_aside: 1) == "KEVO: \{address|msee} wa \{UNDECIDED|mtaa}.\n"
+  })
+}
