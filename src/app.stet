@@ -2,7 +2,7 @@
 import ./align { Dispute, Side }
 import ./carry { carry }
 import ./checklist { Checklist }
-import ./docket { Docket, Ruling, are_kept }
+import ./docket { Changes, Docket, Ruling, are_kept, are_made }
 import ./draft { Direction, Draft, Stride }
 import ./figures
 import ./likeness { Likeness }
@@ -11,11 +11,8 @@ import ./passage
 import ./precedents { Precedent }
 import ./study { CaseId, Study }
 
-// What a case's ruling was before it changed.
-type Change { id: CaseId, before: Ruling? }
-
-// The changes that one key made, in order.
-type Step = Frozen<List<Change>>
+// The changes that would take back what one key did, in queue order.
+type Step = Frozen<Changes>
 
 // Whether the rulings are on the disk. `failed` says why not.
 pub type Saving = saved | due | failed(Text)
@@ -56,8 +53,9 @@ pub type App {
     rule_ticked,
     reopen_ticked,
     accept_draft_on_ticked,
+    take_step,
     change,
-    set_ruling,
+    set_rulings,
   ] { identical(@docket, old @docket) }
   // Every change to the rulings asks for a save.
   claim every method { identical(@docket, old @docket) or @saving is :due }
@@ -67,12 +65,6 @@ spec fn others_are_alike(was: Docket, now: Docket, id: CaseId?) -> Bool {
   every other: CaseId {
     id == other or now.rulings.get(other) == was.rulings.get(other)
   }
-}
-
-// The ruling that a case had before these changes, given the one that it has after them.
-spec fn ruling_before(changes: [Change], id: CaseId, after: Ruling?) -> Ruling? {
-  last = changes.last() else return after
-  ruling_before(changes[..changes.size - 1], id, if last.id == id { last.before } else { after })
 }
 
 // Whether the case has a ruling that keeps just these marks.
@@ -179,7 +171,7 @@ pub fn App.rule(edit self, ruling: Ruling) {
   claim others_are_alike(old @docket, @docket, (old self).selected())
 
   id = @selected() else return
-  @remember([@change(id, ruling)])
+  @change(Map.of_pairs([(id, ruling)]))
   @notice = "Case {id + 1}: {@verdict(ruling)}."
   @next_open()
 }
@@ -190,7 +182,7 @@ pub fn App.reopen(edit self) {
 
   id = @selected() else return
   if not @docket.rulings.has(id) { return }
-  @remember([@change(id, none)])
+  @change(Map.of_pairs([(id, none)]))
   @notice = "Case {id + 1} is open again."
 }
 
@@ -205,64 +197,49 @@ fn App.ticked_cases(edit self) -> List<CaseId>? {
 // If the ruling has adjusted marks, they're on the first ticked case.
 pub fn App.rule_ticked(edit self, ruling: Ruling) {
   ticked = @ticked_cases() else return
-  var changes = List<Change>(), left = Set<CaseId>()
+  var wanted = Map<CaseId, Ruling>()
   for id in ticked {
-    if carried_ruling(@docket, ticked[0], ruling, id) is some(carried) {
-      changes.push(@change(id, carried))
-    } else {
-      left.add(id)
-    }
+    if carry_ruling(@study(), ticked[0], ruling, id) is some(carried) { wanted[id] = carried }
   }
 
-  var notice = "Ruled {changes.size.with_noun("case")}: {@verdict(ruling)}."
+  changes = @docket.those_with_room(wanted)
+  left = Set.of(ticked.filter(id => not changes.has(id)))
+  @take_step(changes, left)
+  @notice = "Ruled {changes.size.with_noun("case")}: {@verdict(ruling)}."
   if not left.is_empty() {
-    notice.add(" Left {left.size.with_commas()} that the marks don't fit.")
+    @notice.add(" Left {left.size.with_commas()} that the marks don't fit.")
   }
-
-  @end_step(changes, left, notice)
 }
 
-// Returns none if the ruling's marks don't fit the case `to`.
-fn carried_ruling(docket: Docket, from: CaseId, ruling: Ruling, to: CaseId) -> Ruling? {
+fn carry_ruling(study: Study, from: CaseId, ruling: Ruling, to: CaseId) -> Ruling? {
   :adjusted(marks) = ruling else return ruling
-  carried = try carry(docket.study, from, marks, to)
-  if docket.has_room_for(to, carried) { :adjusted(carried) } else { none }
+  :adjusted(try carry(study, from, marks, to))
 }
 
 pub fn App.reopen_ticked(edit self) {
   ticked = @ticked_cases() else return
-  var changes = List<Change>()
-  for id in ticked {
-    if @docket.rulings.has(id) { changes.push(@change(id, none)) }
-  }
-
-  notice = "Opened {changes.size.with_noun("case")} again."
-  @end_step(changes, Set(), notice)
+  changes: Changes = Map.of(ticked.filter(id => @docket.rulings.has(id)), id => (id, none))
+  @take_step(changes, Set())
+  @notice = "Opened {changes.size.with_noun("case")} again."
 }
 
-fn App.end_step(edit self, take changes: List<Change>, left: Set<CaseId>, take notice: Text) {
-  @remember(changes)
+// `left` is the cases that stay ticked.
+fn App.take_step(edit self, changes: Changes, left: Set<CaseId>) {
+  if not changes.is_empty() { @change(changes) }
   if edit @checklist is some(list) and not list.carry_on(@docket, left) {
     @close_list(list.origin)
     @next_open()
   }
-
-  @notice = notice
 }
 
-fn App.remember(edit self, take changes: List<Change>) {
-  if not changes.is_empty() { @steps.edit_value(steps => steps.push(Frozen.of(changes))) }
+fn App.change(edit self, changes: Changes) {
+  step: Changes = Map.of(changes.keys(), id => (id, @docket.rulings.get(id)))
+  @set_rulings(changes)
+  @steps.edit_value(steps => steps.push(Frozen.of(step)))
 }
 
-fn App.change(edit self, id: CaseId, ruling: Ruling?) -> Change {
-  change = Change { id, before: @docket.rulings.get(id) }
-  @set_ruling(id, ruling)
-  change
-}
-
-fn App.set_ruling(edit self, id: CaseId, ruling: Ruling?) {
-  // allow(slow-guard): it looks at one case's marks, once for each change.
-  @docket.edit_value(docket => docket.rule(id, ruling))
+fn App.set_rulings(edit self, changes: Changes) {
+  @docket.edit_value(docket => docket.rule_all(changes))
   @saving = :due
 }
 
@@ -272,21 +249,21 @@ pub fn App.note_save(edit self, take failure: Text?) {
 }
 
 pub fn App.undo(edit self) {
-  claim every id: CaseId {
-    had = (old @docket).rulings.get(id)
-    @docket.rulings.get(id)
-      == if (old @steps).last() is some(last) { ruling_before(last, id, had) } else { had }
-  }
+  claim are_made(
+    if (old @steps).last() is some(last) { last } else { Map() },
+    old @docket.rulings,
+    @docket.rulings,
+  )
 
   step = @steps.edit_value(steps => steps.pop()) else {
     @notice = "There's nothing to undo."
     return
   }
 
-  // Going backward, each case gets its adjusted marks back with the room that they had.
-  for change in reverse step.value { @set_ruling(change.id, change.before) }
-  @close_list(step[0].id)
-  cases = if step.size == 1 { "case {step[0].id + 1}" } else { step.size.with_noun("case") }
+  @set_rulings(step)
+  first = step.key_at(0)
+  @close_list(first)
+  cases = if step.size == 1 { "case {first + 1}" } else { step.size.with_noun("case") }
   @notice = "Undid the last change to {cases}."
 }
 

@@ -34,6 +34,9 @@ pub data Decision {
 
 Decision is Json { omits_defaults = true }
 
+// A new ruling for each of some cases, or none for one that's to be open.
+pub type Changes = Map<CaseId, Ruling?>
+
 pub type Docket {
   pub readonly study: Frozen<Study>,
   // From the oldest to the newest. A case that isn't here is open.
@@ -224,22 +227,66 @@ pub fn Docket.rule(edit self, id: CaseId, take ruling: Ruling?) {
       == (was.is_overruled or (old ruling is not none and is_about(was, @study, id)))
   }
 
-  if ruling is not none { overrule_waiting(edit @set_aside, @study, id) }
+  if ruling is not none { overrule_waiting(edit @set_aside, @study, [id]) }
 
   // A ruling that replaces another becomes the newest.
   if @rulings.has(id) { @rulings.retain((other, _) => other != id) }
   if take ruling is some(given) { @rulings[id] = given }
 }
 
-fn overrule_waiting(edit set_aside: List<Decision>, study: Study, id: CaseId) {
-  require id < study.cases.size
+// Does what `rule` would for each change in turn, but goes through the other rulings only once.
+pub fn Docket.rule_all(edit self, changes: Changes) {
+  claim are_made(changes, old @rulings, @rulings)
+  claim every i, was in old @set_aside {
+    @set_aside[i].is_overruled
+      == (was.is_overruled
+        or any id, ruling in changes { ruling is not none and is_about(was, @study, id) })
+  }
+
+  var in_force = Docket {
+    study: copy @study,
+    rulings: @rulings.filter((id, _) => not changes.has(id)),
+  }
+
+  for id, ruling in changes { in_force.rule(id, ruling) }
+
+  ruled = changes.keys().filter(id => changes[id] is not none)
+  overrule_waiting(edit @set_aside, @study, ruled)
+  @rulings = in_force.rulings
+}
+
+// Returns the rulings that would have room if they were made in turn, and the rest were left out.
+pub fn Docket.those_with_room(self, wanted: Map<CaseId, Ruling>) -> Changes {
+  var trial = Docket { study: @study, rulings: @rulings }, changes: Changes = Map()
+  for id, ruling in wanted {
+    if trial.allows(id, ruling) {
+      trial.rulings[id] = ruling
+      changes[id] = ruling
+    }
+  }
+
+  changes
+}
+
+fn overrule_waiting(edit set_aside: List<Decision>, study: Study, ruled: [CaseId]) {
+  require every id in ruled { id < study.cases.size }
   claim are_kept(old set_aside, set_aside)
   claim every i, was in old set_aside {
-    set_aside[i].is_overruled == (was.is_overruled or is_about(was, study, id))
+    set_aside[i].is_overruled == (was.is_overruled or any id in ruled { is_about(was, study, id) })
+  }
+
+  if set_aside.is_empty() { return }
+  var by_marks = Map<(Text, List<Mark>, List<Mark>), List<CaseId>>()
+  for id in ruled {
+    group = study.group_of(id)
+    by_marks.get_or_insert((study.transcript_of(id).name, group.first, group.second), []).push(id)
   }
 
   for edit decision in set_aside {
-    if decision.is_for(study, id) { decision.is_overruled = true }
+    if by_marks.get((decision.transcript, decision.first, decision.second)) is some(ids)
+        and ids.any(id => decision.is_for(study, id)) {
+      decision.is_overruled = true
+    }
   }
 }
 

@@ -34,3 +34,26 @@ test "an adjustment in one transcript doesn't limit a case in another" {
   docket.rule(earlier, :adjusted(copy whole))
   expect docket.has_room_for(later, whole)
 }
+
+// The mark reaches one word back, one on, both or neither.
+fn widened(docket: Docket, id: CaseId, choice: Int) -> Ruling {
+  group = docket.study.group_of(id)
+  (start, end) = (group.start - 2 * (choice % 2), group.end + 2 * (choice / 2 % 2))
+  :adjusted([Mark.over(docket.study.transcripts[0].text, start, end, "v")])
+}
+
+test "ruling on cases together is ruling on each that has room in turn" (
+  steps: List<List<(u8, u8)>>,
+) {
+  var together = Docket.new(study_of("a {`{n|b} a `.repeat(5)}", "a {"b a ".repeat(5)}"))
+  var singly = copy together
+  for step in steps {
+    wanted = Map.of(step, ((id, choice)) => (CaseId(id % 5), widened(singly, id % 5, choice)))
+    together.rule_all(together.those_with_room(wanted))
+    for id, ruling in wanted {
+      if singly.allows(id, ruling) { singly.rule(id, ruling) }
+    }
+
+    expect together.decisions() == singly.decisions()
+  }
+}

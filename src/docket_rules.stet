@@ -41,6 +41,12 @@ pub spec fn are_kept(was: [Decision], now: [Decision]) -> Bool {
   }
 }
 
+// Whether each of these cases has its new ruling, and every other has the one that it had.
+pub spec fn are_made(changes: Changes, was: Map<CaseId, Ruling>, now: Map<CaseId, Ruling>) -> Bool {
+  (every id, ruling in changes { now.get(id) == ruling })
+    and every id: CaseId { changes.has(id) or now.get(id) == was.get(id) }
+}
+
 pub spec fn is_restored(docket: Docket, decisions: [Decision]) -> Bool {
   none_is_lost = docket.rulings.size + docket.set_aside.size == decisions.size
     and every decision in decisions { docket.keeps(decision) }

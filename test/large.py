@@ -19,7 +19,7 @@ MARK = re.compile(r"\{([^|}]*)\|([^}]*)\}")
 
 
 def adjudicate(study, keys):
-    """Types the keys and then q, once the first screen is up."""
+    """Types the keys and then q, once the first screen is up. Returns the seconds they took."""
     began = time.monotonic()
     keyboard, terminal = pty.openpty()
     fcntl.ioctl(terminal, termios.TIOCSWINSZ, struct.pack("4H", 40, 120, 0, 0))
@@ -49,11 +49,12 @@ def adjudicate(study, keys):
         program.kill()
     print(f"{study}: started in {shown - began:.2f} s, "
           f"and took {time.monotonic() - shown:.2f} s for {len(keys)} keys and the results")
+    return time.monotonic() - shown
 
 
 def write_study(study, names, first, second):
     for researcher, text in [("amina", first), ("brian", second)]:
-        Path(study, researcher).mkdir(parents=True)
+        Path(study, researcher).mkdir(parents=True, exist_ok=True)
         for name in names:
             Path(study, researcher, name).write_text(text, encoding="utf-8")
 
@@ -140,3 +141,19 @@ second = "poa" + " {a|sana poa}" * 10000 + "\n"
 write_study("chain", ["one.txt"], first, second)
 adjudicate("chain", "]]be,,\r")
 assert {row["case"] for row in check_results("chain", ["one.txt"], first, second)} == {"1"}
+
+# That case twice, with an adjustment that's carried to the second.
+write_study("chains", ["one.txt", "two.txt"], first, second)
+adjudicate("chains", "sae,,\r")
+rows = check_results("chains", ["one.txt", "two.txt"], first, second)
+assert sum(row["marked_by"] == "adjudicator" for row in rows) == 20000
+
+# One dispute 10,000 times. A step on them all, or its undo, takes about as long as a save, even
+# when as many rulings are set aside.
+tick_all = "s" + "a\x1b[6~" * 400
+for greeting, keys, ruling in [("Sasa", "1", "amina"), ("Poa", "e\x1b[C\r", "adjusted"), ("Eeh", "2u", "")]:
+    first = f"OTI: {greeting} {{address|msee}} wangu.\n" * 10000
+    second = first.replace("address", "noun")
+    write_study("alike", ["one.txt"], first, second)
+    assert adjudicate("alike", tick_all + keys) < 10
+    assert {row["ruling"] for row in check_results("alike", ["one.txt"], first, second)} == {ruling}
