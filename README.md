@@ -94,12 +94,16 @@ Each proof covers every input, in the calls that finish. None says that a valid 
 | The agreed transcript follows the rulings | It has the marks of each agreement, the marks that each ruling chose, one mark over each case that's open (`UNDECIDED`) or where both are valid, and no others. They never overlap. | The label of a case where both are valid |
 | marks.csv says what became of each mark | An agreement gets one row. A case gets one for each researcher's mark and each adjusted mark, with its transcript, edges, phrase, label, author, case and dispute, and the status that the ruling gives it. Whatever the researchers are called, none of those rows is taken for an agreement, or a researcher's mark for an adjusted one. | The `line` column, which researcher the `ruling` column names, and writing every group's rows as CSV |
 | The figures come from the original versions | They're worked out from a value that holds no rulings, and that no command changes. The counts of marks, overlaps, matching edges, agreements and cases are right, as are those for each label, pair of labels and kind of dispute. A percentage is rounded to the nearest tenth. | Kappa, and which count goes where in the report. Tests compare its numbers with a slow model |
-| An earlier ruling is only a suggestion | Ruling on a case, opening it again or accepting a draft changes only the selected case, and undo puts back only the last case that changed. No other command changes a ruling. Accepting a draft of the selected case gives it the draft's marks. | Which key gives which command, that a draft is always of the selected case, and finding the earlier rulings |
+| An earlier ruling is only a suggestion | Ruling on a case, opening it again or accepting a draft changes only the selected case, a step in the list changes only ticked cases, and undo puts back only the cases of the last change. No other command changes a ruling. Accepting a draft of the selected case gives it the draft's marks. | Which key gives which command, that a draft is always of the selected case, and finding the earlier rulings |
+| A step changes only cases that were shown and ticked | A list starts with nothing ticked. Space changes only the highlighted case's tick, and `a` adds just the open cases of the screenful, which includes the highlight. Nothing else in the list adds a tick, and paging skips no row. `1`, `2`, `b` and `x` change every ticked case as asked, and no step changes a case that isn't ticked. | Which cases are alike, that the screenful is what's drawn, and the ticks and the highlight after a step |
+| Carried marks cover the same words | Each ticked case is left as it was, or gets as many marks as were adjusted, with the same labels and, by the comparison used for earlier rulings, the same phrases. Like any adjusted marks, they have that transcript's own spelling and overlap no neighbor. | That comparison, that the marks are at the same place, and just which cases are left |
+| One undo takes back a whole step | A command that changes any rulings records one step, with what each of its cases had. Undo gives them all that back, and takes just that step off the history. | Which case is then shown |
 | Adjusted marks are limited only by their own neighbors | They're allowed exactly when they're in order, have the transcript's words, overlap their case, and stay out of that transcript's agreements, other cases and other adjusted marks. | Moving an edge by words or by letters |
 | No ruling is lost | Each change asks for a save, and a save that fails isn't counted as made. What's saved has every ruling, in force or set aside. Each one that's read is given to a case or set aside, and no command drops one that's set aside. An unreadable rulings.json is never taken for an empty one. | That the save follows each key, and what's left after a kill, a power cut or a full disk, or with two copies running |
-| A ruling never lands on other words | Each ruling in force is saved with the SHA-256 of its transcript, from the first character to the end of its case or of its furthest adjusted mark. It's only given to a case with the same transcript name, marks and fingerprint, or for an old ruling the same name and marks. If there's such a case, it does apply, unless there's no room for its adjusted marks, or another ruling has that case. Whenever that case has another ruling, made or restored, it's marked as overruled, with room or without. Nothing takes that mark off, and a ruling that has it is never given to a case. Ruling on a case overrules no other, and a start that overrules one asks for a save. | That an old or overruled ruling is saved again as the program starts, and which of two rulings wins a case. It's assumed that different texts have different hashes, and that a folder lists no name twice |
+| A ruling never lands on other words | Each ruling in force is saved with the SHA-256 of its transcript, from the first character to the end of its case or of its furthest adjusted mark. It's only given to a case with the same transcript name, marks and fingerprint, or for an old ruling the same name and marks. If there's such a case, it does apply, unless there's no room for its adjusted marks, or another ruling has that case. Whenever that case has another ruling, made or restored, it's marked as overruled, with room or without. Nothing takes that mark off, and a ruling that has it is never given to a case. Ruling on a case, singly or in a step, overrules no other, and a start that overrules one asks for a save. | That an old or overruled ruling is saved again as the program starts, and which of two rulings wins a case. It's assumed that different texts have different hashes, and that a folder lists no name twice |
 
 ## What's only tested or checked at run time
 - Only tested: the last column above, the screen, what the researchers are called, the messages for files that are refused, and refusing to put the results in a researcher's folder or to write them through a link.
-- Checked on every call: that a ruling which is being recorded has room for its adjusted marks. If one hadn't, it would panic, and not be recorded.
+- Checked on every call: that a ruling which is being recorded has room for its adjusted marks. If one hadn't, it would panic, and none of its step would be recorded.
+- Also checked on every call: that a carried mark has the same words. A case where it hasn't is left.
 - The runtime lets the program write only in the third folder.

@@ -1,6 +1,6 @@
 // The state of the interface, and what the user can do to it. It uses no ports.
 import ./align { Dispute, Side }
-import ./carry { carry }
+import ./carry { carry, cover_same_words }
 import ./checklist { Checklist }
 import ./docket { Changes, Docket, Ruling, are_kept, are_made }
 import ./draft { Direction, Draft, Stride }
@@ -59,12 +59,36 @@ pub type App {
   ] { identical(@docket, old @docket) }
   // Every change to the rulings asks for a save.
   claim every method { identical(@docket, old @docket) or @saving is :due }
+  // Whatever a command changes is a single step, which has what each of its cases had before.
+  claim every method except [undo, set_rulings] {
+    (identical(@docket, old @docket) and identical(@steps, old @steps))
+      or (@steps.size == old @steps.size + 1
+        and identical(@steps[..@steps.size - 1], (old @steps)[..])
+        and are_made(@steps[@steps.size - 1], @docket.rulings, old @docket.rulings))
+  }
 
 // Whether every case but this one has the ruling that it had.
 spec fn others_are_alike(was: Docket, now: Docket, id: CaseId?) -> Bool {
   every other: CaseId {
     id == other or now.rulings.get(other) == was.rulings.get(other)
   }
+}
+
+spec fn is_ticked(app: App, id: CaseId) -> Bool {
+  app.checklist is some(list) and list.cases.has(id) and list.ticked.has(id)
+}
+
+// Whether every case that wasn't ticked has the ruling that it had.
+spec fn spares_unticked(was: App, now: Docket) -> Bool {
+  every id: CaseId {
+    is_ticked(was, id) or now.rulings.get(id) == was.docket.rulings.get(id)
+  }
+}
+
+// Whether it's the same ruling, or has the same adjusted marks on another case's words.
+spec fn is_carried(ruling: Ruling, given: Ruling?) -> Bool {
+  :adjusted(marks) = ruling else return given == ruling
+  given is some(:adjusted(carried)) and cover_same_words(marks, carried)
 }
 
 // Whether the case has a ruling that keeps just these marks.
@@ -196,13 +220,16 @@ fn App.ticked_cases(edit self) -> List<CaseId>? {
 
 // If the ruling has adjusted marks, they're on the first ticked case.
 pub fn App.rule_ticked(edit self, ruling: Ruling) {
-  ticked = @ticked_cases() else return
-  var wanted = Map<CaseId, Ruling>()
-  for id in ticked {
-    if carry_ruling(@study(), ticked[0], ruling, id) is some(carried) { wanted[id] = carried }
+  claim spares_unticked(old self, @docket)
+  claim every id: CaseId {
+    if is_ticked(old self, id) {
+      is_carried(ruling, @docket.rulings.get(id))
+        or (ruling is :adjusted(_) and @docket.rulings.get(id) == (old @docket).rulings.get(id))
+    }
   }
 
-  changes = @docket.those_with_room(wanted)
+  ticked = @ticked_cases() else return
+  changes = @docket.those_with_room(carry_to_all(@study(), ruling, ticked))
   left = Set.of(ticked.filter(id => not changes.has(id)))
   @take_step(changes, left)
   @notice = "Ruled {changes.size.with_noun("case")}: {@verdict(ruling)}."
@@ -211,12 +238,30 @@ pub fn App.rule_ticked(edit self, ruling: Ruling) {
   }
 }
 
+// Carries a ruling from the first of these cases to each that has its words.
+fn carry_to_all(study: Study, ruling: Ruling, cases: [CaseId]) -> Map<CaseId, Ruling> {
+  claim every id, given in result { cases.has(id) and is_carried(ruling, given) }
+  claim ruling is :adjusted(_) or every id in cases { result.has(id) }
+
+  var carried = Map<CaseId, Ruling>()
+  for id in cases {
+    if carry_ruling(study, cases[0], ruling, id) is some(given) { carried[id] = given }
+  }
+
+  carried
+}
+
 fn carry_ruling(study: Study, from: CaseId, ruling: Ruling, to: CaseId) -> Ruling? {
+  claim if result is none { ruling is :adjusted(_) } else { is_carried(ruling, result) }
+
   :adjusted(marks) = ruling else return ruling
   :adjusted(try carry(study, from, marks, to))
 }
 
 pub fn App.reopen_ticked(edit self) {
+  claim spares_unticked(old self, @docket)
+  claim every id: CaseId { not (is_ticked(old self, id) and @docket.rulings.has(id)) }
+
   ticked = @ticked_cases() else return
   changes: Changes = Map.of(ticked.filter(id => @docket.rulings.has(id)), id => (id, none))
   @take_step(changes, Set())
@@ -225,6 +270,8 @@ pub fn App.reopen_ticked(edit self) {
 
 // `left` is the cases that stay ticked.
 fn App.take_step(edit self, changes: Changes, left: Set<CaseId>) {
+  claim are_made(changes, old @docket.rulings, @docket.rulings)
+
   if not changes.is_empty() { @change(changes) }
   if edit @checklist is some(list) and not list.carry_on(@docket, left) {
     @close_list(list.origin)
@@ -233,6 +280,8 @@ fn App.take_step(edit self, changes: Changes, left: Set<CaseId>) {
 }
 
 fn App.change(edit self, changes: Changes) {
+  claim are_made(changes, old @docket.rulings, @docket.rulings)
+
   step: Changes = Map.of(changes.keys(), id => (id, @docket.rulings.get(id)))
   @set_rulings(changes)
   @steps.edit_value(steps => steps.push(Frozen.of(step)))
@@ -254,6 +303,8 @@ pub fn App.undo(edit self) {
     old @docket.rulings,
     @docket.rulings,
   )
+
+  claim identical(@steps[..], (old @steps)[..max(old @steps.size - 1, 0)])
 
   step = @steps.edit_value(steps => steps.pop()) else {
     @notice = "There's nothing to undo."
@@ -321,6 +372,8 @@ pub fn App.start_draft_on_ticked(edit self) {
 }
 
 pub fn App.accept_draft_on_ticked(edit self) {
+  claim spares_unticked(old self, @docket)
+
   draft = @draft.take() else return
   @rule_ticked(draft.ruling(@study()))
 }

@@ -1,7 +1,7 @@
 // Carries adjusted marks from one case to another that's like it.
 import unicode
 import ./draft { is_between_letters, is_in_word }
-import ./marks { Mark, is_on, phrase_key, text_of }
+import ./marks { Mark, phrase_key, text_of }
 import ./study { CaseId, Study }
 
 // Returns the marks at the same place among the same words of the case `to`, or none if its words

@@ -16,8 +16,16 @@ pub type Checklist {
   // The first row on the screen, unless that would hide the highlight or leave rows empty.
   top: Size = 0,
 }
+  claim @row < @cases.size
+  claim every method { identical(@cases, old @cases) and @origin == old @origin }
+  // Nothing else ticks a case.
+  claim every method except [toggle, tick_open] {
+    every id in @ticked { (old @ticked).has(id) }
+  }
 
 pub fn Checklist.new(take cases: List<CaseId>, origin: CaseId) -> Checklist {
+  claim result.ticked.is_empty() and result.highlighted() == origin
+
   row = cases.find(origin) else panic("a case is like itself")
   Checklist { cases: Frozen.of(cases), origin, row, ticked: Frozen.of(Set()) }
 }
@@ -26,12 +34,23 @@ pub fn Checklist.highlighted(self) -> CaseId { @cases[@row] }
 
 // Returns the first row that's on the screen, and the one after the last.
 pub fn Checklist.rows_shown(self, height: Size) -> (Size, Size) {
+  claim result.1 <= @cases.size and result.1 - result.0 == min(height, @cases.size)
+  claim height == 0 or result.0 <= @row < result.1
+
   wanted = if @top <= @row < @top + height { @top } else { @row }
   first = min(wanted, max(@cases.size - height, 0))
   (first, min(first + height, @cases.size))
 }
 
 pub fn Checklist.move(edit self, move: Move, height: Size) {
+  claim identical(@ticked, old @ticked)
+
+  // No row is passed over on the way from one screenful to the next.
+  claim if move is not :home | :end {
+    (was, now) = ((old self).rows_shown(height), @rows_shown(height))
+    height == 0 or (now.0 <= was.1 and was.0 <= now.1)
+  }
+
   top = @rows_shown(height).0
   last = @cases.size - 1
   (@row, @top) = match move {
@@ -45,6 +64,10 @@ pub fn Checklist.move(edit self, move: Move, height: Size) {
 }
 
 pub fn Checklist.toggle(edit self, height: Size) {
+  claim every id: CaseId {
+    (@ticked.has(id) != (old @ticked).has(id)) == (id == @highlighted() and height > 0)
+  }
+
   if height == 0 { return }
   @top = @rows_shown(height).0
   id = @highlighted()
@@ -53,6 +76,13 @@ pub fn Checklist.toggle(edit self, height: Size) {
 
 // Ticks each open case that's on the screen.
 pub fn Checklist.tick_open(edit self, docket: Docket, height: Size) {
+  spec shown = old @rows_shown(height)
+  claim every id: CaseId {
+    @ticked.has(id)
+      == ((old @ticked).has(id)
+        or (@cases[shown.0..shown.1].has(id) and not docket.rulings.has(id)))
+  }
+
   (first, end) = @rows_shown(height)
   @top = first
   open = @cases[first..end].filter(id => not docket.rulings.has(id))

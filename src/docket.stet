@@ -257,6 +257,10 @@ pub fn Docket.rule_all(edit self, changes: Changes) {
 
 // Returns the rulings that would have room if they were made in turn, and the rest were left out.
 pub fn Docket.those_with_room(self, wanted: Map<CaseId, Ruling>) -> Changes {
+  require every id, _ in wanted { id < @study.cases.size }
+  claim every id, ruling in result { wanted.has(id) and ruling == wanted[id] }
+  claim every id, ruling in wanted { ruling is :adjusted(_) or result.has(id) }
+
   var trial = Docket { study: @study, rulings: @rulings }, changes: Changes = Map()
   for id, ruling in wanted {
     if trial.allows(id, ruling) {
@@ -277,7 +281,15 @@ fn overrule_waiting(edit set_aside: List<Decision>, study: Study, ruled: [CaseId
 
   if set_aside.is_empty() { return }
   var by_marks = Map<(Text, List<Mark>, List<Mark>), List<CaseId>>()
-  for id in ruled {
+  for at, id in ruled {
+    invariant every earlier in ruled[..at] {
+      by_marks.get(key_of(study, earlier)) is some(ids) and ids.has(earlier)
+    }
+
+    invariant every _, ids in by_marks {
+      every found in ids { ruled.has(found) }
+    }
+
     group = study.group_of(id)
     by_marks.get_or_insert((study.transcript_of(id).name, group.first, group.second), []).push(id)
   }
