@@ -138,6 +138,7 @@ pub fn Group.dispute(self) -> Dispute? {
       and not cuts(@first[0].end, @first)
       and not cuts(@first[0].end, @second)
   } by {
+    // No later mark starts before that place.
     ends_before_the_rest(@first)
   }
 
