@@ -38,7 +38,7 @@ None.
 **Like cases**
 - Two cases, in any transcripts, are alike if each researcher marked the same words at the same place within them, with the same labels. Words are compared as for earlier rulings, and labels exactly. The words around a case don't count.
 - A row of the list shows the phrase amid the words of its own line. A name that's too long for its column loses its beginning.
-- `a` and Space only tick rows that are on the screen, so they do nothing if the terminal has room for none. A key that's typed ahead acts on the rows that the keys before it bring up, even if those haven't been drawn yet.
+- `a` and Space only tick rows that are on the screen, so they do nothing if the terminal has room for none, as when it's under 24 columns wide. A key that's typed ahead acts on the rows that the keys before it bring up, even if those haven't been drawn yet.
 - Page Up and Page Down move the rows and the highlight by a screenful. If the list opens, or a step ends, with the highlight off the screen, the list scrolls to put it at the top.
 - Adjusted marks go to each ticked case in queue order. A case is left as it was, and stays ticked, if its words differ as far as the marks reach, if an edge beyond the case that was at a word's start or end would fall inside a word, or if the marks have no room. Punctuation counts among the words, a line break is spacing, and an edge beyond the case can't part a letter from its accent.
 - Room is judged as each case's turn comes. So it counts the rulings that the step has made, and those that later ticked cases still have.

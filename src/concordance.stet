@@ -13,6 +13,9 @@ type Excerpt { before: Text, phrase: Text, after: Text }
 // An accent that's stored as a character of its own takes up no column.
 const chars_per_column = 4
 
+// A narrower row would have no room for its phrase, after its signs and its place.
+pub const min_columns = 20
+
 pub fn draw(edit frame: Frame, study: Study, rows: [Row]) {
   places = rows.map(row => place_of(study, row.id, frame.columns / 3))
   excerpts = rows.map(row => excerpt_of(study, row.id, frame.columns * chars_per_column))

@@ -149,6 +149,14 @@ test "12 rows fit at 80x24, even with long names and a save that failed" {
   expect rows_in(desk.press("s")).size >= 12
 }
 
+test "a screen that's too narrow for the phrase has no rows to tick" {
+  var desk = many_lines(40, (each(5, 23), 30))
+  expect rows_in(desk.press("s a1")).is_empty() and desk.rulings().is_empty()
+
+  desk.session.resize((24, 30))
+  expect rows_in(desk.press(" "))[0].contains("msee") and desk.app.checklist?.ticked.size == 1
+}
+
 type Rows = Int where 0 <= it <= 30
 type Columns = Int where 0 <= it <= 90
 

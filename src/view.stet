@@ -336,7 +336,8 @@ fn list_screen(edit app: App) {
   })
 
   title = "Like cases ({list.row + 1} of {list.cases.size})"
-  ui.panel(title, height: :fill, padding: (1, 0), () => ui.with_size((_, height) => {
+  ui.panel(title, height: :fill, padding: (1, 0), () => ui.with_size((columns, rows) => {
+    height = if columns < concordance.min_columns { 0 } else { rows }
     ui.canvas(
       (edit frame) => concordance.draw(edit frame, app.study(), list_rows(app, list, height))
     )
