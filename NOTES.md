@@ -1,7 +1,7 @@
 # Notes
 
 ## Open questions
-None.
+- Should a step rule on cases that `A` ticked, but that the list has never shown? "Tick a long list with one key" says that its ticks are like any others, but it doesn't name rule 8, and each of its cases shows the whole list first. So rule 8 stands: `A` ticks the whole list, and a step leaves the cases that haven't been shown. On 30 cases at 80x24, `s`, `A` and `1` rules on 13, and says that it left 17.
 
 ## Rules that must always hold
 1. Every original mark belongs to exactly one case or one agreement.
@@ -39,8 +39,11 @@ None.
 - Two cases, in any transcripts, are alike if each researcher marked the same words at the same place within them, with the same labels. Words are compared as for earlier rulings, and labels exactly. The words around a case don't count.
 - A row of the list shows the phrase amid the words of its own line. A name that's too long for its column loses its beginning.
 - `a` and Space only tick rows that are on the screen, so they do nothing if the terminal has room for none, as when it's under 24 columns wide. A key that's typed ahead acts on the rows that the keys before it bring up, even if those haven't been drawn yet.
+- `A` ticks every open case in the list, shown or not. It changes no ruling, and never ticks a case that has one.
+- A case has been shown if its row was on the screen at any key since the list was opened, even a key that was typed ahead. Rows that Home or End jumps over don't count, and closing the list forgets what it showed.
+- `1`, `2`, `b` and `e` leave a ticked case that hasn't been shown: it stays open and ticked, and the notice counts it as unseen. `e` opens on the first ticked case that has been shown. If none has, those keys and `x` say so and change nothing.
 - Page Up and Page Down move the rows and the highlight by a screenful. If the list opens, or a step ends, with the highlight off the screen, the list scrolls to put it at the top.
-- Adjusted marks go to each ticked case in queue order. A case is left as it was, and stays ticked, if its words differ as far as the marks reach, if an edge beyond the case that was at a word's start or end would fall inside a word, or if the marks have no room. Punctuation counts among the words, a line break is spacing, and an edge beyond the case can't part a letter from its accent.
+- Adjusted marks go to each ticked case that has been shown, in queue order. A case is left as it was, and stays ticked, if its words differ as far as the marks reach, if an edge beyond the case that was at a word's start or end would fall inside a word, or if the marks have no room. Punctuation counts among the words, a line break is spacing, and an edge beyond the case can't part a letter from its accent.
 - Room is judged as each case's turn comes. So it counts the rulings that the step has made, and those that later ticked cases still have.
 - `x` counts and changes only the ticked cases that had a ruling. If none had, there's nothing to undo.
 - After a step the list stays while any of its cases is open or was left, and highlights the first such. Otherwise the queue goes on to the next open case after the one that the list was opened on.
