@@ -13,6 +13,8 @@ pub type Checklist {
   // The position in `cases` of the one that's highlighted.
   pub readonly row: Size,
   pub readonly ticked: Frozen<Set<CaseId>>,
+  // The cases whose rows have been on the screen since it was opened.
+  pub readonly shown: Frozen<Set<CaseId>>,
   // The first row on the screen, unless that would hide the highlight or leave rows empty.
   top: Size = 0,
 }
@@ -22,12 +24,19 @@ pub type Checklist {
   claim every method except [toggle, tick_open] {
     every id in @ticked { (old @ticked).has(id) }
   }
+  claim every method except [note_shown] { identical(@shown, old @shown) }
 
 pub fn Checklist.new(take cases: List<CaseId>, origin: CaseId) -> Checklist {
-  claim result.ticked.is_empty() and result.highlighted() == origin
+  claim result.ticked.is_empty() and result.shown.is_empty() and result.highlighted() == origin
 
   row = cases.find(origin) else panic("a case is like itself")
-  Checklist { cases: Frozen.of(cases), origin, row, ticked: Frozen.of(Set()) }
+  Checklist {
+    cases: Frozen.of(cases),
+    origin,
+    row,
+    ticked: Frozen.of(Set()),
+    shown: Frozen.of(Set()),
+  }
 }
 
 pub fn Checklist.highlighted(self) -> CaseId { @cases[@row] }
@@ -40,6 +49,17 @@ pub fn Checklist.rows_shown(self, height: Size) -> (Size, Size) {
   wanted = if @top <= @row < @top + height { @top } else { @row }
   first = min(wanted, max(@cases.size - height, 0))
   (first, min(first + height, @cases.size))
+}
+
+pub fn Checklist.note_shown(edit self, height: Size) {
+  spec rows = old @rows_shown(height)
+  claim every id: CaseId {
+    @shown.has(id) == ((old @shown).has(id) or @cases[rows.0..rows.1].has(id))
+  }
+
+  (first, end) = @rows_shown(height)
+  on_screen = @cases[first..end]
+  @shown.edit_value(shown => shown.extend(on_screen))
 }
 
 pub fn Checklist.move(edit self, move: Move, height: Size) {

@@ -52,6 +52,12 @@ fn rows_in(screen: Str) -> List<Text> {
   screen.lines().filter(line => line.starts_with("│ [")).map(line => squeezed(line))
 }
 
+// For a transcript with one case on each line.
+fn case_in(row: Str) -> CaseId {
+  line = row.cut(':').1?.cut(' ').0.to_int() else panic("a row has its line")
+  line - 1
+}
+
 // Brian has `noun` wherever Amina has `address` or `adj`.
 fn nouns_against(by_amina: Str) -> Study {
   study_of(by_amina, by_amina.replace("\{address|", "\{noun|").replace("\{adj|", "\{noun|"))
@@ -165,6 +171,28 @@ test "a row that there's no room to show can't be ticked" (columns: Columns, row
   for keys in ["s ", "{escape}sa"] {
     screen = desk.press(keys)
     expect desk.app.checklist?.ticked.size == screen.count("[x]")
+  }
+}
+
+test "the list knows just which rows have been drawn, whatever its size and whatever covers it" (
+  origin: u8,
+  turns: List<(u8, Rows?)>,
+) {
+  keys = [up, down, page_up, page_down, home, end, " ", "a", "1", "e", "v", "?"]
+  var desk = many_lines(100), drawn = Set<CaseId>()
+  desk.app.select(origin % 100)
+  var screen = desk.press("s")
+  for (choice, resized) in turns.first_items(15) {
+    if resized is some(rows) {
+      desk.session.resize((80, rows))
+      screen = desk.press("")
+    }
+
+    drawn.extend(rows_in(screen).map(row => case_in(row)))
+    is_covered = desk.app.page is not none or desk.app.draft is not none
+    screen = desk.press(if is_covered { escape } else { keys[choice % keys.size] })
+    list = desk.app.checklist else return
+    expect list.shown.value == drawn
   }
 }
 
@@ -371,8 +399,8 @@ type Watcher { ticked: Set<CaseId> = Set(), history: List<Map<CaseId, Ruling>> =
 fn Watcher.look_at(edit self, screen: Str) {
   if screen.contains("Queue") { @ticked.clear() }
   for row in rows_in(screen) {
-    line = row.cut(':').1?.cut(' ').0.to_int() else panic("a row has its line")
-    if row.starts_with("[x]") { @ticked.add(line - 1) } else { @ticked.swap_remove(line - 1) }
+    id = case_in(row)
+    if row.starts_with("[x]") { @ticked.add(id) } else { @ticked.swap_remove(id) }
   }
 }
 

@@ -382,6 +382,13 @@ const move_keys: [(tui.Key, Move); 6] = [
 // The keys that depend on which rows are on the screen.
 fn row_keys(edit app: App, height: Size) {
   edit list = app.checklist else return
+
+  // This comes before any key is handled, since the key may take these rows off the screen.
+  ui.intercept_keys(_ => {
+    list.note_shown(height)
+    false
+  })
+
   if ui.is_pressed(:char(' '), help: "tick") { list.toggle(height) }
   if ui.is_pressed(:char('a'), help: "tick open") { list.tick_open(app.docket, height) }
   for (key, move) in move_keys {
