@@ -74,14 +74,14 @@ spec fn others_are_alike(was: Docket, now: Docket, id: CaseId?) -> Bool {
   }
 }
 
-spec fn is_ticked(app: App, id: CaseId) -> Bool {
-  app.checklist is some(list) and list.cases.has(id) and list.ticked.has(id)
+spec fn is_chosen(app: App, id: CaseId) -> Bool {
+  app.checklist is some(list) and list.cases.has(id) and list.ticked.has(id) and list.shown.has(id)
 }
 
-// Whether every case that wasn't ticked has the ruling that it had.
-spec fn spares_unticked(was: App, now: Docket) -> Bool {
+// Whether every case that wasn't both shown and ticked has the ruling that it had.
+spec fn spares_unchosen(was: App, now: Docket) -> Bool {
   every id: CaseId {
-    is_ticked(was, id) or now.rulings.get(id) == was.docket.rulings.get(id)
+    is_chosen(was, id) or now.rulings.get(id) == was.docket.rulings.get(id)
   }
 }
 
@@ -210,31 +210,45 @@ pub fn App.reopen(edit self) {
   @notice = "Case {id + 1} is open again."
 }
 
-// Returns none if no case is ticked, and says so.
-fn App.ticked_cases(edit self) -> List<CaseId>? {
-  ticked = try @checklist?.ticked_cases()
-  if not ticked.is_empty() { return ticked }
-  @notice = "Nothing is ticked. Space ticks a case, and a ticks the open ones on the screen."
+pub fn App.tick_all_open(edit self, height: Size) {
+  edit list = @checklist else return
+  added = list.tick_all_open(@docket, height)
+  @notice = "Ticked {added.with_noun("case")}."
+}
+
+// Returns none if there's no case for a step to change, and says why.
+fn App.chosen_cases(edit self) -> List<CaseId>? {
+  list = try @checklist
+  chosen = list.chosen_cases()
+  if not chosen.is_empty() { return chosen }
+  @notice = if list.ticked.is_empty() {
+    "Nothing is ticked. Space ticks a case, and a ticks the open ones on the screen."
+  } else {
+    "No ticked case has been on the screen yet. Page through them first."
+  }
+
   none
 }
 
-// If the ruling has adjusted marks, they're on the first ticked case.
+// If the ruling has adjusted marks, they're on the first chosen case.
 pub fn App.rule_ticked(edit self, ruling: Ruling) {
-  claim spares_unticked(old self, @docket)
+  claim spares_unchosen(old self, @docket)
   claim every id: CaseId {
-    if is_ticked(old self, id) {
+    if is_chosen(old self, id) {
       is_carried(ruling, @docket.rulings.get(id))
         or (ruling is :adjusted(_) and @docket.rulings.get(id) == (old @docket).rulings.get(id))
     }
   }
 
-  ticked = @ticked_cases() else return
-  changes = @docket.those_with_room(carry_to_all(@study(), ruling, ticked))
-  left = Set.of(ticked.filter(id => not changes.has(id)))
-  @take_step(changes, left)
+  chosen = @chosen_cases() else return
+  unseen = @checklist?.unseen_cases() else panic("the chosen cases are in a list")
+  changes = @docket.those_with_room(carry_to_all(@study(), ruling, chosen))
+  misfits = Set.of(chosen.filter(id => not changes.has(id)))
+  @take_step(changes, misfits.union(unseen))
   @notice = "Ruled {changes.size.with_noun("case")}: {@verdict(ruling)}."
-  if not left.is_empty() {
-    @notice.add(" Left {left.size.with_commas()} that the marks don't fit.")
+  if not unseen.is_empty() { @notice.add(" Left {unseen.size.with_commas()} unseen.") }
+  if not misfits.is_empty() {
+    @notice.add(" Left {misfits.size.with_commas()} that the marks don't fit.")
   }
 }
 
@@ -259,11 +273,11 @@ fn carry_ruling(study: Study, from: CaseId, ruling: Ruling, to: CaseId) -> Rulin
 }
 
 pub fn App.reopen_ticked(edit self) {
-  claim spares_unticked(old self, @docket)
-  claim every id: CaseId { not (is_ticked(old self, id) and @docket.rulings.has(id)) }
+  claim spares_unchosen(old self, @docket)
+  claim every id: CaseId { not (is_chosen(old self, id) and @docket.rulings.has(id)) }
 
-  ticked = @ticked_cases() else return
-  changes: Changes = Map.of(ticked.filter(id => @docket.rulings.has(id)), id => (id, none))
+  chosen = @chosen_cases() else return
+  changes: Changes = Map.of(chosen.filter(id => @docket.rulings.has(id)), id => (id, none))
   @take_step(changes, Set())
   @notice = "Opened {changes.size.with_noun("case")} again."
 }
@@ -366,13 +380,13 @@ pub fn App.accept_draft(edit self) {
 }
 
 pub fn App.start_draft_on_ticked(edit self) {
-  ticked = @ticked_cases() else return
-  @go_to(ticked[0])
+  chosen = @chosen_cases() else return
+  @go_to(chosen[0])
   @start_draft()
 }
 
 pub fn App.accept_draft_on_ticked(edit self) {
-  claim spares_unticked(old self, @docket)
+  claim spares_unchosen(old self, @docket)
 
   draft = @draft.take() else return
   @rule_ticked(draft.ruling(@study()))

@@ -21,7 +21,7 @@ pub type Checklist {
   claim @row < @cases.size
   claim every method { identical(@cases, old @cases) and @origin == old @origin }
   // Nothing else ticks a case.
-  claim every method except [toggle, tick_open] {
+  claim every method except [toggle, tick_open, tick_all_open] {
     every id in @ticked { (old @ticked).has(id) }
   }
   claim every method except [note_shown] { identical(@shown, old @shown) }
@@ -109,8 +109,25 @@ pub fn Checklist.tick_open(edit self, docket: Docket, height: Size) {
   @ticked.edit_value(ticked => ticked.extend(open))
 }
 
-// In queue order.
-pub fn Checklist.ticked_cases(self) -> List<CaseId> { @cases.filter(id => @ticked.has(id)) }
+// Ticks each open case, whether or not it has been shown. Returns how many ticks that added.
+pub fn Checklist.tick_all_open(edit self, docket: Docket, height: Size) -> Size {
+  claim every id: CaseId {
+    @ticked.has(id) == ((old @ticked).has(id) or (@cases.has(id) and not docket.rulings.has(id)))
+  }
+
+  @top = @rows_shown(height).0
+  added = @cases.filter(id => not docket.rulings.has(id) and not @ticked.has(id))
+  @ticked.edit_value(ticked => ticked.extend(added))
+  added.size
+}
+
+// The cases that a step may change, in queue order: those that are ticked and have been shown.
+pub fn Checklist.chosen_cases(self) -> List<CaseId> {
+  @cases.filter(id => @ticked.has(id) and @shown.has(id))
+}
+
+// The cases that are ticked, but haven't been shown.
+pub fn Checklist.unseen_cases(self) -> Set<CaseId> { @ticked.difference(@shown) }
 
 // Keeps just the ticks of the cases that a step left, and highlights the first case that's open or
 // was left. Returns false if there's none.

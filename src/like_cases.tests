@@ -52,7 +52,13 @@ fn rows_in(screen: Str) -> List<Text> {
   screen.lines().filter(line => line.starts_with("│ [")).map(line => squeezed(line))
 }
 
-// For a transcript with one case on each line.
+fn notice_in(screen: Str) -> Text { squeezed(screen.lines().last_items(2)[0]) }
+
+// This and `case_in` are for a transcript with one case on each line.
+fn on_lines(first: Size, last: Size, ruling: Ruling) -> List<(CaseId, Ruling)> {
+  List.filled_by(last + 1 - first, at => (CaseId(first - 1 + at), ruling))
+}
+
 fn case_in(row: Str) -> CaseId {
   line = row.cut(':').1?.cut(' ').0.to_int() else panic("a row has its line")
   line - 1
@@ -352,6 +358,122 @@ test "each case keeps its own way of storing an accent" {
   expect desk.agreed() == "\{name|M\u{169}}thoni\n\{name|Mu\u{303}}thoni\n"
 }
 
+test "A ticks a whole list without moving it, for one step that one undo takes back" {
+  var desk = many_lines(30)
+  screen = desk.press("s{page_down}{page_down}A")
+  expect screen.contains("Ticked 30 cases.") and screen.contains("30 of 30 ticked")
+  expect screen.contains(" 0 of 30 ruled")
+  expect rows_in(screen) == List.filled_by(13, at => "[x] · t.txt:{18 + at} OTI: Sasa msee.")
+  expect desk.highlight_after("").starts_with("[x] · t.txt:27 ")
+  expect notice_in(desk.press("1")) == "Ruled 30 cases: amina's version."
+  expect desk.press("u").contains(" 0 of 30 ruled")
+}
+
+test "A counts only the ticks that it adds, and Space takes one off" {
+  var desk = many_lines(30)
+  screen = desk.press("2s {down.repeat(28)}A")
+  expect screen.contains("Ticked 28 cases.") and screen.contains("29 of 30 ticked")
+  expect desk.press("A").contains("Ticked 0 cases.")
+  expect desk.highlight_after(" b").starts_with("[ ] · t.txt:30 ")
+  expect desk.rulings() == on_lines(1, 1, :second) + on_lines(2, 29, :both)
+}
+
+test "leaving the list drops the ticks of A, and a still ticks a screenful" {
+  var desk = many_lines(30)
+  expect desk.press("{end}s{page_up}{page_up}A").contains("30 of 30 ticked")
+  screen = desk.press(escape)
+  expect screen.contains("Case 30: t.txt") and screen.contains(" 0 of 30 ruled")
+  expect desk.press("s").contains(" 0 of 30 ticked") and desk.press("a").contains("13 of 30 ticked")
+}
+
+test "A does nothing in the queue, and leaves a ruled case's tick on" {
+  var desk = many_lines(3)
+  queue = desk.press("")
+  expect desk.press("A") == queue
+  screen = desk.press("2s {up} A")
+  expect screen.contains("Ticked 1 case.") and screen.contains("3 of 3 ticked")
+  _ = desk.press("1")
+  expect desk.rulings() == on_lines(1, 3, :first)
+}
+
+test "A does nothing while the editor or a page covers the list" {
+  var desk = many_lines(3)
+  cover = desk.press("s {each("e", "v", "?")}")
+  expect desk.press("A") == cover and desk.press(escape).contains("1 of 3 ticked")
+}
+
+test "adjusted marks go to the cases that A ticked, in every transcript" {
+  line = "Ni \{adj|noma} sana.\n"
+  files: List<(Text, Text)> = [
+    ("a.txt", line.repeat(10)),
+    ("b.txt", "{line.repeat(9)}Ni \{adj|noma} tu.\nNi \{adj|poa} sana.\n"),
+  ]
+  transcripts = files.map(((name, text)) => {
+    Transcript.new(name, researchers(), text, text.replace("adj", "noun"))
+  })
+
+  var desk = Desk.new(Study.new(researchers(), transcripts))
+  expect desk.press("s{page_down}A").contains("Ticked 20 cases.")
+  screen = desk.press("e{right}\r")
+  expect notice_in(screen) == "Ruled 19 cases: adjusted. Left 1 that the marks don't fit."
+  expect screen.contains(" 1 of 20 ticked") and screen.contains("19 of 21 ruled")
+
+  adjusted = "Ni \{adj|noma sana}.\n"
+  expect desk.agreed() == adjusted.repeat(10)
+  expect agreed.transcript(desk.app.docket, 1)
+    == "{adjusted.repeat(9)}Ni \{UNDECIDED|noma} tu.\nNi \{UNDECIDED|poa} sana.\n"
+}
+
+test "a step leaves the ticked cases that haven't been shown, and goes to the first of them" {
+  var desk = many_lines(30)
+  expect desk.press("sA").contains("Ticked 30 cases.")
+  screen = desk.press("1")
+  expect notice_in(screen) == "Ruled 13 cases: amina's version. Left 17 unseen."
+  expect screen.contains("17 of 30 ticked") and desk.rulings() == on_lines(1, 13, :first)
+  expect desk.highlight_after("").starts_with("[x] · t.txt:14 ")
+  expect desk.press("u").contains(" 0 of 30 ruled")
+}
+
+test "a case may be shown after A has ticked it" {
+  var desk = many_lines(30)
+  expect notice_in(desk.press("sA{page_down}{page_down}b")) == "Ruled 30 cases: both are valid."
+}
+
+test "rows that End jumps over aren't shown, even if an earlier list showed them" {
+  var desk = many_lines(30)
+  screen = desk.press("s{page_down}qs{end}A2")
+  expect notice_in(screen) == "Ruled 26 cases: brian's version. Left 4 unseen."
+  expect desk.rulings() == on_lines(1, 13, :second) + on_lines(18, 30, :second)
+}
+
+test "e adjusts only the ticked cases that have been shown, starting from the first of those" {
+  var desk = Desk.new(nouns_against("Ni \{adj|noma} sana.\n".repeat(29) + `Ni {adj|noma} tu.`))
+  editor = desk.press("{end}sAe")
+  expect editor.contains("Case 18: t.txt") and editor.contains("for 13 cases")
+  screen = desk.press("{right}\r")
+  expect notice_in(screen)
+    == "Ruled 12 cases: adjusted. Left 17 unseen. Left 1 that the marks don't fit."
+  expect screen.contains("18 of 30 ticked")
+  expect desk.rulings().map(entry => entry.0) == List.filled_by(12, at => CaseId(17 + at))
+}
+
+test "if no ticked case has been shown, a key that rules says so and changes nothing" {
+  var desk = many_lines(30)
+  screen = desk.press("sabqsA{each("1", "2", "b", "x", "e")}")
+  expect screen.contains("No ticked case has been on the screen yet.")
+  expect screen.contains("17 of 30 ticked") and desk.rulings() == on_lines(1, 13, :both)
+}
+
+test "after A, a step rules on just the rows that there was room to show" (
+  columns: Columns,
+  rows: Rows,
+) {
+  var desk = many_lines(40, (columns, rows))
+  drawn = desk.press("sA").count("[x]")
+  _ = desk.press("1")
+  expect desk.rulings() == on_lines(1, drawn, :first)
+}
+
 test "the help gives the list's keys, in the queue and in the list" {
   var desk = two_transcripts()
   expect desk.press("?").contains("s     list the cases that are like it")
@@ -374,12 +496,15 @@ const sayings = [
 const moves: List<List<Text>> = [
   ["s", "a"],
   ["s", " ", down, " "],
+  ["s", "A"],
   ["a"],
+  ["A"],
   [" "],
   [up],
   [down],
   [page_down],
   [home],
+  [end],
   ["1"],
   ["2"],
   ["b"],
@@ -394,12 +519,17 @@ const moves: List<List<Text>> = [
 ]
 
 // What the senior speaker knows from the screen and her own keys.
-type Watcher { ticked: Set<CaseId> = Set(), history: List<Map<CaseId, Ruling>> = [] }
+type Watcher {
+  seen: Set<CaseId> = Set(),
+  ticked: Set<CaseId> = Set(),
+  history: List<Map<CaseId, Ruling>> = [],
+}
 
 fn Watcher.look_at(edit self, screen: Str) {
-  if screen.contains("Queue") { @ticked.clear() }
+  if screen.contains("Queue") { (@seen, @ticked) = (Set(), Set()) }
   for row in rows_in(screen) {
     id = case_in(row)
+    @seen.add(id)
     if row.starts_with("[x]") { @ticked.add(id) } else { @ticked.swap_remove(id) }
   }
 }
@@ -410,7 +540,7 @@ fn gist(ruling: Ruling?) -> List<Text>? {
   marks.map(mark => "{mark.label} {squeezed(mark.phrase).lower_ascii()}")
 }
 
-test "a step changes only cases that were seen ticked, all one way, and undo retraces each step" (
+test "a step changes only cases that were seen and ticked, all one way, and undo retraces each" (
   lines: [u8; 10],
   choices: List<u8>,
 ) {
@@ -421,7 +551,12 @@ test "a step changes only cases that were seen ticked, all one way, and undo ret
     selected = desk.app.selected() else panic("there are cases")
     screen = desk.press(key)
     now = copy desk.app.docket.rulings
-    chosen = if checklist is none { [selected] } else { watcher.ticked.keys().sorted() }
+    chosen = if checklist is none {
+      [selected]
+    } else {
+      watcher.ticked.intersection(watcher.seen).keys().sorted()
+    }
+
     changed = List.filled_by(10, id => id).filter(id => now.get(id) != was.rulings.get(id))
 
     if draft is none and key == "u" {
@@ -430,7 +565,7 @@ test "a step changes only cases that were seen ticked, all one way, and undo ret
       expect changed == chosen.filter(id => was.rulings.has(id))
       expect changed.all(id => not now.has(id))
       if not changed.is_empty() { watcher.history.push(was.rulings) }
-      watcher.ticked.clear()
+      if not chosen.is_empty() { watcher.ticked.clear() }
     } else if not chosen.is_empty()
         and if draft is none { key is "1" | "2" | "b" } else { key == "\r" } {
       left_out = desk.app.checklist?.ticked.keys() else []
@@ -447,6 +582,11 @@ test "a step changes only cases that were seen ticked, all one way, and undo ret
       watcher.ticked.retain(id => left_out.has(id))
     } else {
       expect changed.is_empty()
+    }
+
+    if draft is none and key == "A" and checklist is some(list) {
+      watcher.ticked.extend(list.cases.filter(id => not now.has(id)))
+      expect screen.contains(" {watcher.ticked.size} of {list.cases.size} ticked")
     }
 
     watcher.look_at(screen)

@@ -782,3 +782,18 @@ test "a step overrules a ruling that's waiting for room, even if it's undone" wi
     expect visit("1 of 2", set_aside: 1) == "KEVO: \{address|msee} wa \{UNDECIDED|mtaa}.\n"
   })
 }
+
+test "a step on a list that A ticked survives a kill, and spares the cases that weren't shown"
+    with scenarios {
+  scenarios.run(main, autostart: false, () => {
+    write_file("amina/t.txt", "OTI: Sasa \{address|msee}.\n".repeat(30))
+    write_file("brian/t.txt", "OTI: Sasa \{noun|msee}.\n".repeat(30))
+    process = start(" 0 of 30 ruled")
+    (pages, ruled) = each((0, "13 of 30 ruled"), (1, "26 of 30 ruled"), (2, "30 of 30 ruled"))
+    press(process, "s{"\x1b[6~".repeat(pages)}A", "30 of 30 ticked")
+    press(process, "2", ruled)
+    process.signal(:kill)
+    _ = process.wait_for_exit(10s)
+    quit(start(ruled))
+  })
+}

@@ -54,7 +54,9 @@ fn case_screen(edit app: App) {
   ui.row(() => {
     if app.draft is some(draft) {
       ui.label(" Adjusting {draft_subject(draft)}", width: :fill)
-      if app.checklist is some(list) { ui.label(" for {list.ticked.size.with_noun("case")}   ") }
+      if app.checklist is some(list) {
+        ui.label(" for {list.chosen_cases().size.with_noun("case")}   ")
+      }
     } else {
       filter_tabs(edit app)
       ui.spacer()
@@ -394,6 +396,8 @@ fn row_keys(edit app: App, height: Size) {
   for (key, move) in move_keys {
     if ui.is_pressed(key) { list.move(move, height) }
   }
+
+  if ui.is_pressed(:char('A')) { app.tick_all_open(height) }
 }
 
 // Its height doesn't depend on the case, so that moving the highlight never changes a screenful.
