@@ -38,12 +38,15 @@ Two cases, in any transcripts, are alike if each researcher marked the same word
 | `↑` `↓`, Home, End | Moves the highlight. Page Up and Page Down move by a screenful |
 | Space | Ticks or unticks the highlighted case, even a ruled one |
 | `a` | Ticks every open case whose row is on the screen |
+| `A` | Ticks every open case in the whole list, and says how many ticks it added |
 | `1`, `2`, `b`, `x` | Rules on every ticked case, or opens them again |
-| `e` | Opens the editor on the first ticked case. Enter there rules on them all, and Escape returns to the list |
+| `e` | Opens the editor on the first ticked case that has been shown. Enter there rules on them all, and Escape returns to the list |
 | `u` | Undoes the whole of the last step, and shows its first case in the queue |
 | `v`, `?` | Lists every mark of the highlighted case, or these keys |
 | Enter | Goes to the highlighted case, and drops the ticks |
 | Escape, `q` | Returns to the case that you came from, and drops the ticks |
+
+A step rules only on cases whose rows have been on the screen since you opened the list. So page through a long list, before or after you press `A`. Any that you haven't been shown stay open and ticked, and the notice counts them: `Ruled 13 cases: amina's version. Left 17 unseen.`
 
 Adjusted marks go to the same place among the same words of each ticked case, in its own spelling. A case is left as it was, and stays ticked, if its words differ as far as the marks reach, if an edge beyond the case would go from a word's start or end to the inside of one, or if the marks have no room.
 

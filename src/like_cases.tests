@@ -482,6 +482,13 @@ test "the help gives the list's keys, in the queue and in the list" {
   expect desk.press("?").contains("Space  tick or untick") and desk.press("1q") == list
 }
 
+test "both ? pages give A, and the list still has 13 rows" {
+  var desk = many_lines(30)
+  line = "A      tick every open case in the whole list"
+  expect desk.press("?{page_down}").contains(line)
+  expect rows_in(desk.press("qs")).size == 13 and desk.press("?").contains(line)
+}
+
 // Each line has one case, so a row's line number is its case's number.
 const sayings = [
   `ni {adj|noma} sana`,

@@ -113,6 +113,7 @@ const list_help = """
     ↑ ↓    move the highlight (also Page Up, Page Down, Home and End)
     Space  tick or untick the highlighted case
     a      tick every open case on the screen
+    A      tick every open case in the whole list
     1 2 b  rule that way on every ticked case
     e      adjust the marks of the first ticked case, and so of them all
     x      open every ticked case again
@@ -120,6 +121,8 @@ const list_help = """
     v      view every mark of the highlighted case in full
     Enter  go to the highlighted case, and drop the ticks
     Esc q  return to the case that you came from, and drop the ticks
+
+  A ticked case is left as unseen until its row has been on the screen.
   """
 
 fn help_page(text: Str) -> Page {
