@@ -9,6 +9,7 @@ import os
 import pty
 import re
 import select
+import signal
 import struct
 import subprocess
 import termios
@@ -18,11 +19,14 @@ from pathlib import Path
 MARK = re.compile(r"\{([^|}]*)\|([^}]*)\}")
 
 
-def adjudicate(study, keys):
-    """Types the keys and then q, once the first screen is up. Returns the seconds they took."""
+def adjudicate(study, keys, kill_at=None, size=(40, 120)):
+    """Types the keys once the first screen is up, and returns the seconds they took.
+
+    It then types q, or kills the program as soon as that has drawn the text `kill_at`.
+    """
     began = time.monotonic()
     keyboard, terminal = pty.openpty()
-    fcntl.ioctl(terminal, termios.TIOCSWINSZ, struct.pack("4H", 40, 120, 0, 0))
+    fcntl.ioctl(terminal, termios.TIOCSWINSZ, struct.pack("4H", *size, 0, 0))
     arguments = [os.environ["PROGRAM"], f"{study}/amina", f"{study}/brian", f"{study}/out"]
     program = subprocess.Popen(arguments, stdin=terminal, stdout=terminal, stderr=terminal)
     os.close(terminal)
@@ -41,10 +45,13 @@ def adjudicate(study, keys):
             assert more, screen
             screen += more
         shown = time.monotonic()
-        os.write(keyboard, keys.encode() + b"q")
+        os.write(keyboard, keys.encode() + (b"" if kill_at else b"q"))
         while more := read():
             screen += more
-        assert program.wait() == 0 and b"panic" not in screen, screen[-2000:]
+            if kill_at and kill_at.encode() in screen:
+                program.kill()
+        ending = -signal.SIGKILL if kill_at else 0
+        assert program.wait() == ending and b"panic" not in screen, screen[-2000:]
     finally:
         program.kill()
     print(f"{study}: started in {shown - began:.2f} s, "
@@ -157,3 +164,11 @@ for greeting, keys, ruling in [("Sasa", "1", "amina"), ("Poa", "e\x1b[C\r", "adj
     write_study("alike", ["one.txt"], first, second)
     assert adjudicate("alike", tick_all + keys) < 10
     assert {row["ruling"] for row in check_results("alike", ["one.txt"], first, second)} == {ruling}
+
+# One key ticks a list of 5,000 that's been paged through, and the step on them survives a kill.
+first = "OTI: Sasa {address|msee}.\n" * 5000
+second = first.replace("address", "noun")
+write_study("whole", ["one.txt"], first, second)
+assert adjudicate("whole", "s" + "\x1b[6~" * 384 + "A2", kill_at="version.", size=(24, 80)) < 10
+adjudicate("whole", "")
+assert {row["ruling"] for row in check_results("whole", ["one.txt"], first, second)} == {"brian"}
