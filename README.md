@@ -98,7 +98,7 @@ Each proof covers every input, in the calls that finish. None says that a valid 
 | marks.csv says what became of each mark | An agreement gets one row. A case gets one for each researcher's mark and each adjusted mark, with its transcript, edges, phrase, label, author, case and dispute, and the status that the ruling gives it. Whatever the researchers are called, none of those rows is taken for an agreement, or a researcher's mark for an adjusted one. | The `line` column, which researcher the `ruling` column names, and writing every group's rows as CSV |
 | The figures come from the original versions | They're worked out from a value that holds no rulings, and that no command changes. The counts of marks, overlaps, matching edges, agreements and cases are right, as are those for each label, pair of labels and kind of dispute. A percentage is rounded to the nearest tenth. | Kappa, and which count goes where in the report. Tests compare its numbers with a slow model |
 | An earlier ruling is only a suggestion | Ruling on a case, opening it again or accepting a draft changes only the selected case, a step in the list changes only ticked cases, and undo puts back only the cases of the last change. No other command changes a ruling. Accepting a draft of the selected case gives it the draft's marks. | Which key gives which command, that a draft is always of the selected case, and finding the earlier rulings |
-| A step changes only cases that were shown and ticked | A list starts with nothing ticked. Space changes only the highlighted case's tick, and `a` adds just the open cases of the screenful, which includes the highlight. Nothing else in the list adds a tick, and paging skips no row. `1`, `2`, `b` and `x` change every ticked case as asked, and no step changes a case that isn't ticked. | Which cases are alike, that the screenful is what's drawn, and the ticks and the highlight after a step |
+| A step changes only cases that were shown and ticked | A list starts with nothing ticked or shown, and a case comes to count as shown only by being in the screenful. Space changes only the highlighted case's tick, and `a` adds just the open cases of the screenful, which includes the highlight. `A` adds just the open cases of the whole list, takes no tick off and changes no ruling. Nothing else in the list adds a tick, and paging skips no row. `1`, `2`, `b` and `x` change every case that was shown and ticked as asked, and no step changes any other. | Which cases are alike, that the screenful is what's drawn, that every key counts it as shown, the notices' counts, that `A` moves nothing, and the ticks and the highlight after a step |
 | Carried marks cover the same words | Each ticked case is left as it was, or gets as many marks as were adjusted, with the same labels and, by the comparison used for earlier rulings, the same phrases. Like any adjusted marks, they have that transcript's own spelling and overlap no neighbor. | That comparison, that the marks are at the same place, and just which cases are left |
 | One undo takes back a whole step | A command that changes any rulings records one step, with what each of its cases had. Undo gives them all that back, and takes just that step off the history. | Which case is then shown |
 | Adjusted marks are limited only by their own neighbors | They're allowed exactly when they're in order, have the transcript's words, overlap their case, and stay out of that transcript's agreements, other cases and other adjusted marks. | Moving an edge by words or by letters |
