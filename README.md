@@ -87,26 +87,43 @@ The last three are replaced each time the program ends, so don't edit them in pl
 The study may have a label `UNDECIDED`, or one with ` OR ` in it. In an agreed transcript those look like an open case or one where both are valid, and only marks.csv tells them from the program's own.
 
 ## What's proved
-Each proof covers every input, in the calls that finish. None says that a valid file is accepted, so that's only tested.
+Each proof covers every input, whenever the code finishes. These are only tested, for all of the rules below:
+- That a valid file is accepted.
+- What the screen shows, and that each key does the action that it's meant to.
+- Which words count as the same. That decides which cases are alike, which earlier rulings appear, and where adjusted marks can be carried. REVIEWS.md has a bug in it, with no-break spaces.
 
-| Rule | What's proved | Where the proof stops, and tests take over |
+A *step* is one key that rules on the ticked cases in a list, or opens them again.
+
+### Marks and results
+| Rule | Proved | Only tested |
 |-|-|-|
-| Every mark belongs to exactly one case or one agreement | No `.txt` file in either folder is skipped, however its ending is capitalized, unless it's hidden. Reading a file finds each of its marks and no other, with the label and the edges that were typed, less any spaces just inside. Each mark is in one group, and each group is an agreement or exactly one case. | Telling a subfolder from a file, and reading each name from the right researcher's folder |
-| Edges and kind are kept apart | Marks that overlap are in the same group, and none could be split without cutting through a mark. A case that both researchers marked is about edges exactly when their edges differ, and about kind exactly when it has more than one label and the two don't have the same labels in the same order. If it's about neither, it's an agreement, of one mark from each. | The words and the tabs that show this |
-| The spelling is never changed | A transcript as it was read is both researchers' files without their markup, except that CR LF becomes LF, a leading byte-order mark goes and a missing last line break is added. Without its markup, the agreed transcript is that, character for character. | Saving each agreed transcript under its own name |
-| The agreed transcript follows the rulings | It has the marks of each agreement, the marks that each ruling chose, one mark over each case that's open (`UNDECIDED`) or where both are valid, and no others. They never overlap. | The label of a case where both are valid |
-| marks.csv says what became of each mark | An agreement gets one row. A case gets one for each researcher's mark and each adjusted mark, with its transcript, edges, phrase, label, author, case and dispute, and the status that the ruling gives it. Whatever the researchers are called, none of those rows is taken for an agreement, or a researcher's mark for an adjusted one. | The `line` column, which researcher the `ruling` column names, and writing every group's rows as CSV |
-| The figures come from the original versions | They're worked out from a value that holds no rulings, and that no command changes. The counts of marks, overlaps, matching edges, agreements and cases are right, as are those for each label, pair of labels and kind of dispute. A percentage is rounded to the nearest tenth. | Kappa, and which count goes where in the report. Tests compare its numbers with a slow model |
-| An earlier ruling is only a suggestion | Ruling on a case, opening it again or accepting a draft changes only the selected case, a step in the list changes only ticked cases, and undo puts back only the cases of the last change. No other command changes a ruling. Accepting a draft of the selected case gives it the draft's marks. | Which key gives which command, that a draft is always of the selected case, and finding the earlier rulings |
-| A step changes only cases that were shown and ticked | A list starts with nothing ticked or shown, and a case comes to count as shown only by being in the screenful. Space changes only the highlighted case's tick, and `a` adds just the open cases of the screenful, which includes the highlight. `A` adds just the open cases of the whole list, takes no tick off and changes no ruling. Nothing else in the list adds a tick, and paging skips no row. `1`, `2`, `b` and `x` change every case that was shown and ticked as asked, and no step changes any other. | Which cases are alike, that the screenful is what's drawn, that every key counts it as shown, the notices' counts, that `A` moves nothing, and the ticks and the highlight after a step |
-| Carried marks cover the same words | Each ticked case is left as it was, or gets as many marks as were adjusted, with the same labels and, by the comparison used for earlier rulings, the same phrases. Like any adjusted marks, they have that transcript's own spelling and overlap no neighbor. | That comparison, that the marks are at the same place, and just which cases are left |
-| One undo takes back a whole step | A command that changes any rulings records one step, with what each of its cases had. Undo gives them all that back, and takes just that step off the history. | Which case is then shown |
-| Adjusted marks are limited only by their own neighbors | They're allowed exactly when they're in order, have the transcript's words, overlap their case, and stay out of that transcript's agreements, other cases and other adjusted marks. | Moving an edge by words or by letters |
-| No ruling is lost | Each change asks for a save, and a save that fails isn't counted as made. What's saved has every ruling, in force or set aside. Each one that's read is given to a case or set aside, and no command drops one that's set aside. An unreadable rulings.json is never taken for an empty one. | That the save follows each key, and what's left after a kill, a power cut or a full disk, or with two copies running |
-| A ruling never lands on other words | Each ruling in force is saved with the SHA-256 of its transcript, from the first character to the end of its case or of its furthest adjusted mark. It's only given to a case with the same transcript name, marks and fingerprint, or for an old ruling the same name and marks. If there's such a case, it does apply, unless there's no room for its adjusted marks, or another ruling has that case. Whenever that case has another ruling, made or restored, it's marked as overruled, with room or without. Nothing takes that mark off, and a ruling that has it is never given to a case. Ruling on a case, singly or in a step, overrules no other, and a start that overrules one asks for a save. | That an old or overruled ruling is saved again as the program starts, and which of two rulings wins a case. It's assumed that different texts have different hashes, and that a folder lists no name twice |
+| Every mark belongs to exactly one case or one agreement | No `.txt` file in either folder is skipped, unless it's hidden. Reading a file finds just the marks that were typed, with their labels and edges, less any spaces just inside. Each mark ends up in one case or one agreement. | Telling a subfolder from a file, and reading each copy from the right researcher's folder |
+| Edges and kind are kept apart | Marks that overlap are judged together, and no case could be split without cutting a mark. A case that both researchers marked is about edges exactly when their edges differ. It's about kind exactly when it has more than one label, unless both have the same labels in the same order. | |
+| The spelling is never changed | Without its markup, an agreed transcript is both researchers' text, character for character. But CR LF becomes LF, a leading byte-order mark goes, and a missing last line break is added. | Saving each agreed transcript under its own name |
+| The agreed transcript follows the rulings | It has the marks that were agreed or chosen, one mark over each case that's open or where both are valid, and no others. They never overlap. | The label of a case where both are valid |
+| marks.csv says what became of each mark | An agreement gets one row. A case gets one for each researcher's mark and each adjusted mark. Each row has the right transcript, edges, phrase, label, author, status, case and dispute. A researcher's name is never confused with `both`, `adjudicator` or `adjusted`. | The `line` column, which researcher the `ruling` column names, and writing all of the rows to the file |
+| The figures come from the original versions | No ruling can affect them. The counts of marks, overlaps, matching edges, agreements and cases are right, and so are those by label and by kind of dispute. A percentage is rounded to the nearest tenth. | Kappa, and which count goes where in the report |
+
+### Ruling
+| Rule | Proved | Only tested |
+|-|-|-|
+| An earlier ruling is only a suggestion | In the queue, making or withdrawing a ruling changes only the selected case. Enter in the editor gives that case the editor's marks. Nothing else changes a ruling during a session, except a step or an undo. | That the editor is always on the selected case, and finding the earlier rulings |
+| A step changes only cases that were shown and ticked | A list starts with nothing ticked or shown. Only Space, `a` and `A` add ticks. Space changes just the highlighted case. `a` adds just the open cases of the screenful, and `A` those of the whole list, and neither takes a tick off or changes a ruling. Paging skips no row. `1`, `2`, `b` and `x` change every case that was shown and ticked, and no step changes any other. | That the rows counted as shown are those on the screen. Rows that you page past by typing ahead count, even if they're never drawn. Also the ticks that are left after a step |
+| Carried marks cover the same words | When adjusted marks are carried to the ticked cases, each case is left as it was, or gets marks with the same labels on the same words. They keep that transcript's spelling, and overlap no neighbor. | That the marks being carried are the editor's, that they go to the same place in each case, and which cases are left. If the editor ends on a researcher's version, that each case's version has the same words |
+| One undo takes back a whole step | Undo gives back what every case had before the last change, whether that was to one case or many. It changes no other case, and the next undo goes one change further back. | |
+| Adjusted marks are limited only by their own neighbors | They're allowed exactly when they're in order, have the transcript's words, overlap their case, and stay out of agreements, other cases and other adjusted marks. | Moving an edge by words or by letters |
+
+### Saving
+| Rule | Proved | Only tested |
+|-|-|-|
+| No ruling is lost | Each change asks for a save, and a save that fails isn't counted as made. What's saved has every ruling, in force or set aside. Each one that's read is given to a case or set aside, and nothing drops one that's set aside. A damaged or unreadable rulings.json is refused, though a missing one means no rulings yet. | That the save follows each key, and that the next run starts from what was saved. Also a kill, a power cut, a full disk and two copies running. REVIEWS.md has a bug that loses a ruling if the results folder is replaced in use |
+| A ruling never lands on other words | A saved ruling only goes to a case with the same transcript name and marks, and the same text from the start of the transcript to the end of the case, or of its adjusted marks if they reach further. If there's such a case, the ruling applies, unless it has no room, another ruling has the case, or it was overruled. | Which of two rulings wins a case, and that an old ruling gets its fingerprint as the program starts |
+| An overruled ruling never comes back | A saved ruling is overruled when it fits a case that has another ruling. From then on it's never given to a case, even after an undo. Ruling on one case overrules nothing on another. | That one which is overruled as the program starts is saved at once |
+
+The proof about other words stops at the end of the ruling. So it doesn't cover the two limits under "Correcting a transcript", or a correction that lengthens the last word: `{adj|noma sana}` can become `{adj|noma sana}a`. These proofs assume that different texts have different SHA-256 hashes, and that a folder lists no name twice.
 
 ## What's only tested or checked at run time
-- Only tested: the last column above, the screen, what the researchers are called, the messages for files that are refused, and refusing to put the results in a researcher's folder or to write them through a link.
-- Checked on every call: that a ruling which is being recorded has room for its adjusted marks. If one hadn't, it would panic, and none of its step would be recorded.
+- Also only tested: what the researchers are called, the messages for files that are refused, and refusing to put the results in a researcher's folder or to write them through a link. rulings.json is written through one.
+- Checked on every call: that a ruling which is being recorded has room for its adjusted marks. If one hadn't, the screen would report an error, and none of its step would be recorded.
 - Also checked on every call: that a carried mark has the same words. A case where it hasn't is left.
 - The runtime lets the program write only in the third folder.
