@@ -37,3 +37,45 @@ README.md or NOTES.md allows each of these. Each was tried, and could hurt a use
 - Odd file names, including one of 255 bytes and one that isn't UTF-8. Folders written with `.` and `..`, links among the inputs and the results, and agreed/ used as a researcher's folder.
 - A rulings.json that's cut short or empty, a results folder that's deleted in use, a hangup and SIGTERM.
 - 100,000 like cases in one transcript: starting, a step on them all, a ruling and an undo each took under a second. 5,000 transcripts were written in a second.
+
+## 2027-01-07, at f5cb7a5
+This second review looked mainly at what the screen shows, in a real terminal. It found three bugs, all small: none loses a ruling or changes the results. The code hasn't changed since the review above, so its two bugs stand. The inputs are written as they are there.
+
+### Bugs
+**1. In a large study, two counts in the top row run together and read as one wrong number.** It takes about 1,000 cases of mixed kinds at 80x24, and the ticket's trial study has 6,228.
+
+    Amina: OTI: Sasa {address|msee}, ni {adj|noma sana} na {idiom|kula fare} kwa {place|tao}.
+    Brian: OTI: Sasa {noun|msee}, ni {adj|noma} sana na {verb|kula} {loan|fare} kwa tao.
+
+- Input: 1,557 of those lines, which make 6,228 cases. Start the program.
+- Right: `one only 1557` and `0 of 6228 ruled` can be told apart. This row is how the senior speaker knows how much is left.
+- Seen: the row ends `one only 15570 of 6228 ruled`. Once the `msee` cases are ruled, it has `edges 15…`, and ends `one only 15…1557 of 6228 rul…`. With 250 lines it ends `one only 250250 of 1000 ruled` at that point. With 200 it's right.
+
+**2. An undo makes an old ruling look like the newest.**
+
+- Input: three lines of `OTI: Sasa {address|msee}.` Press `1` and `2`. Beside case 3, `noun (msee)  a.txt:2` is above `address (msee)  a.txt:1`. Now press Home, `x`, `u` and End.
+- Right: the same order. The `x` was taken back, so line 2's ruling is still the later one, and NOTES.md says that the newest comes first.
+- Seen: `address (msee)  a.txt:1` is on top, as if that were the senior speaker's latest view.
+
+**3. The editor's arrow is one column too far right after an accent that's stored as a character of its own.**
+
+- Input: `OTI: Huyo {address|mũndũ} ni mzee.`, with each `ũ` as `u` and U+0303. Press `e`.
+- Right: `└───▲`, with the arrow under the mark's last letter, as it is when `ũ` is one character. The two texts look the same.
+- Seen: `└───┘▲`, with the arrow under the space after the word. The mark itself is right.
+
+### For the owner to decide
+These are in addition to the list above. Each was tried, and could hurt a user.
+- **Renumbering transcripts can give a ruling to another recording.** Rule on `OTI: Sasa {address|msee} wangu.` in 1.txt. Rename that to 2.txt, and add a new 1.txt with `OTI: Sasa {address|msee} ni mzee.` The new transcript has the ruling and the old one is open, with no notice. This is "A ruling can move to a new line" again, but it needs no correction, only the same opening words.
+- **Each correction inflates the count of earlier rulings.** Rule on a case, correct the title and rule on it again, and then do both once more. The next like case shows `3× address (msee)  a.txt:2` for that one occurrence, and doesn't say that two of the three are set aside.
+- **Transcripts in a subfolder are left out in silence.** With a.txt and 2026/b.txt in both folders, ruling on a.txt ends with `No case is open.`, though b.txt has a dispute.
+- **`ng'ombe` and `ng’ombe` are different phrases,** so a ruling on one isn't shown beside the other. They count as variant spellings, but a word processor changes the apostrophe unasked, and `ng'` is common in Swahili.
+- **One result that can't be written leaves the later ones out of date.** With figures.txt as a link, the program exits with 1 and names only that file. The agreed transcripts still have the last run's rulings.
+- **Escape is dropped, along with the next key, if that follows within 50 ms.** On five like cases, `s`, `a`, Escape, `↓` and `1` then rules on all five, and not on one. A slow connection could bunch keys like that. It didn't happen with keys 150 ms apart, even behind a step on nearly 50,000 cases.
+
+### What else was tried, and held
+- 720 screens at five sizes, with long lines, wide letters, split accents, tabs and odd line breaks. The brackets were under the marked words, and the title had the right line.
+- 400 random adjustments, each made on one case and then carried to six that differed in capitals, spacing and how accents were stored. All six took the same letters and labels, and kept them after a restart.
+- The editor's keys beside a long list of earlier rulings, and scrolling that list. A paste, and other terminals' function and keypad keys, made no ruling.
+- A save that fails and later works, a limit on file size, Ctrl-Z with a second copy started meanwhile, and a correction made during a run.
+- Windows-1252 and UTF-16 files, piped input and output, a researcher's name that isn't UTF-8, and a kappa just below zero.
+- With 15,000 of 20,000 cases ruled, a move, a ruling and an undo each took under 0.1 s.
