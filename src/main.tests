@@ -797,3 +797,64 @@ test "a step on a list that A ticked survives a kill, and spares the cases that 
     quit(start(ruled))
   })
 }
+
+// The rest are about an OUT that's replaced while the program runs.
+const replaced = "OUT has been replaced since the program started"
+
+fn rename(from: Str, to: Str) {
+  main_host().run_function(() => io.rename("./{from}", "./{to}"))
+}
+
+// Runs the scene with a copy that has ruled on the first of three lines, and whose `out` has since
+// been renamed to `old`.
+fn with_forgotten_window(scene: fn(HostProcess)) {
+  scenarios.run(main, autostart: false, () => {
+    write_copies("OTI: Sasa \{address|msee}.\n".repeat(3))
+    forgotten = start("0 of 3 ruled")
+    press(forgotten, "1", "1 of 3 ruled")
+    rename("out", "old")
+    scene(forgotten)
+  })
+}
+
+test "a forgotten window writes nothing in the folder that has replaced its own" with scenarios {
+  with_forgotten_window(forgotten => {
+    session("0 of 3 ruled", "\x1b[F2", "1 of 3 ruled")
+    before = results()
+
+    has_change = each(true, false)
+    if has_change { press(forgotten, "b", "Not saved: {replaced}") }
+    forgotten.type_text("q")
+    expect forgotten.wait_for_exit(5s) == 1 and forgotten.stderr().contains(replaced)
+    expect forgotten.stdout().count(`"ruling":`) == if has_change { 2 } else { 0 }
+    expect results() == before
+    expect visit("1 of 3", set_aside: 0).ends_with("OTI: Sasa \{noun|msee}.\n")
+  })
+}
+
+test "saving starts again once the program's own folder is back" with scenarios {
+  with_forgotten_window(forgotten => {
+    main_host().run_function(() => io.make_folders("out"))
+    press(forgotten, "b", "Not saved: {replaced}")
+    expect main_host().run_function(() => io.remove_folder_if_empty("out"))
+
+    rename("old", "out")
+    press(forgotten, "2", "3 of 3 ruled")
+    expect not screen(forgotten).contains("Not saved")
+    quit(forgotten)
+    quit(start("3 of 3 ruled"))
+  })
+}
+
+test "an OUT that's gone is reported as missing, and isn't made again" with scenarios {
+  with_forgotten_window(forgotten => {
+    has_change = each(true, false)
+    if has_change {
+      press(forgotten, "b", "Not saved: out/rulings.json: no such file or folder")
+    }
+
+    forgotten.type_text("q")
+    expect forgotten.wait_for_exit(5s) == 1 and forgotten.stderr().contains("no such file")
+    expect not main_host().run_function(() => io.exists("out"))
+  })
+}
