@@ -858,3 +858,61 @@ test "an OUT that's gone is reported as missing, and isn't made again" with scen
     expect not main_host().run_function(() => io.exists("out"))
   })
 }
+
+// There are two folders, each with a window that was started in it. At most one is called `out`.
+type Side = Int where 0 <= it <= 1
+type Move = rule(Side) | quit(Side) | hang_up(Side) | name_out(Side?)
+
+fn files_in(folder: Str) -> List<Text?> {
+  names = ["rulings.json", "agreed/t.txt", "figures.txt", "marks.csv"]
+  names.map(name => read_file("{folder}/{name}"))
+}
+
+fn folder_of(side: Side, out: Side?) -> Text {
+  if out == side { "out" } else { "aside{side}" }
+}
+
+test "however folders are moved, a window writes only in its own, or says that it hasn't" (
+  moves: [Move; 5],
+) with scenarios {
+  scenarios.run(main, autostart: false, () => {
+    write_copies("OTI: Sasa \{address|msee}.\n".repeat(5))
+    var windows = List<HostProcess>(), out: Side? = 1, made = [0, 0], on_disk = [0, 0]
+    windows.push(start("0 of 5 ruled"))
+    rename("out", "aside0")
+    windows.push(start("0 of 5 ruled"))
+
+    for move in moves {
+      side = match move {
+        :rule(acting) | :quit(acting) | :hang_up(acting) => acting
+        :name_out(next) => {
+          if out is some(was) { rename("out", "aside{was}") }
+          if next is some(now) { rename("aside{now}", "out") }
+          out = next
+          continue
+        }
+      }
+
+      window = windows[side]
+      if window.exit_code() is not none { continue }
+      (own, other) = (folder_of(side, out), folder_of(1 - side, out))
+      others_files = files_in(other)
+      if move is :rule(_) { made[side] += 1 }
+      if out == side { on_disk[side] = made[side] }
+
+      if move is :rule(_) {
+        press(window, "{side + 1}", "{made[side]} of 5 ruled")
+        expect screen(window).contains("Not saved") == (out != side)
+      } else {
+        if move is :quit(_) { window.type_text("q") } else { window.signal(:hup) }
+        expect window.wait_for_exit(10s) is not none
+        expect window.stdout().contains("The results are in out.") == (out == side)
+        printed = window.stdout().count(`"ruling":`)
+        expect printed == if on_disk[side] == made[side] { 0 } else { made[side] }
+      }
+
+      expect files_in(other) == others_files
+      expect (read_file("{own}/rulings.json") else "").count(`"ruling":`) == on_disk[side]
+    }
+  })
+}
