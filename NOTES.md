@@ -65,6 +65,7 @@
 - An old ruling, which has no fingerprint in rulings.json, is matched by its transcript's name and its marks alone, whether it was in force or set aside. The first run in which it applies saves it with a fingerprint as it starts, and from then on it's like any other.
 - Rulings that were saved under other researchers' names, or with those names in the other order, are refused. So is a damaged rulings.json, which is left as it is. The order can't be checked for same-named folders that go by "first" and "second", which include first/work and second/work.
 - Only one copy of the program can use a results folder at a time, and the results can't go in a researcher's folder.
+- While OUT is another folder than the one that a copy started with, that copy writes nothing there, whether the folder was moved or a link now leads elsewhere. An OUT that's just gone is reported as missing, and isn't made again.
 - If a ruling can't be saved, the screen says so, and the next change tries again. If it still can't be saved at the end, the rulings are printed.
 
 **Results**

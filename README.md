@@ -84,6 +84,8 @@ There are two limits:
 
 The last three are replaced each time the program ends, so don't edit them in place.
 
+If another folder takes the place of the results folder while the program runs, it writes nothing there. A change shows `Not saved: OUT has been replaced since the program started`, and the next change tries again, so you can put the folder back and carry on. If you quit instead, it prints the rulings if any change is unsaved, and exits with 1. The folder is checked just before each file is written, so a swap at the very instant of a save can be missed.
+
 The study may have a label `UNDECIDED`, or one with ` OR ` in it. In an agreed transcript those look like an open case or one where both are valid, and only marks.csv tells them from the program's own.
 
 ## What's proved
@@ -116,7 +118,8 @@ A *step* is one key that rules on the ticked cases in a list, or opens them agai
 ### Saving
 | Rule | Proved | Only tested |
 |-|-|-|
-| No ruling is lost | Each change asks for a save, and a save that fails isn't counted as made. What's saved has every ruling, in force or set aside. Each one that's read is given to a case or set aside, and nothing drops one that's set aside. A damaged or unreadable rulings.json is refused, though a missing one means no rulings yet. | That the save follows each key, and that the next run starts from what was saved. Also a kill, a power cut, a full disk and two copies running. REVIEWS.md has a bug that loses a ruling if the results folder is replaced in use |
+| No ruling is lost | Each change asks for a save, and a save that fails isn't counted as made. What's saved has every ruling, in force or set aside. Each one that's read is given to a case or set aside, and nothing drops one that's set aside. A damaged or unreadable rulings.json is refused, though a missing one means no rulings yet. | That the save follows each key, and that the next run starts from what was saved. Also a kill, a power cut, a full disk and two copies running |
+| Nothing is written in a results folder that has been replaced | Before each file is saved, and before agreed/ is made, the program has checked that the folder's name still leads to the folder that it noted at the start. | That the folder it noted is the one that it locked, the message, and that saving starts again once the folder is back |
 | A ruling never lands on other words | A saved ruling only goes to a case with the same transcript name and marks, and the same text from the start of the transcript to the end of the case, or of its adjusted marks if they reach further. If there's such a case, the ruling applies, unless it has no room, another ruling has the case, or it was overruled. | Which of two rulings wins a case, and that an old ruling gets its fingerprint as the program starts |
 | An overruled ruling never comes back | A saved ruling is overruled when it fits a case that has another ruling. From then on it's never given to a case, even after an undo. Ruling on one case overrules nothing on another. | That one which is overruled as the program starts is saved at once |
 

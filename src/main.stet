@@ -8,7 +8,7 @@ import extra/term_ui as ui
 import ./app { App }
 import ./docket { Docket }
 import ./inputs
-import ./outputs
+import ./outputs { OutFolder }
 import ./saved
 import ./study { Refusal }
 import ./view
@@ -22,22 +22,30 @@ data Options {
 
 Options is cli.Cli { first as "FIRST", second as "SECOND", out as "OUT" }
 
+// Once OUT is locked, nothing is written without a check that it's still the same folder.
+claim never uses files except [
+  files.read,
+  outputs.lock,
+  outputs.OutFolder.save,
+  outputs.OutFolder.make_folder,
+]
+
 // How long the program has to finish after a signal such as SIGTERM.
 const time_to_stop = 5s
 
 // After a failure the work goes on, and the next change tries again.
-fn save_if_due(edit app: App, out: Path) {
+fn save_if_due(edit app: App, out: OutFolder) {
   claim identical(app.docket, old app.docket)
   claim if app.saving is :saved and old app.saving is not :saved {
     any outputs.save_rulings(_, docket) returned _ { identical(docket, app.docket.value) }
   }
 
   if app.saving is not :due { return }
-  outputs.save_rulings(out, app.docket) catch e { return app.note_save(e.unquoted()) }
+  outputs.save_rulings(out, app.docket) catch e { return app.note_save(e.message) }
   app.note_save(none)
 }
 
-fn save_at_exit(app: App, out: Path) {
+fn save_at_exit(app: App, out: OutFolder) {
   // Rulings that aren't on the disk yet are saved, or else the program says that they weren't.
   claim if succeeds and app.saving is not :saved {
     any outputs.save_rulings(_, docket) returned _ { identical(docket, app.docket.value) }
@@ -46,12 +54,12 @@ fn save_at_exit(app: App, out: Path) {
   if app.saving is :saved { return }
   outputs.save_rulings(out, app.docket) catch e {
     Console.print(saved.encode(app.docket))
-    fail Refusal { message: "can't save the rulings, so they're printed above: {e.unquoted()}" }
+    fail Refusal { message: "can't save the rulings, so they're printed above: {e.message}" }
   }
 }
 
 // Takes over the terminal, runs the view until it ends, and then puts the terminal back.
-fn run_on_screen(edit app: App, out: Path) -> ui.Ending {
+fn run_on_screen(edit app: App, out: OutFolder) -> ui.Ending {
   (ending, received) = terminal.full_screen(time_to_stop, screen => with ScreenIo = screen.io() {
     ui.run(edit app, (edit draft, edit provider) => with ui.View = edit provider {
       view.show(edit draft)
@@ -79,17 +87,17 @@ fn adjudicate(options: Options) -> ui.Ending {
   outputs.check_apart(out, first)
   outputs.check_apart(out, second)
 
-  _lock = outputs.lock(out)
-  var app = App.new(outputs.read_rulings(out, study))
-  ending = run_on_screen(edit app, out) catch e {
-    save_at_exit(app, out)
+  locked = outputs.lock(out)
+  var app = App.new(outputs.read_rulings(locked, study))
+  ending = run_on_screen(edit app, locked) catch e {
+    save_at_exit(app, locked)
     fail Refusal { message: "can't use the terminal: {e}" }
   }
 
   // This runs after a signal too, so that the results aren't older than the rulings.
   as_cleanup(() => {
-    save_at_exit(app, out)
-    outputs.write_results(out, app.docket)
+    save_at_exit(app, locked)
+    outputs.write_results(locked, app.docket)
   })
 
   Console.print(summary(app.docket, out.display()))

@@ -13,12 +13,49 @@ pub fn check_apart(out: Path, input: Path) {
   }
 }
 
+// OUT, for as long as this copy of the program holds it. The lock stays with the folder if that's
+// moved, and `path` may then lead to one that another copy holds.
+pub type OutFolder { path: Path, identity: io.Stat, _lock: io.Lock }
+
 // Two copies of the program would each save over the other's rulings, so only one may hold OUT.
-pub fn lock(out: Path) -> io.Lock {
-  io.make_folders(out)
-  io.lock("{out}/", 0s) catch io.Error { reason: :busy, .. } {
+pub fn lock(path: Path) -> OutFolder {
+  io.make_folders(path)
+  folder = io.Folder.open_to_edit(path)
+  held = folder.lock(0s) catch io.Error { reason: :busy, .. } {
     fail Refusal { message: "another copy of the program is using OUT" }
   }
+
+  identity = folder.stat() else fail io.error(path, :missing)
+  OutFolder { path, identity, _lock: held }
+}
+
+// `target` is what's about to be written there.
+fn OutFolder.check_in_place(self, target: Path) {
+  claim if succeeds {
+    any io.stat(path) returned some(found) {
+      path == @path and found.device == @identity.device and found.inode == @identity.inode
+    }
+  }
+
+  now = io.stat(@path) else fail io.error(target, :missing)
+  if not now.is_same_file(@identity) {
+    fail Refusal { message: "OUT has been replaced since the program started" }
+  }
+}
+
+// This goes by name, since an open folder wouldn't follow a rulings.json that's a link.
+fn OutFolder.save(self, file: Path, contents: [u8]) {
+  claim before io.save(_, _, _) { OutFolder.check_in_place returned _ }
+
+  @check_in_place(file)
+  io.save(file, contents)
+}
+
+fn OutFolder.make_folder(self, folder: Path) {
+  claim before io.make_folders(_, _) { OutFolder.check_in_place returned _ }
+
+  @check_in_place(folder)
+  io.make_folders(folder)
 }
 
 // This needs no lock and reports nothing, since `read_rulings` then refuses a file that can't be
@@ -28,34 +65,36 @@ pub fn saved_researchers(out: Path) -> Researchers? {
   saved.researchers_in(contents) catch _ { none }
 }
 
-pub fn read_rulings(out: Path, take study: Study) -> Docket {
+pub fn read_rulings(out: OutFolder, take study: Study) -> Docket {
   // Only a missing file means that there are no rulings. The next save would replace any other.
   claim if succeeds {
     saved.decode returned _ or io.read failed io.Error { reason: :missing, .. }
   }
 
-  contents = io.read("{out}/rulings.json") catch io.Error { reason: :missing, .. } {
+  contents = io.read("{out.path}/rulings.json") catch io.Error { reason: :missing, .. } {
     return Docket.new(study)
   }
 
   saved.decode(study, contents)
 }
 
-pub fn save_rulings(out: Path, docket: Docket) {
+pub fn save_rulings(out: OutFolder, docket: Docket) {
   claim if succeeds {
     any io.save(_, contents, _) returned _ { contents == saved.encode(docket) }
   }
 
-  io.save("{out}/rulings.json", saved.encode(docket))
+  out.save("{out.path}/rulings.json", saved.encode(docket)) catch io.Error(failure) {
+    fail Refusal { message: failure.unquoted() }
+  }
 }
 
 // These are made afresh from the researchers' files and the rulings each time.
-pub fn write_results(out: Path, docket: Docket) {
-  io.save(file_in(out, "figures.txt"), figures.report(docket.study))
-  io.save(file_in(out, "marks.csv"), ledger.encode(docket))
-  io.make_folders("{out}/agreed")
+pub fn write_results(out: OutFolder, docket: Docket) {
+  out.save(file_in(out.path, "figures.txt"), figures.report(docket.study))
+  out.save(file_in(out.path, "marks.csv"), ledger.encode(docket))
+  out.make_folder("{out.path}/agreed")
   for at, transcript in docket.study.transcripts {
-    io.save("{out}/agreed/{transcript.name}", agreed.transcript(docket, at))
+    out.save("{out.path}/agreed/{transcript.name}", agreed.transcript(docket, at))
   }
 }
 
