@@ -461,10 +461,10 @@ test "a moved boundary is about edges on the screen and in the results, and keep
 const two_lines = "KEVO: Sasa \{address|msee}.\nOTI: Huyo \{address|msee} amefika.\n"
 const missed_line = "OTI: Karibu tu.\n"
 
-// Brian has `noun` wherever Amina has `address`.
+// Brian has `noun` wherever Amina has `address` or `adj`.
 fn write_copies(by_amina: Str) {
   write_file("amina/t.txt", by_amina)
-  write_file("brian/t.txt", by_amina.replace("address", "noun"))
+  write_file("brian/t.txt", by_amina.replace("address", "noun").replace("adj", "noun"))
 }
 
 // Runs the scene after a session in which the keys have settled both of the transcript's cases.
@@ -914,5 +914,69 @@ test "however folders are moved, a window writes only in its own, or says that i
       expect files_in(other) == others_files
       expect (read_file("{own}/rulings.json") else "").count(`"ruling":`) == on_disk[side]
     }
+  })
+}
+
+// The rest are about a correction just after the end of an adjusted mark.
+fn write_noma(rest: Str) { write_copies("Ni \{adj|noma}{rest}") }
+
+// Runs the scene after a session in which the keys have adjusted the only case.
+fn after_adjusting(rest: Str, keys: Str, scene: fn()) {
+  scenarios.run(main, autostart: false, () => {
+    write_noma(rest)
+    session("0 of 1 ruled", keys, "1 of 1 ruled")
+    scene()
+  })
+}
+
+// What was saved for e, Right and Enter, while a ruling didn't say if it ended inside a word.
+const widened_to_sana = """
+  \{"researchers": \{"first": "amina", "second": "brian"},
+   "rulings": [\{"transcript": "t.txt", "line": 1, "phrase": "noma",
+     "first": [\{"start": 3, "end": 7, "label": "adj", "phrase": "noma"}],
+     "second": [\{"start": 3, "end": 7, "label": "noun", "phrase": "noma"}],
+     "ruling": \{"adjusted": [\{"start": 3, "end": 12, "label": "adj", "phrase": "noma sana"}]},
+     "fingerprint": "42d94782305cc6bee56cf7353484bb13e86179362976ec1709c77cd067bccc91"}],
+   "set_aside": []}
+  """
+
+test "a ruling is set aside while the word that it took in is longer" with scenarios {
+  after_adjusting(" sana.", "e\x1b[C\r", () => {
+    if each(false, true) {
+      write_file("out/rulings.json", widened_to_sana)
+      upgraded = start("1 of 1 ruled")
+      upgraded.signal(:kill)
+      _ = upgraded.wait_for_exit(10s)
+    }
+
+    for rest in [" sanaa.", " sana'a.", " sana\u{301}."] {
+      write_noma(rest)
+      expect visit("0 of 1", set_aside: 1) == "Ni \{UNDECIDED|noma}{rest}\n"
+      quit(start("1× adj (noma sana)  t.txt:1, set aside"))
+    }
+
+    for ending in [".", "!", " tu."] {
+      write_noma(" sana{ending}")
+      expect visit("1 of 1", set_aside: 0) == "Ni \{adj|noma sana}{ending}\n"
+    }
+  })
+}
+
+test "a ruling that ended inside a word applies only while it still does" with scenarios {
+  after_adjusting(" sana.", "e..\r", () => {
+    expect visit("1 of 1", set_aside: 0) == "Ni \{adj|noma sa}na.\n"
+    write_noma(" sanaa.")
+    expect visit("1 of 1", set_aside: 0) == "Ni \{adj|noma sa}naa.\n"
+    for rest in [" sa na.", " sa\u{301}na."] {
+      write_noma(rest)
+      expect visit("0 of 1", set_aside: 1) == "Ni \{UNDECIDED|noma}{rest}\n"
+    }
+  })
+}
+
+test "an end that's the researchers' own may come to be inside a word" with scenarios {
+  after_adjusting(".", "e\x1b[A\x1b[D\r", () => {
+    write_noma("a.")
+    expect visit("1 of 1", set_aside: 0) == "\{adj|Ni noma}a.\n"
   })
 }
