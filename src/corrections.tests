@@ -189,7 +189,7 @@ test "a ruling applies just while the text up to it, and its marks, are as they 
   }
 }
 
-// The rest is about one case that's ruled on again and again, as the two words after it change.
+// Next is one case that's ruled on again and again, as the two words after it change.
 type Reach = Int where 0 <= it <= 2
 type Turn = rule(Reach) | reopen | correct(is_first_changed: Bool, is_second_changed: Bool)
 
@@ -230,5 +230,49 @@ test "the senior speaker's last word on a case stands, in every later session" (
     // Quitting and starting again changes nothing, and loses nothing.
     restarted = next_session(docket, line)
     expect restarted.rulings == docket.rulings and restarted.set_aside.size == docket.set_aside.size
+  }
+}
+
+// Last is the text on either side of a mark's end, a character at a time.
+table Sign   | typed: Str {
+  letter     | "a"
+  accent     | "\u{301}"
+  apostrophe | "'"
+  stop       | "."
+  space      | " "
+}
+
+fn is_part_of_word(signs: [Sign], at: Size) -> Bool {
+  neighbors: List<Int> = if signs.get(at) == some(:apostrophe) { [at - 1, at + 1] } else { [at] }
+  neighbors.all(near => signs.get(near) is some(:letter | :accent))
+}
+
+fn splits_word(marked: [Sign], rest: [Sign]) -> Bool {
+  is_part_of_word(marked + rest, marked.size - 1) and is_part_of_word(marked + rest, marked.size)
+}
+
+// The first sign is the case.
+fn line_of(signs: [Sign]) -> Text {
+  "\{address|{signs[0].typed}}{signs[1..].map(sign => sign.typed).join("")}"
+}
+
+test "no correction moves an adjusted end into a word, out of one, or before an accent" (
+  taken_in: List<Sign>,
+  rest: List<Sign>,
+  corrections: List<List<Sign>>,
+) {
+  marked: List<Sign> = [Sign.letter] + taken_in.first_items(3)
+  is_beyond_case = marked.size > 1
+
+  // The editor doesn't stop between a letter and its accent.
+  if is_beyond_case and rest is [:accent, ..] { return }
+
+  var docket = Docket.new(study_from(line_of(marked + rest)))
+  docket.rule(0, :adjusted([Mark.over(docket.study.transcripts[0].text, 0, marked.size, "verb")]))
+  for now in corrections + [rest] {
+    docket = next_session(docket, line_of(marked + now))
+    is_as_ruled = splits_word(marked, now) == splits_word(marked, rest) and now is not [:accent, ..]
+    expect docket.rulings.has(0) == (is_as_ruled or not is_beyond_case)
+    expect docket.rulings.size + docket.set_aside.size == 1 and not docket.changed_by_restore
   }
 }
