@@ -10,7 +10,7 @@
 4. Agreement figures always come from the two original versions, whatever has been ruled.
 5. An earlier ruling is only ever a suggestion. A case stays open until the senior speaker rules on that very case, and a ruling that was overruled never comes back.
 6. A ruling is never lost without warning, and correcting a transcript never loses one.
-7. A ruling never lands on words that it wasn't made about, even on another occurrence of its phrase. The two exceptions are repeated words, and the first run in which an old ruling applies (see Saving).
+7. A ruling never lands on words that it wasn't made about, even on another occurrence of its phrase. The two exceptions are repeated words, and the first run in which a ruling that an earlier version saved applies (see Saving).
 8. A step in the list of like cases changes only cases that were shown and ticked. No other case, then or later, takes its ruling.
 9. Marks that are carried to another case cover the same words, and never change its spelling or overlap a neighbor.
 10. One undo takes back a whole step.
@@ -56,13 +56,15 @@
 
 **Saving**
 - A saved ruling applies only while its case has the same marks, and its transcript, without the marks, reads exactly as it did when the ruling was made. That goes from the first character to the end of the case, or of the ruling's adjusted marks if they reach further. Nothing guesses where words have moved.
+- If its marks end beyond its case, that end also has to be inside a word, or not, just as when it was made, and can't part a letter from its accent. Words are as the editor has them, so an apostrophe between letters is in one.
 - Otherwise it's set aside: it's counted in the opening notice, stays in rulings.json, is still shown as a suggestion, and applies again if the files are put back, however many sessions later.
-- Later text makes no difference to a ruling. So if a correction puts in or takes out words that repeat the ones after them, as far as a ruled word and with the same marks, the ruling goes to whichever now comes first.
+- Later text makes no other difference to a ruling. So if a correction puts in or takes out words that repeat the ones after them, as far as a ruled word and with the same marks, the ruling goes to whichever now comes first.
 - An adjusted ruling whose words and marks are as they were is also set aside if it's no longer clear of its neighbors. It waits for room, and applies at the first start with room, unless it has been overruled.
 - If two saved rulings fit one case and have room, the one that was in force more recently applies, and the other is overruled.
 - As soon as a case has a ruling in force, whether just made or restored, any ruling that's waiting for room on that case is overruled. One that's set aside because the words or the case's marks changed isn't.
 - An overruled ruling is kept, counted and suggested, and never applies again, even after `x` or `u`. If it's overruled as the program starts, that's saved at once.
 - An old ruling, which has no fingerprint in rulings.json, is matched by its transcript's name and its marks alone, whether it was in force or set aside. The first run in which it applies saves it with a fingerprint as it starts, and from then on it's like any other.
+- A ruling that ends beyond its case, and was saved without `ends_inside_word`, takes that from the first run in which it applies, which saves it as it starts. Even before then, it's set aside if it would part a letter from its accent.
 - Rulings that were saved under other researchers' names, or with those names in the other order, are refused. So is a damaged rulings.json, which is left as it is. The order can't be checked for same-named folders that go by "first" and "second", which include first/work and second/work.
 - Only one copy of the program can use a results folder at a time, and the results can't go in a researcher's folder.
 - While OUT is another folder than the one that a copy started with, that copy writes nothing there, whether the folder was moved or a link now leads elsewhere. An OUT that's just gone is reported as missing, and isn't made again.

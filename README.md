@@ -68,10 +68,13 @@ Same-named folders are "first" and "second" if those are the names that differ, 
 ## Correcting a transcript
 Make the same correction in both copies, between runs. A saved ruling applies only while its case has the same marks, and the transcript reads as it did from its first character to the end of that case, or of the adjusted marks if they reach further. So a correction sets aside the rulings after it in that transcript, and opens their cases again. They're kept and shown as suggestions, and apply again if the files are put back. If you've ruled on the case again in the meantime, and both rulings fit, the later one stands.
 
+If a ruling's marks end beyond its case, that end also has to be inside a word, or not, just as when you ruled, and can't part a letter from its accent. So once you've widened `noma` to `noma sana`, correcting `sana` to `sanaa` sets the ruling aside, but `sana!` doesn't.
+
 An adjusted ruling whose words are back may find that a neighbor has taken some of them. It then waits, and applies at the first start with room. But once its case has another ruling, it's only a suggestion for good, even if you undo that ruling or open the case again.
 
-There are two limits:
+There are three limits:
 - Rulings that an earlier version saved, which have no `fingerprint` in rulings.json, record too little for this. Each is matched by its marks alone until the end of the first run in which it applies, so a correction that's made before that run can still move it to another occurrence of its phrase. **After you upgrade, start the program and quit before you correct anything.** An old ruling that's set aside keeps this limit until it applies again.
+- Earlier versions didn't record whether an end beyond the case was inside a word, which is `ends_inside_word` in rulings.json. A ruling without it takes that from the first run in which it applies, and it's saved as that run starts. So a correction that's made before that run can still give `{adj|noma sana}a`. Here too, start the program once before you correct anything.
 - If you put in a line that reads and is marked just like the ruled line below it, as far as the ruled word, the ruling goes to the new line. If you take out the upper of two such lines, its ruling goes to the one that's left. Up to that word, nothing has changed. The same goes for words that repeat within a line.
 
 ## What comes out
@@ -113,17 +116,17 @@ A *step* is one key that rules on the ticked cases in a list, or opens them agai
 | A step changes only cases that were shown and ticked | A list starts with nothing ticked or shown. Only Space, `a` and `A` add ticks. Space changes just the highlighted case. `a` adds just the open cases of the screenful, and `A` those of the whole list, and neither takes a tick off or changes a ruling. Paging skips no row. `1`, `2`, `b` and `x` change every case that was shown and ticked, and no step changes any other. | That the rows counted as shown are those on the screen. Rows that you page past by typing ahead count, even if they're never drawn. Also the ticks that are left after a step |
 | Carried marks cover the same words | When adjusted marks are carried to the ticked cases, each case is left as it was, or gets marks with the same labels on the same words. They keep that transcript's spelling, and overlap no neighbor. | That the marks being carried are the editor's, that they go to the same place in each case, and which cases are left. If the editor ends on a researcher's version, that each case's version has the same words |
 | One undo takes back a whole step | Undo gives back what every case had before the last change, whether that was to one case or many. It changes no other case, and the next undo goes one change further back. | |
-| Adjusted marks are limited only by their own neighbors | They're allowed exactly when they're in order, have the transcript's words, overlap their case, and stay out of agreements, other cases and other adjusted marks. | Moving an edge by words or by letters |
+| Adjusted marks are limited only by their own neighbors | They're allowed exactly when they're in order, have the transcript's words, overlap their case, stay out of agreements, other cases and other adjusted marks, and don't end beyond their case between a letter and its accent. | Where a letter ends, and moving an edge by words or by letters |
 
 ### Saving
 | Rule | Proved | Only tested |
 |-|-|-|
 | No ruling is lost | Each change asks for a save, and a save that fails isn't counted as made. What's saved has every ruling, in force or set aside. Each one that's read is given to a case or set aside, and nothing drops one that's set aside. A damaged or unreadable rulings.json is refused, though a missing one means no rulings yet. | That the save follows each key, and that the next run starts from what was saved. Also a kill, a power cut, a full disk and two copies running |
 | Nothing is written in a results folder that has been replaced | Before each file is saved, and before agreed/ is made, the program has checked that the folder's name still leads to the folder that it noted at the start. | That the folder it noted is the one that it locked, the message, and that saving starts again once the folder is back |
-| A ruling never lands on other words | A saved ruling only goes to a case with the same transcript name and marks, and the same text from the start of the transcript to the end of the case, or of its adjusted marks if they reach further. If there's such a case, the ruling applies, unless it has no room, another ruling has the case, or it was overruled. | Which of two rulings wins a case, and that an old ruling gets its fingerprint as the program starts |
+| A ruling never lands on other words | A saved ruling only goes to a case with the same transcript name and marks, and the same text from the start of the transcript to the end of the case, or of its adjusted marks if they reach further. An end beyond the case is saved with whether it's inside a word. It has to be the same there, and part no letter from its accent. If there's such a case, the ruling applies, unless it has no room, another ruling has the case, or it was overruled. | Where a word or a letter ends, which of two rulings wins a case, and that an old ruling gets its `fingerprint` and `ends_inside_word` as the program starts |
 | An overruled ruling never comes back | A saved ruling is overruled when it fits a case that has another ruling. From then on it's never given to a case, even after an undo. Ruling on one case overrules nothing on another. | That one which is overruled as the program starts is saved at once |
 
-The proof about other words stops at the end of the ruling. So it doesn't cover the two limits under "Correcting a transcript", or a correction that lengthens the last word: `{adj|noma sana}` can become `{adj|noma sana}a`. These proofs assume that different texts have different SHA-256 hashes, and that a folder lists no name twice.
+The proof about other words doesn't cover the three limits under "Correcting a transcript". These proofs assume that different texts have different SHA-256 hashes, and that a folder lists no name twice.
 
 ## What's only tested or checked at run time
 - Also only tested: what the researchers are called, the messages for files that are refused, and refusing to put the results in a researcher's folder or to write them through a link. rulings.json is written through one.

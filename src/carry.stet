@@ -1,8 +1,8 @@
 // Carries adjusted marks from one case to another that's like it.
 import unicode
-import ./draft { is_between_letters, is_in_word }
 import ./marks { Mark, phrase_key, text_of }
 import ./study { CaseId, Study }
+import ./words { is_between_letters, is_in_word, is_inside_word }
 
 // Returns the marks at the same place among the same words of the case `to`, or none if its words
 // aren't the same. Whether they have room there is up to the Docket.
@@ -74,6 +74,5 @@ fn back_by(text: [Char], from: Size, letters: Size) -> Size? {
 // The marks don't reach what's just outside an edge, so that may go on with the word or the letter.
 fn suits_edge(source: [Char], was: Size, target: [Char], at: Size) -> Bool {
   was_word_edge = is_in_word(source, was - 1) != is_in_word(source, was)
-  is_inside_word = is_in_word(target, at - 1) and is_in_word(target, at)
-  is_between_letters(target, at) and not (was_word_edge and is_inside_word)
+  is_between_letters(target, at) and not (was_word_edge and is_inside_word(target, at))
 }

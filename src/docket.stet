@@ -4,6 +4,7 @@ part docket_rules
 import json { Json }
 import ./marks { Mark, are_in_order, is_on, overlaps, text_of }
 import ./study { CaseId, Study, fingerprint_of }
+import ./words { is_between_letters, is_inside_word }
 
 // An `adjusted` ruling with no marks says that there's no expression there.
 pub type Ruling = first | second | both | adjusted(List<Mark>)
@@ -28,6 +29,8 @@ pub data Decision {
   ruling: Ruling,
   // A hash of the transcript as far as the ruling reaches. Rulings in older files have none.
   fingerprint: Text? = none,
+  // This is none unless its marks end beyond its case, and for rulings in older files.
+  ends_inside_word: Bool? = none,
   // Whether it has lost its case to another ruling. From then on it's only a suggestion.
   is_overruled: Bool = false,
 }
@@ -43,7 +46,7 @@ pub type Docket {
   pub readonly rulings: Map<CaseId, Ruling> = Map(),
   // Saved rulings whose words or marks have changed, that are waiting for room, or were overruled.
   pub readonly set_aside: List<Decision> = [],
-  // Whether restoring changed a saved ruling, by overruling it or giving it its first fingerprint.
+  // Whether restoring changed a saved ruling, by overruling it or adding what an older file lacked.
   pub readonly changed_by_restore: Bool = false,
 }
   // No ruling changes the researchers' marks.
@@ -99,14 +102,23 @@ pub fn Docket.restore(take study: Study, take decisions: List<Decision>) -> Dock
         and not docket.rulings.has(id)
         and docket.allows(id, decision.ruling) {
       docket.rule(id, decision.ruling)
-      if decision.fingerprint is none { has_changed = true }
+      if decision.fingerprint is none
+          or decision.ends_inside_word != ends_inside_word(docket.study, id, decision.ruling) {
+        has_changed = true
+      }
     } else {
       left_over.push(decision)
     }
   }
 
   // This comes last, since a case can go to a decision that's after one with no room there.
-  for edit decision in left_over {
+  for at, edit decision in left_over {
+    invariant if has_distinct_names(docket.study) {
+      every made in left_over[..at] {
+        every id, _ in docket.rulings { not is_about(made, docket.study, id) }
+      }
+    }
+
     if case_of(decision, docket.study, cases) is some(id) and docket.rulings.has(id) {
       decision.is_overruled = true
       has_changed = true
@@ -146,7 +158,7 @@ fn case_of(decision: Decision, study: Study, cases: CasesByMarks) -> CaseId? {
 
 // Whether it could settle this case, given room. A case's marks don't identify it, since a
 // correction can move another occurrence of the phrase to the same position. So the text that leads
-// up to it has to be the same too.
+// up to it has to be the same too. And what follows an adjusted end decides which word that's in.
 fn Decision.is_for(self, study: Study, id: CaseId) -> Bool {
   require id < study.cases.size
   claim result == is_about(self, study, id)
@@ -159,6 +171,8 @@ fn Decision.is_for(self, study: Study, id: CaseId) -> Bool {
     and @second == group.second
     and @ruling.has_words_of(transcript.text)
     and (@fingerprint is none or @fingerprint == fingerprint(study, id, @ruling))
+    and not (@ruling is :adjusted(marks) and ends_inside_letter(study, id, marks))
+    and (@ends_inside_word is none or @ends_inside_word == ends_inside_word(study, id, @ruling))
 }
 
 fn Ruling.has_words_of(self, text: [Char]) -> Bool {
@@ -180,12 +194,41 @@ fn fingerprint(study: Study, id: CaseId, ruling: Ruling) -> Text {
   study.transcript_of(id).fingerprint(study.cases[id].group, end)
 }
 
+// Returns none unless the ruling's marks end beyond the case.
+fn ends_inside_word(study: Study, id: CaseId, ruling: Ruling) -> Bool? {
+  proved require are_in_order(adjustment(ruling))
+  claim result == is_far_end_in_word(study, id, adjustment(ruling))
+
+  :adjusted(marks) = ruling else return none
+  is_inside_word(study.transcript_of(id).text, try end_beyond_case(study, id, marks))
+}
+
+// Whether the marks end beyond the case, between a letter and its accent.
+fn ends_inside_letter(study: Study, id: CaseId, marks: [Mark]) -> Bool {
+  proved require are_in_order(marks)
+  claim result == is_far_end_in_letter(study, id, marks)
+
+  end_beyond_case(study, id, marks) is some(end)
+    and not is_between_letters(study.transcript_of(id).text, end)
+}
+
+fn end_beyond_case(study: Study, id: CaseId, marks: [Mark]) -> Size? {
+  proved require are_in_order(marks)
+  claim result == far_end(study, id, marks)
+
+  case_end = study.group_of(id).end
+  last = try marks.last()
+  if last.end > case_end { last.end } else { none }
+}
+
 // From the oldest to the newest.
 pub fn Docket.decisions(self) -> List<Decision> {
   claim result.size == @rulings.size
   claim every i, entry in @rulings.entry_list() {
     result[i].ruling == entry.value
       and result[i].fingerprint is not none
+      and result[i].ends_inside_word
+        == is_far_end_in_word(@study, entry.key, adjustment(entry.value))
       and is_about(result[i], @study, entry.key)
   }
 
@@ -195,6 +238,7 @@ pub fn Docket.decisions(self) -> List<Decision> {
 pub fn Docket.decision(self, id: CaseId) -> Decision {
   require @rulings.has(id)
   claim result.ruling == @rulings[id] and result.fingerprint is not none
+  claim result.ends_inside_word == is_far_end_in_word(@study, id, adjustment(@rulings[id]))
   claim is_about(result, @study, id)
 
   transcript = @study.transcript_of(id)
@@ -207,6 +251,7 @@ pub fn Docket.decision(self, id: CaseId) -> Decision {
     second: group.second,
     ruling: @rulings[id],
     fingerprint: fingerprint(@study, id, @rulings[id]),
+    ends_inside_word: ends_inside_word(@study, id, @rulings[id]),
   }
 }
 
@@ -314,11 +359,13 @@ pub fn Docket.has_room_for(self, id: CaseId, marks: [Mark]) -> Bool {
   text = @study.transcript_of(id).text
   group = @study.group_of(id)
   (low, high) = @room(id)
-  are_in_order(marks) and marks.all(mark => {
-    low <= mark.start < group.end
-      and group.start < mark.end <= high
-      and mark.phrase == text_of(text[mark.start..mark.end])
-  })
+  are_in_order(marks)
+    and marks.all(mark => {
+      low <= mark.start < group.end
+        and group.start < mark.end <= high
+        and mark.phrase == text_of(text[mark.start..mark.end])
+    })
+    and not ends_inside_letter(@study, id, marks)
 }
 
 // Returns the stretch between a case's neighbors. A neighbor keeps its original stretch even after

@@ -7,10 +7,12 @@ pub spec fn adjustment(ruling: Ruling) -> [Mark] {
   if ruling is :adjusted(marks) { marks } else { [] }
 }
 
-// Whether the marks are in order, and each overlaps this case but no other case or agreement.
+// Whether the marks are in order, and each overlaps this case but no other case or agreement. If
+// they end beyond the case, that parts no letter from its accent.
 pub spec fn suits_case(study: Study, id: CaseId, marks: [Mark]) -> Bool {
   case = study.cases[id]
   transcript = study.transcripts[case.transcript]
+  if is_far_end_in_letter(study, id, marks) { return false }
   (every i in 1..marks.size { marks[i - 1].end <= marks[i].start }) and every mark in marks {
     is_on(mark, transcript.text) and every g, group in transcript.groups {
       overlaps(mark, group.start, group.end) == (g == case.group)
@@ -101,6 +103,9 @@ pub spec fn is_about(decision: Decision, study: Study, id: CaseId) -> Bool {
     and are_on(adjustment(decision.ruling), transcript.text)
     and (decision.fingerprint is none
       or decision.fingerprint == fingerprint_for(study, id, decision.ruling))
+    and not is_far_end_in_letter(study, id, adjustment(decision.ruling))
+    and (decision.ends_inside_word is none
+      or decision.ends_inside_word == is_far_end_in_word(study, id, adjustment(decision.ruling)))
 }
 
 // Whether the marks are in order, and have the text's words.
@@ -122,6 +127,29 @@ spec fn furthest_end(case_end: Int, marks: [Mark]) -> Int {
 
   last = marks.last() else return case_end
   max(furthest_end(case_end, marks[..marks.size - 1]), last.end)
+}
+
+// Where the marks end, if that's beyond their case.
+spec fn far_end(study: Study, id: CaseId, marks: [Mark]) -> Int? {
+  if id >= study.cases.size { return none }
+  case_end = study.transcripts[study.cases[id].transcript].groups[study.cases[id].group].end
+  end = furthest_end(case_end, marks)
+  if end > case_end { end } else { none }
+}
+
+pub spec fn is_far_end_in_word(study: Study, id: CaseId, marks: [Mark]) -> Bool? {
+  opaque
+
+  end = try far_end(study, id, marks)
+  is_inside_word(study.transcripts[study.cases[id].transcript].text, end)
+}
+
+spec fn is_far_end_in_letter(study: Study, id: CaseId, marks: [Mark]) -> Bool {
+  opaque
+
+  end = far_end(study, id, marks) else return false
+  text = study.transcripts[study.cases[id].transcript].text
+  end <= text.size and not is_between_letters(text, end)
 }
 
 spec fn adjusted_in(docket: Docket, id: Int, transcript: Int) -> [Mark] {

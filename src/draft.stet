@@ -1,8 +1,8 @@
 // Marks whose edges the senior speaker is adjusting, before they become a ruling.
-import unicode
 import ./docket { Docket, Ruling }
-import ./marks { Label, Mark, text_of }
+import ./marks { Label, Mark }
 import ./study { CaseId, Study }
+import ./words { is_between_letters, is_in_word }
 
 pub type Edge = start | end
 pub type Direction = back | forward
@@ -93,28 +93,6 @@ fn is_stop(text: [Char], at: Size, edge: Edge, stride: Stride) -> Bool {
   }
 
   is_edge and is_between_letters(text, at)
-}
-
-// An apostrophe between letters is a part of the word, as in ng'ang'a.
-pub fn is_in_word(text: [Char], at: Int) -> Bool {
-  is_word_char(text.get(at))
-    or (text.get(at) is some('\'' | '’')
-      and is_word_char(text.get(at - 1))
-      and is_word_char(text.get(at + 1)))
-}
-
-fn is_word_char(found: Char?) -> Bool {
-  found is some(char) and not char.is_space() and not unicode.is_punctuation_or_symbol(char)
-}
-
-// This is more characters than any real letter or emoji is made of.
-const letter_reach = 32
-
-// An accent that's stored as a character of its own stays with its letter.
-pub fn is_between_letters(text: [Char], at: Size) -> Bool {
-  if at == text.size { return true }
-  before = text_of(text[..at].last_items(letter_reach))
-  unicode.grapheme_count("{before}{text[at]}") > unicode.grapheme_count(before)
 }
 
 pub fn Draft.change_label(edit self, labels: [Label], direction: Direction) {

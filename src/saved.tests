@@ -85,7 +85,7 @@ test "a restored ruling overrules one that has no room, whichever was saved firs
 test "a ruling whose words have changed isn't overruled, even if it has no fingerprint" {
   var widened = widened_to_sana()
   if each(true, false) { widened.fingerprint = none }
-  ending = each("tena", "")
+  ending = each("tena", "", "sanaa")
   var docket = Docket.restore(study_of("\{n|noma} {ending}", "noma {ending}"), [widened])
   docket.rule(0, :second)
   docket.rule(0, none)
@@ -103,4 +103,14 @@ test "a ruling with two adjusted marks depends on the text as far as the second 
   (ending, applies) = each((", eh tu jana", true), (", ah tu leo", false), (",", false))
   corrected = decode(study_of("\{n|noma sana}{ending}", "noma sana{ending}"), encode(docket))
   expect corrected.rulings.has(0) == applies
+}
+
+test "an older ruling takes its end from the first run in which it applies" {
+  older = Decision { ..widened_to_sana(), ends_inside_word: none }
+  accented = Docket.restore(study_of("\{n|noma} sana\u{301}", "noma sana\u{301}"), [older])
+  expect accented.set_aside == [older] and not accented.changed_by_restore
+
+  longer = decode(study_of(`{n|noma} sanaa`, "noma sanaa"), encode(accented))
+  expect longer.rulings.has(0) and longer.changed_by_restore
+  expect decode(study_of(`{n|noma} sana`, "noma sana"), encode(longer)).rulings.is_empty()
 }
