@@ -346,3 +346,43 @@ test "every screen can be drawn at any size" (columns: u8, rows: u8) {
     _ = render(edit session, edit app)
   }
 }
+
+// Each line has a case of each kind.
+fn mixed_lines(count: Size) -> App {
+  amina = `OTI: Sasa {address|msee}, ni {adj|noma sana} na {idiom|kula fare} kwa {place|tao}.`
+  brian = `OTI: Sasa {noun|msee}, ni {adj|noma} sana na {verb|kula} {loan|fare} kwa tao.`
+  App.new(Docket.new(study_of("{amina}\n".repeat(count), "{brian}\n".repeat(count))))
+}
+
+fn top_row(take app: App, columns: Int, keys: Str = "") -> Text {
+  var session = ui.Session.new((columns, 24))
+  session.send_keys(keys, uses_alt: false)
+  render(edit session, edit app).text().lines()[0].trim_end()
+}
+
+// The row has a column to spare at each end.
+fn row_of(tabs: Str, progress: Str, columns: Int) -> Text {
+  " {tabs}{progress.pad_start(columns - 2 - tabs.size)}"
+}
+
+test "the top row gives up counts, and then tabs, to keep its numbers apart" {
+  (app, progress) = (mixed_lines(1557), "0 of 6228 ruled")
+  for (columns, keys, tabs) in [
+    (80, "", "all 6228   edges   kind   edges+kind   one only"),
+    (80, right, "all   edges 1557   kind   edges+kind   one only"),
+    (120, "", "all 6228   edges 1557   kind 1557   edges+kind 1557   one only 1557"),
+    (60, "", "all 6228"),
+    (60, right, "edges 1557"),
+    (20, "", ""),
+  ] {
+    expect top_row(app, columns, keys) == row_of(tabs, progress, columns)
+  }
+}
+
+test "the top row makes room as the number that are ruled grows" {
+  app = mixed_lines(200)
+  expect top_row(app, 80)
+    == " all 800   edges 200   kind 200   edges+kind 200   one only 200  0 of 800 ruled"
+  expect top_row(app, 80, "s{page_down.repeat(15)}A1")
+    == row_of("all 800   edges   kind   edges+kind   one only", "200 of 800 ruled", 80)
+}
