@@ -386,3 +386,45 @@ test "the top row makes room as the number that are ruled grows" {
   expect top_row(app, 80, "s{page_down.repeat(15)}A1")
     == row_of("all 800   edges   kind   edges+kind   one only", "200 of 800 ruled", 80)
 }
+
+const tab_names = ["all", "edges", "kind", "edges+kind", "one only"]
+
+fn click_top_row(edit session: ui.Session, column: Int) {
+  session.send_event(:mouse(tui.MouseEvent { act: :press(:left), column, row: 0, mods: :plain }))
+}
+
+test "at any width the top row cuts nothing, shows what fits, and takes arrows and clicks" {
+  (lines, ruled) = each((0, 0), (3, 10), (25, 1))
+  columns = each(1..=84)
+  var app = mixed_lines(lines), session = ui.Session.new((columns, 24))
+  session.send_keys("1".repeat(ruled))
+  progress = "{ruled} of {4 * lines} ruled"
+
+  for (keys, chosen) in [(left, 0), (right.repeat(5), 4), (left, 3), (left + left, 1), (right, 2)] {
+    session.send_keys(keys)
+    screen = render(edit session, edit app).text()
+    row = screen.lines()[0]
+    expect app.filter == filters[chosen]
+
+    names = tab_names.map(name => "{name}")
+    counted = names.map(name => "{name} {if name == "all" { 4 * lines } else { lines }}")
+    forms: List<List<Text>> = [
+      counted,
+      names[..chosen] + [counted[chosen]] + names[chosen + 1..],
+      [counted[chosen]],
+    ]
+    tabs = forms.first_where(form => " {form.join("   ")}  {progress} ".size <= columns) else {
+      expect row.trim() == if progress.size <= columns { progress } else { "" }
+      continue
+    }
+
+    expect row.trim_end() == row_of(tabs.join("   "), progress, columns)
+    for tab in tabs {
+      var clicked = copy app, pointing = ui.Session.new((columns, 24))
+      _ = render(edit pointing, edit clicked)
+      click_top_row(edit pointing, "  {row}".find_bytes("   {tab}  ") else panic("it's shown"))
+      _ = render(edit pointing, edit clicked)
+      expect (clicked.filter?.title else "all") == tab.trim_chars(ascii_set(" 0123456789"))
+    }
+  }
+}
