@@ -34,6 +34,8 @@
 - Adjusted marks must overlap their case, and can't reach into an agreement, another case, or another case's adjusted marks. They can take any label that either researcher has used.
 - An adjustment that ends up as one researcher's version is recorded as that version. One with no marks means "no expression".
 - Undo goes back as far as the start of the session.
+- The queue's top row never cuts a number or a name. Beside `N of M ruled` it has the first of these that fits: every tab with its count, every tab with a count on the chosen one only, the chosen tab alone with its count, or no tab. Tabs fit if there are three spaces between them, two before that count, and a column to spare at each end of the row. The count alone needs none to spare, and the row is blank if even that doesn't fit.
+- `←` and `→` work at any width, and a click chooses any tab that's shown.
 
 **Like cases**
 - Two cases, in any transcripts, are alike if each researcher marked the same words at the same place within them, with the same labels. Words are compared as for earlier rulings, and labels exactly. The words around a case don't count.

@@ -51,19 +51,18 @@ fn page_screen(edit app: App) {
 }
 
 fn case_screen(edit app: App) {
-  ui.row(() => {
-    if app.draft is some(draft) {
+  if app.draft is some(draft) {
+    ui.row(() => {
       ui.label(" Adjusting {draft_subject(draft)}", width: :fill)
       if app.checklist is some(list) {
         ui.label(" for {list.chosen_cases().size.with_noun("case")}   ")
       }
-    } else {
-      filter_tabs(edit app)
-      ui.spacer()
-    }
 
-    progress_label(app)
-  })
+      progress_label(app)
+    })
+  } else {
+    queue_top_row(edit app)
+  }
 
   case_panel(app)
   ui.row(height: :percent(34), () => {
@@ -80,9 +79,11 @@ fn case_screen(edit app: App) {
   if ui.is_pressed(:char('}')) { ui.scroll_by("precedents", 1) }
 }
 
-fn progress_label(app: App) {
-  ui.label("{app.docket.rulings.size} of {app.study().cases.size} ruled ", style: ruled_style)
+fn progress(app: App) -> Text {
+  "{app.docket.rulings.size} of {app.study().cases.size} ruled"
 }
+
+fn progress_label(app: App) { ui.label("{progress(app)} ", style: ruled_style) }
 
 const help = """
   Ruling on a case
@@ -185,17 +186,47 @@ fn draft_keys(edit app: App) {
   if ui.is_pressed(:char('x')) { draft.remove_mark() }
 }
 
-fn filter_tabs(edit app: App) {
-  titles = filters.map(filter => {
-    count = app.study().cases.count(case => filter is none or filter == case.dispute)
-    "{filter?.title else "all"} {count}"
+fn queue_top_row(edit app: App) {
+  current = filters.find(app.filter) else panic("every filter has a tab")
+
+  // These come before the tabs' own keys, which reach only the tabs that are shown.
+  if ui.is_pressed(:left) and current > 0 { app.set_filter(filters[current - 1]) }
+  if ui.is_pressed(:right) and current + 1 < filters.size { app.set_filter(filters[current + 1]) }
+
+  ui.with_size(height: :fixed(1), (columns, _) => {
+    spare = columns - progress(app).size
+    if spare < 0 { return }
+    if spare == 0 { return ui.label(progress(app), style: ruled_style) }
+
+    ui.row(() => {
+      // The count has a space on either side.
+      filter_tabs(edit app, current, spare - 2)
+      ui.spacer()
+      progress_label(app)
+    })
+  })
+}
+
+// Draws as much of the tabs as fits in these columns, without cutting any.
+fn filter_tabs(edit app: App, current: Size, columns: Int) {
+  var names = filters.map(filter => "{filter?.title else "all"}")
+  counted = List.filled_by(filters.size, at => {
+    count = app.study().cases.count(case => filters[at] is none or filters[at] == case.dispute)
+    "{names[at]} {count}"
   })
 
-  current = filters.find(app.filter) else panic("every filter has a tab")
-  var chosen: Size = current
+  names[current] = counted[current]
+
+  // Each has the position in `filters` of its first tab.
+  layouts: List<(Size, List<Text>)> = [(0, counted), (0, names), (current, [counted[current]])]
+  (first, titles) = layouts.first_where(layout => tabs_width(layout.1) <= columns) else return
+  var chosen: Size = current - first
   ui.tabs("filter", titles.map(title => title[..]), edit chosen, takes_focus: false)
-  if chosen != current { app.set_filter(filters[chosen]) }
+  if first + chosen != current { app.set_filter(filters[first + chosen]) }
 }
+
+// `ui.tabs` puts a space on either side of each title, and one more between them.
+fn tabs_width(titles: [Text]) -> Int { unicode.display_width(" {titles.join("   ")} ") }
 
 fn case_panel(app: App) {
   id = app.selected() else return ui.panel(
