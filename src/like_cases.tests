@@ -602,3 +602,44 @@ test "a step changes only cases that were seen and ticked, all one way, and undo
   expect markup.read(desk.agreed().char_list()).text == study.transcripts[0].text
   expect saved.decode(study, saved.encode(desk.app.docket)).rulings == desk.app.docket.rulings
 }
+
+// `~` stands for a no-break space, and `^` for a thin one.
+fn with_odd_spaces(text: Str) -> Text { text.replace("~", "\u{a0}").replace("^", "\u{2009}") }
+
+test "a no-break space hides no earlier ruling or like case" {
+  lines = [" ", "~", " ^", ""].map(gap => with_odd_spaces("Ali \{idiom|kula{gap}fare}.\n"))
+  var desk = Desk.new(study_of(lines.join(""), lines.join("").replace("idiom", "noun")))
+  second = desk.press("1")
+  expect second.contains("2 more like it") and second.contains("1× idiom (kula fare)  t.txt:1")
+
+  last = desk.press("sa1")
+  expect ["3 of 4 ruled", "Case 4:", "None on this phrase."].all(text => last.contains(text))
+  expect desk.agreed().starts_with(lines[..3].join(""))
+}
+
+test "adjusted marks are carried across any spacing, which stays as it was typed" {
+  gaps = each([" ", "~", "^~"], ["^~", "~", " "]).map(gap => with_odd_spaces(gap))
+  var desk = Desk.new(nouns_against(gaps.map(gap => "Ni \{adj|noma}{gap}sana.\n").join("")))
+  expect desk.press("sae{right}\r").contains("3 of 3 ruled")
+  expect desk.agreed() == gaps.map(gap => "Ni \{adj|noma{gap}sana}.\n").join("")
+}
+
+test "a no-break space stays even in the label of a case where both are valid" {
+  by_amina = with_odd_spaces(`{idiom|kula~fare} yangu`)
+  var desk = Desk.new(study_of(by_amina, with_odd_spaces(`{noun|kula~fare yangu}`)))
+  _ = desk.press("b")
+  expect desk.agreed() == with_odd_spaces("\{idiom (kula~fare) OR noun|kula~fare yangu}\n")
+}
+
+test "each of Unicode's white-space characters is spacing" {
+  spaces = "\t\n\u{b}\u{c}\r \u{85}\u{a0}\u{1680}\u{2000}\u{2001}\u{2002}\u{2003}\u{2004}\u{2005}"
+    + "\u{2006}\u{2007}\u{2008}\u{2009}\u{200a}\u{2028}\u{2029}\u{202f}\u{205f}\u{3000}"
+  for space in spaces.chars {
+    (line, widened) = (`{adj|noma sana} tu.`, `{adj|noma sana tu}.`)
+    var desk = Desk.new(nouns_against("{line}\n{line.replace(" ", "{space}")}"))
+    second = desk.press("1")
+    expect second.contains("1 more like it") and second.contains("1× adj (noma sana)  t.txt:1")
+    _ = desk.press("usae{right}\r")
+    expect desk.agreed() == "{widened}\n{widened.replace(" ", "{space}")}\n"
+  }
+}
