@@ -53,7 +53,7 @@
 - `u` in the list undoes the last change, even one that was made in the queue. It closes the list and drops the ticks, unless there's nothing to undo.
 
 **Earlier rulings**
-- Two phrases are the same if they differ only in capitals, spacing or how an accent is stored. Variant spellings are different phrases.
+- Two phrases are the same if they differ only in capitals, spacing or how an accent is stored. Every Unicode white-space character is spacing, here and for like cases and carried marks. A zero-width space isn't one. Variant spellings are different phrases.
 - A ruling is shown if its whole stretch, or any of its marks, has the same phrase as this case's stretch or one of its marks. Those on the whole stretch come first, and then the newest. Any that were set aside count as older than those in force, and aren't in order of age among themselves.
 
 **Saving**

@@ -27,7 +27,7 @@ The arguments are each researcher's folder, and a folder for the rulings and the
 Earlier rulings on the same phrase, in any transcript, appear beside each case.
 
 ## Ruling on like cases together
-Two cases, in any transcripts, are alike if each researcher marked the same words within them, with the same labels. Capitals, spacing and how an accent is stored don't count. A case that has others like it shows `2 more like it`, and `s` lists them in queue order, with nothing ticked:
+Two cases, in any transcripts, are alike if each researcher marked the same words within them, with the same labels. Capitals, spacing and how an accent is stored don't count, and any Unicode white space, such as a no-break space, is spacing. A case that has others like it shows `2 more like it`, and `s` lists them in queue order, with nothing ticked:
 
     │ [x] · a.txt:1                   KEVO: Sasa msee, sina doo.                   │
     │ [ ] 2 a.txt:2                         OTI: Msee amefika.                     │
@@ -95,7 +95,7 @@ The study may have a label `UNDECIDED`, or one with ` OR ` in it. In an agreed t
 Each proof covers every input, whenever the code finishes. These are only tested, for all of the rules below:
 - That a valid file is accepted.
 - What the screen shows, and that each key does the action that it's meant to.
-- Which words count as the same. That decides which cases are alike, which earlier rulings appear, and where adjusted marks can be carried. REVIEWS.md has a bug in it, with no-break spaces.
+- Which words count as the same. That decides which cases are alike, which earlier rulings appear, and where adjusted marks can be carried.
 
 A *step* is one key that rules on the ticked cases in a list, or opens them again.
 

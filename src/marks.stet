@@ -63,7 +63,8 @@ pub fn describe(marks: [Mark]) -> Text {
   marks.map(mark => "{mark.label} ({in_one_line(mark.phrase)})").join(" + ")
 }
 
+// This can end up in an agreed transcript, so it keeps the spaces that aren't ASCII.
 pub fn in_one_line(phrase: Str) -> Text { phrase.words().list().join(" ") }
 
 // Capitals and spacing don't make another phrase, but any other difference in spelling does.
-pub fn phrase_key(phrase: Str) -> Text { unicode.name_key(in_one_line(phrase)) }
+pub fn phrase_key(phrase: Str) -> Text { unicode.name_key(unicode.words(phrase).join(" ")) }
