@@ -508,6 +508,29 @@ test "a line that's put in sets aside the rulings after it, which become suggest
   })
 }
 
+test "a ruling that's made again after a correction isn't counted with those set aside"
+    with scenarios {
+  scenarios.run(main, autostart: false, () => {
+    lines = "OTI: Sasa \{address|msee}.\n".repeat(3)
+    write_copies("A\n{lines}")
+    session("0 of 3 ruled", "11", "2 of 3 ruled")
+    write_copies("B\n{lines}")
+
+    rows: List<Text> = ["1× address (msee)  t.txt:2", "2× address (msee)  t.txt:3, set aside"]
+    process = start("0 of 3 ruled")
+    press(process, "1", "Case 2: t.txt")
+    expect earlier_rulings(process) == rows
+    press(process, "2", "Case 3: t.txt")
+    expect earlier_rulings(process) == ["1× noun (msee)  t.txt:3"] + rows
+  })
+}
+
+fn earlier_rulings(process: HostProcess) -> List<Text> {
+  shown = screen(process)
+  cells = shown.split_text("│").filter(cell => cell.contains("×"))
+  cells.map(cell => "{cell.trim()}")
+}
+
 test "each wording of a transcript gets its own rulings back" with scenarios {
   after_ruling(two_lines, "12", () => {
     write_copies(missed_line + two_lines)
