@@ -1,5 +1,6 @@
 import ./docket { Ruling }
 import ./samples { study_of }
+import ./study { Study }
 
 fn lines(docket: Docket, id: CaseId) -> List<Text> {
   find(docket, id).map(precedent => "{precedent.count} {precedent.outcome} {precedent.place}")
@@ -73,4 +74,40 @@ test "a case is matched by its whole stretch, and by either researcher's marks" 
 test "an adjusted ruling is suggested for the phrase that it was adjusted to" {
   narrowed = Mark { start: 5, end: 9, label: "n", phrase: "fare" }
   expect is_suggested(only_amina("kula fare"), only_amina("fare"), :adjusted([narrowed]))
+}
+
+// A correction changes that line's speaker, or changes it back.
+type Line = Int where 0 <= it <= 3
+type Turn = rule(Line, is_first: Bool) | correct(Line)
+
+fn dialog(is_corrected: [Bool]) -> Study {
+  amina =
+    is_corrected.map(is_dogo => "{if is_dogo { "DOGO" } else { "KEVO" }}: \{a|doo}\n").join("")
+  study_of(amina, amina.replace("a|", "b|"))
+}
+
+test "each row counts just the rulings in force, or just those set aside, that went its way" (
+  turns: List<Turn>,
+) {
+  var is_corrected = [false; 5]
+  var docket = Docket.new(dialog(is_corrected))
+  for turn in turns {
+    match turn {
+      :rule(line, is_first) => docket.rule(line, if is_first { :first } else { :second })
+      :correct(line) => {
+        is_corrected[line] = not is_corrected[line]
+        docket = Docket.restore(dialog(is_corrected), docket.decisions() + docket.set_aside)
+      }
+    }
+
+    var expected = List<Text>()
+    for (decisions, note) in [(docket.decisions(), ""), (docket.set_aside, ", set aside")] {
+      for ruling, alike in decisions.reversed().group_by(decision => decision.ruling) {
+        label = if ruling is :first { "a" } else { "b" }
+        expected.push("{alike.size} {label} (doo) t.txt:{alike[0].line}{note}")
+      }
+    }
+
+    expect lines(docket, 4) == expected
+  }
 }
