@@ -55,6 +55,7 @@
 **Earlier rulings**
 - Two phrases are the same if they differ only in capitals, spacing or how an accent is stored. Every Unicode white-space character is spacing, here and for like cases and carried marks. A zero-width space isn't one. Variant spellings are different phrases.
 - A ruling is shown if its whole stretch, or any of its marks, has the same phrase as this case's stretch or one of its marks. Those on the whole stretch come first, and then the newest. Any that were set aside count as older than those in force, and aren't in order of age among themselves.
+- Rulings that came out the same way share a row, with their count and one of their places. But rulings in force never share one with those that are set aside, whose row ends `, set aside`.
 
 **Saving**
 - A saved ruling applies only while its case has the same marks, and its transcript, without the marks, reads exactly as it did when the ruling was made. That goes from the first character to the end of the case, or of the ruling's adjusted marks if they reach further. Nothing guesses where words have moved.

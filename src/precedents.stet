@@ -3,7 +3,7 @@ import ./docket { Decision, Docket }
 import ./marks { Mark, describe, in_one_line, phrase_key }
 import ./study { CaseId }
 
-// The earlier rulings that came out the same way.
+// The earlier rulings that came out the same way, and are all in force or all set aside.
 pub data Precedent {
   outcome: Text,
   // Where the newest of them was made.
@@ -22,16 +22,16 @@ pub fn find(docket: Docket, id: CaseId) -> List<Precedent> {
 
   others = docket.rulings.keys().filter(other => other != id)
   earlier = docket.set_aside + others.map(other => docket.decision(other))
-  var found = Map<Text, Precedent>()
+  var found = Map<(Text, Bool), Precedent>()
   for at, decision in reverse earlier {
     if not phrases_in(decision).any(phrase => wanted.has(phrase)) { continue }
 
-    note = if at < docket.set_aside.size { ", set aside" } else { "" }
+    is_set_aside = at < docket.set_aside.size
+    note = if is_set_aside { ", set aside" } else { "" }
     place = "{decision.transcript}:{decision.line}{note}"
-    edit precedent = found.get_or_insert(outcome(decision, phrase_key), Precedent {
-      outcome: outcome(decision, in_one_line),
-      place,
-    })
+    key = (outcome(decision, phrase_key), is_set_aside)
+    edit precedent =
+      found.get_or_insert(key, Precedent { outcome: outcome(decision, in_one_line), place })
 
     precedent.count += 1
     if phrase_key(decision.phrase) == whole { precedent.is_whole_phrase = true }
