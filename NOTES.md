@@ -1,8 +1,5 @@
 # Notes
 
-## Open questions
-- Should a step rule on cases that `A` ticked, but that the list has never shown? "Tick a long list with one key" says that its ticks are like any others, but it doesn't name rule 8, and each of its cases shows the whole list first. So rule 8 stands: `A` ticks the whole list, and a step leaves the cases that haven't been shown. On 30 cases at 80x24, `s`, `A` and `1` rules on 13, and says that it left 17.
-
 ## Rules that must always hold
 1. Every original mark belongs to exactly one case or one agreement.
 2. Marks that overlap are judged together, and a disagreement about edges is never passed off as one about kind, or the other way round.
