@@ -29,7 +29,7 @@ pub data Decision {
   ruling: Ruling,
   // A hash of the transcript as far as the ruling reaches. Rulings in older files have none.
   fingerprint: Text? = none,
-  // This is none unless its marks end beyond its case, and for rulings in older files.
+  // This is only for marks that end beyond the case. Rulings in older files have none.
   ends_inside_word: Bool? = none,
   // Whether it has lost its case to another ruling. From then on it's only a suggestion.
   is_overruled: Bool = false,
