@@ -17,7 +17,7 @@
 - Each researcher has a folder with their own copy of every transcript, marked as `{label|phrase}`. No other format is read.
 - A researcher can't put a mark inside another of their own. That's refused, with its line and column.
 - A link that leads out of a researcher's folder is refused.
-- A transcript that only one researcher has is refused, and not skipped. Hidden files, subfolders and files that don't end in .txt are ignored. The ending may be in capitals.
+- A transcript that only one researcher has is refused, and not skipped. Hidden files and files that don't end in .txt are ignored. The ending may be in capitals.
 - Line endings, a missing last line break and a byte-order mark aren't spelling. A line ends in LF or CR LF, and a CR on its own is kept like any other character. Agreed transcripts use LF.
 - Copies that only look alike, as with a no-break space or an accent that's stored another way, are refused like any others that differ. In that message a line's end is U+000A, even if it's CR LF or a missing last line break, and a copy has `nothing` only after its last line.
 - Spaces just inside a mark's braces stay in the transcript, but aren't part of the mark.
@@ -50,7 +50,7 @@
 - `u` in the list undoes the last change, even one that was made in the queue. It closes the list and drops the ticks, unless there's nothing to undo.
 
 **Earlier rulings**
-- Two phrases are the same if they differ only in capitals, spacing or how an accent is stored. Every Unicode white-space character is spacing, here and for like cases and carried marks. A zero-width space isn't one. Variant spellings are different phrases.
+- Two phrases are the same if they differ only in capitals, spacing or how an accent is stored. Every Unicode white-space character is spacing, here and for like cases and carried marks. A zero-width space isn't one.
 - A ruling is shown if its whole stretch, or any of its marks, has the same phrase as this case's stretch or one of its marks. Those on the whole stretch come first, and then the newest. Any that were set aside count as older than those in force, and aren't in order of age among themselves.
 - Rulings that came out the same way share a row, with their count and one of their places. But rulings in force never share one with those that are set aside, whose row ends `, set aside`.
 
@@ -77,4 +77,17 @@
 - The agreement figures are the share of marks that match, with and without their labels, and Cohen's kappa for the labels of marks whose edges match.
 - A figure that's undefined, such as kappa when only one label was used, is shown as n/a.
 - A result isn't written through a link. If figures.txt, marks.csv or an agreed transcript is one, the program says so as it ends.
-- An agreed transcript isn't deleted when its originals are.
+
+**Known limits**
+- The results can be out of date after a kill, or after one of them can't be written, since those that follow it aren't tried.
+- An agreed transcript isn't deleted when its originals are. So a renamed transcript leaves its old agreed file, and has its rulings set aside. A new one with its name, opening words and marks takes those rulings.
+- Taking back a correction can bring back the older ruling, in place of one that was made on the corrected text.
+- Transcripts in subfolders are left out with no message.
+- Variant spellings are different phrases, even `ng'ombe` and `ng’ombe`.
+- A rulings.json that's a link to a missing file counts as no rulings, and a save makes that file, even in a researcher's folder that's inside OUT.
+- The opening notice blames changed files, whatever set a ruling aside.
+- A ruling that `u` puts back counts as the newest.
+- Escape and the next key are both dropped if they arrive together.
+- The editor's arrow is a column too far right after an accent that's stored apart.
+- The top rows of the list and the editor can be cut on a very narrow screen.
+- A second step straight after another can scroll the list, though the highlight was on the screen.
