@@ -5,21 +5,12 @@ import extra/tui
 import ./agreed
 import ./app { App }
 import ./docket { Docket, Ruling }
+import ./keys { down, end, enter, escape, home, left, page_down, page_up, right, up }
 import ./markup
 import ./samples { researchers, study_of }
 import ./saved
 import ./study { CaseId, Researchers, Study, Transcript }
 import ./view
-
-const up = "\x1b[A"
-const down = "\x1b[B"
-const right = "\x1b[C"
-const left = "\x1b[D"
-const home = "\x1b[H"
-const end = "\x1b[F"
-const page_up = "\x1b[5~"
-const page_down = "\x1b[6~"
-const escape = "\x1b"
 
 type Desk { app: App, session: ui.Session }
 
@@ -136,8 +127,8 @@ test "Space ticks or unticks any case, and a ticks only the open ones" {
 
 test "Escape and q return to the case that you came from, and Enter goes to the highlighted one" {
   var desk = two_transcripts()
-  (key, case) = each((escape, 0), ("q", 0), ("\r", 3))
-  expect desk.press("\x1b[C\x1b[Csa{end}{key}").contains("Queue") and not desk.session.has_quit()
+  (key, case) = each((escape, 0), ("q", 0), (enter, 3))
+  expect desk.press("{right}{right}sa{end}{key}").contains("Queue") and not desk.session.has_quit()
   expect desk.app.selected() == case and desk.app.filter is :kind
   expect desk.app.docket.rulings.is_empty() and desk.press("s").contains("0 of 3 ticked")
 }
@@ -283,7 +274,7 @@ test "e opens the editor on the first ticked case, and Escape returns to the lis
 
 test "the queue goes on from the case that you came from, and not the one that was adjusted" {
   var desk = two_transcripts()
-  expect desk.press("{down}{down}{down}sael\r").contains("Ruled 3 cases: adjusted.")
+  expect desk.press("{down}{down}{down}sael{enter}").contains("Ruled 3 cases: adjusted.")
   expect desk.app.selected() == 4
 }
 
@@ -296,7 +287,7 @@ test "an adjustment that ends up as one researcher's version is that version for
   )
   expect rows_in(desk.press("s")) == ["[ ] · t.txt:1 noma noma", "[ ] · t.txt:3 NOMA noma"]
   expect rows_in(desk.press("q{down}s")).size == 1 and rows_in(desk.press("q{end}s")).size == 1
-  expect desk.press("q{home}sae{left}\r").contains("Ruled 2 cases: brian's version.")
+  expect desk.press("q{home}sae{left}{enter}").contains("Ruled 2 cases: brian's version.")
   expect desk.rulings() == [(0, :second), (2, :second)]
   expect desk.agreed().lines()[2] == `{adj|NOMA}  noma`
 }
@@ -311,11 +302,11 @@ const five_lines = """
 
 test "the cases that adjusted marks don't fit are left, and stay ticked" {
   var desk = Desk.new(nouns_against(five_lines))
-  screen = desk.press("sae{right}\r")
+  screen = desk.press("sae{right}{enter}")
   expect screen.contains("Ruled 2 cases: adjusted. Left 3 that the marks don't fit.")
   expect screen.contains("3 of 5 ticked") and desk.highlight_after("").starts_with("[x] · t.txt:3")
 
-  last = desk.press("ex\r")
+  last = desk.press("ex{enter}")
   expect last.contains("Ruled 3 cases: no expression.") and last.contains("5 of 5 ruled")
   expect desk.agreed()
     == "Ni \{adj|noma sana}.\nNi \{adj|Noma  SANA} leo.\nNi noma sanaa.\nNi noma tu.\n"
@@ -324,7 +315,7 @@ test "the cases that adjusted marks don't fit are left, and stay ticked" {
 
 test "a case that's left keeps its ruling, and keeps the list open" {
   var desk = Desk.new(nouns_against(five_lines))
-  expect desk.press("sab{home}s {end} e{right}\r").contains("Ruled 1 case: adjusted. Left 1 ")
+  expect desk.press("sab{home}s {end} e{right}{enter}").contains("Ruled 1 case: adjusted. Left 1 ")
   expect desk.highlight_after("").starts_with("[x] b t.txt:5")
   expect desk.press("u").contains("Undid the last change to case 1.")
   expect desk.rulings().all(entry => entry.1 is :both)
@@ -332,16 +323,16 @@ test "a case that's left keeps its ruling, and keeps the list open" {
 
 test "marks have no room where the step has already put some" {
   var desk = Desk.new(nouns_against(`sana {adj|noma} sana {adj|noma} sana`))
-  screen = desk.press("sae{right}{up}{left}\r")
+  screen = desk.press("sae{right}{up}{left}{enter}")
   expect screen.contains("Ruled 1 case: adjusted. Left 1 that the marks don't fit.")
   expect desk.agreed() == "\{adj|sana noma sana} \{UNDECIDED|noma} sana\n"
 }
 
 test "marks have the room that the step has already freed, and undo gives it back" {
   var desk = Desk.new(nouns_against(`sana {adj|noma} sana {adj|noma} sana`))
-  _ = desk.press("sae{right}\r")
+  _ = desk.press("sae{right}{enter}")
   expect desk.agreed() == "sana \{adj|noma sana} \{adj|noma sana}\n"
-  _ = desk.press("s {down} e1{up}{left}\r")
+  _ = desk.press("s {down} e1{up}{left}{enter}")
   expect desk.agreed() == "\{adj|sana noma} \{adj|sana noma} sana\n"
   _ = desk.press("u")
   expect desk.agreed() == "sana \{adj|noma sana} \{adj|noma sana}\n"
@@ -354,7 +345,7 @@ test "each case keeps its own way of storing an accent" {
       "\{noun|M\u{169}thoni}\n\{noun|Mu\u{303}thoni}",
     )
   )
-  _ = desk.press("sae,,,,,\r")
+  _ = desk.press("sae,,,,,{enter}")
   expect desk.agreed() == "\{name|M\u{169}}thoni\n\{name|Mu\u{303}}thoni\n"
 }
 
@@ -414,7 +405,7 @@ test "adjusted marks go to the cases that A ticked, in every transcript" {
 
   var desk = Desk.new(Study.new(researchers(), transcripts))
   expect desk.press("s{page_down}A").contains("Ticked 20 cases.")
-  screen = desk.press("e{right}\r")
+  screen = desk.press("e{right}{enter}")
   expect notice_in(screen) == "Ruled 19 cases: adjusted. Left 1 that the marks don't fit."
   expect screen.contains(" 1 of 20 ticked") and screen.contains("19 of 21 ruled")
 
@@ -450,7 +441,7 @@ test "e adjusts only the ticked cases that have been shown, starting from the fi
   var desk = Desk.new(nouns_against("Ni \{adj|noma} sana.\n".repeat(29) + `Ni {adj|noma} tu.`))
   editor = desk.press("{end}sAe")
   expect editor.contains("Case 18: t.txt") and editor.contains("for 13 cases")
-  screen = desk.press("{right}\r")
+  screen = desk.press("{right}{enter}")
   expect notice_in(screen)
     == "Ruled 12 cases: adjusted. Left 17 unseen. Left 1 that the marks don't fit."
   expect screen.contains("18 of 30 ticked")
@@ -518,11 +509,11 @@ const moves: List<List<Text>> = [
   ["x"],
   ["u"],
   [escape],
-  ["\r"],
+  [enter],
   ["e"],
-  ["e", right, "\r"],
-  ["e", up, left, "\r"],
-  ["e", right, right, ",", "l", "\r"],
+  ["e", right, enter],
+  ["e", up, left, enter],
+  ["e", right, right, ",", "l", enter],
 ]
 
 // What the senior speaker knows from the screen and her own keys.
@@ -574,7 +565,7 @@ test "a step changes only cases that were seen and ticked, all one way, and undo
       if not changed.is_empty() { watcher.history.push(was.rulings) }
       if not chosen.is_empty() { watcher.ticked.clear() }
     } else if not chosen.is_empty()
-        and if draft is none { key is "1" | "2" | "b" } else { key == "\r" } {
+        and if draft is none { key is "1" | "2" | "b" } else { key == enter } {
       left_out = desk.app.checklist?.ticked.keys() else []
       ruled = chosen.filter(id => not left_out.has(id))
       expect changed.all(id => ruled.has(id)) and ruled[0] == chosen[0]
@@ -620,7 +611,7 @@ test "a no-break space hides no earlier ruling or like case" {
 test "adjusted marks are carried across any spacing, which stays as it was typed" {
   gaps = each([" ", "~", "^~"], ["^~", "~", " "]).map(gap => with_odd_spaces(gap))
   var desk = Desk.new(nouns_against(gaps.map(gap => "Ni \{adj|noma}{gap}sana.\n").join("")))
-  expect desk.press("sae{right}\r").contains("3 of 3 ruled")
+  expect desk.press("sae{right}{enter}").contains("3 of 3 ruled")
   expect desk.agreed() == gaps.map(gap => "Ni \{adj|noma{gap}sana}.\n").join("")
 }
 
@@ -632,14 +623,15 @@ test "a no-break space stays even in the label of a case where both are valid" {
 }
 
 test "each of Unicode's white-space characters is spacing" {
-  spaces = "\t\n\u{b}\u{c}\r \u{85}\u{a0}\u{1680}\u{2000}\u{2001}\u{2002}\u{2003}\u{2004}\u{2005}"
-    + "\u{2006}\u{2007}\u{2008}\u{2009}\u{200a}\u{2028}\u{2029}\u{202f}\u{205f}\u{3000}"
+  spaces =
+    "\t\n\u{b}\u{c}{enter} \u{85}\u{a0}\u{1680}\u{2000}\u{2001}\u{2002}\u{2003}\u{2004}\u{2005}"
+      + "\u{2006}\u{2007}\u{2008}\u{2009}\u{200a}\u{2028}\u{2029}\u{202f}\u{205f}\u{3000}"
   for space in spaces.chars {
     (line, widened) = (`{adj|noma sana} tu.`, `{adj|noma sana tu}.`)
     var desk = Desk.new(nouns_against("{line}\n{line.replace(" ", "{space}")}"))
     second = desk.press("1")
     expect second.contains("1 more like it") and second.contains("1× adj (noma sana)  t.txt:1")
-    _ = desk.press("usae{right}\r")
+    _ = desk.press("usae{right}{enter}")
     expect desk.agreed() == "{widened}\n{widened.replace(" ", "{space}")}\n"
   }
 }

@@ -3,6 +3,7 @@ import extra/tui
 import server/scenarios {
   HostProcess, becomes_true, main_host, read_file, run_command, start_command, write_file,
 }
+import ./keys { ctrl_c, down, end, enter, escape, left, page_down, right, up }
 
 const command = "amina brian out"
 
@@ -221,7 +222,7 @@ test "a ruling that's been shown survives however the program ends" with scenari
 
 test "rulings that are typed just before q or Ctrl-C are saved" with scenarios {
   with_study(() => {
-    (key, code) = each(("q", 0), ("\x03", 130))
+    (key, code) = each(("q", 0), (ctrl_c, 130))
     process = start("0 of 3 ruled")
     process.type_text("122u{key}")
     expect process.wait_for_exit(5s) == code
@@ -289,7 +290,7 @@ test "a ruling that's withdrawn stays withdrawn after a kill" with scenarios {
   with_study(() => {
     process = start("0 of 3 ruled")
     press(process, "11", "2 of 3 ruled")
-    press(process, each("u", "\x1b[Ax"), "1 of 3 ruled")
+    press(process, each("u", "{up}x"), "1 of 3 ruled")
     process.signal(:kill)
     _ = process.wait_for_exit(10s)
     quit(start("1 of 3 ruled"))
@@ -370,7 +371,7 @@ test "the researchers' files stay as they were, even beside the results" with sc
     before = paths.map(path => read_file(path))
     process = start_command("amina brian .", has_terminal: true)
     press(process, "", "0 of 3 ruled")
-    press(process, "2bex\r", "3 of 3 ruled")
+    press(process, "2bex{enter}", "3 of 3 ruled")
     quit(process)
     expect read_file("agreed/soko.txt") == "Sasa msee\n"
     expect paths.map(path => read_file(path)) == before
@@ -447,7 +448,7 @@ test "a moved boundary is about edges on the screen and in the results, and keep
     shown = screen(process)
     expect shown.contains("edges 1") and shown.contains("edges+kind 2")
     expect not shown.contains("Set aside")
-    press(process, "\x1b[A", "Same kind, different edges: 2 marks against 2")
+    press(process, up, "Same kind, different edges: 2 marks against 2")
     quit(process)
 
     expect (read_file("out/marks.csv") else "").count(",1,edges,brian") == 4
@@ -583,7 +584,7 @@ test "later text, other marks, other transcripts and line endings set nothing as
 }
 
 test "an adjusted ruling depends on the text as far as its marks reach" with scenarios {
-  after_ruling(two_lines, "1e\x1b[C\r", () => {
+  after_ruling(two_lines, "1e{right}{enter}", () => {
     write_copies(two_lines.replace("amefika", "ametoka"))
     expect visit("1 of 2", set_aside: 1)
       == labeled("address", "UNDECIDED").replace("amefika", "ametoka")
@@ -596,7 +597,7 @@ test "an adjusted ruling depends on the text as far as its marks reach" with sce
 
 test "a case that's opened again stays open, though an earlier ruling on it was set aside"
     with scenarios {
-  after_ruling(two_lines, "1e\x1b[C\r", () => {
+  after_ruling(two_lines, "1e{right}{enter}", () => {
     write_copies(two_lines.replace("amefika", "ametoka"))
     overruling = start("1 of 2 ruled")
     press(overruling, "2", "2 of 2 ruled")
@@ -605,7 +606,7 @@ test "a case that's opened again stays open, though an earlier ruling on it was 
     write_copies(two_lines)
     expect visit("2 of 2", set_aside: 1) == labeled("address", "noun")
     reopening = start("2 of 2 ruled")
-    press(reopening, "\x1b[Bx", "Case 2 is open again.")
+    press(reopening, "{down}x", "Case 2 is open again.")
     quit(reopening)
 
     expect visit("1 of 2", set_aside: 1) == labeled("address", "UNDECIDED")
@@ -625,9 +626,9 @@ fn session(first_screen: Str, keys: Str, last_screen: Str) {
 fn with_waiting_ruling(scene: fn()) {
   scenarios.run(main, autostart: false, () => {
     write_copies(two_neighbors)
-    session("0 of 2 ruled", "\x1b[Be\x1b[A\x1b[D\r", "1 of 2 ruled")
+    session("0 of 2 ruled", "{down}e{up}{left}{enter}", "1 of 2 ruled")
     write_copies(two_neighbors.replace("mtaa", "mtaani"))
-    session("0 of 2 ruled", "e\x1b[C\r", "1 of 2 ruled")
+    session("0 of 2 ruled", "e{right}{enter}", "1 of 2 ruled")
     write_copies(two_neighbors)
     expect visit("1 of 2", set_aside: 1) == "KEVO: \{address|msee wa} \{UNDECIDED|mtaa}.\n"
     scene()
@@ -637,7 +638,7 @@ fn with_waiting_ruling(scene: fn()) {
 test "a case that's opened again stays open, though a ruling was waiting for room on it"
     with scenarios {
   with_waiting_ruling(() => {
-    session("1 of 2 ruled", "2{each("x", "u")}\x1b[A1", "Case 1: amina's version.")
+    session("1 of 2 ruled", "2{each("x", "u")}{up}1", "Case 1: amina's version.")
     expect visit("1 of 2", set_aside: 1) == "KEVO: \{address|msee} wa \{UNDECIDED|mtaa}.\n"
     expect screen(start("Case 2: t.txt")).contains("1× address (wa mtaa)  t.txt:1, set")
   })
@@ -646,14 +647,14 @@ test "a case that's opened again stays open, though a ruling was waiting for roo
 test "a waiting ruling applies at the first start with room, if its case has had no other"
     with scenarios {
   with_waiting_ruling(() => {
-    session("1 of 2 ruled", "\x1b[A1", "Case 1: amina's version.")
+    session("1 of 2 ruled", "{up}1", "Case 1: amina's version.")
     expect visit("2 of 2", set_aside: 0) == "KEVO: \{address|msee} \{address|wa mtaa}.\n"
   })
 }
 
 test "a ruling that's overruled as the program starts stays so, though no key changes anything"
     with scenarios {
-  after_ruling(two_lines, "1e\x1b[C\r", () => {
+  after_ruling(two_lines, "1e{right}{enter}", () => {
     corrected = two_lines.replace("amefika", "ametoka")
     write_copies(corrected)
     session("1 of 2 ruled", "2", "2 of 2 ruled")
@@ -663,7 +664,7 @@ test "a ruling that's overruled as the program starts stays so, though no key ch
     _ = visit("2 of 2", set_aside: 1)
 
     write_copies(corrected)
-    session("2 of 2 ruled", "\x1b[Bx", "Case 2 is open again.")
+    session("2 of 2 ruled", "{down}x", "Case 2 is open again.")
     write_copies(two_lines)
     expect visit("1 of 2", set_aside: 1) == labeled("address", "UNDECIDED")
   })
@@ -743,7 +744,7 @@ test "a step's results are those of its rulings made one at a time" with scenari
     session("2 more like it", "s1a1", "Ruled 3 cases: amina's version.")
 
     singly = start("0 of 6 ruled", "amina brian singly")
-    press(singly, "1\x1b[B11", "3 of 6 ruled")
+    press(singly, "1{down}11", "3 of 6 ruled")
     quit(singly)
     for name in ["rulings.json", "agreed/a.txt", "agreed/b.txt", "figures.txt", "marks.csv"] {
       expect read_file("singly/{name}") == result_file(name)
@@ -764,7 +765,7 @@ test "a step's rulings are set aside one by one, and a new case doesn't take the
     press(process, "s", "0 of 4 ticked")
     expect screen(process).contains("[ ] 1 b.txt:1") and screen(process).count("[ ] ·") == 3
     press(process, "a", "3 of 4 ticked")
-    press(process, "\x1b", "Queue")
+    press(process, escape, "Queue")
     expect screen(process).contains("1 of 7 ruled")
     press(process, "s", "0 of 4 ticked")
   })
@@ -801,7 +802,7 @@ test "a step is saved whole or not at all, however little room the disk has" wit
 
 test "a step overrules a ruling that's waiting for room, even if it's undone" with scenarios {
   with_waiting_ruling(() => {
-    session("1 of 2 ruled", "s 2u\x1b[A1", "Case 1: amina's version.")
+    session("1 of 2 ruled", "s 2u{up}1", "Case 1: amina's version.")
     expect visit("1 of 2", set_aside: 1) == "KEVO: \{address|msee} wa \{UNDECIDED|mtaa}.\n"
   })
 }
@@ -813,7 +814,7 @@ test "a step on a list that A ticked survives a kill, and spares the cases that 
     write_file("brian/t.txt", "OTI: Sasa \{noun|msee}.\n".repeat(30))
     process = start(" 0 of 30 ruled")
     (pages, ruled) = each((0, "13 of 30 ruled"), (1, "26 of 30 ruled"), (2, "30 of 30 ruled"))
-    press(process, "s{"\x1b[6~".repeat(pages)}A", "30 of 30 ticked")
+    press(process, "s{page_down.repeat(pages)}A", "30 of 30 ticked")
     press(process, "2", ruled)
     process.signal(:kill)
     _ = process.wait_for_exit(10s)
@@ -842,7 +843,7 @@ fn with_forgotten_window(scene: fn(HostProcess)) {
 
 test "a forgotten window writes nothing in the folder that has replaced its own" with scenarios {
   with_forgotten_window(forgotten => {
-    session("0 of 3 ruled", "\x1b[F2", "1 of 3 ruled")
+    session("0 of 3 ruled", "{end}2", "1 of 3 ruled")
     before = results()
 
     has_change = each(true, false)
@@ -964,7 +965,7 @@ const widened_to_sana = """
   """
 
 test "a ruling is set aside while the word that it took in is longer" with scenarios {
-  after_adjusting(" sana.", "e\x1b[C\r", () => {
+  after_adjusting(" sana.", "e{right}{enter}", () => {
     if each(false, true) {
       write_file("out/rulings.json", widened_to_sana)
       upgraded = start("1 of 1 ruled")
@@ -986,7 +987,7 @@ test "a ruling is set aside while the word that it took in is longer" with scena
 }
 
 test "a ruling that ended inside a word applies only while it still does" with scenarios {
-  after_adjusting(" sana.", "e..\r", () => {
+  after_adjusting(" sana.", "e..{enter}", () => {
     expect visit("1 of 1", set_aside: 0) == "Ni \{adj|noma sa}na.\n"
     write_noma(" sanaa.")
     expect visit("1 of 1", set_aside: 0) == "Ni \{adj|noma sa}naa.\n"
@@ -998,7 +999,7 @@ test "a ruling that ended inside a word applies only while it still does" with s
 }
 
 test "an end that's the researchers' own may come to be inside a word" with scenarios {
-  after_adjusting(".", "e\x1b[A\x1b[D\r", () => {
+  after_adjusting(".", "e{up}{left}{enter}", () => {
     write_noma("a.")
     expect visit("1 of 1", set_aside: 0) == "\{adj|Ni noma}a.\n"
   })

@@ -2,16 +2,11 @@
 import ./agreed
 import ./docket { Docket }
 import ./figures
+import ./keys { down, end, enter, escape, left, page_down, right, up }
 import ./marks { Mark }
 import ./markup
 import ./samples { Step, file_with, marks_from, sample_text, study_of, study_of_all }
 import ./saved
-
-const right = "\x1b[C"
-const left = "\x1b[D"
-const up = "\x1b[A"
-const down = "\x1b[B"
-const page_down = "\x1b[6~"
 
 const by_amina = """
   KEVO: \{greeting|Niaje} \{address|msee}, Oti \{idiom|alikula fare yangu}.
@@ -72,7 +67,7 @@ test "a case shows both versions under the transcript" {
   expect screen.contains("Different edges and kind: one phrase against 2 parts")
   expect screen.contains("1 amina    idiom (alikula fare yangu)")
   expect screen.contains("2 brian    verb (alikula) + loan (fare)")
-  expect screen_after("\x1b[F").contains("1 amina    unmarked")
+  expect screen_after(end).contains("1 amina    unmarked")
 }
 
 test "a case says how many others are like it, whether they're ruled or open" {
@@ -122,7 +117,7 @@ test "the senior speaker can read every label of a case, and always the one that
   var seen = render(edit session, edit app).text()
   if not labels.all(label => seen.contains(label)) {
     expect marks.in_one_line(seen).contains("v view")
-    for keys in ["v", page_down, page_down, "\x1b"] {
+    for keys in ["v", page_down, page_down, escape] {
       session.send_keys(keys, uses_alt: false)
       seen.add(render(edit session, edit app).text())
     }
@@ -180,15 +175,15 @@ test "e adjusts a version's edges and label, and Enter rules that way" {
   expect screen_after(keys).contains("e draft    loan (alikula fare)")
   expect screen_after(keys).contains("└loan──────▲")
   expect rulings_after(keys).is_empty()
-  expect screen_after(keys + "\r" + up).contains("e ruling   loan (alikula fare)")
-  expect screen_after(keys + "\r" + up + "e" + up + ".").contains("e draft    loan (likula fare)")
+  expect screen_after(keys + enter + up).contains("e ruling   loan (alikula fare)")
+  expect screen_after(keys + enter + up + "e" + up + ".").contains("e draft    loan (likula fare)")
   expect screen_after(down + "e2" + right).contains("That edge can't go any further.")
 }
 
 test "a draft can be canceled, emptied or turned into the other version" {
   expect rulings_after("ex\x1b").is_empty() and app_after("ex\x1b").draft is none
-  expect rulings_after("ex\r") == [(0, :adjusted([]))]
-  expect rulings_after(down + down + "e" + left + "\r") == [(2, :second)]
+  expect rulings_after("ex{enter}") == [(0, :adjusted([]))]
+  expect rulings_after(down + down + "e" + left + enter) == [(2, :second)]
 }
 
 test "a draft starts from the case's ruling, or from the version that's asked for" {
@@ -198,7 +193,7 @@ test "a draft starts from the case's ruling, or from the version that's asked fo
 }
 
 test "the queue shows the key that settled each case" {
-  screen = screen_after("12bex\r")
+  screen = screen_after("12bex{enter}")
   expect screen.contains("1 kind       msee") and screen.contains("2 edges+kind alikula")
   expect screen.contains("b edges      noma sana") and screen.contains("e edges      tuchill")
   expect screen.contains("· kind       Msee")
@@ -209,7 +204,7 @@ test "an earlier ruling is shown beside the next case on its phrase, which stays
   expect screen_after("").contains("None on this phrase.")
   expect screen_after(keys).contains("1× address (msee)  t.txt:1")
   expect screen_after(keys + "e").contains("1× address (msee)  t.txt:1")
-  expect rulings_after(keys + "\r") == [(0, :first)]
+  expect rulings_after(keys + enter) == [(0, :first)]
   expect rulings_after(keys + "2") == [(0, :first), (4, :second)]
   expect screen_after(keys + "u" + down).contains("None on this phrase.")
 }
@@ -224,15 +219,15 @@ test "a long list of earlier rulings scrolls" {
 
 test "f shows the same figures whatever has been ruled, and takes no rulings" {
   expect screen_after("f").contains("6 of 14 marks have a match with the same edges")
-  expect screen_after("12bex\r22f") == screen_after("f")
+  expect screen_after("12bex{enter}22f") == screen_after("f")
   expect rulings_after("f12b").is_empty() and screen_after("f\x1b") == screen_after("")
 }
 
 test "v lists each version's marks, and a draft's, which is still there afterward" {
-  screen = screen_after("\x1b[Felv")
+  screen = screen_after("{end}elv")
   lines = screen.lines().map(line => "{line.trim_prefix("│").trim_suffix("│").trim()}")
   expect lines[1..7] == ["1 amina", "unmarked", "2 brian", "money (doo)", "e draft", "noun (doo)"]
-  expect screen_after("\x1b[Felv12b\rq") == screen_after("\x1b[Fel")
+  expect screen_after("{end}elv12b{enter}q") == screen_after("{end}el")
 }
 
 test "? lists the keys" {
@@ -249,8 +244,8 @@ const moves = [
   "u",
   "n",
   "e",
-  "\r",
-  "\x1b",
+  enter,
+  escape,
   "l",
   "L",
   ",",
@@ -263,10 +258,10 @@ const moves = [
   down,
   left,
   right,
-  "e..\r",
-  "e{right}\r",
-  "e{up},,\r",
-  "e2{up}{left}l\r",
+  "e..{enter}",
+  "e{right}{enter}",
+  "e{up},,{enter}",
+  "e2{up}{left}l{enter}",
 ]
 
 fn marked(steps: [Step]) -> Text { file_with(marks_from(steps.first_items(8))) }
@@ -341,7 +336,7 @@ fn ruling_by(key: Char, is_in_queue: Bool, draft: List<Mark>?, group: Group) -> 
 
 test "every screen can be drawn at any size" (columns: u8, rows: u8) {
   var app = new_app(), session = ui.Session.new((Int(columns), Int(rows)))
-  for keys in ["1", "e", "v", "q", "{right}\r", "f"] {
+  for keys in ["1", "e", "v", "q", "{right}{enter}", "f"] {
     session.send_keys(keys)
     _ = render(edit session, edit app)
   }

@@ -1,0 +1,12 @@
+// What a terminal sends for each key that the tests press by name.
+pub const up = "\x1b[A"
+pub const down = "\x1b[B"
+pub const right = "\x1b[C"
+pub const left = "\x1b[D"
+pub const home = "\x1b[H"
+pub const end = "\x1b[F"
+pub const page_up = "\x1b[5~"
+pub const page_down = "\x1b[6~"
+pub const enter = "\r"
+pub const escape = "\x1b"
+pub const ctrl_c = "\x03"
