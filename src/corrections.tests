@@ -1,12 +1,9 @@
 // Saved rulings, while their transcript is corrected between sessions.
 import ./docket { Docket, Ruling }
 import ./marks { Label, Mark, text_of }
-import ./samples { study_of }
+import ./samples { study_from, study_of }
 import ./saved
 import ./study { CaseId, Study }
-
-// Brian has `noun` wherever Amina has `address`.
-fn study_from(by_amina: Str) -> Study { study_of(by_amina, by_amina.replace("address", "noun")) }
 
 fn next_session(docket: Docket, by_amina: Str) -> Docket {
   saved.decode(study_from(by_amina), saved.encode(docket))

@@ -7,7 +7,7 @@ import ./app { App }
 import ./docket { Docket, Ruling }
 import ./keys { down, end, enter, escape, home, left, page_down, page_up, right, up }
 import ./markup
-import ./samples { researchers, study_of }
+import ./samples { brians_copy, researchers, study_from, study_of }
 import ./saved
 import ./study { CaseId, Researchers, Study, Transcript }
 import ./view
@@ -55,11 +55,6 @@ fn case_in(row: Str) -> CaseId {
   line - 1
 }
 
-// Brian has `noun` wherever Amina has `address` or `adj`.
-fn nouns_against(by_amina: Str) -> Study {
-  study_of(by_amina, by_amina.replace("\{address|", "\{noun|").replace("\{adj|", "\{noun|"))
-}
-
 fn two_transcripts() -> Desk {
   a = Transcript.new(
     "a.txt",
@@ -77,7 +72,7 @@ fn two_transcripts() -> Desk {
 }
 
 fn many_lines(count: Size, size: (Int, Int) = (80, 24)) -> Desk {
-  Desk.new(nouns_against("OTI: Sasa \{address|msee}.\n".repeat(count)), size)
+  Desk.new(study_from("OTI: Sasa \{address|msee}.\n".repeat(count)), size)
 }
 
 test "s lists the selected case with those like it, and nothing is ticked" {
@@ -105,7 +100,7 @@ test "the phrases line up, whatever is around them and however long the names ar
   befores = ["", "Mu\u{303}thoni:\t", "你好 ", "sana ".repeat(200)]
   by_amina = befores.map(before => "{before}\{n|kula\nfare} {"yangu ".repeat(200)}").join("\n")
   transcripts = ["a.txt", "{"mahojiano ".repeat(9)}7.txt"].map(name => {
-    Transcript.new(name, researchers(), by_amina, by_amina.replace("\{n|", "\{v|"))
+    Transcript.new(name, researchers(), by_amina, brians_copy(by_amina))
   })
 
   var desk = Desk.new(Study.new(researchers(), transcripts))
@@ -146,7 +141,7 @@ test "a ticks just the rows on the screen, and the page keys skip none" {
 test "12 rows fit at 80x24, even with long names and a save that failed" {
   names = Researchers { first: "amina ".repeat(9), second: "brian ".repeat(9) }
   lines = "\{address|{"msee ".repeat(50)}}\n".repeat(20)
-  transcript = Transcript.new("t.txt", names, lines, lines.replace("address", "noun"))
+  transcript = Transcript.new("t.txt", names, lines, brians_copy(lines))
   var desk = Desk.new(Study.new(names, [transcript]))
   desk.app.note_save("the disk is full")
   expect rows_in(desk.press("s")).size >= 12
@@ -301,7 +296,7 @@ const five_lines = """
   """
 
 test "the cases that adjusted marks don't fit are left, and stay ticked" {
-  var desk = Desk.new(nouns_against(five_lines))
+  var desk = Desk.new(study_from(five_lines))
   screen = desk.press("sae{right}{enter}")
   expect screen.contains("Ruled 2 cases: adjusted. Left 3 that the marks don't fit.")
   expect screen.contains("3 of 5 ticked") and desk.highlight_after("").starts_with("[x] · t.txt:3")
@@ -314,7 +309,7 @@ test "the cases that adjusted marks don't fit are left, and stay ticked" {
 }
 
 test "a case that's left keeps its ruling, and keeps the list open" {
-  var desk = Desk.new(nouns_against(five_lines))
+  var desk = Desk.new(study_from(five_lines))
   expect desk.press("sab{home}s {end} e{right}{enter}").contains("Ruled 1 case: adjusted. Left 1 ")
   expect desk.highlight_after("").starts_with("[x] b t.txt:5")
   expect desk.press("u").contains("Undid the last change to case 1.")
@@ -322,14 +317,14 @@ test "a case that's left keeps its ruling, and keeps the list open" {
 }
 
 test "marks have no room where the step has already put some" {
-  var desk = Desk.new(nouns_against(`sana {adj|noma} sana {adj|noma} sana`))
+  var desk = Desk.new(study_from(`sana {adj|noma} sana {adj|noma} sana`))
   screen = desk.press("sae{right}{up}{left}{enter}")
   expect screen.contains("Ruled 1 case: adjusted. Left 1 that the marks don't fit.")
   expect desk.agreed() == "\{adj|sana noma sana} \{UNDECIDED|noma} sana\n"
 }
 
 test "marks have the room that the step has already freed, and undo gives it back" {
-  var desk = Desk.new(nouns_against(`sana {adj|noma} sana {adj|noma} sana`))
+  var desk = Desk.new(study_from(`sana {adj|noma} sana {adj|noma} sana`))
   _ = desk.press("sae{right}{enter}")
   expect desk.agreed() == "sana \{adj|noma sana} \{adj|noma sana}\n"
   _ = desk.press("s {down} e1{up}{left}{enter}")
@@ -339,12 +334,7 @@ test "marks have the room that the step has already freed, and undo gives it bac
 }
 
 test "each case keeps its own way of storing an accent" {
-  var desk = Desk.new(
-    study_of(
-      "\{name|M\u{169}thoni}\n\{name|Mu\u{303}thoni}",
-      "\{noun|M\u{169}thoni}\n\{noun|Mu\u{303}thoni}",
-    )
-  )
+  var desk = Desk.new(study_from("\{name|M\u{169}thoni}\n\{name|Mu\u{303}thoni}"))
   _ = desk.press("sae,,,,,{enter}")
   expect desk.agreed() == "\{name|M\u{169}}thoni\n\{name|Mu\u{303}}thoni\n"
 }
@@ -399,9 +389,8 @@ test "adjusted marks go to the cases that A ticked, in every transcript" {
     ("a.txt", line.repeat(10)),
     ("b.txt", "{line.repeat(9)}Ni \{adj|noma} tu.\nNi \{adj|poa} sana.\n"),
   ]
-  transcripts = files.map(((name, text)) => {
-    Transcript.new(name, researchers(), text, text.replace("adj", "noun"))
-  })
+  transcripts =
+    files.map(((name, text)) => { Transcript.new(name, researchers(), text, brians_copy(text)) })
 
   var desk = Desk.new(Study.new(researchers(), transcripts))
   expect desk.press("s{page_down}A").contains("Ticked 20 cases.")
@@ -438,7 +427,7 @@ test "rows that End jumps over aren't shown, even if an earlier list showed them
 }
 
 test "e adjusts only the ticked cases that have been shown, starting from the first of those" {
-  var desk = Desk.new(nouns_against("Ni \{adj|noma} sana.\n".repeat(29) + `Ni {adj|noma} tu.`))
+  var desk = Desk.new(study_from("Ni \{adj|noma} sana.\n".repeat(29) + `Ni {adj|noma} tu.`))
   editor = desk.press("{end}sAe")
   expect editor.contains("Case 18: t.txt") and editor.contains("for 13 cases")
   screen = desk.press("{right}{enter}")
@@ -542,7 +531,7 @@ test "a step changes only cases that were seen and ticked, all one way, and undo
   lines: [u8; 10],
   choices: List<u8>,
 ) {
-  study = nouns_against(lines.map(line => sayings[line % sayings.size]).join("\n"))
+  study = study_from(lines.map(line => sayings[line % sayings.size]).join("\n"))
   var desk = Desk.new(copy study, (80, 14)), watcher = Watcher {}
   for key in ["s"] + choices.first_items(25).flat_map(choice => moves[choice % moves.size]) {
     (was, checklist, draft) = (desk.app.docket, desk.app.checklist, desk.app.draft)
@@ -599,7 +588,7 @@ fn with_odd_spaces(text: Str) -> Text { text.replace("~", "\u{a0}").replace("^",
 
 test "a no-break space hides no earlier ruling or like case" {
   lines = [" ", "~", " ^", ""].map(gap => with_odd_spaces("Ali \{idiom|kula{gap}fare}.\n"))
-  var desk = Desk.new(study_of(lines.join(""), lines.join("").replace("idiom", "noun")))
+  var desk = Desk.new(study_from(lines.join("")))
   second = desk.press("1")
   expect second.contains("2 more like it") and second.contains("1× idiom (kula fare)  t.txt:1")
 
@@ -610,7 +599,7 @@ test "a no-break space hides no earlier ruling or like case" {
 
 test "adjusted marks are carried across any spacing, which stays as it was typed" {
   gaps = each([" ", "~", "^~"], ["^~", "~", " "]).map(gap => with_odd_spaces(gap))
-  var desk = Desk.new(nouns_against(gaps.map(gap => "Ni \{adj|noma}{gap}sana.\n").join("")))
+  var desk = Desk.new(study_from(gaps.map(gap => "Ni \{adj|noma}{gap}sana.\n").join("")))
   expect desk.press("sae{right}{enter}").contains("3 of 3 ruled")
   expect desk.agreed() == gaps.map(gap => "Ni \{adj|noma{gap}sana}.\n").join("")
 }
@@ -628,7 +617,7 @@ test "each of Unicode's white-space characters is spacing" {
       + "\u{2006}\u{2007}\u{2008}\u{2009}\u{200a}\u{2028}\u{2029}\u{202f}\u{205f}\u{3000}"
   for space in spaces.chars {
     (line, widened) = (`{adj|noma sana} tu.`, `{adj|noma sana tu}.`)
-    var desk = Desk.new(nouns_against("{line}\n{line.replace(" ", "{space}")}"))
+    var desk = Desk.new(study_from("{line}\n{line.replace(" ", "{space}")}"))
     second = desk.press("1")
     expect second.contains("1 more like it") and second.contains("1× adj (noma sana)  t.txt:1")
     _ = desk.press("usae{right}{enter}")

@@ -1,4 +1,4 @@
-import ./samples { Step, file_with, marks_from, study_of, study_of_all }
+import ./samples { Step, file_with, marks_from, only_amina, study_of, study_of_all }
 
 // Each argument is Amina's and Brian's copies of a transcript that has one case.
 fn are_alike(one: (Text, Text), other: (Text, Text)) -> Bool {
@@ -6,8 +6,6 @@ fn are_alike(one: (Text, Text), other: (Text, Text)) -> Bool {
   expect study.cases.size == 2
   Likeness.new(study).cases_like(1) == [0, 1]
 }
-
-fn only_amina(phrase: Str) -> (Text, Text) { ("\{n|{phrase}}", phrase) }
 
 test "capitals, spacing and how an accent is stored don't count" {
   expect are_alike(only_amina("mũtu wa"), only_amina(each("MŨTU WA", "mu\u{303}tu \n\twa")))

@@ -4,6 +4,7 @@ import server/scenarios {
   HostProcess, becomes_true, main_host, read_file, run_command, start_command, write_file,
 }
 import ./keys { ctrl_c, down, end, enter, escape, left, page_down, right, up }
+import ./samples { brians_copy }
 
 const command = "amina brian out"
 
@@ -462,10 +463,9 @@ test "a moved boundary is about edges on the screen and in the results, and keep
 const two_lines = "KEVO: Sasa \{address|msee}.\nOTI: Huyo \{address|msee} amefika.\n"
 const missed_line = "OTI: Karibu tu.\n"
 
-// Brian has `noun` wherever Amina has `address` or `adj`.
 fn write_copies(by_amina: Str) {
   write_file("amina/t.txt", by_amina)
-  write_file("brian/t.txt", by_amina.replace("address", "noun").replace("adj", "noun"))
+  write_file("brian/t.txt", brians_copy(by_amina))
 }
 
 // Runs the scene after a session in which the keys have settled both of the transcript's cases.

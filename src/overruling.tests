@@ -2,7 +2,7 @@
 import ./app { App }
 import ./docket { Docket, Ruling }
 import ./marks { Label, Mark, text_of }
-import ./samples { study_of }
+import ./samples { study_from }
 import ./saved
 import ./study { Study }
 
@@ -16,8 +16,7 @@ table Word  | typed: Str {
 type Spelling = mtaa | mtoi
 
 fn study_with(middle: Word, right: Spelling, last: Word) -> Study {
-  line = "\{address|msee} {middle.typed} \{address|{right.name}} {last.typed}"
-  study_of(line, line.replace("address", "noun"))
+  study_from("\{address|msee} {middle.typed} \{address|{right.name}} {last.typed}")
 }
 
 table Stretch      | case: Size | start: Size | end: Size {

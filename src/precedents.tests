@@ -1,5 +1,5 @@
 import ./docket { Ruling }
-import ./samples { study_of }
+import ./samples { only_amina, study_from, study_of }
 import ./study { Study }
 
 fn lines(docket: Docket, id: CaseId) -> List<Text> {
@@ -8,7 +8,7 @@ fn lines(docket: Docket, id: CaseId) -> List<Text> {
 
 test "rulings on the same phrase are counted together, the newest first" {
   amina = ["msee", "Msee", "msee", "mse", "msee"].map(word => "\{address|{word}}").join("\n")
-  var docket = Docket.new(study_of(amina, amina.replace("address", "noun")))
+  var docket = Docket.new(study_from(amina))
   expect lines(docket, 0).is_empty()
 
   docket.rule(4, :first)
@@ -56,8 +56,6 @@ fn is_suggested(first: (Text, Text), second: (Text, Text), ruling: Ruling) -> Bo
   expect docket.study.cases.size == 2
   not find(docket, 1).is_empty()
 }
-
-fn only_amina(phrase: Str) -> (Text, Text) { ("\{n|{phrase}}", phrase) }
 
 test "how an accent is stored doesn't make another phrase, but leaving it out does" {
   expect is_suggested(only_amina("mũtu"), only_amina("Mu\u{303}tu"), :first)

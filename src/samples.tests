@@ -43,3 +43,20 @@ pub fn study_of_all(copies: [(Text, Text)]) -> Study {
 
   Study.new(researchers(), transcripts)
 }
+
+// Brian has Amina's edges. He agrees about a `verb` or an `adv`, and calls every other mark a
+// `noun`. Her copy can't have braces of its own.
+pub fn brians_copy(by_amina: Str) -> Text {
+  pieces = by_amina.split('{').map(piece => {
+    (label, some(rest)) = piece.cut('|') else return "{piece}"
+    if label is "verb" | "adv" { "{piece}" } else { "noun|{rest}" }
+  })
+
+  pieces.join("\{")
+}
+
+// A study of one transcript, from Amina's copy alone.
+pub fn study_from(by_amina: Str) -> Study { study_of(by_amina, brians_copy(by_amina)) }
+
+// Amina's and Brian's copies of a phrase that only she has marked.
+pub fn only_amina(phrase: Str) -> (Text, Text) { ("\{n|{phrase}}", phrase) }
