@@ -1,41 +1,18 @@
 // The list of like cases, as the senior speaker sees it.
 import unicode
 import extra/term_ui as ui
-import extra/tui
 import ./agreed
-import ./app { App }
-import ./docket { Docket, Ruling }
+import ./desk { Desk }
+import ./docket { Ruling }
 import ./keys { down, end, enter, escape, home, left, page_down, page_up, right, up }
 import ./markup
 import ./samples { brians_copy, researchers, study_from, study_of }
 import ./saved
 import ./study { CaseId, Researchers, Study, Transcript }
-import ./view
-
-type Desk { app: App, session: ui.Session }
-
-fn Desk.new(take study: Study, size: (Int, Int) = (80, 24)) -> Desk {
-  Desk { app: App.new(Docket.new(study)), session: ui.Session.new(size) }
-}
-
-fn Desk.frame_after(edit self, keys: Str) -> tui.Frame {
-  @session.send_keys(keys, uses_alt: false)
-  @session.render((edit provider) => with ui.View = edit provider { view.show(edit @app) })
-}
-
-// Returns the text on the screen after these keys are typed.
-fn Desk.press(edit self, keys: Str) -> Text { @frame_after(keys).text() }
 
 fn Desk.highlight_after(edit self, keys: Str) -> Text {
   squeezed(ui.highlighted_text(@frame_after(keys)))
 }
-
-// From the oldest to the newest.
-fn Desk.rulings(self) -> List<(CaseId, Ruling)> {
-  @app.docket.rulings.map((id, ruling) => (id, ruling))
-}
-
-fn Desk.agreed(self) -> Text { agreed.transcript(@app.docket, 0) }
 
 fn squeezed(line: Str) -> Text { line.replace("│", "").words().list().join(" ") }
 
@@ -77,7 +54,7 @@ fn many_lines(count: Size, size: (Int, Int) = (80, 24)) -> Desk {
 
 test "s lists the selected case with those like it, and nothing is ticked" {
   var desk = two_transcripts()
-  expect desk.press("").contains("2 more like it")
+  expect desk.screen().contains("2 more like it")
   screen = desk.press("{down}{down}2s")
   expect rows_in(screen) == [
     "[ ] · a.txt:1 KEVO: Sasa msee, sina doo.",
@@ -117,7 +94,7 @@ test "Space ticks or unticks any case, and a ticks only the open ones" {
   expect rows_in(screen).map(row => "{row[..3]}") == ["[x]", "[ ]", "[x]"]
   expect screen.contains("2 of 3 ticked") and desk.press("a") == screen
   expect desk.press("{up} ").contains("3 of 3 ticked") and desk.press(" ") != screen
-  expect rows_in(desk.press("")) == rows_in(screen)
+  expect rows_in(desk.screen()) == rows_in(screen)
 }
 
 test "Escape and q return to the case that you came from, and Enter goes to the highlighted one" {
@@ -177,7 +154,7 @@ test "the list knows just which rows have been drawn, whatever its size and what
   for (choice, resized) in turns.first_items(15) {
     if resized is some(rows) {
       desk.session.resize((80, rows))
-      screen = desk.press("")
+      screen = desk.screen()
     }
 
     drawn.extend(rows_in(screen).map(row => case_in(row)))
@@ -369,7 +346,7 @@ test "leaving the list drops the ticks of A, and a still ticks a screenful" {
 
 test "A does nothing in the queue, and leaves a ruled case's tick on" {
   var desk = many_lines(3)
-  queue = desk.press("")
+  queue = desk.screen()
   expect desk.press("A") == queue
   screen = desk.press("2s {up} A")
   expect screen.contains("Ticked 1 case.") and screen.contains("3 of 3 ticked")

@@ -1,5 +1,5 @@
-// A Session runs the view with no terminal.
-import ./agreed
+// The queue, the editor and the pages. The list is tested in like_cases.tests.
+import ./desk { Desk }
 import ./docket { Docket }
 import ./figures
 import ./keys { down, end, enter, escape, left, page_down, right, up }
@@ -20,31 +20,19 @@ const by_brian = """
   KEVO: \{noun|Msee}, sina \{money|doo}.
   """
 
-fn new_app() -> App {
-  App.new(Docket.new(study_of(by_amina, by_brian) catch e { panic("{e.message}") }))
-}
-
-fn render(edit session: ui.Session, edit app: App) -> tui.Frame {
-  session.render((edit provider) => with ui.View = edit provider { show(edit app) })
-}
-
-// Returns the text on the screen after these keys are typed.
-fn type_keys(edit app: App, keys: Str) -> Text {
-  var session = ui.Session.new((80, 24))
-  session.send_keys(keys, uses_alt: false)
-  render(edit session, edit app).text()
+fn desk_after(keys: Str) -> Desk {
+  var desk = Desk.new(study_of(by_amina, by_brian))
+  _ = desk.press(keys)
+  desk
 }
 
 fn screen_after(keys: Str) -> Text {
-  var app = new_app()
-  type_keys(edit app, keys)
+  var desk = Desk.new(study_of(by_amina, by_brian))
+  desk.press(keys)
 }
 
-fn app_after(keys: Str) -> App {
-  var app = new_app()
-  _ = type_keys(edit app, keys)
-  app
-}
+fn app_after(keys: Str) -> App { desk_after(keys).app }
+fn rulings_after(keys: Str) -> List<(CaseId, Ruling)> { desk_after(keys).rulings() }
 
 test "the queue lists each case with what's disputed" {
   screen = screen_after("")
@@ -76,22 +64,22 @@ test "a case says how many others are like it, whether they're ruled or open" {
   expect not screen_after(down).contains("like it")
 }
 
-fn many_parts() -> App {
+fn many_parts() -> Desk {
   amina = `{fixed idiom|Oti alikula fare ya mse wa tao}`
   brian = `{proper name|Oti} {Swahili verb|alikula} {English loan|fare} ya `
     + `{term of address|mse} wa {place name|tao}`
-  App.new(Docket.new(study_of(amina, brian) catch e { panic("{e.message}") }))
+  Desk.new(study_of(amina, brian))
 }
 
 test "every label is shown when one phrase is set against several short ones" {
-  var app = many_parts()
-  screen = type_keys(edit app, "")
+  var desk = many_parts()
+  screen = desk.screen()
   expect screen.contains("(mse)") and screen.contains("place name (tao)")
 }
 
 test "a draft shows the label that's being changed, however many marks come before it" {
-  var app = many_parts()
-  expect type_keys(edit app, "e2" + down.repeat(8) + "l").contains("proper name (tao)")
+  var desk = many_parts()
+  expect desk.press("e2" + down.repeat(8) + "l").contains("proper name (tao)")
 }
 
 type PartCount = Int where 1 <= it <= 30
@@ -111,41 +99,33 @@ test "the senior speaker can read every label of a case, and always the one that
   parts = labels.map(label => "\{{label}|ka}").join(" ")
   whole = "\{idiom|{"ka ".repeat(count).trim()}}"
   study = if is_first { study_of(parts, whole) } else { study_of(whole, parts) }
-  var app = App.new(Docket.new(study)), session = ui.Session.new((columns, rows))
+  var desk = Desk.new(study, (columns, rows))
 
   // They're all on the first screen, or else on the page that a key there opens.
-  var seen = render(edit session, edit app).text()
+  var seen = desk.screen()
   if not labels.all(label => seen.contains(label)) {
     expect marks.in_one_line(seen).contains("v view")
-    for keys in ["v", page_down, page_down, escape] {
-      session.send_keys(keys, uses_alt: false)
-      seen.add(render(edit session, edit app).text())
-    }
+    for keys in ["v", page_down, page_down, escape] { seen.add(desk.press(keys)) }
   }
 
   expect labels.all(label => seen.contains(label))
 
-  session.send_keys(if is_first { "e1" } else { "e2" })
+  var screen = desk.press(if is_first { "e1" } else { "e2" })
   for label in labels {
-    screen = render(edit session, edit app).text()
     expect screen.contains(label) and screen.contains("▲")
-    session.send_keys(down + down)
+    screen = desk.press(down + down)
   }
 }
 
 test "] and [ read along the transcript, and another case starts at its own words" {
-  start = new_app().focus
+  start = app_after("").focus
   expect app_after("]").focus > start and app_after("][[").focus < start
   expect app_after("]]" + down).focus == app_after(down).focus
 }
 
 test "a study with no cases says so" {
-  var app = App.new(Docket.new(study_of(by_amina, by_amina)))
-  expect type_keys(edit app, "[]\{}12bxunev" + down).contains("There are no cases here.")
-}
-
-fn rulings_after(keys: Str) -> List<(CaseId, Ruling)> {
-  app_after(keys).docket.rulings.map((id, ruling) => (id, ruling))
+  var desk = Desk.new(study_of(by_amina, by_amina))
+  expect desk.press("[]\{}12bxunev" + down).contains("There are no cases here.")
 }
 
 test "1, 2 and b rule on a case, and move to the next open one" {
@@ -211,10 +191,10 @@ test "an earlier ruling is shown beside the next case on its phrase, which stays
 
 test "a long list of earlier rulings scrolls" {
   amina = List.filled_by(9, i => "\{label{i}|poa}").join(" ")
-  var app = App.new(Docket.new(study_of(amina, "poa ".repeat(9).trim())))
-  expect not type_keys(edit app, "11111111").contains("1× label0")
-  expect type_keys(edit app, "}}").contains("1× label0")
-  expect type_keys(edit app, "}}\{\{").contains("1× label7")
+  var desk = Desk.new(study_of(amina, "poa ".repeat(9).trim()))
+  expect not desk.press("11111111").contains("1× label0")
+  expect desk.press("}}").contains("1× label0")
+  expect desk.press("\{\{").contains("1× label7")
 }
 
 test "f shows the same figures whatever has been ruled, and takes no rulings" {
@@ -236,32 +216,32 @@ test "? lists the keys" {
 }
 
 // Runs of keys that often reach an adjusted ruling, with the keys of every screen among them.
-const moves = [
-  "1",
-  "2",
-  "b",
-  "x",
-  "u",
-  "n",
-  "e",
-  enter,
-  escape,
-  "l",
-  "L",
-  ",",
-  ".",
-  "]",
-  "[",
-  "f",
-  "v",
-  up,
-  down,
-  left,
-  right,
-  "e..{enter}",
-  "e{right}{enter}",
-  "e{up},,{enter}",
-  "e2{up}{left}l{enter}",
+const moves: List<List<Text>> = [
+  ["1"],
+  ["2"],
+  ["b"],
+  ["x"],
+  ["u"],
+  ["n"],
+  ["e"],
+  [enter],
+  [escape],
+  ["l"],
+  ["L"],
+  [","],
+  ["."],
+  ["]"],
+  ["["],
+  ["f"],
+  ["v"],
+  [up],
+  [down],
+  [left],
+  [right],
+  ["e", ".", ".", enter],
+  ["e", right, enter],
+  ["e", up, ",", ",", enter],
+  ["e", "2", up, left, "l", enter],
 ]
 
 fn marked(steps: [Step]) -> Text { file_with(marks_from(steps.first_items(8))) }
@@ -272,16 +252,13 @@ test "no keys change the spelling or the figures, or make a ruling that can't be
   choices: List<u8>,
 ) {
   study = study_of(marked(ones), marked(others))
-  var app = App.new(Docket.new(copy study)), session = ui.Session.new((60, 16))
-  for choice in choices.first_items(30) {
-    session.send_keys(moves[choice % moves.size], uses_alt: false)
-    _ = render(edit session, edit app)
-  }
+  var desk = Desk.new(copy study, (60, 16))
+  for choice in choices.first_items(30) { _ = desk.press(moves[choice % moves.size].join("")) }
 
-  written = markup.read(agreed.transcript(app.docket, 0).char_list())
+  written = markup.read(desk.agreed().char_list())
   expect written.text == sample_text() + ['\n']
-  expect figures.report(app.study()) == figures.report(study)
-  expect saved.decode(study, saved.encode(app.docket)).rulings == app.docket.rulings
+  expect figures.report(desk.app.study()) == figures.report(study)
+  expect saved.decode(study, saved.encode(desk.app.docket)).rulings == desk.app.docket.rulings
 }
 
 test "only a key that rules changes a ruling, and undo retraces every change" (
@@ -291,22 +268,20 @@ test "only a key that rules changes a ruling, and undo retraces every change" (
 ) {
   // The second transcript has the same phrases, so that there are earlier rulings to suggest.
   study = study_of_all([(marked(ones), marked(others)), (marked(others), marked(ones))])
-  var app = App.new(Docket.new(copy study)), session = ui.Session.new((60, 16))
+  var desk = Desk.new(copy study, (60, 16))
   var history = List<Map<CaseId, Ruling>>()
   for choice in choices.first_items(30) {
-    keys = moves[choice % moves.size]
-    for key in keys.replace("\x1b[", "").chars {
-      var expected = copy app.docket.rulings
-      is_in_queue = app.page is none and app.draft is none
-      draft = if app.page is none { copy app.draft } else { none }
-      selected = app.selected()
-      session.send_keys(if key is 'A'..='D' { "\x1b[{key}" } else { "{key}" }, uses_alt: false)
-      _ = render(edit session, edit app)
+    for key in moves[choice % moves.size] {
+      var expected = copy desk.app.docket.rulings
+      is_in_queue = desk.app.page is none and desk.app.draft is none
+      draft = if desk.app.page is none { copy desk.app.draft } else { none }
+      selected = desk.app.selected()
+      _ = desk.press(key)
 
-      if key == 'u' and is_in_queue {
+      if key == "u" and is_in_queue {
         if history.pop() is some(earlier) { expected = earlier }
       } else if selected is some(id) {
-        if key == 'x' and is_in_queue and expected.has(id) {
+        if key == "x" and is_in_queue and expected.has(id) {
           history.push(expected)
           _ = expected.swap_remove(id)
         } else if ruling_by(key, is_in_queue, draft?.marks, study.group_of(id)) is some(ruling) {
@@ -315,31 +290,30 @@ test "only a key that rules changes a ruling, and undo retraces every change" (
         }
       }
 
-      expect app.docket.rulings == expected
+      expect desk.app.docket.rulings == expected
     }
   }
 
-  expect saved.decode(study, saved.encode(app.docket)).rulings == app.docket.rulings
+  expect saved.decode(study, saved.encode(desk.app.docket)).rulings == desk.app.docket.rulings
 }
 
-fn ruling_by(key: Char, is_in_queue: Bool, draft: List<Mark>?, group: Group) -> Ruling? {
-  match (key, draft) {
-    ('1', _) if is_in_queue => :first
-    ('2', _) if is_in_queue => :second
-    ('b', _) if is_in_queue => :both
-    ('\r', some(drafted)) if drafted == group.first => :first
-    ('\r', some(drafted)) if drafted == group.second => :second
-    ('\r', some(drafted)) => :adjusted(drafted)
+fn ruling_by(key: Str, is_in_queue: Bool, draft: List<Mark>?, group: Group) -> Ruling? {
+  if key == enter and draft is some(drafted) {
+    if drafted == group.first { return :first }
+    return if drafted == group.second { :second } else { :adjusted(drafted) }
+  }
+
+  match key {
+    "1" if is_in_queue => :first
+    "2" if is_in_queue => :second
+    "b" if is_in_queue => :both
     else => none
   }
 }
 
 test "every screen can be drawn at any size" (columns: u8, rows: u8) {
-  var app = new_app(), session = ui.Session.new((Int(columns), Int(rows)))
-  for keys in ["1", "e", "v", "q", "{right}{enter}", "f"] {
-    session.send_keys(keys)
-    _ = render(edit session, edit app)
-  }
+  var desk = Desk.new(study_of(by_amina, by_brian), (Int(columns), Int(rows)))
+  for keys in ["1", "e", "v", "q", "{right}{enter}", "f"] { _ = desk.press(keys) }
 }
 
 // Each line has a case of each kind.
@@ -350,9 +324,8 @@ fn mixed_lines(count: Size) -> App {
 }
 
 fn top_row(take app: App, columns: Int, keys: Str = "") -> Text {
-  var session = ui.Session.new((columns, 24))
-  session.send_keys(keys, uses_alt: false)
-  render(edit session, edit app).text().lines()[0].trim_end()
+  var desk = Desk.showing(app, (columns, 24))
+  desk.press(keys).lines()[0].trim_end()
 }
 
 // The row has a column to spare at each end.
@@ -384,22 +357,17 @@ test "the top row makes room as the number that are ruled grows" {
 
 const tab_names = ["all", "edges", "kind", "edges+kind", "one only"]
 
-fn click_top_row(edit session: ui.Session, column: Int) {
-  session.send_event(:mouse(tui.MouseEvent { act: :press(:left), column, row: 0, mods: :plain }))
-}
-
 test "at any width the top row cuts nothing, shows what fits, and takes arrows and clicks" {
   (lines, ruled) = each((0, 0), (3, 10), (25, 1))
   columns = each(1..=84)
-  var app = mixed_lines(lines), session = ui.Session.new((columns, 24))
-  session.send_keys("1".repeat(ruled))
+  var desk = Desk.showing(mixed_lines(lines), (columns, 24))
+  _ = desk.press("1".repeat(ruled))
   progress = "{ruled} of {4 * lines} ruled"
 
   for (keys, chosen) in [(left, 0), (right.repeat(5), 4), (left, 3), (left + left, 1), (right, 2)] {
-    session.send_keys(keys)
-    screen = render(edit session, edit app).text()
+    screen = desk.press(keys)
     row = screen.lines()[0]
-    expect app.filter == filters[chosen]
+    expect desk.app.filter == filters[chosen]
 
     names = tab_names.map(name => "{name}")
     counted = names.map(name => "{name} {if name == "all" { 4 * lines } else { lines }}")
@@ -415,11 +383,10 @@ test "at any width the top row cuts nothing, shows what fits, and takes arrows a
 
     expect row.trim_end() == row_of(tabs.join("   "), progress, columns)
     for tab in tabs {
-      var clicked = copy app, pointing = ui.Session.new((columns, 24))
-      _ = render(edit pointing, edit clicked)
-      click_top_row(edit pointing, "  {row}".find_bytes("   {tab}  ") else panic("it's shown"))
-      _ = render(edit pointing, edit clicked)
-      expect (clicked.filter?.title else "all") == tab.trim_chars(ascii_set(" 0123456789"))
+      var clicked = Desk.showing(desk.app, (columns, 24))
+      column = "  {row}".find_bytes("   {tab}  ") else panic("it's shown")
+      clicked.click(column, row: 0)
+      expect (clicked.app.filter?.title else "all") == tab.trim_chars(ascii_set(" 0123456789"))
     }
   }
 }
