@@ -1,4 +1,5 @@
 // These tests run the real main on a simulated machine.
+import unix
 import extra/tui
 import server/scenarios {
   HostProcess, becomes_true, main_host, read_file, run_command, start_command, write_file,
@@ -8,6 +9,12 @@ import ./samples { brians_copy }
 
 const command = "amina brian out"
 
+// Runs the scene on a machine that has the program, and these files.
+fn on_machine(files: [(Str, [u8])] = [], scene: fn()) {
+  scenarios.run(main, autostart: false, files: files, scene)
+}
+
+// The study has three cases, in two transcripts.
 fn with_study(scene: fn()) {
   files: [(Str, [u8]); 4] = [
     ("amina/matatu.txt", `{greeting|Niaje} {address|msee}, ni {adjective|noma sana}`),
@@ -15,8 +22,34 @@ fn with_study(scene: fn()) {
     ("amina/soko.txt", `Sasa {address|msee}`),
     ("brian/soko.txt", `Sasa {noun|msee}`),
   ]
-  scenarios.run(main, autostart: false, files: files, scene)
+  on_machine(files, scene)
 }
+
+// The study has two cases, in the transcript t.txt.
+fn with_folders(aminas: Str, brians: Str, scene: fn()) {
+  on_machine(() => {
+    write_file("{aminas}/t.txt", `KEVO: Sasa {address|msee}, sina {money|doo}.`)
+    write_file("{brians}/t.txt", `KEVO: Sasa {noun|msee}, sina {noun|doo}.`)
+    scene()
+  })
+}
+
+// Runs the scene after a session in which the keys have settled every case. Each mark is one.
+fn after_ruling(by_amina: Str, keys: Str, scene: fn()) {
+  cases = by_amina.count("|")
+  on_machine(() => {
+    write_copies(by_amina)
+    session("0 of {cases} ruled", keys, "{cases} of {cases} ruled")
+    scene()
+  })
+}
+
+fn write_copies(by_amina: Str) {
+  write_file("amina/t.txt", by_amina)
+  write_file("brian/t.txt", brians_copy(by_amina))
+}
+
+fn set_free_bytes(count: Size) { main_host().edit_disk(disk => disk.free_bytes = count) }
 
 // Returns the message with which the program refuses to start.
 fn refusal(arguments: Str) -> Text {
@@ -43,9 +76,45 @@ fn start(expected: Str, arguments: Str = command) -> HostProcess {
   process
 }
 
-fn quit(process: HostProcess) {
+fn quit(process: HostProcess, exit_code: Int = 0) {
   process.type_text("q")
-  expect process.wait_for_exit(5s) == 0
+  expect process.wait_for_exit(5s) == exit_code
+}
+
+fn kill(process: HostProcess, signal: unix.SignalKind = :kill) {
+  process.signal(signal)
+  expect process.wait_for_exit(10s) is not none
+}
+
+// Starts the program, types the keys and quits.
+fn session(first_screen: Str, keys: Str, last_screen: Str, arguments: Str = command) {
+  process = start(first_screen, arguments)
+  press(process, keys, last_screen)
+  quit(process)
+}
+
+// Starts the program, checks the counts on its first screen, and quits. Returns the agreed
+// transcript.
+fn visit(ruled: Str, set_aside: Int) -> Text {
+  process = start(" ruled")
+  shown = screen(process)
+  expect shown.contains("{ruled} ruled")
+  expect shown.contains("Set aside") == (set_aside > 0)
+  if set_aside > 0 { expect shown.contains("Set aside {set_aside} ruling") }
+  quit(process)
+  result_file("agreed/t.txt")
+}
+
+fn result_file(name: Str) -> Text { read_file("out/{name}") else panic("there's no {name}") }
+
+// Each file that the program writes for a study of t.txt, or none if it isn't in this folder.
+fn files_in(folder: Str) -> List<Text?> {
+  names = ["rulings.json", "agreed/t.txt", "figures.txt", "marks.csv"]
+  names.map(name => read_file("{folder}/{name}"))
+}
+
+fn results() -> List<Text> {
+  files_in("out").map(file => file else panic("a result is missing"))
 }
 
 test "the cases of every transcript are shown until q is pressed" with scenarios {
@@ -65,8 +134,8 @@ test "a transcript's ending may be in capitals" with scenarios {
     write_file("brian/{name}", "Doo")
     quit(start("all 4"))
     expect read_file("out/agreed/{name}") == "\{UNDECIDED|Doo}\n"
-    expect (read_file("out/marks.csv") else "").contains("{name},1,0,3,Doo,money,amina,undecided")
-    expect (read_file("out/figures.txt") else "").contains("6 of 9 marks have a match")
+    expect result_file("marks.csv").contains("{name},1,0,3,Doo,money,amina,undecided")
+    expect result_file("figures.txt").contains("6 of 9 marks have a match")
   })
 }
 
@@ -80,7 +149,7 @@ test "a subfolder is ignored, whatever it's called" with scenarios {
 test "folders with no transcripts are refused, and those with one name are told apart"
     with scenarios {
   files: [(Str, [u8]); 2] = [("amina/work/notes.doc", ""), ("brian/work/notes.doc", "")]
-  scenarios.run(main, autostart: false, files: files, () => {
+  on_machine(files, () => {
     expect refusal("amina/work brian/work out") == "the two folders have no .txt files"
     write_file("amina/work/soko.txt", "Sasa")
     expect refusal("amina/work brian/work out") == "brian has no copy of soko.txt"
@@ -90,26 +159,10 @@ test "folders with no transcripts are refused, and those with one name are told 
 const in_order = "amina/2026/work brian/2026/work out"
 const swapped = "brian/2026/work amina/2026/work out"
 
-fn with_folders(aminas: Str, brians: Str, scene: fn()) {
-  scenarios.run(main, autostart: false, () => {
-    write_file("{aminas}/t.txt", `KEVO: Sasa {address|msee}, sina {money|doo}.`)
-    write_file("{brians}/t.txt", `KEVO: Sasa {noun|msee}, sina {noun|doo}.`)
-    scene()
-  })
-}
-
-fn result_file(name: Str) -> Text { read_file("out/{name}") else panic("there's no {name}") }
-
-fn results() -> List<Text> {
-  ["rulings.json", "agreed/t.txt", "figures.txt", "marks.csv"].map(name => result_file(name))
-}
-
 test "folders with one name go by the names above them, and the other order is refused"
     with scenarios {
   with_folders("amina/2026/work", "brian/2026/work", () => {
-    process = start("1 amina  2 brian", in_order)
-    press(process, "11", "2 of 2 ruled")
-    quit(process)
+    session("1 amina  2 brian", "11", "2 of 2 ruled", in_order)
     expect result_file("figures.txt").starts_with("Agreement between amina and brian,")
     expect result_file("marks.csv").contains("msee,noun,brian,rejected,1,kind,amina")
 
@@ -145,9 +198,7 @@ test "folders with one name stay first and second if rulings were saved under th
     press(process, "x2", "Ruled: second's version")
     quit(process)
 
-    again = start("1 first  2 second", in_order)
-    press(again, "", "2 of 2 ruled")
-    quit(again)
+    session("1 first  2 second", "", "2 of 2 ruled", in_order)
     expect result_file("agreed/t.txt") == "KEVO: Sasa \{noun|msee}, sina \{money|doo}.\n"
 
     write_file("amina/2026/work/soko.txt", "Sasa")
@@ -215,8 +266,7 @@ test "a ruling that's been shown survives however the program ends" with scenari
   with_study(() => {
     process = start("0 of 3 ruled")
     press(process, "1b", "2 of 3 ruled")
-    process.signal(each(:kill, :term, :hup))
-    _ = process.wait_for_exit(10s)
+    kill(process, each(:kill, :term, :hup))
     press(start("2 of 3 ruled"), "", "Case 3: soko.txt")
   })
 }
@@ -244,25 +294,24 @@ test "a second copy is kept out until the first has quit" with scenarios {
 test "a full disk is reported at once, and the rulings are printed at the end" with scenarios {
   with_study(() => {
     process = start("0 of 3 ruled")
-    main_host().edit_disk(disk => disk.free_bytes = 0)
+    set_free_bytes(0)
     press(process, "b", "Not saved")
-    process.type_text("q")
-    expect process.wait_for_exit(5s) == 1 and process.stdout().contains(`"ruling": "both"`)
+    quit(process, exit_code: 1)
+    expect process.stdout().contains(`"ruling": "both"`)
   })
 }
 
 test "the rulings that are printed can be used as rulings.json" with scenarios {
   with_study(() => {
     process = start("0 of 3 ruled")
-    main_host().edit_disk(disk => disk.free_bytes = 0)
+    set_free_bytes(0)
     press(process, "b12", "3 of 3 ruled")
-    process.type_text("q")
-    expect process.wait_for_exit(5s) == 1
+    quit(process, exit_code: 1)
 
     printed = process.stdout()
     start_at = printed.find('{') else panic("nothing was printed")
     end_at = printed.find_last('}') else panic("nothing was printed")
-    main_host().edit_disk(disk => disk.free_bytes = 1_000_000)
+    set_free_bytes(1_000_000)
     write_file("out/rulings.json", printed[start_at..end_at + 1])
     quit(start("3 of 3 ruled"))
   })
@@ -271,14 +320,13 @@ test "the rulings that are printed can be used as rulings.json" with scenarios {
 test "a save that failed is tried again at the next change, or at the end" with scenarios {
   with_study(() => {
     process = start("0 of 3 ruled")
-    main_host().edit_disk(disk => disk.free_bytes = 0)
+    set_free_bytes(0)
     press(process, "b", "Not saved")
-    main_host().edit_disk(disk => disk.free_bytes = 1_000_000)
+    set_free_bytes(1_000_000)
     if each(true, false) {
       press(process, "1", "2 of 3 ruled")
       expect not screen(process).contains("Not saved")
-      process.signal(:kill)
-      _ = process.wait_for_exit(10s)
+      kill(process)
       quit(start("2 of 3 ruled"))
     } else {
       quit(process)
@@ -292,8 +340,7 @@ test "a ruling that's withdrawn stays withdrawn after a kill" with scenarios {
     process = start("0 of 3 ruled")
     press(process, "11", "2 of 3 ruled")
     press(process, each("u", "{up}x"), "1 of 3 ruled")
-    process.signal(:kill)
-    _ = process.wait_for_exit(10s)
+    kill(process)
     quit(start("1 of 3 ruled"))
   })
 }
@@ -307,9 +354,7 @@ test "rulings that can't be read aren't taken for none" with scenarios {
 
 test "rulings that can't be used are left alone" with scenarios {
   with_study(() => {
-    process = start("0 of 3 ruled")
-    press(process, "1", "1 of 3 ruled")
-    quit(process)
+    session("0 of 3 ruled", "1", "1 of 3 ruled")
     expect refusal("brian amina out")
       == "rulings.json was made with amina as FIRST and brian as SECOND"
 
@@ -339,9 +384,7 @@ test "nothing is written in a researcher's folder" with scenarios {
 
 test "OUT can be written as out/., even before it exists" with scenarios {
   with_folders("amina", "brian", () => {
-    process = start("0 of 2 ruled", "amina brian out/.")
-    press(process, "1", "1 of 2 ruled")
-    quit(process)
+    session("0 of 2 ruled", "1", "1 of 2 ruled", "amina brian out/.")
     expect result_file("agreed/t.txt") == "KEVO: Sasa \{address|msee}, sina \{UNDECIDED|doo}.\n"
 
     quit(start("1 of 2 ruled", "amina brian out"))
@@ -370,10 +413,7 @@ test "the researchers' files stay as they were, even beside the results" with sc
   with_study(() => {
     paths = ["amina/matatu.txt", "amina/soko.txt", "brian/matatu.txt", "brian/soko.txt"]
     before = paths.map(path => read_file(path))
-    process = start_command("amina brian .", has_terminal: true)
-    press(process, "", "0 of 3 ruled")
-    press(process, "2bex{enter}", "3 of 3 ruled")
-    quit(process)
+    session("0 of 3 ruled", "2bex{enter}", "3 of 3 ruled", "amina brian .")
     expect read_file("agreed/soko.txt") == "Sasa msee\n"
     expect paths.map(path => read_file(path)) == before
   })
@@ -382,9 +422,7 @@ test "the researchers' files stay as they were, even beside the results" with sc
 test "a ruling on one transcript is a suggestion in another, and in a later session"
     with scenarios {
   with_study(() => {
-    process = start("0 of 3 ruled")
-    press(process, "11", "2 of 3 ruled")
-    quit(process)
+    session("0 of 3 ruled", "11", "2 of 3 ruled")
     press(start("2 of 3 ruled"), "", "1× address (msee)  matatu.txt:1")
   })
 }
@@ -399,21 +437,17 @@ test "the agreed transcripts are written at the end, even after a signal" with s
     expect read_file("out/agreed/matatu.txt")
       == "\{greeting|Niaje} \{address OR noun|msee}, ni \{adjective|noma} sana\n"
     expect read_file("out/agreed/soko.txt") == "Sasa \{UNDECIDED|msee}\n"
-    expect (read_file("out/marks.csv") else "").contains(
-      "soko.txt,1,5,9,msee,noun,brian,undecided,3"
-    )
+    expect result_file("marks.csv").contains("soko.txt,1,5,9,msee,noun,brian,undecided,3")
   })
 }
 
 test "the figures that are written don't depend on the rulings" with scenarios {
   with_study(() => {
     quit(start("0 of 3 ruled"))
-    before = read_file("out/figures.txt") else panic("there are no figures")
+    before = result_file("figures.txt")
     expect before.contains("6 of 8 marks have a match with the same edges")
 
-    process = start("0 of 3 ruled")
-    press(process, "1b2", "3 of 3 ruled")
-    quit(process)
+    session("0 of 3 ruled", "1b2", "3 of 3 ruled")
     expect read_file("out/figures.txt") == before
   })
 }
@@ -444,7 +478,7 @@ test "a moved boundary is about edges on the screen and in the results, and keep
     ("brian/t.txt", by_brian),
     ("out/rulings.json", ruling_on_a_boundary),
   ]
-  scenarios.run(main, autostart: false, files: files, () => {
+  on_machine(files, () => {
     process = start("1 of 3 ruled")
     shown = screen(process)
     expect shown.contains("edges 1") and shown.contains("edges+kind 2")
@@ -452,8 +486,8 @@ test "a moved boundary is about edges on the screen and in the results, and keep
     press(process, up, "Same kind, different edges: 2 marks against 2")
     quit(process)
 
-    expect (read_file("out/marks.csv") else "").count(",1,edges,brian") == 4
-    figures = (read_file("out/figures.txt") else "").words().list().join(" ")
+    expect result_file("marks.csv").count(",1,edges,brian") == 4
+    figures = result_file("figures.txt").words().list().join(" ")
     expect figures.contains("Same kind, different edges 1 ")
     expect figures.contains("Different edges and kind 2 ")
   })
@@ -462,35 +496,6 @@ test "a moved boundary is about edges on the screen and in the results, and keep
 // The rest are about transcripts that are corrected between runs.
 const two_lines = "KEVO: Sasa \{address|msee}.\nOTI: Huyo \{address|msee} amefika.\n"
 const missed_line = "OTI: Karibu tu.\n"
-
-fn write_copies(by_amina: Str) {
-  write_file("amina/t.txt", by_amina)
-  write_file("brian/t.txt", brians_copy(by_amina))
-}
-
-// Runs the scene after a session in which the keys have settled both of the transcript's cases.
-fn after_ruling(transcript: Str, keys: Str, scene: fn()) {
-  files: [(Str, [u8]); 2] = [("amina/t.txt", ""), ("brian/t.txt", "")]
-  scenarios.run(main, autostart: false, files: files, () => {
-    write_copies(transcript)
-    process = start("0 of 2 ruled")
-    press(process, keys, "2 of 2 ruled")
-    quit(process)
-    scene()
-  })
-}
-
-// Starts the program, checks the counts on its first screen, and quits. Returns the agreed
-// transcript.
-fn visit(ruled: Str, set_aside: Int) -> Text {
-  process = start(" ruled")
-  shown = screen(process)
-  expect shown.contains("{ruled} ruled")
-  expect shown.contains("Set aside") == (set_aside > 0)
-  if set_aside > 0 { expect shown.contains("Set aside {set_aside} ruling") }
-  quit(process)
-  read_file("out/agreed/t.txt") else panic("there's no agreed transcript")
-}
 
 // Returns `two_lines` with these labels.
 fn labeled(kevo: Str, oti: Str) -> Text {
@@ -511,7 +516,7 @@ test "a line that's put in sets aside the rulings after it, which become suggest
 
 test "a ruling that's made again after a correction isn't counted with those set aside"
     with scenarios {
-  scenarios.run(main, autostart: false, () => {
+  on_machine(() => {
     lines = "OTI: Sasa \{address|msee}.\n".repeat(3)
     write_copies("A\n{lines}")
     session("0 of 3 ruled", "11", "2 of 3 ruled")
@@ -535,9 +540,7 @@ fn earlier_rulings(process: HostProcess) -> List<Text> {
 test "each wording of a transcript gets its own rulings back" with scenarios {
   after_ruling(two_lines, "12", () => {
     write_copies(missed_line + two_lines)
-    process = start("0 of 2 ruled")
-    press(process, "bb", "2 of 2 ruled")
-    quit(process)
+    session("0 of 2 ruled", "bb", "2 of 2 ruled")
 
     write_copies(two_lines)
     expect visit("2 of 2", set_aside: 2) == labeled("address", "noun")
@@ -599,15 +602,11 @@ test "a case that's opened again stays open, though an earlier ruling on it was 
     with scenarios {
   after_ruling(two_lines, "1e{right}{enter}", () => {
     write_copies(two_lines.replace("amefika", "ametoka"))
-    overruling = start("1 of 2 ruled")
-    press(overruling, "2", "2 of 2 ruled")
-    quit(overruling)
+    session("1 of 2 ruled", "2", "2 of 2 ruled")
 
     write_copies(two_lines)
     expect visit("2 of 2", set_aside: 1) == labeled("address", "noun")
-    reopening = start("2 of 2 ruled")
-    press(reopening, "{down}x", "Case 2 is open again.")
-    quit(reopening)
+    session("2 of 2 ruled", "{down}x", "Case 2 is open again.")
 
     expect visit("1 of 2", set_aside: 1) == labeled("address", "UNDECIDED")
     expect screen(start("1 of 2 ruled")).contains("1× address (msee amefika)")
@@ -616,15 +615,9 @@ test "a case that's opened again stays open, though an earlier ruling on it was 
 
 const two_neighbors = `KEVO: {address|msee} wa {address|mtaa}.`
 
-fn session(first_screen: Str, keys: Str, last_screen: Str) {
-  process = start(first_screen)
-  press(process, keys, last_screen)
-  quit(process)
-}
-
 // Runs the scene when both cases have been widened to take in "wa", and the first one has it.
 fn with_waiting_ruling(scene: fn()) {
-  scenarios.run(main, autostart: false, () => {
+  on_machine(() => {
     write_copies(two_neighbors)
     session("0 of 2 ruled", "{down}e{up}{left}{enter}", "1 of 2 ruled")
     write_copies(two_neighbors.replace("mtaa", "mtaani"))
@@ -695,8 +688,7 @@ test "old rulings follow the new rule after one run, however it ends" with scena
   after_ruling(two_lines, "12", () => {
     write_old_rulings(were_in_force: each(true, false))
     process = start("2 of 2 ruled")
-    if each(true, false) { process.type_text("q") } else { process.signal(:kill) }
-    _ = process.wait_for_exit(10s)
+    if each(true, false) { quit(process) } else { kill(process) }
 
     write_copies(missed_line + two_lines)
     expect visit("0 of 2", set_aside: 2) == missed_line + labeled("UNDECIDED", "UNDECIDED")
@@ -722,7 +714,7 @@ test "starting saves nothing unless an old ruling applies" with scenarios {
   after_ruling(two_lines, "12", () => {
     is_old = each(true, false)
     if is_old { write_old_rulings(were_in_force: true) }
-    main_host().edit_disk(disk => disk.free_bytes = 0)
+    set_free_bytes(0)
     process = start("2 of 2 ruled")
     expect becomes_true(1s, () => screen(process).contains("Not saved")) == is_old
   })
@@ -739,13 +731,11 @@ fn write_like_cases(greeting: Str) {
 }
 
 test "a step's results are those of its rulings made one at a time" with scenarios {
-  scenarios.run(main, autostart: false, () => {
+  on_machine(() => {
     write_like_cases("Sasa")
     session("2 more like it", "s1a1", "Ruled 3 cases: amina's version.")
 
-    singly = start("0 of 6 ruled", "amina brian singly")
-    press(singly, "1{down}11", "3 of 6 ruled")
-    quit(singly)
+    session("0 of 6 ruled", "1{down}11", "3 of 6 ruled", "amina brian singly")
     for name in ["rulings.json", "agreed/a.txt", "agreed/b.txt", "figures.txt", "marks.csv"] {
       expect read_file("singly/{name}") == result_file(name)
     }
@@ -753,7 +743,7 @@ test "a step's results are those of its rulings made one at a time" with scenari
 }
 
 test "a step's rulings are set aside one by one, and a new case doesn't take them" with scenarios {
-  scenarios.run(main, autostart: false, () => {
+  on_machine(() => {
     write_like_cases("Sasa")
     session("0 of 6 ruled", "sa1", "3 of 6 ruled")
     write_like_cases("Niaje")
@@ -772,30 +762,28 @@ test "a step's rulings are set aside one by one, and a new case doesn't take the
 }
 
 test "a step, or its undo, that's been shown survives a kill" with scenarios {
-  scenarios.run(main, autostart: false, () => {
+  on_machine(() => {
     write_like_cases("Sasa")
     process = start("0 of 6 ruled")
     press(process, "sa2", "3 of 6 ruled")
     (keys, ruled) = each(("", "3 of 6 ruled"), ("u", "0 of 6 ruled"))
     press(process, keys, ruled)
-    process.signal(:kill)
-    _ = process.wait_for_exit(10s)
+    kill(process)
     quit(start(ruled))
   })
 }
 
 test "a step is saved whole or not at all, however little room the disk has" with scenarios {
-  scenarios.run(main, autostart: false, () => {
+  on_machine(() => {
     write_like_cases("Sasa")
     process = start("0 of 6 ruled")
 
     // The second is enough for one ruling, and not for three.
     (room, is_saved) = each((0, false), (900, false), (9000, true))
-    main_host().edit_disk(disk => disk.free_bytes = room)
+    set_free_bytes(room)
     press(process, "sa1", "3 of 6 ruled")
     expect screen(process).contains("Not saved") != is_saved
-    process.signal(:kill)
-    _ = process.wait_for_exit(10s)
+    kill(process)
     _ = start(if is_saved { "3 of 6 ruled" } else { "0 of 6 ruled" })
   })
 }
@@ -809,15 +797,13 @@ test "a step overrules a ruling that's waiting for room, even if it's undone" wi
 
 test "a step on a list that A ticked survives a kill, and spares the cases that weren't shown"
     with scenarios {
-  scenarios.run(main, autostart: false, () => {
-    write_file("amina/t.txt", "OTI: Sasa \{address|msee}.\n".repeat(30))
-    write_file("brian/t.txt", "OTI: Sasa \{noun|msee}.\n".repeat(30))
+  on_machine(() => {
+    write_copies("OTI: Sasa \{address|msee}.\n".repeat(30))
     process = start(" 0 of 30 ruled")
     (pages, ruled) = each((0, "13 of 30 ruled"), (1, "26 of 30 ruled"), (2, "30 of 30 ruled"))
     press(process, "s{page_down.repeat(pages)}A", "30 of 30 ticked")
     press(process, "2", ruled)
-    process.signal(:kill)
-    _ = process.wait_for_exit(10s)
+    kill(process)
     quit(start(ruled))
   })
 }
@@ -832,7 +818,7 @@ fn rename(from: Str, to: Str) {
 // Runs the scene with a copy that has ruled on the first of three lines, and whose `out` has since
 // been renamed to `old`.
 fn with_forgotten_window(scene: fn(HostProcess)) {
-  scenarios.run(main, autostart: false, () => {
+  on_machine(() => {
     write_copies("OTI: Sasa \{address|msee}.\n".repeat(3))
     forgotten = start("0 of 3 ruled")
     press(forgotten, "1", "1 of 3 ruled")
@@ -848,8 +834,8 @@ test "a forgotten window writes nothing in the folder that has replaced its own"
 
     has_change = each(true, false)
     if has_change { press(forgotten, "b", "Not saved: {replaced}") }
-    forgotten.type_text("q")
-    expect forgotten.wait_for_exit(5s) == 1 and forgotten.stderr().contains(replaced)
+    quit(forgotten, exit_code: 1)
+    expect forgotten.stderr().contains(replaced)
     expect forgotten.stdout().count(`"ruling":`) == if has_change { 2 } else { 0 }
     expect results() == before
     expect visit("1 of 3", set_aside: 0).ends_with("OTI: Sasa \{noun|msee}.\n")
@@ -877,8 +863,8 @@ test "an OUT that's gone is reported as missing, and isn't made again" with scen
       press(forgotten, "b", "Not saved: out/rulings.json: no such file or folder")
     }
 
-    forgotten.type_text("q")
-    expect forgotten.wait_for_exit(5s) == 1 and forgotten.stderr().contains("no such file")
+    quit(forgotten, exit_code: 1)
+    expect forgotten.stderr().contains("no such file")
     expect not main_host().run_function(() => io.exists("out"))
   })
 }
@@ -887,11 +873,6 @@ test "an OUT that's gone is reported as missing, and isn't made again" with scen
 type Side = Int where 0 <= it <= 1
 type Move = rule(Side) | quit(Side) | hang_up(Side) | name_out(Side?)
 
-fn files_in(folder: Str) -> List<Text?> {
-  names = ["rulings.json", "agreed/t.txt", "figures.txt", "marks.csv"]
-  names.map(name => read_file("{folder}/{name}"))
-}
-
 fn folder_of(side: Side, out: Side?) -> Text {
   if out == side { "out" } else { "aside{side}" }
 }
@@ -899,7 +880,7 @@ fn folder_of(side: Side, out: Side?) -> Text {
 test "however folders are moved, a window writes only in its own, or says that it hasn't" (
   moves: [Move; 5],
 ) with scenarios {
-  scenarios.run(main, autostart: false, () => {
+  on_machine(() => {
     write_copies("OTI: Sasa \{address|msee}.\n".repeat(5))
     var windows = List<HostProcess>(), out: Side? = 1, made = [0, 0], on_disk = [0, 0]
     windows.push(start("0 of 5 ruled"))
@@ -942,16 +923,7 @@ test "however folders are moved, a window writes only in its own, or says that i
 }
 
 // The rest are about a correction just after the end of an adjusted mark.
-fn write_noma(rest: Str) { write_copies("Ni \{adj|noma}{rest}") }
-
-// Runs the scene after a session in which the keys have adjusted the only case.
-fn after_adjusting(rest: Str, keys: Str, scene: fn()) {
-  scenarios.run(main, autostart: false, () => {
-    write_noma(rest)
-    session("0 of 1 ruled", keys, "1 of 1 ruled")
-    scene()
-  })
-}
+fn noma(rest: Str) -> Text { "Ni \{adj|noma}{rest}" }
 
 // What was saved for e, Right and Enter, while a ruling didn't say if it ended inside a word.
 const widened_to_sana = """
@@ -965,42 +937,41 @@ const widened_to_sana = """
   """
 
 test "a ruling is set aside while the word that it took in is longer" with scenarios {
-  after_adjusting(" sana.", "e{right}{enter}", () => {
+  after_ruling(noma(" sana."), "e{right}{enter}", () => {
     if each(false, true) {
       write_file("out/rulings.json", widened_to_sana)
       upgraded = start("1 of 1 ruled")
-      upgraded.signal(:kill)
-      _ = upgraded.wait_for_exit(10s)
+      kill(upgraded)
     }
 
     for rest in [" sanaa.", " sana'a.", " sana\u{301}."] {
-      write_noma(rest)
+      write_copies(noma(rest))
       expect visit("0 of 1", set_aside: 1) == "Ni \{UNDECIDED|noma}{rest}\n"
       quit(start("1× adj (noma sana)  t.txt:1, set aside"))
     }
 
     for ending in [".", "!", " tu."] {
-      write_noma(" sana{ending}")
+      write_copies(noma(" sana{ending}"))
       expect visit("1 of 1", set_aside: 0) == "Ni \{adj|noma sana}{ending}\n"
     }
   })
 }
 
 test "a ruling that ended inside a word applies only while it still does" with scenarios {
-  after_adjusting(" sana.", "e..{enter}", () => {
+  after_ruling(noma(" sana."), "e..{enter}", () => {
     expect visit("1 of 1", set_aside: 0) == "Ni \{adj|noma sa}na.\n"
-    write_noma(" sanaa.")
+    write_copies(noma(" sanaa."))
     expect visit("1 of 1", set_aside: 0) == "Ni \{adj|noma sa}naa.\n"
     for rest in [" sa na.", " sa\u{301}na."] {
-      write_noma(rest)
+      write_copies(noma(rest))
       expect visit("0 of 1", set_aside: 1) == "Ni \{UNDECIDED|noma}{rest}\n"
     }
   })
 }
 
 test "an end that's the researchers' own may come to be inside a word" with scenarios {
-  after_adjusting(".", "e{up}{left}{enter}", () => {
-    write_noma("a.")
+  after_ruling(noma("."), "e{up}{left}{enter}", () => {
+    write_copies(noma("a."))
     expect visit("1 of 1", set_aside: 0) == "\{adj|Ni noma}a.\n"
   })
 }
