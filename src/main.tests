@@ -1,4 +1,4 @@
-// These tests run the real main on a simulated machine.
+// Runs the real main on a simulated machine. The tests in runs/ use these helpers too.
 import unix
 import extra/tui
 import server/scenarios {
@@ -7,15 +7,15 @@ import server/scenarios {
 import ./keys { ctrl_c, down, end, enter, escape, left, page_down, right, up }
 import ./samples { brians_copy }
 
-const command = "amina brian out"
+pub const command = "amina brian out"
 
 // Runs the scene on a machine that has the program, and these files.
-fn on_machine(files: [(Str, [u8])] = [], scene: fn()) {
+pub fn on_machine(files: [(Str, [u8])] = [], scene: fn()) {
   scenarios.run(main, autostart: false, files: files, scene)
 }
 
 // The study has three cases, in two transcripts.
-fn with_study(scene: fn()) {
+pub fn with_study(scene: fn()) {
   files: [(Str, [u8]); 4] = [
     ("amina/matatu.txt", `{greeting|Niaje} {address|msee}, ni {adjective|noma sana}`),
     ("brian/matatu.txt", `{greeting|Niaje} {noun|msee}, ni {adjective|noma} sana`),
@@ -26,7 +26,7 @@ fn with_study(scene: fn()) {
 }
 
 // The study has two cases, in the transcript t.txt.
-fn with_folders(aminas: Str, brians: Str, scene: fn()) {
+pub fn with_folders(aminas: Str, brians: Str, scene: fn()) {
   on_machine(() => {
     write_file("{aminas}/t.txt", `KEVO: Sasa {address|msee}, sina {money|doo}.`)
     write_file("{brians}/t.txt", `KEVO: Sasa {noun|msee}, sina {noun|doo}.`)
@@ -35,7 +35,7 @@ fn with_folders(aminas: Str, brians: Str, scene: fn()) {
 }
 
 // Runs the scene after a session in which the keys have settled every case. Each mark is one.
-fn after_ruling(by_amina: Str, keys: Str, scene: fn()) {
+pub fn after_ruling(by_amina: Str, keys: Str, scene: fn()) {
   cases = by_amina.count("|")
   on_machine(() => {
     write_copies(by_amina)
@@ -44,50 +44,50 @@ fn after_ruling(by_amina: Str, keys: Str, scene: fn()) {
   })
 }
 
-fn write_copies(by_amina: Str) {
+pub fn write_copies(by_amina: Str) {
   write_file("amina/t.txt", by_amina)
   write_file("brian/t.txt", brians_copy(by_amina))
 }
 
-fn set_free_bytes(count: Size) { main_host().edit_disk(disk => disk.free_bytes = count) }
+pub fn set_free_bytes(count: Size) { main_host().edit_disk(disk => disk.free_bytes = count) }
 
 // Returns the message with which the program refuses to start.
-fn refusal(arguments: Str) -> Text {
+pub fn refusal(arguments: Str) -> Text {
   ran = run_command(arguments)
   expect ran.exit_code == 1
   ran.stderr.trim().trim_prefix("adjudicate: ")
 }
 
-fn screen(process: HostProcess) -> Text {
+pub fn screen(process: HostProcess) -> Text {
   var pane = tui.Pane.new(80, 24, 0)
   _ = pane.push(process.terminal_output().bytes)
   pane.frame(0).text()
 }
 
 // Types the keys, and waits for the screen to show the text.
-fn press(process: HostProcess, keys: Str, expected: Str) {
+pub fn press(process: HostProcess, keys: Str, expected: Str) {
   process.type_text(keys)
   expect becomes_true(5s, () => screen(process).contains(expected))
 }
 
-fn start(expected: Str, arguments: Str = command) -> HostProcess {
+pub fn start(expected: Str, arguments: Str = command) -> HostProcess {
   process = start_command(arguments, has_terminal: true)
   press(process, "", expected)
   process
 }
 
-fn quit(process: HostProcess, exit_code: Int = 0) {
+pub fn quit(process: HostProcess, exit_code: Int = 0) {
   process.type_text("q")
   expect process.wait_for_exit(5s) == exit_code
 }
 
-fn kill(process: HostProcess, signal: unix.SignalKind = :kill) {
+pub fn kill(process: HostProcess, signal: unix.SignalKind = :kill) {
   process.signal(signal)
   expect process.wait_for_exit(10s) is not none
 }
 
 // Starts the program, types the keys and quits.
-fn session(first_screen: Str, keys: Str, last_screen: Str, arguments: Str = command) {
+pub fn session(first_screen: Str, keys: Str, last_screen: Str, arguments: Str = command) {
   process = start(first_screen, arguments)
   press(process, keys, last_screen)
   quit(process)
@@ -95,7 +95,7 @@ fn session(first_screen: Str, keys: Str, last_screen: Str, arguments: Str = comm
 
 // Starts the program, checks the counts on its first screen, and quits. Returns the agreed
 // transcript.
-fn visit(ruled: Str, set_aside: Int) -> Text {
+pub fn visit(ruled: Str, set_aside: Int) -> Text {
   process = start(" ruled")
   shown = screen(process)
   expect shown.contains("{ruled} ruled")
@@ -105,15 +105,15 @@ fn visit(ruled: Str, set_aside: Int) -> Text {
   result_file("agreed/t.txt")
 }
 
-fn result_file(name: Str) -> Text { read_file("out/{name}") else panic("there's no {name}") }
+pub fn result_file(name: Str) -> Text { read_file("out/{name}") else panic("there's no {name}") }
 
 // Each file that the program writes for a study of t.txt, or none if it isn't in this folder.
-fn files_in(folder: Str) -> List<Text?> {
+pub fn files_in(folder: Str) -> List<Text?> {
   names = ["rulings.json", "agreed/t.txt", "figures.txt", "marks.csv"]
   names.map(name => read_file("{folder}/{name}"))
 }
 
-fn results() -> List<Text> {
+pub fn results() -> List<Text> {
   files_in("out").map(file => file else panic("a result is missing"))
 }
 
@@ -122,139 +122,6 @@ test "the cases of every transcript are shown until q is pressed" with scenarios
     write_file("amina/notes.doc", "This isn't a transcript.")
     write_file("brian/._soko.txt", "Nor is this.")
     quit(start("all 3"))
-  })
-}
-
-test "a transcript's ending may be in capitals" with scenarios {
-  with_study(() => {
-    name = each("SHULE.TXT", "Shule.Txt", "shule ya 2.v1.txt")
-    write_file("amina/{name}", `{money|Doo}`)
-    expect refusal(command) == "brian has no copy of {name}"
-
-    write_file("brian/{name}", "Doo")
-    quit(start("all 4"))
-    expect read_file("out/agreed/{name}") == "\{UNDECIDED|Doo}\n"
-    expect result_file("marks.csv").contains("{name},1,0,3,Doo,money,amina,undecided")
-    expect result_file("figures.txt").contains("6 of 9 marks have a match")
-  })
-}
-
-test "a subfolder is ignored, whatever it's called" with scenarios {
-  with_study(() => {
-    write_file("amina/old.txt/soko.txt", "Sasa")
-    quit(start("all 3"))
-  })
-}
-
-test "folders with no transcripts are refused, and those with one name are told apart"
-    with scenarios {
-  files: [(Str, [u8]); 2] = [("amina/work/notes.doc", ""), ("brian/work/notes.doc", "")]
-  on_machine(files, () => {
-    expect refusal("amina/work brian/work out") == "the two folders have no .txt files"
-    write_file("amina/work/soko.txt", "Sasa")
-    expect refusal("amina/work brian/work out") == "brian has no copy of soko.txt"
-  })
-}
-
-const in_order = "amina/2026/work brian/2026/work out"
-const swapped = "brian/2026/work amina/2026/work out"
-
-test "folders with one name go by the names above them, and the other order is refused"
-    with scenarios {
-  with_folders("amina/2026/work", "brian/2026/work", () => {
-    session("1 amina  2 brian", "11", "2 of 2 ruled", in_order)
-    expect result_file("figures.txt").starts_with("Agreement between amina and brian,")
-    expect result_file("marks.csv").contains("msee,noun,brian,rejected,1,kind,amina")
-
-    before = results()
-    expect refusal(swapped) == "rulings.json was made with amina as FIRST and brian as SECOND"
-    expect results() == before
-  })
-}
-
-// What was saved for the keys 1 and 1, while all folders with one name were "first" and "second".
-const unnamed_rulings = """
-  \{"researchers": \{"first": "first", "second": "second"},
-   "rulings": [
-     \{"transcript": "t.txt", "line": 1, "phrase": "msee",
-      "first": [\{"start": 11, "end": 15, "label": "address", "phrase": "msee"}],
-      "second": [\{"start": 11, "end": 15, "label": "noun", "phrase": "msee"}],
-      "ruling": "first",
-      "fingerprint": "b5874954c127ecc8cb555c9a813fcd78b757d0a4d14c5c22d471d925b3a20f93"},
-     \{"transcript": "t.txt", "line": 1, "phrase": "doo",
-      "first": [\{"start": 22, "end": 25, "label": "money", "phrase": "doo"}],
-      "second": [\{"start": 22, "end": 25, "label": "noun", "phrase": "doo"}],
-      "ruling": "first",
-      "fingerprint": "57327fa1b9ee6ba60657dbc3203f31b8377f09bb95910e024836b86452cf9377"}],
-   "set_aside": []}
-  """
-
-test "folders with one name stay first and second if rulings were saved under those"
-    with scenarios {
-  with_folders("amina/2026/work", "brian/2026/work", () => {
-    write_file("out/rulings.json", unnamed_rulings)
-    process = start("1 first  2 second", in_order)
-    press(process, "", "2 of 2 ruled")
-    press(process, "x2", "Ruled: second's version")
-    quit(process)
-
-    session("1 first  2 second", "", "2 of 2 ruled", in_order)
-    expect result_file("agreed/t.txt") == "KEVO: Sasa \{noun|msee}, sina \{money|doo}.\n"
-
-    write_file("amina/2026/work/soko.txt", "Sasa")
-    expect refusal(in_order) == "second has no copy of soko.txt"
-  })
-}
-
-test "first and second lose no ruling if they're given in the other order" with scenarios {
-  with_folders("amina/2026/work", "brian/2026/work", () => {
-    write_file("out/rulings.json", unnamed_rulings)
-    quit(start("Set aside 2 rulings", swapped))
-    quit(start("2 of 2 ruled", in_order))
-  })
-}
-
-test "folders with two names don't take rulings that were saved under first and second"
-    with scenarios {
-  with_folders("amina", "brian", () => {
-    write_file("out/rulings.json", unnamed_rulings)
-    expect refusal(command) == "rulings.json was made with first as FIRST and second as SECOND"
-  })
-}
-
-test "folders with one name don't take damaged rulings for none" with scenarios {
-  with_folders("amina/2026/work", "brian/2026/work", () => {
-    write_file("out/rulings.json", unnamed_rulings.trim_suffix("}"))
-    expect refusal(in_order).starts_with("rulings.json is damaged")
-  })
-}
-
-test "folders that don't make a study are refused" with scenarios {
-  with_study(() => {
-    expect refusal("amina amina/ out") == "FIRST and SECOND are the same folder"
-    expect refusal("amina chebet out") == "chebet: no such file or folder"
-    write_file("brian/shule.txt", "Poa")
-    expect refusal(command) == "amina has no copy of shule.txt"
-    expect refusal("brian amina out") == "amina has no copy of shule.txt"
-    write_file("amina/shule.txt", [0xff])
-    expect refusal(command).starts_with("amina/shule.txt: ")
-  })
-}
-
-test "copies that look alike are refused with the code points where they part" with scenarios {
-  with_folders("amina", "brian", () => {
-    (by_amina, by_brian, line, column, points) = each(
-      (`{name|Oti} ni msee`, "Oti\u{a0}ni msee", 1, 4, "U+0020 against U+00A0"),
-      ("M\u{169}thoni", "Mu\u{303}thoni", 1, 2, "U+0169 against U+0075"),
-      ("Poa\nSawa", "Poa", 2, 1, "U+0053 against nothing"),
-    )
-    write_file("amina/t.txt", by_amina)
-    write_file("brian/t.txt", by_brian)
-    message = refusal(command)
-    expect message.starts_with("t.txt, line {line}: the two copies differ")
-    expect message.ends_with(
-      ". They part at character {column} of that line, not counting markup: {points}"
-    )
   })
 }
 
@@ -409,87 +276,11 @@ test "however the folders are written, they have the same rulings, results and l
   })
 }
 
-test "the researchers' files stay as they were, even beside the results" with scenarios {
-  with_study(() => {
-    paths = ["amina/matatu.txt", "amina/soko.txt", "brian/matatu.txt", "brian/soko.txt"]
-    before = paths.map(path => read_file(path))
-    session("0 of 3 ruled", "2bex{enter}", "3 of 3 ruled", "amina brian .")
-    expect read_file("agreed/soko.txt") == "Sasa msee\n"
-    expect paths.map(path => read_file(path)) == before
-  })
-}
-
 test "a ruling on one transcript is a suggestion in another, and in a later session"
     with scenarios {
   with_study(() => {
     session("0 of 3 ruled", "11", "2 of 3 ruled")
     press(start("2 of 3 ruled"), "", "1× address (msee)  matatu.txt:1")
-  })
-}
-
-test "the agreed transcripts are written at the end, even after a signal" with scenarios {
-  with_study(() => {
-    process = start("0 of 3 ruled")
-    press(process, "b2", "2 of 3 ruled")
-    if each(true, false) { process.type_text("q") } else { process.signal(:term) }
-    expect process.wait_for_exit(10s) is not none
-    expect process.stdout().contains("1 case is still open, and marked UNDECIDED.")
-    expect read_file("out/agreed/matatu.txt")
-      == "\{greeting|Niaje} \{address OR noun|msee}, ni \{adjective|noma} sana\n"
-    expect read_file("out/agreed/soko.txt") == "Sasa \{UNDECIDED|msee}\n"
-    expect result_file("marks.csv").contains("soko.txt,1,5,9,msee,noun,brian,undecided,3")
-  })
-}
-
-test "the figures that are written don't depend on the rulings" with scenarios {
-  with_study(() => {
-    quit(start("0 of 3 ruled"))
-    before = result_file("figures.txt")
-    expect before.contains("6 of 8 marks have a match with the same edges")
-
-    session("0 of 3 ruled", "1b2", "3 of 3 ruled")
-    expect read_file("out/figures.txt") == before
-  })
-}
-
-// What was saved for the key 2, while a moved boundary was listed under edges and kind.
-const ruling_on_a_boundary = """
-  \{"researchers": \{"first": "amina", "second": "brian"},
-   "rulings": [\{"transcript": "t.txt", "line": 1, "phrase": "msee wa mtaa",
-     "first": [\{"start": 5, "end": 12, "label": "address", "phrase": "msee wa"},
-               \{"start": 13, "end": 17, "label": "place", "phrase": "mtaa"}],
-     "second": [\{"start": 5, "end": 9, "label": "address", "phrase": "msee"},
-                \{"start": 10, "end": 17, "label": "place", "phrase": "wa mtaa"}],
-     "ruling": "second",
-     "fingerprint": "43bf7bdb1de9ad9f967bddc4a95d6b18dedc3a239a5b9bc4f7f09e48bbfa0eb7"}],
-   "set_aside": []}
-  """
-
-test "a moved boundary is about edges on the screen and in the results, and keeps its ruling"
-    with scenarios {
-  by_amina = "OTI: \{address|msee wa} \{place|mtaa}\n".repeat(3)
-  by_brian = """
-    OTI: \{address|msee} \{place|wa mtaa}
-    OTI: \{place|msee} \{address|wa mtaa}
-    OTI: \{address|msee wa mtaa}
-    """
-  files: [(Str, [u8]); 3] = [
-    ("amina/t.txt", by_amina),
-    ("brian/t.txt", by_brian),
-    ("out/rulings.json", ruling_on_a_boundary),
-  ]
-  on_machine(files, () => {
-    process = start("1 of 3 ruled")
-    shown = screen(process)
-    expect shown.contains("edges 1") and shown.contains("edges+kind 2")
-    expect not shown.contains("Set aside")
-    press(process, up, "Same kind, different edges: 2 marks against 2")
-    quit(process)
-
-    expect result_file("marks.csv").count(",1,edges,brian") == 4
-    figures = result_file("figures.txt").words().list().join(" ")
-    expect figures.contains("Same kind, different edges 1 ")
-    expect figures.contains("Different edges and kind 2 ")
   })
 }
 
