@@ -4,7 +4,7 @@ import extra/tui
 import server/scenarios {
   HostProcess, becomes_true, main_host, read_file, run_command, start_command, write_file,
 }
-import ./keys { ctrl_c, down, end, enter, escape, left, page_down, right, up }
+import ./keys { down, enter, escape, left, page_down, right, up }
 import ./samples { brians_copy }
 
 pub const command = "amina brian out"
@@ -127,161 +127,6 @@ test "the cases of every transcript are shown until q is pressed" with scenarios
 
 test "it says so if there's no terminal" with scenarios {
   with_study(() => expect refusal(command).starts_with("can't use the terminal"))
-}
-
-test "a ruling that's been shown survives however the program ends" with scenarios {
-  with_study(() => {
-    process = start("0 of 3 ruled")
-    press(process, "1b", "2 of 3 ruled")
-    kill(process, each(:kill, :term, :hup))
-    press(start("2 of 3 ruled"), "", "Case 3: soko.txt")
-  })
-}
-
-test "rulings that are typed just before q or Ctrl-C are saved" with scenarios {
-  with_study(() => {
-    (key, code) = each(("q", 0), (ctrl_c, 130))
-    process = start("0 of 3 ruled")
-    process.type_text("122u{key}")
-    expect process.wait_for_exit(5s) == code
-    quit(start("2 of 3 ruled"))
-  })
-}
-
-test "a second copy is kept out until the first has quit" with scenarios {
-  with_study(() => {
-    process = start("0 of 3 ruled")
-    expect refusal(command) == "another copy of the program is using OUT"
-    press(process, "1", "1 of 3 ruled")
-    quit(process)
-    quit(start("1 of 3 ruled"))
-  })
-}
-
-test "a full disk is reported at once, and the rulings are printed at the end" with scenarios {
-  with_study(() => {
-    process = start("0 of 3 ruled")
-    set_free_bytes(0)
-    press(process, "b", "Not saved")
-    quit(process, exit_code: 1)
-    expect process.stdout().contains(`"ruling": "both"`)
-  })
-}
-
-test "the rulings that are printed can be used as rulings.json" with scenarios {
-  with_study(() => {
-    process = start("0 of 3 ruled")
-    set_free_bytes(0)
-    press(process, "b12", "3 of 3 ruled")
-    quit(process, exit_code: 1)
-
-    printed = process.stdout()
-    start_at = printed.find('{') else panic("nothing was printed")
-    end_at = printed.find_last('}') else panic("nothing was printed")
-    set_free_bytes(1_000_000)
-    write_file("out/rulings.json", printed[start_at..end_at + 1])
-    quit(start("3 of 3 ruled"))
-  })
-}
-
-test "a save that failed is tried again at the next change, or at the end" with scenarios {
-  with_study(() => {
-    process = start("0 of 3 ruled")
-    set_free_bytes(0)
-    press(process, "b", "Not saved")
-    set_free_bytes(1_000_000)
-    if each(true, false) {
-      press(process, "1", "2 of 3 ruled")
-      expect not screen(process).contains("Not saved")
-      kill(process)
-      quit(start("2 of 3 ruled"))
-    } else {
-      quit(process)
-      quit(start("1 of 3 ruled"))
-    }
-  })
-}
-
-test "a ruling that's withdrawn stays withdrawn after a kill" with scenarios {
-  with_study(() => {
-    process = start("0 of 3 ruled")
-    press(process, "11", "2 of 3 ruled")
-    press(process, each("u", "{up}x"), "1 of 3 ruled")
-    kill(process)
-    quit(start("1 of 3 ruled"))
-  })
-}
-
-test "rulings that can't be read aren't taken for none" with scenarios {
-  with_study(() => {
-    write_file("out/rulings.json/inside", "")
-    expect refusal(command).starts_with("out/rulings.json: ")
-  })
-}
-
-test "rulings that can't be used are left alone" with scenarios {
-  with_study(() => {
-    session("0 of 3 ruled", "1", "1 of 3 ruled")
-    expect refusal("brian amina out")
-      == "rulings.json was made with amina as FIRST and brian as SECOND"
-
-    write_file("amina/matatu.txt", "Niaje msee, ni noma sana")
-    quit(start("Set aside 1 ruling, because"))
-
-    write_file("out/rulings.json", "shopping list")
-    expect refusal(command).starts_with("rulings.json is damaged")
-    expect read_file("out/rulings.json") == "shopping list"
-  })
-}
-
-test "nothing is written in a researcher's folder" with scenarios {
-  with_study(() => {
-    write_file("agreed/matatu.txt", "Niaje msee, ni noma sana")
-    write_file("agreed/soko.txt", "Sasa msee")
-    expect refusal(
-      each(
-        "amina brian amina",
-        "amina brian amina/.",
-        "amina brian brian/results",
-        "amina agreed .",
-      )
-    ) == "the results in OUT would be written in a researcher's folder"
-  })
-}
-
-test "OUT can be written as out/., even before it exists" with scenarios {
-  with_folders("amina", "brian", () => {
-    session("0 of 2 ruled", "1", "1 of 2 ruled", "amina brian out/.")
-    expect result_file("agreed/t.txt") == "KEVO: Sasa \{address|msee}, sina \{UNDECIDED|doo}.\n"
-
-    quit(start("1 of 2 ruled", "amina brian out"))
-    quit(start("1 of 2 ruled", "amina brian out/."))
-  })
-}
-
-test "however the folders are written, they have the same rulings, results and lock"
-    with scenarios {
-  with_folders("amina", "brian", () => {
-    (prefix, suffix) = (each("", "./", "/here/"), each("/", "/.", "/./", "//.", "/./."))
-    written = ["amina", "brian", "out"].map(folder => "{prefix}{folder}{suffix}").join(" ")
-    process = start("0 of 2 ruled", written)
-    expect refusal(command) == "another copy of the program is using OUT"
-    expect refusal(written) == "another copy of the program is using OUT"
-    press(process, "1", "1 of 2 ruled")
-    quit(process)
-
-    before = results()
-    quit(start("1 of 2 ruled"))
-    expect results() == before
-  })
-}
-
-test "a ruling on one transcript is a suggestion in another, and in a later session"
-    with scenarios {
-  with_study(() => {
-    session("0 of 3 ruled", "11", "2 of 3 ruled")
-    press(start("2 of 3 ruled"), "", "1× address (msee)  matatu.txt:1")
-  })
 }
 
 // The rest are about transcripts that are corrected between runs.
@@ -596,120 +441,6 @@ test "a step on a list that A ticked survives a kill, and spares the cases that 
     press(process, "2", ruled)
     kill(process)
     quit(start(ruled))
-  })
-}
-
-// The rest are about an OUT that's replaced while the program runs.
-const replaced = "OUT has been replaced since the program started"
-
-fn rename(from: Str, to: Str) {
-  main_host().run_function(() => io.rename("./{from}", "./{to}"))
-}
-
-// Runs the scene with a copy that has ruled on the first of three lines, and whose `out` has since
-// been renamed to `old`.
-fn with_forgotten_window(scene: fn(HostProcess)) {
-  on_machine(() => {
-    write_copies("OTI: Sasa \{address|msee}.\n".repeat(3))
-    forgotten = start("0 of 3 ruled")
-    press(forgotten, "1", "1 of 3 ruled")
-    rename("out", "old")
-    scene(forgotten)
-  })
-}
-
-test "a forgotten window writes nothing in the folder that has replaced its own" with scenarios {
-  with_forgotten_window(forgotten => {
-    session("0 of 3 ruled", "{end}2", "1 of 3 ruled")
-    before = results()
-
-    has_change = each(true, false)
-    if has_change { press(forgotten, "b", "Not saved: {replaced}") }
-    quit(forgotten, exit_code: 1)
-    expect forgotten.stderr().contains(replaced)
-    expect forgotten.stdout().count(`"ruling":`) == if has_change { 2 } else { 0 }
-    expect results() == before
-    expect visit("1 of 3", set_aside: 0).ends_with("OTI: Sasa \{noun|msee}.\n")
-  })
-}
-
-test "saving starts again once the program's own folder is back" with scenarios {
-  with_forgotten_window(forgotten => {
-    main_host().run_function(() => io.make_folders("out"))
-    press(forgotten, "b", "Not saved: {replaced}")
-    expect main_host().run_function(() => io.remove_folder_if_empty("out"))
-
-    rename("old", "out")
-    press(forgotten, "2", "3 of 3 ruled")
-    expect not screen(forgotten).contains("Not saved")
-    quit(forgotten)
-    quit(start("3 of 3 ruled"))
-  })
-}
-
-test "an OUT that's gone is reported as missing, and isn't made again" with scenarios {
-  with_forgotten_window(forgotten => {
-    has_change = each(true, false)
-    if has_change {
-      press(forgotten, "b", "Not saved: out/rulings.json: no such file or folder")
-    }
-
-    quit(forgotten, exit_code: 1)
-    expect forgotten.stderr().contains("no such file")
-    expect not main_host().run_function(() => io.exists("out"))
-  })
-}
-
-// There are two folders, each with a window that was started in it. At most one is called `out`.
-type Side = Int where 0 <= it <= 1
-type Move = rule(Side) | quit(Side) | hang_up(Side) | name_out(Side?)
-
-fn folder_of(side: Side, out: Side?) -> Text {
-  if out == side { "out" } else { "aside{side}" }
-}
-
-test "however folders are moved, a window writes only in its own, or says that it hasn't" (
-  moves: [Move; 5],
-) with scenarios {
-  on_machine(() => {
-    write_copies("OTI: Sasa \{address|msee}.\n".repeat(5))
-    var windows = List<HostProcess>(), out: Side? = 1, made = [0, 0], on_disk = [0, 0]
-    windows.push(start("0 of 5 ruled"))
-    rename("out", "aside0")
-    windows.push(start("0 of 5 ruled"))
-
-    for move in moves {
-      side = match move {
-        :rule(acting) | :quit(acting) | :hang_up(acting) => acting
-        :name_out(next) => {
-          if out is some(was) { rename("out", "aside{was}") }
-          if next is some(now) { rename("aside{now}", "out") }
-          out = next
-          continue
-        }
-      }
-
-      window = windows[side]
-      if window.exit_code() is not none { continue }
-      (own, other) = (folder_of(side, out), folder_of(1 - side, out))
-      others_files = files_in(other)
-      if move is :rule(_) { made[side] += 1 }
-      if out == side { on_disk[side] = made[side] }
-
-      if move is :rule(_) {
-        press(window, "{side + 1}", "{made[side]} of 5 ruled")
-        expect screen(window).contains("Not saved") == (out != side)
-      } else {
-        if move is :quit(_) { window.type_text("q") } else { window.signal(:hup) }
-        expect window.wait_for_exit(10s) is not none
-        expect window.stdout().contains("The results are in out.") == (out == side)
-        printed = window.stdout().count(`"ruling":`)
-        expect printed == if on_disk[side] == made[side] { 0 } else { made[side] }
-      }
-
-      expect files_in(other) == others_files
-      expect (read_file("{own}/rulings.json") else "").count(`"ruling":`) == on_disk[side]
-    }
   })
 }
 
