@@ -601,3 +601,10 @@ test "each of Unicode's white-space characters is spacing" {
     expect desk.agreed() == "{widened}\n{widened.replace(" ", "{space}")}\n"
   }
 }
+
+test "a zero-width space isn't spacing" {
+  var desk = Desk.new(study_from("Ali \{idiom|kula fare}.\nAli \{idiom|kula\u{200b}fare}."))
+  second = desk.press("1")
+  expect second.contains("Case 2:") and second.contains("None on this phrase.")
+  expect not second.contains("like it")
+}

@@ -1,4 +1,5 @@
 // Runs the real main on a simulated machine. The tests in runs/ use these helpers too.
+import file_details
 import unix
 import extra/tui
 import server/scenarios {
@@ -7,6 +8,9 @@ import server/scenarios {
 import ./samples { brians_copy }
 
 pub const command = "amina brian out"
+
+// A line of a transcript, with one case.
+pub const msee_line = "OTI: Sasa \{address|msee}.\n"
 
 // Runs the scene on a machine that has the program, and these files.
 pub fn on_machine(files: [(Str, [u8])] = [], scene: fn()) {
@@ -46,6 +50,14 @@ pub fn after_ruling(by_amina: Str, keys: Str, scene: fn()) {
 pub fn write_copies(by_amina: Str) {
   write_file("amina/t.txt", by_amina)
   write_file("brian/t.txt", brians_copy(by_amina))
+}
+
+pub fn rename(from: Path, to: Path) { main_host().run_function(() => io.rename(from, to)) }
+
+pub fn make_folder(path: Path) { main_host().run_function(() => io.make_folders(path)) }
+
+pub fn make_link(target: Path, at: Path) {
+  main_host().run_function(() => file_details.make_symlink(target, at))
 }
 
 pub fn set_free_bytes(count: Size) { main_host().edit_disk(disk => disk.free_bytes = count) }
@@ -94,8 +106,8 @@ pub fn session(first_screen: Str, keys: Str, last_screen: Str, arguments: Str = 
 
 // Starts the program, checks the counts on its first screen, and quits. Returns the agreed
 // transcript.
-pub fn visit(ruled: Str, set_aside: Int) -> Text {
-  process = start(" ruled")
+pub fn visit(ruled: Str, set_aside: Int, arguments: Str = command) -> Text {
+  process = start(" ruled", arguments)
   shown = screen(process)
   expect shown.contains("{ruled} ruled")
   expect shown.contains("Set aside") == (set_aside > 0)
@@ -126,4 +138,25 @@ test "the cases of every transcript are shown until q is pressed" with scenarios
 
 test "it says so if there's no terminal" with scenarios {
   with_study(() => expect refusal(command).starts_with("can't use the terminal"))
+}
+
+const example_by_amina = embed "../example/amina/"
+const example_by_brian = embed "../example/brian/"
+
+test "a few keys take the study in example/ to its agreed transcripts" with scenarios {
+  on_machine(() => {
+    for (name, contents) in example_by_amina { write_file("example/amina/{name}", contents) }
+    for (name, contents) in example_by_brian { write_file("example/brian/{name}", contents) }
+    process = start("0 of 15 ruled", "example/amina example/brian out")
+    press(process, "sa1", "Ruled 2 cases: amina's version.")
+    process.type_text("2b")
+    quit(process)
+    expect process.stdout().contains("11 cases are still open, and marked UNDECIDED.")
+    expect result_file("agreed/matatu.txt").lines()[1]
+      == `SHIKO: Eeh, lakini sina {money|doo}. `
+        + `Jana Oti {idiom OR verb (alikula) + loan (fare)|alikula fare yangu}.`
+
+    soko = result_file("agreed/soko.txt")
+    expect soko.contains(`{address|msee}`) and soko.contains(`{UNDECIDED|doo}`)
+  })
 }

@@ -5,7 +5,7 @@ import ./figures
 import ./keys { down, end, enter, escape, left, page_down, right, up }
 import ./marks { Mark }
 import ./markup
-import ./samples { Step, file_with, marks_from, sample_text, study_of, study_of_all }
+import ./samples { Step, file_with, marks_from, sample_text, study_from, study_of, study_of_all }
 import ./saved
 
 const by_amina = """
@@ -47,6 +47,16 @@ test "Left and Right choose one kind of dispute" {
   expect app_after(right).queue.value == [2, 3]
   expect app_after(right + right + down).selected() == 4
   expect app_after(right + left).queue.size == 6
+}
+
+test "a click on a row of the queue chooses that case, and rules on nothing" {
+  var desk = Desk.new(study_from(`Sasa {address|msee}, sina {money|doo} ya {place|tao}.`))
+  row = desk.screen().lines().find_where(line => line.contains("kind       tao"))
+  desk.click(column: 16, row: row else panic("the queue has it"))
+  screen = desk.screen()
+  expect screen.contains("Case 3:") and screen.contains("0 of 3 ruled")
+  _ = desk.press("1")
+  expect desk.agreed() == "Sasa \{UNDECIDED|msee}, sina \{UNDECIDED|doo} ya \{place|tao}.\n"
 }
 
 test "a case shows both versions under the transcript" {

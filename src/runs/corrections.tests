@@ -2,7 +2,8 @@
 import server/scenarios { HostProcess, write_file }
 import ../keys { enter, left, right, up }
 import ../main {
-  after_ruling, kill, on_machine, press, quit, screen, session, start, visit, write_copies,
+  after_ruling, kill, msee_line, on_machine, press, quit, screen, session, start, visit,
+  write_copies,
 }
 
 pub const two_lines = "KEVO: Sasa \{address|msee}.\nOTI: Huyo \{address|msee} amefika.\n"
@@ -28,7 +29,7 @@ test "a line that's put in sets aside the rulings after it, which become suggest
 test "a ruling that's made again after a correction isn't counted with those set aside"
     with scenarios {
   on_machine(() => {
-    lines = "OTI: Sasa \{address|msee}.\n".repeat(3)
+    lines = msee_line.repeat(3)
     write_copies("A\n{lines}")
     session("0 of 3 ruled", "11", "2 of 3 ruled")
     write_copies("B\n{lines}")

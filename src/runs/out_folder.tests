@@ -3,8 +3,8 @@ import io
 import server/scenarios { HostProcess, main_host, read_file, write_file }
 import ../keys { end }
 import ../main {
-  command, files_in, on_machine, press, quit, refusal, result_file, results, screen, session, start,
-  visit, with_folders, with_study, write_copies,
+  command, files_in, make_folder, make_link, msee_line, on_machine, press, quit, refusal, rename,
+  result_file, results, screen, session, start, visit, with_folders, with_study, write_copies,
 }
 
 test "nothing is written in a researcher's folder" with scenarios {
@@ -61,15 +61,11 @@ test "a second copy is kept out until the first has quit" with scenarios {
 
 const replaced = "OUT has been replaced since the program started"
 
-fn rename(from: Str, to: Str) {
-  main_host().run_function(() => io.rename("./{from}", "./{to}"))
-}
-
 // Runs the scene with a copy that has ruled on the first of three lines, and whose `out` has since
 // been renamed to `old`.
 fn with_forgotten_window(scene: fn(HostProcess)) {
   on_machine(() => {
-    write_copies("OTI: Sasa \{address|msee}.\n".repeat(3))
+    write_copies(msee_line.repeat(3))
     forgotten = start("0 of 3 ruled")
     press(forgotten, "1", "1 of 3 ruled")
     rename("out", "old")
@@ -94,7 +90,7 @@ test "a forgotten window writes nothing in the folder that has replaced its own"
 
 test "saving starts again once the program's own folder is back" with scenarios {
   with_forgotten_window(forgotten => {
-    main_host().run_function(() => io.make_folders("out"))
+    make_folder("out")
     press(forgotten, "b", "Not saved: {replaced}")
     expect main_host().run_function(() => io.remove_folder_if_empty("out"))
 
@@ -103,6 +99,31 @@ test "saving starts again once the program's own folder is back" with scenarios 
     expect not screen(forgotten).contains("Not saved")
     quit(forgotten)
     quit(start("3 of 3 ruled"))
+  })
+}
+
+fn point_out_at(folder: Path) {
+  main_host().run_function(() => io.remove("out"))
+  make_link(folder, at: "out")
+}
+
+test "an OUT that's a link is written only while it leads to the same folder" with scenarios {
+  on_machine(() => {
+    write_copies(msee_line.repeat(3))
+    make_folder("one")
+    make_folder("two")
+    point_out_at("one")
+    process = start("0 of 3 ruled")
+    press(process, "1", "1 of 3 ruled")
+    point_out_at("two")
+    press(process, "b", "Not saved: {replaced}")
+
+    point_out_at("one")
+    press(process, "2", "3 of 3 ruled")
+    expect not screen(process).contains("Not saved")
+    quit(process)
+    expect read_file("one/rulings.json")?.count(`"ruling":`) == 3
+    expect main_host().run_function(() => io.list_names("two")).is_empty()
   })
 }
 
@@ -131,7 +152,7 @@ test "however folders are moved, a window writes only in its own, or says that i
   moves: [Move; 5],
 ) with scenarios {
   on_machine(() => {
-    write_copies("OTI: Sasa \{address|msee}.\n".repeat(5))
+    write_copies(msee_line.repeat(5))
     var windows = List<HostProcess>(), out: Side? = 1, made = [0, 0], on_disk = [0, 0]
     windows.push(start("0 of 5 ruled"))
     rename("out", "aside0")
@@ -141,8 +162,8 @@ test "however folders are moved, a window writes only in its own, or says that i
       side = match move {
         :rule(acting) | :quit(acting) | :hang_up(acting) => acting
         :name_out(next) => {
-          if out is some(was) { rename("out", "aside{was}") }
-          if next is some(now) { rename("aside{now}", "out") }
+          if out is some(was) { rename("out", "./aside{was}") }
+          if next is some(now) { rename("./aside{now}", "out") }
           out = next
           continue
         }

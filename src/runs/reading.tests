@@ -1,6 +1,11 @@
 // Which folders and files make a study, and how the program refuses the rest.
-import server/scenarios { read_file, write_file }
-import ../main { command, on_machine, quit, refusal, result_file, start, with_folders, with_study }
+import io
+import server/scenarios { main_host, read_file, write_file }
+import ../main {
+  command, make_folder, make_link, msee_line, on_machine, quit, refusal, result_file, start,
+  with_folders, with_study,
+}
+import ../samples { brians_copy }
 
 test "a transcript's ending may be in capitals" with scenarios {
   with_study(() => {
@@ -42,6 +47,17 @@ test "folders that don't make a study are refused" with scenarios {
     expect refusal("brian amina out") == "amina has no copy of shule.txt"
     write_file("amina/shule.txt", [0xff])
     expect refusal(command).starts_with("amina/shule.txt: ")
+  })
+}
+
+test "a link that leads out of a researcher's folder is refused" with scenarios {
+  on_machine(() => {
+    write_file("elsewhere/a.txt", msee_line)
+    write_file("brian/a.txt", brians_copy(msee_line))
+    make_folder("amina")
+    make_link("../elsewhere/a.txt", at: "amina/a.txt")
+    expect refusal(command).starts_with("amina/a.txt: ")
+    expect not main_host().run_function(() => io.exists("out"))
   })
 }
 

@@ -1,6 +1,10 @@
 // What the researchers are called, and which saved rulings go with those names.
 import server/scenarios { write_file }
-import ../main { command, press, quit, refusal, result_file, results, session, start, with_folders }
+import ../main {
+  command, msee_line, on_machine, press, quit, refusal, result_file, results, session, start, visit,
+  with_folders,
+}
+import ../samples { brians_copy }
 
 const in_order = "amina/2026/work brian/2026/work out"
 const swapped = "brian/2026/work amina/2026/work out"
@@ -57,6 +61,18 @@ test "first and second lose no ruling if they're given in the other order" with 
     write_file("out/rulings.json", unnamed_rulings)
     quit(start("Set aside 2 rulings", swapped))
     quit(start("2 of 2 ruled", in_order))
+  })
+}
+
+test "first/work and second/work have every case open in the other order, and lose no ruling"
+    with scenarios {
+  on_machine(() => {
+    write_file("first/work/t.txt", msee_line.repeat(3))
+    write_file("second/work/t.txt", brians_copy(msee_line).repeat(3))
+    session("0 of 3 ruled", "12", "2 of 3 ruled", "first/work second/work out")
+    expect visit("0 of 3", set_aside: 2, arguments: "second/work first/work out").count("UNDECIDED")
+      == 3
+    _ = visit("2 of 3", set_aside: 0, arguments: "first/work second/work out")
   })
 }
 

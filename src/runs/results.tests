@@ -1,7 +1,9 @@
 // What the program writes as it ends.
 import server/scenarios { read_file }
 import ../keys { enter, up }
-import ../main { on_machine, press, quit, result_file, screen, session, start, with_study }
+import ../main {
+  on_machine, press, quit, result_file, screen, session, start, with_study, write_copies,
+}
 
 test "the researchers' files stay as they were, even beside the results" with scenarios {
   with_study(() => {
@@ -24,6 +26,21 @@ test "the agreed transcripts are written at the end, even after a signal" with s
       == "\{greeting|Niaje} \{address OR noun|msee}, ni \{adjective|noma} sana\n"
     expect read_file("out/agreed/soko.txt") == "Sasa \{UNDECIDED|msee}\n"
     expect result_file("marks.csv").contains("soko.txt,1,5,9,msee,noun,brian,undecided,3")
+  })
+}
+
+test "marks.csv tells a study's own UNDECIDED or OR from the program's" with scenarios {
+  on_machine(() => {
+    write_copies(`Ni {UNDECIDED|doo} na {a OR b|poa} na {adj|noma}.`)
+    process = start("0 of 3 ruled")
+    press(process, "11", "2 of 3 ruled")
+    quit(process)
+    expect process.stdout().contains("1 case is still open")
+    expect result_file("agreed/t.txt")
+      == "Ni \{UNDECIDED|doo} na \{a OR b|poa} na \{UNDECIDED|noma}.\n"
+    for row in ["doo,UNDECIDED,amina,kept", "poa,a OR b,amina,kept", "noma,adj,amina,undecided"] {
+      expect result_file("marks.csv").contains(row)
+    }
   })
 }
 

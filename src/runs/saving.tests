@@ -1,8 +1,10 @@
 // Saving the rulings and reading them back, through kills, signals and a full disk.
-import server/scenarios { read_file, write_file }
+import file_details
+import server/scenarios { main_host, read_file, write_file }
 import ../keys { ctrl_c, up }
 import ../main {
-  command, kill, press, quit, refusal, screen, session, set_free_bytes, start, with_study,
+  command, kill, make_link, msee_line, on_machine, press, quit, refusal, rename, result_file,
+  screen, session, set_free_bytes, start, with_study, write_copies,
 }
 
 test "a ruling that's been shown survives however the program ends" with scenarios {
@@ -105,5 +107,18 @@ test "rulings that can't be used are left alone" with scenarios {
     write_file("out/rulings.json", "shopping list")
     expect refusal(command).starts_with("rulings.json is damaged")
     expect read_file("out/rulings.json") == "shopping list"
+  })
+}
+
+test "a rulings.json that's a link is read and saved through it" with scenarios {
+  on_machine(() => {
+    write_copies(msee_line.repeat(3))
+    session("0 of 3 ruled", "1", "1 of 3 ruled")
+    rename("out/rulings.json", "out/kept.json")
+    make_link("kept.json", at: "out/rulings.json")
+    session("1 of 3 ruled", "2", "2 of 3 ruled")
+    expect main_host().run_function(() => file_details.link_target("out/rulings.json"))
+      == "kept.json"
+    expect result_file("kept.json").count(`"ruling":`) == 2
   })
 }

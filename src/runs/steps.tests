@@ -2,7 +2,8 @@
 import server/scenarios { read_file, write_file }
 import ../keys { down, escape, page_down }
 import ../main {
-  kill, on_machine, press, quit, result_file, screen, session, set_free_bytes, start, write_copies,
+  kill, msee_line, on_machine, press, quit, result_file, screen, session, set_free_bytes, start,
+  write_copies,
 }
 
 fn write_like_cases(greeting: Str) {
@@ -75,7 +76,7 @@ test "a step is saved whole or not at all, however little room the disk has" wit
 test "a step on a list that A ticked survives a kill, and spares the cases that weren't shown"
     with scenarios {
   on_machine(() => {
-    write_copies("OTI: Sasa \{address|msee}.\n".repeat(30))
+    write_copies(msee_line.repeat(30))
     process = start(" 0 of 30 ruled")
     (pages, ruled) = each((0, "13 of 30 ruled"), (1, "26 of 30 ruled"), (2, "30 of 30 ruled"))
     press(process, "s{page_down.repeat(pages)}A", "30 of 30 ticked")
