@@ -117,7 +117,7 @@ fn Ruling.has_words_of(self, text: [Char]) -> Bool {
 // Covers the transcript to the end of the case, or of the adjusted marks if they reach further.
 fn fingerprint(study: Study, id: CaseId, ruling: Ruling) -> Text {
   proved require are_in_order(adjustment(ruling))
-  claim result == fingerprint_for(study, id, ruling)
+  claim result == fingerprint_spec(study, id, ruling)
 
   var end = study.group_of(id).end
   if ruling is :adjusted([.., last]) { end = max(end, last.end) }
@@ -127,7 +127,7 @@ fn fingerprint(study: Study, id: CaseId, ruling: Ruling) -> Text {
 // Returns none unless the ruling's marks end beyond the case.
 fn ends_inside_word(study: Study, id: CaseId, ruling: Ruling) -> Bool? {
   proved require are_in_order(adjustment(ruling))
-  claim result == is_far_end_in_word(study, id, adjustment(ruling))
+  claim result == ends_inside_word_spec(study, id, adjustment(ruling))
 
   :adjusted(marks) = ruling else return none
   is_inside_word(study.transcript_of(id).text, try end_beyond_case(study, id, marks))
@@ -136,7 +136,7 @@ fn ends_inside_word(study: Study, id: CaseId, ruling: Ruling) -> Bool? {
 // Whether the marks end beyond the case, between a letter and its accent.
 fn ends_inside_letter(study: Study, id: CaseId, marks: [Mark]) -> Bool {
   proved require are_in_order(marks)
-  claim result == is_far_end_in_letter(study, id, marks)
+  claim result == ends_inside_letter_spec(study, id, marks)
 
   end_beyond_case(study, id, marks) is some(end)
     and not is_between_letters(study.transcript_of(id).text, end)
@@ -144,7 +144,7 @@ fn ends_inside_letter(study: Study, id: CaseId, marks: [Mark]) -> Bool {
 
 fn end_beyond_case(study: Study, id: CaseId, marks: [Mark]) -> Size? {
   proved require are_in_order(marks)
-  claim result == far_end(study, id, marks)
+  claim result == end_beyond_case_spec(study, id, marks)
 
   case_end = study.group_of(id).end
   last = try marks.last()
@@ -158,7 +158,7 @@ pub fn Docket.decisions(self) -> List<Decision> {
     result[i].ruling == entry.value
       and result[i].fingerprint is not none
       and result[i].ends_inside_word
-        == is_far_end_in_word(@study, entry.key, adjustment(entry.value))
+        == ends_inside_word_spec(@study, entry.key, adjustment(entry.value))
       and is_about(result[i], @study, entry.key)
   }
 
@@ -168,7 +168,7 @@ pub fn Docket.decisions(self) -> List<Decision> {
 pub fn Docket.decision(self, id: CaseId) -> Decision {
   require @rulings.has(id)
   claim result.ruling == @rulings[id] and result.fingerprint is not none
-  claim result.ends_inside_word == is_far_end_in_word(@study, id, adjustment(@rulings[id]))
+  claim result.ends_inside_word == ends_inside_word_spec(@study, id, adjustment(@rulings[id]))
   claim is_about(result, @study, id)
 
   transcript = @study.transcript_of(id)

@@ -1,5 +1,6 @@
 // The terms that a Docket's claims use, and their lemmas. None of this runs, and it's kept apart
-// from the code so that one slip can't change both.
+// from the code so that one slip can't change both. A term whose name ends in `_spec` says what the
+// function without that ending has to return.
 part of docket
 
 // The senior speaker's own marks, if the ruling has any.
@@ -12,7 +13,7 @@ pub spec fn adjustment(ruling: Ruling) -> [Mark] {
 pub spec fn suits_case(study: Study, id: CaseId, marks: [Mark]) -> Bool {
   case = study.cases[id]
   transcript = study.transcripts[case.transcript]
-  if is_far_end_in_letter(study, id, marks) { return false }
+  if ends_inside_letter_spec(study, id, marks) { return false }
   (every i in 1..marks.size { marks[i - 1].end <= marks[i].start }) and every mark in marks {
     is_on(mark, transcript.text) and every g, group in transcript.groups {
       overlaps(mark, group.start, group.end) == (g == case.group)
@@ -102,10 +103,10 @@ pub spec fn is_about(decision: Decision, study: Study, id: CaseId) -> Bool {
     and decision.second == group.second
     and are_on(adjustment(decision.ruling), transcript.text)
     and (decision.fingerprint is none
-      or decision.fingerprint == fingerprint_for(study, id, decision.ruling))
-    and not is_far_end_in_letter(study, id, adjustment(decision.ruling))
+      or decision.fingerprint == fingerprint_spec(study, id, decision.ruling))
+    and not ends_inside_letter_spec(study, id, adjustment(decision.ruling))
     and (decision.ends_inside_word is none
-      or decision.ends_inside_word == is_far_end_in_word(study, id, adjustment(decision.ruling)))
+      or decision.ends_inside_word == ends_inside_word_spec(study, id, adjustment(decision.ruling)))
 }
 
 // Whether the marks are in order, and have the text's words.
@@ -114,7 +115,7 @@ spec fn are_on(marks: [Mark], text: [Char]) -> Bool {
     and every mark in marks { is_on(mark, text) }
 }
 
-spec fn fingerprint_for(study: Study, id: CaseId, ruling: Ruling) -> Text? {
+spec fn fingerprint_spec(study: Study, id: CaseId, ruling: Ruling) -> Text? {
   if id >= study.cases.size { return none }
   transcript = study.transcripts[study.cases[id].transcript]
   end = furthest_end(transcript.groups[study.cases[id].group].end, adjustment(ruling))
@@ -130,24 +131,24 @@ spec fn furthest_end(case_end: Int, marks: [Mark]) -> Int {
 }
 
 // Where the marks end, if that's beyond their case.
-spec fn far_end(study: Study, id: CaseId, marks: [Mark]) -> Int? {
+spec fn end_beyond_case_spec(study: Study, id: CaseId, marks: [Mark]) -> Int? {
   if id >= study.cases.size { return none }
   case_end = study.transcripts[study.cases[id].transcript].groups[study.cases[id].group].end
   end = furthest_end(case_end, marks)
   if end > case_end { end } else { none }
 }
 
-pub spec fn is_far_end_in_word(study: Study, id: CaseId, marks: [Mark]) -> Bool? {
+pub spec fn ends_inside_word_spec(study: Study, id: CaseId, marks: [Mark]) -> Bool? {
   opaque
 
-  end = try far_end(study, id, marks)
+  end = try end_beyond_case_spec(study, id, marks)
   is_inside_word(study.transcripts[study.cases[id].transcript].text, end)
 }
 
-spec fn is_far_end_in_letter(study: Study, id: CaseId, marks: [Mark]) -> Bool {
+spec fn ends_inside_letter_spec(study: Study, id: CaseId, marks: [Mark]) -> Bool {
   opaque
 
-  end = far_end(study, id, marks) else return false
+  end = end_beyond_case_spec(study, id, marks) else return false
   text = study.transcripts[study.cases[id].transcript].text
   end <= text.size and not is_between_letters(text, end)
 }
