@@ -8,7 +8,7 @@ pub fn Docket.restore(take study: Study, take decisions: List<Decision>) -> Dock
   claim is_restored(result, old decisions)
   claim result.changed_by_restore or every made in result.set_aside { (old decisions).has(made) }
 
-  cases = cases_by_marks(study)
+  cases = index_of_all(study)
   var docket = Docket.new(study), left_over = List<Decision>(), has_changed = false
   for at, decision in take decisions {
     invariant docket.set_aside.is_empty() and docket.rulings.size + left_over.size == at
@@ -58,32 +58,68 @@ pub fn Docket.restore(take study: Study, take decisions: List<Decision>) -> Dock
   Docket { ..docket, set_aside: left_over, changed_by_restore: has_changed }
 }
 
-// Each case, by its transcript's name and the two researchers' marks.
-type CasesByMarks = Map<(Text, List<Mark>, List<Mark>), CaseId>
-
-fn cases_by_marks(study: Study) -> CasesByMarks {
-  claim has_every_case(result, study)
-
-  var cases: CasesByMarks = Map()
-  for id in 0..study.cases.size {
-    invariant every earlier in 0..id { cases.has(key_of(study, earlier)) }
-
-    group = study.group_of(id)
-    cases[(study.transcript_of(id).name, group.first, group.second)] = id
+// Overrules each decision that was waiting for room on one of these cases.
+fn overrule_waiting(edit set_aside: List<Decision>, study: Study, ruled: [CaseId]) {
+  require every id in ruled { id < study.cases.size }
+  claim are_kept(old set_aside, set_aside)
+  claim every i, was in old set_aside {
+    set_aside[i].is_overruled == (was.is_overruled or any id in ruled { is_about(was, study, id) })
   }
 
-  cases
+  if set_aside.is_empty() { return }
+  cases = index_of(study, ruled)
+  for edit decision in set_aside {
+    if case_of(decision, study, cases) is not none { decision.is_overruled = true }
+  }
 }
 
-fn case_of(decision: Decision, study: Study, cases: CasesByMarks) -> CaseId? {
-  proved require has_every_case(cases, study)
-  claim if result is some(id) { is_about(decision, study, id) }
-  claim every id: CaseId {
-    if has_distinct_names(study) and is_about(decision, study, id) { result == id }
+// What a decision has in common with its case: the transcript's name, and each researcher's marks.
+data CaseKey { transcript: Text, first: List<Mark>, second: List<Mark> }
+
+// Some of a study's cases, so that a decision can find its own without trying them all.
+type CaseIndex = Map<CaseKey, List<CaseId>>
+
+fn index_of(study: Study, ids: [CaseId]) -> CaseIndex {
+  proved require every id in ids { id < study.cases.size }
+  claim every id: CaseId { is_indexed(result, study, id) == ids.has(id) }
+
+  var index: CaseIndex = Map()
+  for at, id in ids {
+    invariant every earlier in ids[..at] { is_indexed(index, study, earlier) }
+    invariant every _, listed in index {
+      every found in listed { ids.has(found) }
+    }
+
+    transcript = study.transcript_of(id).name
+    group = study.group_of(id)
+    key = CaseKey { transcript, first: group.first, second: group.second }
+    index.get_or_insert(key, []).push(id)
   }
 
-  id = try cases.get((decision.transcript, decision.first, decision.second))
-  if decision.is_for(study, id) { id } else { none }
+  index
+}
+
+fn index_of_all(study: Study) -> CaseIndex {
+  claim every id: CaseId { is_indexed(result, study, id) == (id < study.cases.size) }
+
+  index_of(study, List.filled_by(study.cases.size, id => id))
+}
+
+// Returns the case that the decision is about, if that's in the index.
+fn case_of(decision: Decision, study: Study, index: CaseIndex) -> CaseId? {
+  claim if result is some(id) {
+    is_about(decision, study, id) and is_indexed(index, study, id)
+  }
+
+  claim every id: CaseId {
+    if is_about(decision, study, id) and is_indexed(index, study, id) {
+      if has_distinct_names(study) { result == id } else { result is not none }
+    }
+  }
+
+  key = CaseKey { transcript: decision.transcript, first: decision.first, second: decision.second }
+  candidates = try index.get(key)
+  candidates.first_where(id => decision.is_for(study, id))
 }
 
 // Whether it could settle this case, given room. A case's marks don't identify it, since a
@@ -182,35 +218,5 @@ pub fn Docket.decision(self, id: CaseId) -> Decision {
     ruling: @rulings[id],
     fingerprint: fingerprint(@study, id, @rulings[id]),
     ends_inside_word: ends_inside_word(@study, id, @rulings[id]),
-  }
-}
-
-fn overrule_waiting(edit set_aside: List<Decision>, study: Study, ruled: [CaseId]) {
-  require every id in ruled { id < study.cases.size }
-  claim are_kept(old set_aside, set_aside)
-  claim every i, was in old set_aside {
-    set_aside[i].is_overruled == (was.is_overruled or any id in ruled { is_about(was, study, id) })
-  }
-
-  if set_aside.is_empty() { return }
-  var by_marks = Map<(Text, List<Mark>, List<Mark>), List<CaseId>>()
-  for at, id in ruled {
-    invariant every earlier in ruled[..at] {
-      by_marks.get(key_of(study, earlier)) is some(ids) and ids.has(earlier)
-    }
-
-    invariant every _, ids in by_marks {
-      every found in ids { ruled.has(found) }
-    }
-
-    group = study.group_of(id)
-    by_marks.get_or_insert((study.transcript_of(id).name, group.first, group.second), []).push(id)
-  }
-
-  for edit decision in set_aside {
-    if by_marks.get((decision.transcript, decision.first, decision.second)) is some(ids)
-        and ids.any(id => decision.is_for(study, id)) {
-      decision.is_overruled = true
-    }
   }
 }

@@ -180,14 +180,13 @@ proof fn stays_behind_neighbors(docket: Docket, id: CaseId, other: CaseId) {
   if other > id + 1 { prove own.group < cases[id + 1].group < cases[other].group }
 }
 
-spec fn key_of(study: Study, id: CaseId) -> (Text, List<Mark>, List<Mark>) {
+// Whether the index lists this case under its own key.
+spec fn is_indexed(index: CaseIndex, study: Study, id: CaseId) -> Bool {
+  opaque
+
+  if id >= study.cases.size { return false }
   transcript = study.transcripts[study.cases[id].transcript]
   group = transcript.groups[study.cases[id].group]
-  (transcript.name, group.first, group.second)
-}
-
-// Whether it has each case's key, and each of its keys leads to a case that has that key.
-spec fn has_every_case(cases: CasesByMarks, study: Study) -> Bool {
-  (every id in 0..study.cases.size { cases.has(key_of(study, id)) })
-    and every key, id in cases { id < study.cases.size and key == key_of(study, id) }
+  key = CaseKey { transcript: transcript.name, first: group.first, second: group.second }
+  index.get(key) is some(listed) and listed.has(id)
 }
