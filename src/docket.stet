@@ -88,14 +88,11 @@ pub fn Docket.rule(edit self, id: CaseId, take ruling: Ruling?) {
       == (was.is_overruled or (old ruling is not none and is_about(was, @study, id)))
   }
 
-  if ruling is not none { overrule_waiting(edit @set_aside, @study, [id]) }
-
-  // A ruling that replaces another becomes the newest.
-  if @rulings.has(id) { @rulings.retain((other, _) => other != id) }
-  if take ruling is some(given) { @rulings[id] = given }
+  @rule_all(Map.of_pairs([(id, ruling)]))
 }
 
-// Does what `rule` would for each change in turn, but goes through the other rulings only once.
+// Makes the changes in turn, so that a ruling which replaces another becomes the newest. It panics
+// if adjusted marks have no room, so ask `those_with_room` or `has_room_for` first.
 pub fn Docket.rule_all(edit self, changes: Changes) {
   claim are_made(changes, old @rulings, @rulings)
   claim every i, was in old @set_aside {
@@ -104,14 +101,26 @@ pub fn Docket.rule_all(edit self, changes: Changes) {
         or any id, ruling in changes { ruling is not none and is_about(was, @study, id) })
   }
 
-  var in_force = Docket {
-    study: copy @study,
-    rulings: @rulings.filter((id, _) => not changes.has(id)),
-  }
-
-  for id, ruling in changes { in_force.rule(id, ruling) }
-
   ruled = changes.keys().filter(id => changes[id] is not none)
   overrule_waiting(edit @set_aside, @study, ruled)
-  @rulings = in_force.rulings
+
+  // The old rulings all go first. That takes one pass, and frees the room that an undo needs.
+  @rulings.retain((id, _) => not changes.has(id))
+  for id, ruling in changes {
+    // allow(slow-guard): This checks each ruling for room, and reads only its marks and neighbors.
+    if ruling is some(given) { @record(id, given) }
+  }
+}
+
+// Gives an open case its ruling. Whatever was waiting for that case has been overruled already.
+fn Docket.record(edit self, id: CaseId, take ruling: Ruling) {
+  require id < @study.cases.size
+  require @allows(id, ruling)
+  proved require every decision in @set_aside { not is_about(decision, @study, id) }
+  claim @rulings.get(id) == old ruling
+  claim every other: CaseId {
+    other == id or @rulings.get(other) == (old @rulings).get(other)
+  }
+
+  @rulings[id] = ruling
 }

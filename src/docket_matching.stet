@@ -31,7 +31,9 @@ pub fn Docket.restore(take study: Study, take decisions: List<Decision>) -> Dock
     if case_of(decision, docket.study, cases) is some(id)
         and not docket.rulings.has(id)
         and docket.allows(id, decision.ruling) {
-      docket.rule(id, decision.ruling)
+      spec before = docket.rulings
+      docket.record(id, decision.ruling)
+      proof more_rulings_make_no_place(left_over, old study, before, docket.rulings)
       if decision.fingerprint is none
           or decision.ends_inside_word != ends_inside_word(docket.study, id, decision.ruling) {
         has_changed = true

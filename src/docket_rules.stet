@@ -86,6 +86,19 @@ spec fn has_no_place(decision: Decision, study: Study, rulings: Map<CaseId, Ruli
   }
 }
 
+// A decision that had no place still has none once more cases have rulings.
+proof fn more_rulings_make_no_place(
+  decisions: [Decision],
+  study: Study,
+  was: Map<CaseId, Ruling>,
+  now: Map<CaseId, Ruling>,
+) {
+  require every id, ruling in was { now.get(id) == ruling }
+  claim every decision in decisions {
+    if has_no_place(decision, study, was) { has_no_place(decision, study, now) }
+  }
+}
+
 spec fn has_distinct_names(study: Study) -> Bool {
   every i, one in study.transcripts {
     every j, other in study.transcripts { i == j or one.name != other.name }
