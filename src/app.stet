@@ -12,7 +12,7 @@ import ./precedents { Precedent }
 import ./study { CaseId, Study }
 
 // The changes that would take back what one key did, in queue order.
-type Step = Frozen<Changes>
+type Undo = Frozen<Changes>
 
 // Whether the rulings are on the disk. `failed` says why not.
 pub type Saving = saved | due | failed(Text)
@@ -40,7 +40,8 @@ pub type App {
   // What the last key did, or why it did nothing.
   pub notice: Text = "",
   pub readonly saving: Saving = :saved,
-  steps: Frozen<List<Step>> = Frozen.of([]),
+  // From the oldest to the newest.
+  undos: Frozen<List<Undo>> = Frozen.of([]),
 }
   claim every method { identical(@docket.study, old @docket.study) }
   claim every method { are_kept(old @docket.set_aside, @docket.set_aside) }
@@ -50,21 +51,21 @@ pub type App {
     reopen,
     undo,
     accept_draft,
-    rule_ticked,
-    reopen_ticked,
-    accept_draft_on_ticked,
+    rule_chosen,
+    reopen_chosen,
+    accept_draft_on_chosen,
     take_step,
     change,
     set_rulings,
   ] { identical(@docket, old @docket) }
   // Every change to the rulings asks for a save.
   claim every method { identical(@docket, old @docket) or @saving is :due }
-  // Whatever a command changes is a single step, which has what each of its cases had before.
+  // Whatever a command changes has a single Undo, with what each of its cases had before.
   claim every method except [undo, set_rulings] {
-    (identical(@docket, old @docket) and identical(@steps, old @steps))
-      or (@steps.size == old @steps.size + 1
-        and identical(@steps[..@steps.size - 1], (old @steps)[..])
-        and are_made(@steps[@steps.size - 1], @docket.rulings, old @docket.rulings))
+    (identical(@docket, old @docket) and identical(@undos, old @undos))
+      or (@undos.size == old @undos.size + 1
+        and identical(@undos[..@undos.size - 1], (old @undos)[..])
+        and are_made(@undos[@undos.size - 1], @docket.rulings, old @docket.rulings))
   }
 
 // Whether every case but this one has the ruling that it had.
@@ -74,11 +75,12 @@ spec fn others_are_alike(was: Docket, now: Docket, id: CaseId?) -> Bool {
   }
 }
 
+// A case in the list is chosen if it has been both shown and ticked.
 spec fn is_chosen(app: App, id: CaseId) -> Bool {
   app.checklist is some(list) and list.cases.has(id) and list.ticked.has(id) and list.shown.has(id)
 }
 
-// Whether every case that wasn't both shown and ticked has the ruling that it had.
+// Whether every case that wasn't chosen has the ruling that it had.
 spec fn spares_unchosen(was: App, now: Docket) -> Bool {
   every id: CaseId {
     is_chosen(was, id) or now.rulings.get(id) == was.docket.rulings.get(id)
@@ -175,8 +177,8 @@ pub fn App.set_filter(edit self, filter: Dispute?) {
 
 // Looks down the queue from this row, and then from the top.
 fn App.open_row_from(self, row: Size) -> Size? {
-  for step in 0..@queue.size {
-    at = (row + step) % @queue.size
+  for offset in 0..@queue.size {
+    at = (row + offset) % @queue.size
     if not @docket.rulings.has(@queue[at]) { return at }
   }
 
@@ -191,7 +193,7 @@ pub fn App.next_open(edit self) {
 
 // Rules on the selected case, and moves on to the next one that's open.
 pub fn App.rule(edit self, ruling: Ruling) {
-  claim if (old self).selected() is some(chosen) { @docket.rulings.get(chosen) == ruling }
+  claim if (old self).selected() is some(selected) { @docket.rulings.get(selected) == ruling }
   claim others_are_alike(old @docket, @docket, (old self).selected())
 
   id = @selected() else return
@@ -201,7 +203,7 @@ pub fn App.rule(edit self, ruling: Ruling) {
 }
 
 pub fn App.reopen(edit self) {
-  claim if (old self).selected() is some(chosen) { not @docket.rulings.has(chosen) }
+  claim if (old self).selected() is some(selected) { not @docket.rulings.has(selected) }
   claim others_are_alike(old @docket, @docket, (old self).selected())
 
   id = @selected() else return
@@ -231,7 +233,7 @@ fn App.chosen_cases(edit self) -> List<CaseId>? {
 }
 
 // If the ruling has adjusted marks, they're on the first chosen case.
-pub fn App.rule_ticked(edit self, ruling: Ruling) {
+pub fn App.rule_chosen(edit self, ruling: Ruling) {
   claim spares_unchosen(old self, @docket)
   claim every id: CaseId {
     if is_chosen(old self, id) {
@@ -272,7 +274,7 @@ fn carry_ruling(study: Study, from: CaseId, ruling: Ruling, to: CaseId) -> Rulin
   :adjusted(try carry(study, from, marks, to))
 }
 
-pub fn App.reopen_ticked(edit self) {
+pub fn App.reopen_chosen(edit self) {
   claim spares_unchosen(old self, @docket)
   claim every id: CaseId { not (is_chosen(old self, id) and @docket.rulings.has(id)) }
 
@@ -282,7 +284,8 @@ pub fn App.reopen_ticked(edit self) {
   @notice = "Opened {changes.size.with_noun("case")} again."
 }
 
-// `left` is the cases that stay ticked.
+// A step is one key that rules on the chosen cases, or opens them again. `left` is the cases that
+// stay ticked.
 fn App.take_step(edit self, changes: Changes, left: Set<CaseId>) {
   claim are_made(changes, old @docket.rulings, @docket.rulings)
 
@@ -296,9 +299,9 @@ fn App.take_step(edit self, changes: Changes, left: Set<CaseId>) {
 fn App.change(edit self, changes: Changes) {
   claim are_made(changes, old @docket.rulings, @docket.rulings)
 
-  step: Changes = Map.of(changes.keys(), id => (id, @docket.rulings.get(id)))
+  undo: Changes = Map.of(changes.keys(), id => (id, @docket.rulings.get(id)))
   @set_rulings(changes)
-  @steps.edit_value(steps => steps.push(Frozen.of(step)))
+  @undos.edit_value(undos => undos.push(Frozen.of(undo)))
 }
 
 fn App.set_rulings(edit self, changes: Changes) {
@@ -313,22 +316,22 @@ pub fn App.note_save(edit self, take failure: Text?) {
 
 pub fn App.undo(edit self) {
   claim are_made(
-    if (old @steps).last() is some(last) { last } else { Map() },
+    if (old @undos).last() is some(last) { last } else { Map() },
     old @docket.rulings,
     @docket.rulings,
   )
 
-  claim identical(@steps[..], (old @steps)[..max(old @steps.size - 1, 0)])
+  claim identical(@undos[..], (old @undos)[..max(old @undos.size - 1, 0)])
 
-  step = @steps.edit_value(steps => steps.pop()) else {
+  undo = @undos.edit_value(undos => undos.pop()) else {
     @notice = "There's nothing to undo."
     return
   }
 
-  @set_rulings(step)
-  first = step.key_at(0)
+  @set_rulings(undo)
+  first = undo.key_at(0)
   @close_list(first)
-  cases = if step.size == 1 { "case {first + 1}" } else { step.size.with_noun("case") }
+  cases = if undo.size == 1 { "case {first + 1}" } else { undo.size.with_noun("case") }
   @notice = "Undid the last change to {cases}."
 }
 
@@ -379,17 +382,17 @@ pub fn App.accept_draft(edit self) {
   @rule(draft.ruling(@study()))
 }
 
-pub fn App.start_draft_on_ticked(edit self) {
+pub fn App.start_draft_on_chosen(edit self) {
   chosen = @chosen_cases() else return
   @go_to(chosen[0])
   @start_draft()
 }
 
-pub fn App.accept_draft_on_ticked(edit self) {
+pub fn App.accept_draft_on_chosen(edit self) {
   claim spares_unchosen(old self, @docket)
 
   draft = @draft.take() else return
-  @rule_ticked(draft.ruling(@study()))
+  @rule_chosen(draft.ruling(@study()))
 }
 
 pub fn App.show_figures(edit self) {

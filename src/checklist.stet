@@ -83,28 +83,32 @@ pub fn Checklist.move(edit self, move: Move, height: Size) {
   }
 }
 
+// The rows follow the highlight while `top` would hide it, as it may in a list that has just
+// opened. Ticking fixes them where they are, so that the step which comes next can move the
+// highlight to another row on the screen without scrolling.
+fn Checklist.pin_rows(edit self, height: Size) { @top = @rows_shown(height).0 }
+
 pub fn Checklist.toggle(edit self, height: Size) {
   claim every id: CaseId {
     (@ticked.has(id) != (old @ticked).has(id)) == (id == @highlighted() and height > 0)
   }
 
   if height == 0 { return }
-  @top = @rows_shown(height).0
+  @pin_rows(height)
   id = @highlighted()
   @ticked.edit_value(ticked => if not ticked.add(id) { _ = ticked.swap_remove(id) })
 }
 
 // Ticks each open case that's on the screen.
 pub fn Checklist.tick_open(edit self, docket: Docket, height: Size) {
-  spec shown = old @rows_shown(height)
+  spec rows = old @rows_shown(height)
   claim every id: CaseId {
     @ticked.has(id)
-      == ((old @ticked).has(id)
-        or (@cases[shown.0..shown.1].has(id) and not docket.rulings.has(id)))
+      == ((old @ticked).has(id) or (@cases[rows.0..rows.1].has(id) and not docket.rulings.has(id)))
   }
 
+  @pin_rows(height)
   (first, end) = @rows_shown(height)
-  @top = first
   open = @cases[first..end].filter(id => not docket.rulings.has(id))
   @ticked.edit_value(ticked => ticked.extend(open))
 }
@@ -115,7 +119,7 @@ pub fn Checklist.tick_all_open(edit self, docket: Docket, height: Size) -> Size 
     @ticked.has(id) == ((old @ticked).has(id) or (@cases.has(id) and not docket.rulings.has(id)))
   }
 
-  @top = @rows_shown(height).0
+  @pin_rows(height)
   added = @cases.filter(id => not docket.rulings.has(id) and not @ticked.has(id))
   @ticked.edit_value(ticked => ticked.extend(added))
   added.size

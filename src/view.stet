@@ -167,7 +167,7 @@ fn draft_panel() {
 
 fn draft_keys(edit app: App) {
   if ui.is_pressed(:enter, help: "rule this way") {
-    if app.checklist is none { app.accept_draft() } else { app.accept_draft_on_ticked() }
+    if app.checklist is none { app.accept_draft() } else { app.accept_draft_on_chosen() }
   }
 
   if ui.is_pressed(:escape, help: "cancel") { app.draft = none }
@@ -383,11 +383,11 @@ fn list_screen(edit app: App) {
   versions_panel(app, list.highlighted())
 
   // The researchers' names could wrap this help, and so take rows from the list.
-  if ui.is_pressed(:char('1'), help: "first") { app.rule_ticked(:first) }
-  if ui.is_pressed(:char('2'), help: "second") { app.rule_ticked(:second) }
-  if ui.is_pressed(:char('b'), help: "both") { app.rule_ticked(:both) }
-  if ui.is_pressed(:char('e'), help: "edges") { app.start_draft_on_ticked() }
-  if ui.is_pressed(:char('x')) { app.reopen_ticked() }
+  if ui.is_pressed(:char('1'), help: "first") { app.rule_chosen(:first) }
+  if ui.is_pressed(:char('2'), help: "second") { app.rule_chosen(:second) }
+  if ui.is_pressed(:char('b'), help: "both") { app.rule_chosen(:both) }
+  if ui.is_pressed(:char('e'), help: "edges") { app.start_draft_on_chosen() }
+  if ui.is_pressed(:char('x')) { app.reopen_chosen() }
   if ui.is_pressed(:char('u')) { app.undo() }
   if ui.is_pressed(:char('v')) { app.page = marks_page(app, list.highlighted()) }
   if ui.is_pressed(:char('?'), help: "help") { app.page = help_page(list_help) }
