@@ -1,6 +1,6 @@
 // The state of the interface, and what the user can do to it. It uses no ports.
 import ./align { Dispute, Side }
-import ./carry { carry, cover_same_words }
+import ./carry { carry_to_all, is_carried }
 import ./checklist { Checklist }
 import ./docket { Changes, Docket, Ruling, are_kept, are_made }
 import ./draft { Direction, Draft, Stride }
@@ -85,12 +85,6 @@ spec fn spares_unchosen(was: App, now: Docket) -> Bool {
   every id: CaseId {
     is_chosen(was, id) or now.rulings.get(id) == was.docket.rulings.get(id)
   }
-}
-
-// Whether it's the same ruling, or has the same adjusted marks on another case's words.
-spec fn is_carried(ruling: Ruling, given: Ruling?) -> Bool {
-  :adjusted(marks) = ruling else return given == ruling
-  given is some(:adjusted(carried)) and cover_same_words(marks, carried)
 }
 
 // Whether the case has a ruling that keeps just these marks.
@@ -252,26 +246,6 @@ pub fn App.rule_chosen(edit self, ruling: Ruling) {
   if not misfits.is_empty() {
     @notice.add(" Left {misfits.size.with_commas()} that the marks don't fit.")
   }
-}
-
-// Carries a ruling from the first of these cases to each that has its words.
-fn carry_to_all(study: Study, ruling: Ruling, cases: [CaseId]) -> Map<CaseId, Ruling> {
-  claim every id, given in result { cases.has(id) and is_carried(ruling, given) }
-  claim ruling is :adjusted(_) or every id in cases { result.has(id) }
-
-  var carried = Map<CaseId, Ruling>()
-  for id in cases {
-    if carry_ruling(study, cases[0], ruling, id) is some(given) { carried[id] = given }
-  }
-
-  carried
-}
-
-fn carry_ruling(study: Study, from: CaseId, ruling: Ruling, to: CaseId) -> Ruling? {
-  claim if result is none { ruling is :adjusted(_) } else { is_carried(ruling, result) }
-
-  :adjusted(marks) = ruling else return ruling
-  :adjusted(try carry(study, from, marks, to))
 }
 
 pub fn App.reopen_chosen(edit self) {

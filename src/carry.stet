@@ -1,12 +1,39 @@
-// Carries adjusted marks from one case to another that's like it.
+// Carries a ruling, with any adjusted marks, from one case to others that are like it.
 import unicode
+import ./docket { Ruling }
 import ./marks { Mark, phrase_key, text_of }
 import ./study { CaseId, Study }
 import ./words { is_between_letters, is_in_word, is_inside_word }
 
+// Carries a ruling from the first of these cases to each that has its words.
+pub fn carry_to_all(study: Study, ruling: Ruling, cases: [CaseId]) -> Map<CaseId, Ruling> {
+  claim every id, given in result { cases.has(id) and is_carried(ruling, given) }
+  claim ruling is :adjusted(_) or every id in cases { result.has(id) }
+
+  var carried = Map<CaseId, Ruling>()
+  for id in cases {
+    if carry_ruling(study, cases[0], ruling, id) is some(given) { carried[id] = given }
+  }
+
+  carried
+}
+
+fn carry_ruling(study: Study, from: CaseId, ruling: Ruling, to: CaseId) -> Ruling? {
+  claim if result is none { ruling is :adjusted(_) } else { is_carried(ruling, result) }
+
+  :adjusted(marks) = ruling else return ruling
+  :adjusted(try carry_marks(study, from, marks, to))
+}
+
+// Whether it's the same ruling, or has the same adjusted marks on another case's words.
+pub spec fn is_carried(ruling: Ruling, given: Ruling?) -> Bool {
+  :adjusted(marks) = ruling else return given == ruling
+  given is some(:adjusted(carried)) and cover_same_words(marks, carried)
+}
+
 // Returns the marks at the same place among the same words of the case `to`, or none if its words
 // aren't the same. Whether they have room there is up to the Docket.
-pub fn carry(study: Study, from: CaseId, marks: [Mark], to: CaseId) -> List<Mark>? {
+fn carry_marks(study: Study, from: CaseId, marks: [Mark], to: CaseId) -> List<Mark>? {
   claim if result is some(carried) { cover_same_words(marks, carried) }
 
   (source, target) = (study.transcript_of(from).text[..], study.transcript_of(to).text[..])
@@ -30,13 +57,15 @@ pub fn carry(study: Study, from: CaseId, marks: [Mark], to: CaseId) -> List<Mark
     (source_end, target_end) = (mark.end, end)
   }
 
+  // The loop has compared only what's inside each mark. This adds what's between them, and before
+  // the first one, so that `{a|ni} {b|noma}` isn't carried to "ninoma".
   is_same = key_of(source[source_start..source_end]) == key_of(target[target_start..target_end])
   if is_same { carried } else { none }
 }
 
 // Whether each mark has the label of the other's, and its words but for capitals, spacing and how
 // an accent is stored.
-pub spec fn cover_same_words(marks: [Mark], carried: [Mark]) -> Bool {
+spec fn cover_same_words(marks: [Mark], carried: [Mark]) -> Bool {
   carried.size == marks.size and every i, mark in marks {
     carried[i].label == mark.label and phrase_key(carried[i].phrase) == phrase_key(mark.phrase)
   }

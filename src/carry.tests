@@ -7,7 +7,7 @@ fn carried(from: Str, adjusted: Str, to: Str) -> Text {
   study =
     study_of_all([from, to].map(file => ("{file}", text_of(markup.read(file.char_list()).text))))
   expect study.cases.size == 2
-  marks = carry(study, 0, markup.read(adjusted.char_list()).marks, 1) else return "left"
+  marks = carry_marks(study, 0, markup.read(adjusted.char_list()).marks, 1) else return "left"
   text_of(markup.write(study.transcripts[1].text, marks)).trim_suffix("\n")
 }
 
@@ -43,6 +43,11 @@ test "a case is left if its words differ as far as the marks reach" {
     `{a|noma} sana`,
   )
   expect carried(`ni {a|noma} sana`, each(`{a|ni noma sana}`, `{a|ni no}{b|ma sana}`), to) == "left"
+}
+
+test "a case is left if it differs only between the marks" {
+  expect carried(`ni {a|noma}`, `{a|ni} {b|noma}`, `ni{a|noma}`) == "left"
+  expect carried(`ni tu {a|noma}`, `{a|ni} tu {b|noma}`, `ni ka {a|noma}`) == "left"
 }
 
 test "an edge beyond the case doesn't go from the edge of a word to the inside of one" {
