@@ -117,13 +117,20 @@ pub fn App.new(take docket: Docket) -> App {
 
 pub fn App.study(self) -> read Study { @docket.study.value }
 
+fn passes(filter: Dispute?, dispute: Dispute) -> Bool { filter is none or filter == dispute }
+
 fn queue_for(study: Study, filter: Dispute?) -> List<CaseId> {
   var queue = List<CaseId>()
   for id, case in study.cases {
-    if filter is none or filter == case.dispute { queue.push(id) }
+    if passes(filter, case.dispute) { queue.push(id) }
   }
 
   queue
+}
+
+// How many cases the queue would have with this filter.
+pub fn App.count_for(self, filter: Dispute?) -> Size {
+  @study().cases.count(case => passes(filter, case.dispute))
 }
 
 // Returns none if the queue is empty.

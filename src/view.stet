@@ -18,6 +18,9 @@ const first_style = Style { color: :cyan }
 const second_style = Style { color: :yellow }
 const ruled_style = Style { color: :green }
 
+// How much of the screen's height goes to the row that has the earlier rulings.
+const lower_row_percent = 34
+
 // This runs again after every key, so it changes the state only inside a handler.
 pub fn show(edit app: App) {
   ui.intercept_keys(_ => {
@@ -27,10 +30,12 @@ pub fn show(edit app: App) {
 
   if app.page is not none {
     page_screen(edit app)
-  } else if app.checklist is not none and app.draft is none {
+  } else if app.draft is not none {
+    editor_screen(edit app)
+  } else if app.checklist is not none {
     list_screen(edit app)
   } else {
-    case_screen(edit app)
+    queue_screen(edit app)
   }
 
   if app.saving is :failed(reason) {
@@ -50,27 +55,44 @@ fn page_screen(edit app: App) {
   if ui.is_pressed(:escape, help: "back") or ui.is_pressed(:char('q')) { app.page = none }
 }
 
-fn case_screen(edit app: App) {
-  if app.draft is some(draft) {
-    ui.row(() => {
-      ui.label(" Adjusting {draft_subject(draft)}", width: :fill)
-      if app.checklist is some(list) {
-        ui.label(" for {list.chosen_cases().size.with_noun("case")}   ")
-      }
-
-      progress_label(app)
-    })
-  } else {
-    queue_top_row(edit app)
-  }
-
+fn queue_screen(edit app: App) {
+  queue_top_row(edit app)
   case_panel(app)
-  ui.row(height: :percent(34), () => {
-    if app.draft is none { queue_panel(edit app) } else { draft_panel() }
+  ui.row(height: :percent(lower_row_percent), () => {
+    queue_panel(edit app)
     precedents_panel(app)
   })
 
-  if app.draft is none { queue_keys(edit app) } else { draft_keys(edit app) }
+  queue_keys(edit app)
+  case_keys(edit app)
+}
+
+fn editor_screen(edit app: App) {
+  editor_top_row(app)
+  case_panel(app)
+  ui.row(height: :percent(lower_row_percent), () => {
+    editor_help_panel()
+    precedents_panel(app)
+  })
+
+  editor_keys(edit app)
+  case_keys(edit app)
+}
+
+fn editor_top_row(app: App) {
+  draft = app.draft else return
+  ui.row(() => {
+    ui.label(" Adjusting {draft_subject(draft)}", width: :fill)
+    if app.checklist is some(list) {
+      ui.label(" for {list.chosen_cases().size.with_noun("case")}   ")
+    }
+
+    progress_label(app)
+  })
+}
+
+// The keys that the queue and the editor share.
+fn case_keys(edit app: App) {
   if ui.is_pressed(:char('v'), help: "view") and app.selected() is some(id) {
     app.page = marks_page(app, id)
   }
@@ -85,7 +107,7 @@ fn progress(app: App) -> Text {
 
 fn progress_label(app: App) { ui.label("{progress(app)} ", style: ruled_style) }
 
-const help = """
+const queue_help = """
   Ruling on a case
     1 2   choose that researcher's version
     b     record both versions as valid
@@ -142,11 +164,11 @@ fn queue_keys(edit app: App) {
   if ui.is_pressed(:char('n')) { app.next_open() }
   if ui.is_pressed(:char('[')) { app.read_back() }
   if ui.is_pressed(:char(']')) { app.read_on() }
-  if ui.is_pressed(:char('?'), help: "help") { app.page = help_page("{help}\n\n{list_help}") }
+  if ui.is_pressed(:char('?'), help: "help") { app.page = help_page("{queue_help}\n\n{list_help}") }
   if ui.is_pressed(:char('q'), help: "quit") { ui.quit() }
 }
 
-const draft_help = [
+const editor_help = [
   ("← →", "move the edge by a word"),
   (", .", "move it by a letter"),
   ("↑ ↓", "choose another edge"),
@@ -159,13 +181,13 @@ fn draft_subject(draft: Draft) -> Text {
   if draft.marks.get(draft.current) is some(mark) { marks.describe([mark]) } else { "the edges" }
 }
 
-fn draft_panel() {
+fn editor_help_panel() {
   ui.panel("Keys", width: :percent(45), padding: (1, 0), () => {
-    for (keys, action) in draft_help { ui.label("{keys.pad_end(4)} {action}") }
+    for (keys, action) in editor_help { ui.label("{keys.pad_end(4)} {action}") }
   })
 }
 
-fn draft_keys(edit app: App) {
+fn editor_keys(edit app: App) {
   if ui.is_pressed(:enter, help: "rule this way") {
     if app.checklist is none { app.accept_draft() } else { app.accept_draft_on_chosen() }
   }
@@ -209,16 +231,17 @@ fn queue_top_row(edit app: App) {
 
 // Draws as much of the tabs as fits in these columns, without cutting any.
 fn filter_tabs(edit app: App, current: Size, columns: Int) {
-  var names = filters.map(filter => "{filter?.title else "all"}")
-  counted = List.filled_by(filters.size, at => {
-    count = app.study().cases.count(case => filters[at] is none or filters[at] == case.dispute)
-    "{names[at]} {count}"
-  })
-
-  names[current] = counted[current]
+  names = filters.map(filter => "{filter?.title else "all"}")
+  all_counted = List.filled_by(filters.size, at => "{names[at]} {app.count_for(filters[at])}")
+  current_alone: List<Text> = [all_counted[current]]
+  current_counted = names[..current] + current_alone + names[current + 1..]
 
   // Each has the position in `filters` of its first tab.
-  layouts: List<(Size, List<Text>)> = [(0, counted), (0, names), (current, [counted[current]])]
+  layouts: List<(Size, List<Text>)> = [
+    (0, all_counted),
+    (0, current_counted),
+    (current, current_alone),
+  ]
   (first, titles) = layouts.first_where(layout => tabs_width(layout.1) <= columns) else return
   var chosen: Size = current - first
   ui.tabs("filter", titles.map(title => title[..]), edit chosen, takes_focus: false)
