@@ -7,8 +7,19 @@ import ./ledger
 import ./saved
 import ./study { Refusal, Researchers, Study }
 
+// If rulings.json is a link, reading and saving follow it. That's because its name is written out
+// here: a save to a path that's made by `inside`, or has a name from data, refuses a link.
+fn rulings_path(out: Path) -> Path { "{out}/rulings.json" }
+
+// If a result is a link, saving refuses it, since it could lead to a researcher's file.
+fn result_path(folder: Path, name: Str) -> Path {
+  folder.inside(name) else panic("a result has a plain name")
+}
+
+fn agreed_folder(out: Path) -> Path { "{out}/agreed" }
+
 pub fn check_apart(out: Path, input: Path) {
-  if io.is_within("{out}/agreed", input) {
+  if io.is_within(agreed_folder(out), input) {
     fail Refusal { message: "the results in OUT would be written in a researcher's folder" }
   }
 }
@@ -61,7 +72,7 @@ fn OutFolder.make_folder(self, folder: Path) {
 // This needs no lock and reports nothing, since `read_rulings` then refuses a file that can't be
 // read, or that has other names by then.
 pub fn saved_researchers(out: Path) -> Researchers? {
-  contents = io.read("{out}/rulings.json") catch _ { return none }
+  contents = io.read(rulings_path(out)) catch _ { return none }
   saved.researchers_in(contents) catch _ { none }
 }
 
@@ -71,7 +82,7 @@ pub fn read_rulings(out: OutFolder, take study: Study) -> Docket {
     saved.decode returned _ or io.read failed io.Error { reason: :missing, .. }
   }
 
-  contents = io.read("{out.path}/rulings.json") catch io.Error { reason: :missing, .. } {
+  contents = io.read(rulings_path(out.path)) catch io.Error { reason: :missing, .. } {
     return Docket.new(study)
   }
 
@@ -83,20 +94,19 @@ pub fn save_rulings(out: OutFolder, docket: Docket) {
     any io.save(_, contents, _) returned _ { contents == saved.encode(docket) }
   }
 
-  out.save("{out.path}/rulings.json", saved.encode(docket)) catch io.Error(failure) {
+  out.save(rulings_path(out.path), saved.encode(docket)) catch io.Error(failure) {
     fail Refusal { message: failure.unquoted() }
   }
 }
 
 // These are made afresh from the researchers' files and the rulings each time.
 pub fn write_results(out: OutFolder, docket: Docket) {
-  out.save(file_in(out.path, "figures.txt"), figures.report(docket.study))
-  out.save(file_in(out.path, "marks.csv"), ledger.encode(docket))
-  out.make_folder("{out.path}/agreed")
+  out.save(result_path(out.path, "figures.txt"), figures.report(docket.study))
+  out.save(result_path(out.path, "marks.csv"), ledger.encode(docket))
+
+  folder = agreed_folder(out.path)
+  out.make_folder(folder)
   for at, transcript in docket.study.transcripts {
-    out.save("{out.path}/agreed/{transcript.name}", agreed.transcript(docket, at))
+    out.save(result_path(folder, transcript.name), agreed.transcript(docket, at))
   }
 }
-
-// Saving to this path refuses a link, which could lead to a researcher's file.
-fn file_in(out: Path, name: Str) -> Path { out.inside(name) else panic("it's a plain name") }
