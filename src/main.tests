@@ -143,6 +143,7 @@ test "it says so if there's no terminal" with scenarios {
 const example_by_amina = embed "../example/amina/"
 const example_by_brian = embed "../example/brian/"
 
+// README.md shows this run.
 test "a few keys take the study in example/ to its agreed transcripts" with scenarios {
   on_machine(() => {
     for (name, contents) in example_by_amina { write_file("example/amina/{name}", contents) }
