@@ -69,7 +69,7 @@ After you upgrade the program, start it and quit before you correct anything, si
 ## What's proved, and what's only tested
 A proof covers every input, whenever the code finishes. These proofs assume that different texts have different SHA-256 hashes, and that a folder lists no name twice.
 
-Some things are only tested throughout: that a valid file is accepted, what the screen shows, that each key does the right action, which words count as the same, and where a word or a letter ends. Each rule below is proved, apart from what it names as only tested.
+Some things are only tested throughout: that a valid file is accepted, what the screen shows, that each key does the right action, which words count as the same and which cases as alike, and where a word or a letter ends. Each rule below is proved, apart from what it names as only tested.
 
 ### Marks and results
 - **Every mark belongs to exactly one case or one agreement.** No `.txt` file directly in either folder is skipped unless it's hidden, and reading one finds just the marks that were typed. Telling a subfolder from a file, and reading each copy from the right folder, are only tested.
@@ -88,7 +88,7 @@ Some things are only tested throughout: that a valid file is accepted, what the 
 
 ### Saving
 - **No ruling is lost.** Each change asks for a save, a save has every ruling, and a failed one isn't counted as made. Each saved ruling is given to a case or set aside, and a damaged or unreadable rulings.json is refused. That the save follows each key, and that the next run starts from it, are only tested, as are a kill, a power cut, a full disk and two copies running.
-- **A saved ruling never lands on other words,** apart from the limits in NOTES.md. It goes only to a case with the same transcript name and marks, and the same text as far as the ruling reaches. An end beyond the case has to be inside a word, or not, as it was. It applies to such a case unless it has no room, another ruling has the case, or it was overruled. Which of two rulings wins, and bringing an earlier version's rulings up to date, are only tested.
+- **A saved ruling never lands on other words,** apart from the limits in NOTES.md. It goes only to a case with the same transcript name and marks, and the same text from the start to the end of the case, or of its adjusted marks if they reach further. An end beyond the case has to be inside a word, or not, as it was. The ruling applies to such a case unless it has no room, another ruling has the case, or it was overruled. Which of two rulings wins, and bringing an earlier version's rulings up to date, are only tested.
 - **An overruled ruling never comes back,** even after an undo. A saved ruling is overruled when it fits a case that has another, and ruling on one case overrules nothing on another. That this is saved at once when it happens at the start is only tested.
 - **Before each write, the program checks that OUT is still the folder that it noted at the start.** That this is the folder it locked, and that saving resumes once the folder is back, are only tested.
 
