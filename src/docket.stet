@@ -71,7 +71,7 @@ pub fn Docket.new(take study: Study) -> Docket {
   Docket { study: Frozen.of(study) }
 }
 
-// Gives a case this ruling, or opens it again if that's none.
+// Gives a case this ruling, or opens it again if that's none. The tests use this shorthand.
 pub fn Docket.rule(edit self, id: CaseId, take ruling: Ruling?) {
   require id < @study.cases.size
   require if ruling is some(given) { @allows(id, given) }

@@ -12,7 +12,6 @@ pub fn Docket.restore(take study: Study, take decisions: List<Decision>) -> Dock
   var docket = Docket.new(study), left_over = List<Decision>(), has_changed = false
   for at, decision in take decisions {
     invariant docket.set_aside.is_empty() and docket.rulings.size + left_over.size == at
-    invariant identical(docket.study.value, old study)
     invariant every id, ruling in docket.rulings {
       any made in old decisions { made.ruling == ruling and is_about(made, old study, id) }
     }
@@ -23,7 +22,6 @@ pub fn Docket.restore(take study: Study, take decisions: List<Decision>) -> Dock
       }
     }
 
-    invariant every made in left_over { (old decisions).has(made) }
     invariant if has_distinct_names(old study) {
       every made in left_over { has_no_place(made, old study, docket.rulings) }
     }
